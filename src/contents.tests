@@ -1,0 +1,33 @@
+import system { FakeDisk }
+
+with Fs, Disk, FileInfo, FileControl = FakeDisk.new()
+
+fn file_of(name: Str, bytes: [u8]) -> io.File {
+  Fs.write_file(name, bytes)
+  io.open("./{name}")
+}
+
+test "a last line counts whether or not it's ended" {
+  for (text, lines) in [("", 0), ("a", 1), ("a\n", 1), ("a\r\nb", 2), ("\n\n", 2)] {
+    expect of_file(file_of("a", text)).lines == lines
+  }
+}
+
+test "a file of several chunks is summarized whole" {
+  text = "ward,12\n".repeat(20_000)
+  expect of_file(file_of("a", text))
+    == Content { size: 160_000, lines: 20_000, sha256: sha256.sha256(text) }
+}
+
+test "the overlap ends at the first difference, wherever the chunks end" {
+  chunk_size = each(1..8)
+  shared = each("", "a", "a\nb\n", "a\nb\nc")
+  (left, right) = each(("", ""), ("", "x\n"), ("x\n", ""), ("x\nsame\n", "y\nsame\n"))
+  expect overlap(file_of("a", shared + left), file_of("b", shared + right), chunk_size)
+    == Overlap { size: shared.size, line_breaks: shared.count("\n") }
+}
+
+test "only an offset between two characters of a line is inside it" {
+  file = file_of("a", "ab\r\ncd")
+  for offset in 0..=6 { expect is_inside_line(file, offset) == (offset is 1 | 5) }
+}
