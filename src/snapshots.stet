@@ -1,0 +1,52 @@
+// What a snapshot's name means, and how far the snapshot can be trusted.
+import time { Date }
+
+// A position in the list of snapshots, which has the oldest first.
+pub type Position = Size
+
+// What's known of the collector's run.
+pub type Collection =
+  | finished    // The snapshot has its marker, or the user vouches for it.
+  | unmarked    // It has no marker, so the collector may have stopped at any point.
+  | unfinished  // Its name says that the collector didn't finish.
+
+// Something that couldn't be read. An empty path means the snapshot's own folder.
+pub data Problem { path: Text, reason: Text }
+
+pub data Snapshot {
+  name: Text,
+  date: Date,
+  collection: Collection,
+  file_count: Size,
+  problems: List<Problem> = [],
+}
+
+// Whether a file that isn't in this snapshot is known to be gone. An empty snapshot never shows
+// that, since a collector with no network can finish without fetching anything.
+pub fn Snapshot.is_complete(self) -> Bool {
+  @collection == :finished and @problems.is_empty() and @file_count > 0
+}
+
+const unfinished_suffixes: List<Text> = [".partial", ".incomplete", ".failed", ".tmp"]
+
+// Returns the date that a snapshot's name starts with, or none if it isn't a snapshot's name.
+pub fn date_in(name: Str) -> Date? {
+  date = name.first_bytes("YYYY-MM-DD".size)
+  if name.get(date.size) is some(next) and next.is_digit() { return none }
+  Date.parse(date)
+}
+
+fn without_unfinished_suffix(name: Str) -> Str {
+  for suffix in unfinished_suffixes {
+    if name.strip_suffix(suffix) is some(stem) { return stem }
+  }
+
+  name
+}
+
+pub fn is_named_unfinished(name: Str) -> Bool { without_unfinished_suffix(name) != name }
+
+// Sorts by name, except that a failed attempt comes before the retry that has the plain name.
+pub fn oldest_first(names: [Text]) -> List<Text> {
+  names.sorted().sorted_by(name => (without_unfinished_suffix(name), not is_named_unfinished(name)))
+}
