@@ -1,0 +1,60 @@
+import system { FakeDisk }
+
+const by_marker = Completion { marker: ".complete" }
+
+fn disk_with_snapshot() -> FakeDisk {
+  var disk = FakeDisk.new()
+  for path in [".complete", "a.csv", "roads/b.csv", "roads/.b.csv.Xy12", ".git/HEAD"] {
+    disk.write_file("archive/day/{path}", "1\n")
+  }
+
+  disk
+}
+
+with Fs, Disk, FileInfo, FileControl = disk_with_snapshot()
+
+fn listed(name: Str = "day", completion: Completion = by_marker) -> Listing {
+  list(io.Folder.open_to_read("archive"), name, completion)
+}
+
+fn Listing.paths(self) -> List<Text> { @entries.map(entry => entry.path) }
+
+test "files in subfolders are listed, and hidden ones aren't" {
+  listing = listed()
+  expect listing.paths() == ["a.csv", "roads/b.csv"]
+  expect listing.collection == :finished and listing.problems.is_empty()
+}
+
+test "a snapshot is finished only if its marker or the user says so" {
+  expect listed(completion: Completion { marker: "DONE" }).collection == :unmarked
+  expect listed(completion: Completion { marker: "roads" }).collection == :unmarked
+  expect listed(completion: Completion { marker: "DONE", is_assumed: true }).collection == :finished
+
+  Fs.write_file("archive/day/DONE", "")
+  listing = listed(completion: Completion { marker: "DONE" })
+  expect listing.collection == :finished and listing.paths() == ["a.csv", "roads/b.csv"]
+}
+
+test "a name that says unfinished outweighs the marker and the user" {
+  io.rename("archive/day", "archive/day.partial")
+  expect listed("day.partial", Completion { ..by_marker, is_assumed: true }).collection
+    == :unfinished
+}
+
+test "a folder that can't be read is a problem, and the rest is still listed" {
+  file_details.chmod("archive/day/roads", 0)
+  listing = listed()
+  expect listing.paths() == ["a.csv"]
+  expect listing.problems == [Problem { path: "roads", reason: "access is denied" }]
+
+  file_details.chmod("archive/day", 0)
+  expect listed().problems == [problem("", :denied)]
+}
+
+test "symbolic links and pipes are problems, and aren't followed" {
+  file_details.make_symlink("roads", "archive/day/streets")
+  file_details.make_pipe("archive/day/pipe", 0o600)
+  listing = listed()
+  expect listing.paths() == ["a.csv", "roads/b.csv"]
+  expect listing.problems == [problem("pipe", :not_file), problem("streets", :link)]
+}
