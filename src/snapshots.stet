@@ -21,10 +21,13 @@ pub data Snapshot {
   problems: List<Problem> = [],
 }
 
+// Whether the files that are in this snapshot are known to be whole.
+pub fn Snapshot.is_finished(self) -> Bool { @collection == :finished }
+
 // Whether a file that isn't in this snapshot is known to be gone. An empty snapshot never shows
 // that, since a collector with no network can finish without fetching anything.
 pub fn Snapshot.is_complete(self) -> Bool {
-  @collection == :finished and @problems.is_empty() and @file_count > 0
+  @is_finished() and @problems.is_empty() and @file_count > 0
 }
 
 const unfinished_suffixes: List<Text> = [".partial", ".incomplete", ".failed", ".tmp"]

@@ -1,0 +1,87 @@
+// Follows each path from snapshot to snapshot. This is the one place that decides a path is gone.
+import ./archive { Scan }
+import ./contents { Content }
+import ./listing { Stamp }
+import ./snapshots { Position, Snapshot }
+
+// The stamps are those of the copies in a span's first and last snapshots.
+pub data Held { content: Content, first_stamp: Stamp, last_stamp: Stamp }
+
+pub type State =
+  | held(Held)
+  | unreadable  // The name is there, but its bytes couldn't be read.
+  | missing     // The name wasn't found, in a snapshot that isn't complete.
+
+// Consecutive snapshots in which a path was in one state. So memory grows with the number of
+// changes, and not with the number of days.
+pub data Span { from: Position, through: Position, state: State }
+
+// A path's life from the snapshot in which it's first read, until a complete one lacks it. Its
+// first span is always held.
+pub data Stint { path: Text, spans: List<Span>, gone_at: Position? = none }
+
+pub type Tracker {
+  pub readonly snapshots: List<Snapshot> = [],
+  pub readonly stints: List<Stint> = [],  // These are in order of first snapshot, and then of path.
+  ongoing: Map<Text, Size> = Map(),       // This finds the stint of each path that isn't gone.
+}
+
+pub fn Tracker.new() -> Tracker { Tracker {} }
+
+// Snapshots have to be added oldest first.
+pub fn Tracker.add(edit self, scan: Scan) {
+  now = @snapshots.size
+  @snapshots.push(scan.snapshot)
+  unreadable = Set.of(scan.snapshot.problems.map(problem => problem.path))
+  for path, index in @ongoing {
+    state = state_in(scan, path, unreadable)
+    if state is :missing and scan.snapshot.is_complete() {
+      @stints[index].gone_at = now
+    } else {
+      extend(edit @stints[index].spans, state, @snapshots)
+    }
+  }
+
+  @ongoing.retain((_, index) => @stints[index].gone_at is none)
+
+  var new_paths = List<Text>()
+  for path, _ in scan.captures {
+    if not @ongoing.has(path) { new_paths.push(path) }
+  }
+
+  for path in new_paths.sorted() {
+    @ongoing[path] = @stints.size
+    span = Span { from: now, through: now, state: state_in(scan, path, unreadable) }
+    @stints.push(Stint { path, spans: [span] })
+  }
+}
+
+fn state_in(scan: Scan, path: Str, unreadable: Set<Text>) -> State {
+  capture = scan.captures.get(path) else {
+    return if unreadable.has(path) { :unreadable } else { :missing }
+  }
+
+  :held(Held { content: capture.content, first_stamp: capture.stamp, last_stamp: capture.stamp })
+}
+
+// Records a path's state in the newest of the snapshots.
+fn extend(edit spans: List<Span>, state: State, snapshots: [Snapshot]) {
+  now = snapshots.size - 1
+  edit last = spans[spans.size - 1]
+
+  // Contents that were only seen in unfinished snapshots may have been a broken download. So the
+  // first finished snapshot to hold them starts a new span, which is judged afresh.
+  is_confirmation = snapshots[now].is_finished() and not snapshots[last.from].is_finished()
+  if edit last.state is :held(held) {
+    if state is :held(today) and today.content == held.content and not is_confirmation {
+      held.last_stamp = today.last_stamp
+      last.through = now
+      return
+    }
+  } else if last.state == state {
+    last.through = now
+    return
+  }
+
+  spans.push(Span { from: now, through: now, state })
+}
