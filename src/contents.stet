@@ -35,12 +35,16 @@ pub fn of_file(file: io.File) -> Content {
 // The longest run of bytes that two files both start with.
 pub data Overlap { size: Size, line_breaks: Size }
 
+// `splits_line` says that in the later file, the overlap ends inside a line.
+pub data Comparison { overlap: Overlap, splits_line: Bool }
+
 // Compares the bytes themselves, and not their hashes.
-pub fn overlap(
-  earlier: io.File,
-  later: io.File,
-  chunk_size: ChunkSize = usual_chunk_size,
-) -> Overlap {
+pub fn compare(earlier: io.File, later: io.File) -> Comparison {
+  shared = overlap(earlier, later)
+  Comparison { overlap: shared, splits_line: is_inside_line(later, shared.size) }
+}
+
+fn overlap(earlier: io.File, later: io.File, chunk_size: ChunkSize = usual_chunk_size) -> Overlap {
   end = min(earlier.size(), later.size())
   var size = 0, line_breaks = 0
   while size < end {
@@ -66,7 +70,7 @@ fn matching_size(left: [u8], right: [u8]) -> Size {
 }
 
 // Whether the bytes on both sides of an offset are text of the same line.
-pub fn is_inside_line(file: io.File, offset: Size) -> Bool {
+fn is_inside_line(file: io.File, offset: Size) -> Bool {
   if offset == 0 or offset >= file.size() { return false }
   around = file.read_exact(offset - 1, 2) else fail file.error(:changed)
   around.all(byte => byte is not '\n' | '\r')

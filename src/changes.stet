@@ -1,0 +1,52 @@
+// Numbers a dataset's versions, and classes each change from one to the next.
+import ./contents { Comparison, Content }
+import ./snapshots { Position }
+
+// Versions are numbered from 1, in the order in which their contents first appeared.
+pub data Version { number: Int, content: Content, first_seen: Position }
+
+pub type Change =
+  | added(lengthens_last_line: Bool)
+  | rewritten(from_line: Int)
+  | returned
+  | cut_short  // An unfinished snapshot has just the start of the current version.
+
+pub type Versions { pub readonly current: Version, by_content: Map<Content, Version> }
+
+pub fn Versions.new(content: Content, at: Position) -> Versions {
+  first = Version { number: 1, content, first_seen: at }
+  var by_content = Map<Content, Version>()
+  by_content[content] = first
+  Versions { current: first, by_content }
+}
+
+// Takes in contents that differ from the current version's. `is_finished` is about their snapshot.
+pub fn Versions.record(
+  edit self,
+  content: Content,
+  comparison: Comparison,
+  at: Position,
+  is_finished: Bool,
+) -> Change {
+  require content != @current.content
+
+  earlier = @current.content
+  overlap = comparison.overlap
+
+  // This is what a broken download leaves. It isn't a version, so the next copy is compared with
+  // the last whole one.
+  if not is_finished and overlap.size == content.size { return :cut_short }
+
+  if @by_content.get(content) is some(version) {
+    @current = version
+    return :returned
+  }
+
+  @current = Version { number: @by_content.size + 1, content, first_seen: at }
+  @by_content[content] = @current
+  if overlap.size == earlier.size and content.size > earlier.size {
+    :added(comparison.splits_line)
+  } else {
+    :rewritten(overlap.line_breaks + 1)
+  }
+}
