@@ -3,7 +3,7 @@ import cores
 import file_details
 import io
 import system { FsError }
-import ./contents { Content }
+import ./contents { Comparison, Content }
 import ./listing { Completion, Entry, Listing, Stamp }
 import ./snapshots { Snapshot }
 
@@ -80,23 +80,28 @@ fn Archive.read_snapshot(self, name: Str, listed: Listing, edit known: KnownFile
 type Reading = content(Content) | failed(FsError)
 
 fn Archive.read_file(self, snapshot: Str, entry: Entry) -> Reading {
-  content = @with_file("{snapshot}/{entry.path}", entry.stamp, contents.of_file) catch e {
-    return :failed(e.reason)
-  }
+  location = Location { path: "{snapshot}/{entry.path}", stamp: entry.stamp }
+  content = @with_file(location, contents.of_file) catch e { return :failed(e.reason) }
 
   :content(content)
+}
+
+// Where to find a file that a scan has read. The path starts with its snapshot's name.
+pub data Location { path: Text, stamp: Stamp }
+
+pub fn Archive.compare(self, earlier: Location, later: Location) -> Comparison {
+  @with_file(earlier, first => @with_file(later, second => contents.compare(first, second)))
 }
 
 // Fails unless what `use` has read is the very file that was listed, with nothing written since.
 fn Archive.with_file<T: Owned>(
   self,
-  path: Str,
-  stamp: Stamp,
+  location: Location,
   use: fn(io.File) -> T fails io.Error,
 ) -> T {
-  file = @folder.open(path)
+  file = @folder.open(location.path)
   answer = use(file)
-  if Stamp.of(file_details.metadata_of(file)) != stamp { fail file.error(:changed) }
+  if Stamp.of(file_details.metadata_of(file)) != location.stamp { fail file.error(:changed) }
   answer
 }
 

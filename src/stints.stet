@@ -1,5 +1,5 @@
 // Follows each path from snapshot to snapshot. This is the one place that decides a path is gone.
-import ./archive { Scan }
+import ./archive { Location, Scan }
 import ./contents { Content }
 import ./listing { Stamp }
 import ./snapshots { Position, Snapshot }
@@ -19,6 +19,27 @@ pub data Span { from: Position, through: Position, state: State }
 // A path's life from the snapshot in which it's first read, until a complete one lacks it. Its
 // first span is always held.
 pub data Stint { path: Text, spans: List<Span>, gone_at: Position? = none }
+
+// A path's copy in one snapshot.
+pub data Sighting { at: Position, path: Text, content: Content, stamp: Stamp }
+
+pub fn Sighting.location(self, snapshots: [Snapshot]) -> Location {
+  Location { path: "{snapshots[@at].name}/{@path}", stamp: @stamp }
+}
+
+pub fn Span.first_sighting(self, path: Str) -> Sighting? {
+  :held(held) = @state else return none
+  Sighting { at: @from, path, content: held.content, stamp: held.first_stamp }
+}
+
+pub fn Span.last_sighting(self, path: Str) -> Sighting? {
+  :held(held) = @state else return none
+  Sighting { at: @through, path, content: held.content, stamp: held.last_stamp }
+}
+
+pub fn Stint.first_sighting(self) -> Sighting {
+  @spans[0].first_sighting(@path) else panic("a stint's first span is held")
+}
 
 pub type Tracker {
   pub readonly snapshots: List<Snapshot> = [],

@@ -1,0 +1,67 @@
+// Tells a dataset's history, from the stints that it's made of.
+import ./archive { Archive }
+import ./changes { Change, Version, Versions }
+import ./snapshots { Position, Snapshot }
+import ./stints { Sighting, Span, Stint }
+
+// `earlier_copy` is the last place in the archive where the earlier version was seen.
+pub data Revision { change: Change, earlier: Version, later: Version, earlier_copy: Text }
+
+pub type Happening =
+  | first_seen(Version)
+  | changed(Revision)
+  | removed(last_copy: Text)
+  | missing
+  | unreadable
+
+// Only what a failed collection leaves can last for several snapshots. Otherwise `through` is `at`.
+pub data Event { at: Position, through: Position, path: Text, what: Happening }
+
+// `path` is the dataset's latest name.
+pub data History { path: Text, events: List<Event> }
+
+// Reads the copies on each side of every change again, and fails if that's no longer possible.
+pub fn tell(stint: Stint, snapshots: [Snapshot], archive: Archive) -> History {
+  var teller = Teller.new(stint.first_sighting())
+  for span in stint.spans { teller.add_span(span, stint.path, snapshots, archive) }
+  if stint.gone_at is some(at) {
+    teller.note(at, stint.path, :removed(teller.latest.location(snapshots).path))
+  }
+
+  History { path: stint.path, events: teller.events }
+}
+
+// `latest` is the newest copy of the current version.
+type Teller { versions: Versions, latest: Sighting, events: List<Event> = [] }
+
+fn Teller.new(first: Sighting) -> Teller {
+  var teller = Teller { versions: Versions.new(first.content, first.at), latest: first }
+  teller.note(first.at, first.path, :first_seen(teller.versions.current))
+  teller
+}
+
+fn Teller.note(edit self, at: Position, path: Str, take what: Happening) {
+  @events.push(Event { at, through: at, path, what })
+}
+
+fn Teller.note_span(edit self, span: Span, path: Str, take what: Happening) {
+  @events.push(Event { at: span.from, through: span.through, path, what })
+}
+
+fn Teller.add_span(edit self, span: Span, path: Str, snapshots: [Snapshot], archive: Archive) {
+  (some(first), some(last)) = (span.first_sighting(path), span.last_sighting(path))
+    else return @note_span(span, path, if span.state is :missing { :missing } else { :unreadable })
+
+  earlier = @versions.current
+  if first.content != earlier.content {
+    location = @latest.location(snapshots)
+    comparison = archive.compare(location, first.location(snapshots))
+    change =
+      @versions.record(first.content, comparison, first.at, snapshots[first.at].is_finished())
+    revision = Revision { change, earlier, later: @versions.current, earlier_copy: location.path }
+    if change is :cut_short { return @note_span(span, path, :changed(revision)) }
+    @note(first.at, path, :changed(revision))
+  }
+
+  @latest = last
+}

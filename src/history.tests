@@ -1,0 +1,48 @@
+import io
+import system { FakeDisk }
+import ./sketches
+
+with Fs, Disk, FileInfo, FileControl = FakeDisk.new()
+
+fn Event.outline(self) -> Text {
+  what = match @what {
+    :first_seen(_) => "first seen"
+    :changed(revision) => "{revision.change} v{revision.later.number} after {revision.earlier_copy}"
+    :removed(last_copy) => "removed after {last_copy}"
+    else => "{@what}"
+  }
+
+  "{@at}-{@through} {what}"
+}
+
+fn first_history(tracker: stints.Tracker) -> List<Text> {
+  tell(tracker.stints[0], tracker.snapshots, archive.open("archive")).events
+    .map(event => event.outline())
+}
+
+test "a history has an event for each change, and none for a link or a fresh copy" {
+  expect first_history(sketches.track(["a=1;", "a<a", "a=1;", "a=1;2;", "a=0;", "a=1;", "b=9;"]))
+    == [
+      "0-0 first seen",
+      "3-3 added(false) v2 after 2027-01-03/a",
+      "4-4 rewritten(1) v3 after 2027-01-04/a",
+      "5-5 returned v1 after 2027-01-05/a",
+      "6-6 removed after 2027-01-06/a",
+    ]
+}
+
+test "a change is judged against the last whole copy, across failed collections" {
+  expect first_history(sketches.track(["a=1;2;", "?", "? a=1", "? a<a", "a!", "a=1;3;"])) == [
+    "0-0 first seen",
+    "1-1 missing",
+    "2-3 cut_short v1 after 2027-01-01/a",
+    "4-4 unreadable",
+    "5-5 rewritten(2) v2 after 2027-01-01/a",
+  ]
+}
+
+test "nothing is guessed about a copy that changed after the scan" {
+  tracker = sketches.track(["a=1;", "a=1;2;"])
+  io.save("archive/2027-01-01/a", "3\n")
+  expect first_history(tracker) fails io.Error { reason: :changed, .. }
+}
