@@ -1,0 +1,94 @@
+// These tests run the real main on a simulated machine. sketches.tests explains the archives.
+import server/scenarios { CommandResult, main_host, run_command, write_file }
+import ./sketches
+
+fn with_archive(days: [Text], scene: fn()) {
+  scenarios.run(main, autostart: false, () => {
+    main_host().run_function(() => sketches.build(days) catch e { panic("{e}") })
+    scene()
+  })
+}
+
+fn printed(lines: Str) -> CommandResult { CommandResult { stdout: "{lines}\n" } }
+
+const eventful: List<Text> = [
+  "a=x,1;y,2; b=p;",
+  "a=x,1;y,2;z,3; b<b",
+  "? a=x,1;y",
+  "?",
+  "a=x,1;y,9;z,3; b=p;",
+  "a=x,1;y,2;",
+]
+
+test "the timeline tells additions from rewrites, returns, removals and failed collections"
+    with scenarios {
+  with_archive(eventful, () => {
+    expected = """
+      a
+        2027-01-01  first seen  v1: 2 lines, 8 bytes
+        2027-01-02  added       v2: +1 line, +4 bytes
+        2027-01-03  cut short   the snapshot is unfinished, and has just the start of v2
+        2027-01-04  missing     the snapshot is incomplete
+        2027-01-05  rewritten   v3: 3 lines, 12 bytes; differs from 2027-01-02/a at line 2
+        2027-01-06  returned    to v1 of 2027-01-01, in place of 2027-01-05/a
+
+      b
+        2027-01-01  first seen  v1: 1 line, 2 bytes
+        2027-01-03  missing     the snapshot is incomplete (through 2027-01-04)
+        2027-01-06  removed     the last copy is 2027-01-05/b
+      """
+    expect run_command("timeline archive") == printed(expected)
+  })
+}
+
+test "paths choose datasets" with scenarios {
+  with_archive(["roads/a=1; roadside=2;"], () => {
+    expect run_command("timeline archive roads")
+      == printed("roads/a\n  2027-01-01  first seen  v1: 1 line, 2 bytes")
+    expect run_command("timeline archive roads rail") == CommandResult {
+      exit_code: 2,
+      stderr: "lifeof: no snapshot has a readable dataset at rail\n",
+    }
+  })
+}
+
+test "an archive with no markers has no removals, unless the user vouches for it" with scenarios {
+  with_archive(["? DONE= a=1; b=2;", "? DONE= b<b"], () => {
+    cautious = run_command("timeline archive")
+    expect cautious.exit_code == 0 and not cautious.stdout.contains("removed")
+    expect cautious.stderr.contains("no snapshot is marked by a .complete file")
+    for option in ["--marker DONE", "--assume-complete"] {
+      trusting = run_command("timeline archive {option}")
+      expect trusting.stdout.contains("2027-01-02  removed") and trusting.stderr == ""
+    }
+  })
+}
+
+test "what can't be read is named, and the report goes on" with scenarios {
+  with_archive(["a=1;", "a!"], () => {
+    ran = run_command("timeline archive")
+    expect ran.exit_code == 1 and ran.stderr == "lifeof: 2027-01-02/a: access is denied\n"
+    expect ran.stdout.ends_with("  2027-01-02  unreadable  its contents are unknown\n")
+  })
+}
+
+test "a file's name can't forge a line" with scenarios {
+  with_archive([""], () => {
+    write_file("archive/2027-01-01/a\n  2027-01-01  removed", "")
+    expect run_command("timeline archive").stdout.lines().size == 2
+  })
+}
+
+test "a wrong command line or archive gives no report" with scenarios {
+  with_archive([], () => {
+    expect run_command("timeline nowhere")
+      == CommandResult { exit_code: 2, stderr: "lifeof: nowhere: no such file or folder\n" }
+    expect run_command("timeline archive") == CommandResult {
+      exit_code: 2,
+      stderr: "lifeof: the archive has no folders named like 2027-01-31\n",
+    }
+
+    refused = run_command("timeline archive --marker ../done")
+    expect refused.exit_code == 2 and refused.stderr.contains("must be a file's name")
+  })
+}

@@ -1,0 +1,44 @@
+// Runs a whole survey: scans the archive, and then tells each dataset's history.
+import cores
+import ./archive { Archive }
+import ./history { History }
+import ./listing { Completion }
+import ./snapshots { Snapshot }
+import ./stints { Tracker }
+
+// The datasets are in order of their latest names.
+pub data Survey { snapshots: List<Snapshot>, datasets: List<History> }
+
+pub type Refusal = no_snapshots | no_such_dataset(path: Text)
+
+// Surveys the datasets that have ever been at or below one of `paths`, or all if it's empty.
+pub fn run(archive: Archive, completion: Completion, paths: [Text]) -> Survey {
+  var tracker = Tracker.new()
+  archive.scan(completion, scan => tracker.add(scan))
+  if tracker.snapshots.is_empty() { fail Refusal.no_snapshots }
+  for path in paths {
+    if not tracker.stints.any(stint => is_within(stint.path, path)) {
+      fail Refusal.no_such_dataset(path)
+    }
+  }
+
+  chosen = tracker.stints.filter(
+    stint => paths.is_empty() or paths.any(path => is_within(stint.path, path))
+  )
+  var datasets = cores.map(chosen, stint => history.tell(stint, tracker.snapshots, archive))
+  datasets.sort_by(dataset => dataset.path[..])
+  Survey { snapshots: tracker.snapshots, datasets }
+}
+
+fn is_within(path: Str, wanted: Str) -> Bool {
+  rest = path.strip_prefix(wanted.trim_suffix("/")) else return false
+  rest.is_empty() or rest.starts_with("/")
+}
+
+test is_within {
+  "roads/a.csv", "roads/a.csv" => true
+  "roads/a.csv", "roads"       => true
+  "roads/a.csv", "roads/"      => true
+  "roads/a.csv", "road"        => false
+  "roads/a.csv", "a.csv"       => false
+}

@@ -1,0 +1,82 @@
+// Writes datasets' events for people to read.
+import system
+import ./contents { Content }
+import ./history { Event, Happening, History, Revision }
+import ./snapshots { Snapshot }
+
+const label_width = "first seen".size
+
+// Returns a paragraph for each dataset.
+pub fn text(datasets: [History], snapshots: [Snapshot]) -> Text {
+  var out = ""
+  for dataset in datasets {
+    if not out.is_empty() { out.add("\n") }
+    out.add("{printable(dataset.path)}\n")
+    for event in dataset.events {
+      label = label_of(event.what).pad_end(label_width)
+      out.add("  {printable("{snapshots[event.at].name}  {label}  {details(event, snapshots)}")}\n")
+    }
+  }
+
+  out
+}
+
+// Publishers choose the files' names, so a name mustn't be able to forge a line of the report.
+pub fn printable(line: Str) -> Text { "{system.unquoted_line(line)}" }
+
+fn label_of(what: Happening) -> Str {
+  match what {
+    :first_seen(_) => "first seen"
+    :changed(revision) => match revision.change {
+      :added(_) => "added"
+      :rewritten(_) => "rewritten"
+      :returned => "returned"
+      :cut_short => "cut short"
+    }
+    :removed(_) => "removed"
+    :missing => "missing"
+    :unreadable => "unreadable"
+  }
+}
+
+fn details(event: Event, snapshots: [Snapshot]) -> Text {
+  match event.what {
+    :first_seen(version) => "v{version.number}: {size_of(version.content)}"
+    :changed(revision) => revision_details(revision, snapshots) + extent(event, snapshots)
+    :removed(last_copy) => "the last copy is {last_copy}"
+    :missing => "the snapshot is incomplete" + extent(event, snapshots)
+    :unreadable => "its contents are unknown" + extent(event, snapshots)
+  }
+}
+
+fn revision_details(revision: Revision, snapshots: [Snapshot]) -> Text {
+  (earlier, later) = (revision.earlier.content, revision.later.content)
+  version = "v{revision.later.number}"
+  match revision.change {
+    :added(lengthens_last_line) => {
+      growth =
+        "+{count(later.lines - earlier.lines, "line")}, +{count(later.size - earlier.size, "byte")}"
+      if lengthens_last_line {
+        "{version}: {growth}, lengthening the last line of {revision.earlier_copy}"
+      } else {
+        "{version}: {growth}"
+      }
+    }
+    :rewritten(line) =>
+      "{version}: {size_of(later)}; differs from {revision.earlier_copy} at line {line}"
+    :returned => "to {version} of {snapshots[revision.later.first_seen].name}, in place of {revision.earlier_copy}"
+    :cut_short => "the snapshot is unfinished, and has just the start of {version}"
+  }
+}
+
+fn extent(event: Event, snapshots: [Snapshot]) -> Text {
+  if event.through == event.at { "" } else { " (through {snapshots[event.through].name})" }
+}
+
+fn size_of(content: Content) -> Text {
+  "{count(content.lines, "line")}, {count(content.size, "byte")}"
+}
+
+pub fn count(number: Int, noun: Str) -> Text {
+  "{number.with_commas()} {noun}{if number == 1 { "" } else { "s" }}"
+}
