@@ -20,6 +20,12 @@ pub data Span { from: Position, through: Position, state: State }
 // first span is always held.
 pub data Stint { path: Text, spans: List<Span>, gone_at: Position? = none }
 
+pub fn Stint.start(self) -> Position { @spans[0].from }
+
+pub fn Stint.is_gone_before(self, position: Position) -> Bool {
+  @gone_at is some(at) and at < position
+}
+
 // A path's copy in one snapshot.
 pub data Sighting { at: Position, path: Text, content: Content, stamp: Stamp }
 

@@ -1,0 +1,135 @@
+// Joins stints into datasets, by finding where each stint that ends is taken up by a later one.
+//
+// A path that's there from one snapshot to the next is one stint, and so always one dataset. A
+// publisher therefore can't hide a rewrite by keeping the old contents under another name.
+import ./contents { Content }
+import ./listing { Stamp }
+import ./snapshots { Position, Snapshot }
+import ./stints { Sighting, Span, Stint }
+
+// The ways in which a later stint can continue an earlier one, with the best evidence first.
+table Rule      | crosses_removal: Bool {
+  hard_link     | false
+  moved_copy    | false
+  renamed_copy  | false
+  restored_path | true
+  restored_copy | true
+}
+
+// A rule joins two stints that give the same clue.
+type Clue = file(Stamp) | named_content(Text, Content) | content(Content) | path(Text)
+
+fn Rule.clue(self, sighting: Sighting) -> Clue? {
+  match self {
+    :hard_link => :file(sighting.stamp)
+    :restored_path => :path(sighting.path)
+    _ if sighting.content.size == 0 => none  // Being empty doesn't make two files related.
+    :moved_copy => :named_content(file_name(sighting.path), sighting.content)
+    :renamed_copy | :restored_copy => :content(sighting.content)
+  }
+}
+
+fn file_name(path: Str) -> Str { path.cut_last('/').1 else path }
+
+// Where a stint's path arrives or departs, and the copies to recognize it by. Those are the one
+// that's nearest to that end and, since it may be a broken download, the nearest that's known to be
+// whole.
+data End { stint: Size, at: Position, sightings: List<Sighting> }
+
+fn is_whole(span: Span, snapshots: [Snapshot]) -> Bool {
+  span.state is :held(_) and snapshots[span.from].is_finished()
+}
+
+fn arrival_of(index: Size, stint: Stint, snapshots: [Snapshot]) -> End {
+  var sightings: List<Sighting> = [stint.first_sighting()]
+  whole = stint.spans.first_where(span => is_whole(span, snapshots))
+  if whole?.first_sighting(stint.path) is some(sighting) { sightings.push_unique(sighting) }
+  End { stint: index, at: stint.start(), sightings }
+}
+
+fn departure_of(index: Size, stint: Stint, snapshots: [Snapshot]) -> End {
+  var sightings = List<Sighting>()
+  held = stint.spans.last_where(span => span.state is :held(_))
+  whole = stint.spans.last_where(span => is_whole(span, snapshots))
+  if held?.last_sighting(stint.path) is some(sighting) { sightings.push(sighting) }
+  if whole?.last_sighting(stint.path) is some(sighting) { sightings.push_unique(sighting) }
+  present = stint.spans.last_where(span => span.state is not :missing)
+    else panic("a stint's first span is held")
+  End { stint: index, at: present.through, sightings }
+}
+
+// Both lists of ends are oldest first, and have only those that aren't joined yet.
+type Joiner {
+  arrivals: List<End> = [],
+  departures: List<End> = [],
+  successors: Map<Size, Size> = Map(),
+}
+
+// Returns each dataset as the indexes of its stints, oldest first.
+pub fn trace_datasets(stints: [Stint], snapshots: [Snapshot]) -> List<List<Size>> {
+  var joiner = Joiner {}
+  for index, stint in stints {
+    joiner.arrivals.push(arrival_of(index, stint, snapshots))
+    joiner.departures.push(departure_of(index, stint, snapshots))
+  }
+
+  // The last match in the list is the one that's taken, so this makes ties go to the first path.
+  joiner.departures.sort_by(end => stints[end.stint].path[..])
+  joiner.departures.reverse()
+  joiner.departures.sort_by_int(end => end.at)
+
+  for rule in Rule.all { joiner.apply(rule, stints) }
+  joiner.arrivals.map(end => joiner.chain_from(end.stint))
+}
+
+// Joins each arrival to the latest departure before it that gives the same clue.
+fn Joiner.apply(edit self, rule: Rule, stints: [Stint]) {
+  var waiting = Map<Clue, List<Size>>(), departed = 0, unjoined = List<End>()
+  for arrival in replace(edit @arrivals, []) {
+    while @departures.get(departed) is some(departure) and departure.at < arrival.at {
+      for clue in departure.clues(rule) { waiting.get_or_insert(clue, []).push(departure.stint) }
+      departed += 1
+    }
+
+    found = pop_match(edit waiting, arrival.clues(rule), earlier => {
+      not @successors.has(earlier)
+        and (rule.crosses_removal or not stints[earlier].is_gone_before(arrival.at))
+    })
+
+    if found is some(earlier) {
+      @successors[earlier] = arrival.stint
+    } else {
+      unjoined.push(arrival)
+    }
+  }
+
+  @arrivals = unjoined
+  @departures.retain(end => not @successors.has(end.stint))
+}
+
+fn End.clues(self, rule: Rule) -> List<Clue> {
+  @sightings.filter_map(sighting => rule.clue(sighting))
+}
+
+// A stint that isn't eligible now never will be, so it's dropped. That keeps the work linear, even
+// if thousands of files have the same contents.
+fn pop_match(
+  edit waiting: Map<Clue, List<Size>>,
+  clues: [Clue],
+  is_eligible: fn(Size) -> Bool,
+) -> Size? {
+  for clue in clues {
+    edit candidates = waiting.get(clue) else continue
+    while candidates.pop() is some(stint) {
+      if is_eligible(stint) { return stint }
+    }
+  }
+
+  none
+}
+
+fn Joiner.chain_from(self, first: Size) -> List<Size> {
+  var chain: List<Size> = [first]
+  while @successors.get(chain[chain.size - 1]) is some(next) { chain.push(next) }
+  chain
+}

@@ -1,0 +1,56 @@
+import system { FakeDisk }
+import ./sketches
+
+with Fs, Disk, FileInfo, FileControl = FakeDisk.new()
+
+// Returns the paths of each dataset's stints.
+fn datasets(days: [Text]) -> List<Text> {
+  tracker = sketches.track(days)
+  chains = trace_datasets(tracker.stints, tracker.snapshots)
+  chains.map(chain => chain.map(index => tracker.stints[index].path).join(" "))
+}
+
+test "a rename is followed by its hard link or by its contents" {
+  expect datasets(["a=1", "b<a", "c=1", "a<c"]) == ["a b c a"]
+}
+
+test "among identical files, a link decides, then the file's name, and then the order" {
+  expect datasets(["a=1 b=1 old/c=1 p=1 q=1", "e<b f<a g=1 h=1 new/c=1"])
+    == ["a f", "b e", "old/c new/c", "p g", "q h"]
+}
+
+test "a path that stays is the same dataset, wherever its old contents go" {
+  expect datasets(["a=1 b=2", "a<b b<a", "a=3 b<b kept<a"]) == ["a", "b", "kept"]
+}
+
+test "a copy that appears beside its original is another dataset" {
+  expect datasets(["a=1", "a<a b<a", "b<b"]) == ["a", "b"]
+}
+
+test "a copy isn't a rename just because its original wasn't collected that day" {
+  expect datasets(["a=1", "? b<a", "a=2 b<b"]) == ["a", "b"]
+}
+
+test "a copy isn't a rename just because its original can't be read" {
+  expect datasets(["a=1", "a! b<a"]) == ["a", "b"]
+}
+
+test "a rename in an incomplete snapshot is followed, though the file changes afterward" {
+  expect datasets(["a=1", "? b<a", "b=2"]) == ["a b"]
+}
+
+test "a rename is followed past a broken download on each side" {
+  expect datasets(["a=123", "? a=1", "? b=12", "b=123"]) == ["a b"]
+}
+
+test "a removed dataset comes back by its path, or else by its contents" {
+  expect datasets(["a=1 b=2 z=0", "z<z", "a=3 c=1 d=2 z<z"]) == ["a a", "b d", "z", "c"]
+}
+
+test "a name that a dataset has left can start another" {
+  expect datasets(["a=1", "b<a", "a=2 b<b"]) == ["a b", "a"]
+}
+
+test "empty files are related only by a link" {
+  expect datasets(["a= b=", "c= d<b"]) == ["a", "b d", "c"]
+}
