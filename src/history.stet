@@ -10,7 +10,9 @@ pub data Revision { change: Change, earlier: Version, later: Version, earlier_co
 pub type Happening =
   | first_seen(Version)
   | changed(Revision)
+  | renamed(from: Text)
   | removed(last_copy: Text)
+  | reappeared
   | missing
   | unreadable
 
@@ -21,14 +23,29 @@ pub data Event { at: Position, through: Position, path: Text, what: Happening }
 pub data History { path: Text, events: List<Event> }
 
 // Reads the copies on each side of every change again, and fails if that's no longer possible.
-pub fn tell(stint: Stint, snapshots: [Snapshot], archive: Archive) -> History {
-  var teller = Teller.new(stint.first_sighting())
-  for span in stint.spans { teller.add_span(span, stint.path, snapshots, archive) }
-  if stint.gone_at is some(at) {
-    teller.note(at, stint.path, :removed(teller.latest.location(snapshots).path))
+pub fn tell(stints: [Stint], snapshots: [Snapshot], archive: Archive) -> History {
+  require not stints.is_empty()
+
+  var teller = Teller.new(stints[0].first_sighting())
+  for index, stint in stints {
+    // From the next stint's start, the dataset isn't missing or removed. It's under its new name.
+    end = stints.get(index + 1)?.start() else snapshots.size
+    for span in stint.spans {
+      if span.from >= end { break }
+      clipped = Span { ..span, through: min(span.through, end - 1) }
+      teller.add_span(clipped, stint.path, snapshots, archive)
+    }
+
+    if stint.gone_at is some(at) and at < end {
+      teller.note(at, stint.path, :removed(teller.latest.location(snapshots).path))
+    }
+
+    next = stints.get(index + 1) else break
+    if stint.is_gone_before(end) { teller.note(end, next.path, :reappeared) }
+    if next.path != stint.path { teller.note(end, next.path, :renamed(stint.path)) }
   }
 
-  History { path: stint.path, events: teller.events }
+  History { path: stints[stints.size - 1].path, events: teller.events }
 }
 
 // `latest` is the newest copy of the current version.

@@ -16,7 +16,7 @@ fn Event.outline(self) -> Text {
 }
 
 fn first_history(tracker: stints.Tracker) -> List<Text> {
-  tell(tracker.stints[0], tracker.snapshots, archive.open("archive")).events
+  tell(tracker.stints[..1], tracker.snapshots, archive.open("archive")).events
     .map(event => event.outline())
 }
 

@@ -41,6 +41,28 @@ test "the timeline tells additions from rewrites, returns, removals and failed c
   })
 }
 
+test "a dataset keeps its versions through renames and a removal" with scenarios {
+  days: List<Text> = ["a=1; z=", "?", "? b=1;", "b=1;2; z=", "z=", "c=1;2; z=", "z=", "c=1; z="]
+  with_archive(days, () => {
+    expected = """
+      c
+        2027-01-01  first seen  v1: 1 line, 2 bytes
+        2027-01-02  missing     the snapshot is incomplete
+        2027-01-03  renamed     from a to b
+        2027-01-04  added       v2: +1 line, +2 bytes
+        2027-01-05  removed     the last copy is 2027-01-04/b
+        2027-01-06  reappeared  at c
+        2027-01-06  renamed     from b to c
+        2027-01-07  removed     the last copy is 2027-01-06/c
+        2027-01-08  reappeared  at c
+        2027-01-08  returned    to v1 of 2027-01-01, in place of 2027-01-06/c
+      """
+    for name in ["a", "b", "c"] {
+      expect run_command("timeline archive {name}") == printed(expected)
+    }
+  })
+}
+
 test "paths choose datasets" with scenarios {
   with_archive(["roads/a=1; roadside=2;"], () => {
     expect run_command("timeline archive roads")

@@ -2,6 +2,7 @@
 import cores
 import ./archive { Archive }
 import ./history { History }
+import ./lineage
 import ./listing { Completion }
 import ./snapshots { Snapshot }
 import ./stints { Tracker }
@@ -22,10 +23,17 @@ pub fn run(archive: Archive, completion: Completion, paths: [Text]) -> Survey {
     }
   }
 
-  chosen = tracker.stints.filter(
-    stint => paths.is_empty() or paths.any(path => is_within(stint.path, path))
-  )
-  var datasets = cores.map(chosen, stint => history.tell(stint, tracker.snapshots, archive))
+  var chains = lineage.trace_datasets(tracker.stints, tracker.snapshots)
+  if not paths.is_empty() {
+    chains.retain(chain => {
+      chain.any(index => paths.any(path => is_within(tracker.stints[index].path, path)))
+    })
+  }
+
+  var datasets = cores.map(chains, chain => {
+    history.tell(chain.map(index => tracker.stints[index]), tracker.snapshots, archive)
+  })
+
   datasets.sort_by(dataset => dataset.path[..])
   Survey { snapshots: tracker.snapshots, datasets }
 }

@@ -33,7 +33,9 @@ fn label_of(what: Happening) -> Str {
       :returned => "returned"
       :cut_short => "cut short"
     }
+    :renamed(_) => "renamed"
     :removed(_) => "removed"
+    :reappeared => "reappeared"
     :missing => "missing"
     :unreadable => "unreadable"
   }
@@ -43,7 +45,9 @@ fn details(event: Event, snapshots: [Snapshot]) -> Text {
   match event.what {
     :first_seen(version) => "v{version.number}: {size_of(version.content)}"
     :changed(revision) => revision_details(revision, snapshots) + extent(event, snapshots)
+    :renamed(from) => "from {from} to {event.path}"
     :removed(last_copy) => "the last copy is {last_copy}"
+    :reappeared => "at {event.path}"
     :missing => "the snapshot is incomplete" + extent(event, snapshots)
     :unreadable => "its contents are unknown" + extent(event, snapshots)
   }
