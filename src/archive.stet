@@ -93,6 +93,10 @@ pub fn Archive.compare(self, earlier: Location, later: Location) -> Comparison {
   @with_file(earlier, first => @with_file(later, second => contents.compare(first, second)))
 }
 
+pub fn Archive.beginnings_among(self, location: Location, candidates: [Content]) -> List<Content> {
+  @with_file(location, file => contents.beginnings_among(file, candidates))
+}
+
 // Fails unless what `use` has read is the very file that was listed, with nothing written since.
 fn Archive.with_file<T: Owned>(
   self,

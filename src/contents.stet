@@ -32,6 +32,24 @@ pub fn of_file(file: io.File) -> Content {
   summary.content()
 }
 
+// Returns those of the candidates that the file starts with. They have to be in order of size, so
+// that one pass over the file tests them all.
+pub fn beginnings_among(file: io.File, candidates: [Content]) -> List<Content> {
+  var input = file.reader(), summary = Summary {}, found = List<Content>()
+  for candidate in candidates {
+    while summary.hash.size() < candidate.size {
+      if input.fill(1) == 0 { return found }
+      wanted = min(input.buffered().size, candidate.size - summary.hash.size())
+      summary.add(input.buffered()[..wanted])
+      input.skip(wanted)
+    }
+
+    if summary.content() == candidate { found.push(candidate) }
+  }
+
+  found
+}
+
 // The longest run of bytes that two files both start with.
 pub data Overlap { size: Size, line_breaks: Size }
 

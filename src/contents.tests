@@ -31,3 +31,10 @@ test "only an offset between two characters of a line is inside it" {
   file = file_of("a", "ab\r\ncd")
   for offset in 0..=6 { expect is_inside_line(file, offset) == (offset is 1 | 5) }
 }
+
+test "a file's beginnings are found among other contents" {
+  long = "a\n".repeat(50_000)
+  texts: List<Text> = ["a\n", "b\n", long, long + "b", long + "c\nd"]
+  candidates = texts.map(text => of_file(file_of("candidate", text)))
+  expect beginnings_among(file_of("a", long + "c\n"), candidates) == [candidates[0], candidates[2]]
+}

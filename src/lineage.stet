@@ -2,6 +2,8 @@
 //
 // A path that's there from one snapshot to the next is one stint, and so always one dataset. A
 // publisher therefore can't hide a rewrite by keeping the old contents under another name.
+import cores
+import ./archive { Archive }
 import ./contents { Content }
 import ./listing { Stamp }
 import ./snapshots { Position, Snapshot }
@@ -12,6 +14,7 @@ table Rule      | crosses_removal: Bool {
   hard_link     | false
   moved_copy    | false
   renamed_copy  | false
+  grown_copy    | false
   restored_path | true
   restored_copy | true
 }
@@ -25,7 +28,7 @@ fn Rule.clue(self, sighting: Sighting) -> Clue? {
     :restored_path => :path(sighting.path)
     _ if sighting.content.size == 0 => none  // Being empty doesn't make two files related.
     :moved_copy => :named_content(file_name(sighting.path), sighting.content)
-    :renamed_copy | :restored_copy => :content(sighting.content)
+    :renamed_copy | :grown_copy | :restored_copy => :content(sighting.content)
   }
 }
 
@@ -33,8 +36,8 @@ fn file_name(path: Str) -> Str { path.cut_last('/').1 else path }
 
 // Where a stint's path arrives or departs, and the copies to recognize it by. Those are the one
 // that's nearest to that end and, since it may be a broken download, the nearest that's known to be
-// whole.
-data End { stint: Size, at: Position, sightings: List<Sighting> }
+// whole. An arrival's `beginnings` are the departed contents that it starts with, longest first.
+data End { stint: Size, at: Position, sightings: List<Sighting>, beginnings: List<Content> = [] }
 
 fn is_whole(span: Span, snapshots: [Snapshot]) -> Bool {
   span.state is :held(_) and snapshots[span.from].is_finished()
@@ -66,7 +69,11 @@ type Joiner {
 }
 
 // Returns each dataset as the indexes of its stints, oldest first.
-pub fn trace_datasets(stints: [Stint], snapshots: [Snapshot]) -> List<List<Size>> {
+pub fn trace_datasets(
+  stints: [Stint],
+  snapshots: [Snapshot],
+  archive: Archive,
+) -> List<List<Size>> {
   var joiner = Joiner {}
   for index, stint in stints {
     joiner.arrivals.push(arrival_of(index, stint, snapshots))
@@ -78,8 +85,52 @@ pub fn trace_datasets(stints: [Stint], snapshots: [Snapshot]) -> List<List<Size>
   joiner.departures.reverse()
   joiner.departures.sort_by_int(end => end.at)
 
-  for rule in Rule.all { joiner.apply(rule, stints) }
+  for rule in Rule.all {
+    // This reads files, so it waits until the cheaper rules have joined all that they can.
+    if rule == :grown_copy { joiner.find_beginnings(stints, snapshots, archive) }
+    joiner.apply(rule, stints)
+  }
+
   joiner.arrivals.map(end => joiner.chain_from(end.stint))
+}
+
+// A heading alone is shared by unrelated tables, so it takes a row too to recognize one.
+const min_lines_to_recognize = 2
+
+fn Joiner.find_beginnings(edit self, stints: [Stint], snapshots: [Snapshot], archive: Archive) {
+  var found = List<List<Content>>()
+  for arrivals in @arrivals.chunks_by(end => end.at) {
+    candidates = @contents_in_transit(arrivals[0].at, stints)
+    found.append(cores.map(arrivals, end => end.beginnings_among(candidates, snapshots, archive)))
+  }
+
+  for index, beginnings in found { @arrivals[index].beginnings = beginnings }
+}
+
+// Returns what the stints last held that have left before `now` and aren't yet removed, by size.
+fn Joiner.contents_in_transit(self, now: Position, stints: [Stint]) -> List<Content> {
+  var contents = Set<Content>()
+  for end in @departures {
+    if end.at >= now { break }
+    if stints[end.stint].is_gone_before(now) { continue }
+    for sighting in end.sightings {
+      if sighting.content.lines >= min_lines_to_recognize { contents.add(sighting.content) }
+    }
+  }
+
+  contents.keys().sorted_by(content => content.size)
+}
+
+fn End.beginnings_among(
+  self,
+  candidates: [Content],
+  snapshots: [Snapshot],
+  archive: Archive,
+) -> List<Content> {
+  if candidates.is_empty() { return [] }
+  @sightings.flat_map(sighting => {
+    archive.beginnings_among(sighting.location(snapshots), candidates).reversed()
+  })
 }
 
 // Joins each arrival to the latest departure before it that gives the same clue.
@@ -108,7 +159,12 @@ fn Joiner.apply(edit self, rule: Rule, stints: [Stint]) {
 }
 
 fn End.clues(self, rule: Rule) -> List<Clue> {
-  @sightings.filter_map(sighting => rule.clue(sighting))
+  clues = @sightings.filter_map(sighting => rule.clue(sighting))
+  if rule == :grown_copy {
+    clues + @beginnings.map(content => Clue.content(content))
+  } else {
+    clues
+  }
 }
 
 // A stint that isn't eligible now never will be, so it's dropped. That keeps the work linear, even

@@ -6,7 +6,7 @@ with Fs, Disk, FileInfo, FileControl = FakeDisk.new()
 // Returns the paths of each dataset's stints.
 fn datasets(days: [Text]) -> List<Text> {
   tracker = sketches.track(days)
-  chains = trace_datasets(tracker.stints, tracker.snapshots)
+  chains = trace_datasets(tracker.stints, tracker.snapshots, archive.open("archive"))
   chains.map(chain => chain.map(index => tracker.stints[index].path).join(" "))
 }
 
@@ -53,4 +53,14 @@ test "a name that a dataset has left can start another" {
 
 test "empty files are related only by a link" {
   expect datasets(["a= b=", "c= d<b"]) == ["a", "b d", "c"]
+}
+
+test "a table that's renamed and grows on one day is followed, by its longest match" {
+  expect datasets(["a=h;1; b=h;1;2;", "c=h;1;2;3; d=h;1;4;"]) == ["a d", "b c"]
+  expect datasets(["a=h;1;", "?", "b=h;1;2;"]) == ["a b"]
+}
+
+test "sharing a heading, or the rows of a table that was removed earlier, isn't a rename" {
+  expect datasets(["a=h; b=h;1;", "c=h;2;"]) == ["a", "b", "c"]
+  expect datasets(["a=h;1;", "z=", "b=h;1;2;"]) == ["a", "z", "b"]
 }

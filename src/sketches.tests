@@ -14,6 +14,7 @@ pub const by_marker = Completion { marker: ".complete" }
 fn day_name(position: Int) -> Text { "2027-01-{(position + 1).zero_pad(2)}" }
 
 pub fn build(days: [Text]) {
+  io.remove_tree("archive")
   top = io.Folder.open_or_create("archive")
   for position, sketch in days {
     top.make_folders(day_name(position), durable: false)

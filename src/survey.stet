@@ -23,7 +23,7 @@ pub fn run(archive: Archive, completion: Completion, paths: [Text]) -> Survey {
     }
   }
 
-  var chains = lineage.trace_datasets(tracker.stints, tracker.snapshots)
+  var chains = lineage.trace_datasets(tracker.stints, tracker.snapshots, archive)
   if not paths.is_empty() {
     chains.retain(chain => {
       chain.any(index => paths.any(path => is_within(tracker.stints[index].path, path)))
