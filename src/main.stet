@@ -1,25 +1,33 @@
 // The command line of lifeof. README.md says what each command prints.
 import cli
 import io
+import time { Date }
 import ./archive
+import ./digest
 import ./listing { Completion }
 import ./survey { Survey }
 import ./timeline
 
 // Tells the history of each dataset in a folder of daily snapshots.
 type Command =
-  // list all that happened to each dataset
-  | timeline(archive: cli.File, paths: List<Text>, Options)
+  | timeline(Options)  // list all that happened to each dataset
+  | digest(Options)    // list altered history and failed collections
 
 type Marker = Text where is_file_name(it), "must be a file's name, with no slash"
 
 data Options {
+  archive: cli.File,             // the folder that holds the snapshots
+  paths: List<Text>,             // survey only the datasets that have been at or below these
+  since: Date?,                  // leave out what happened before this day
   marker: Marker = ".complete",  // the file that the collector writes when it has finished
   assume_complete: Bool,         // trust snapshots that have no marker
 }
 
 Command is cli.Cli
-Options is cli.Cli { marker as "--marker NAME" }
+
+Options is cli.Cli {
+  archive as "ARCHIVE", paths as "PATH", since as "--since DATE", marker as "--marker NAME"
+}
 
 const exit_partly_unreadable: u8 = 1
 const exit_no_report: u8 = 2
@@ -27,10 +35,18 @@ const exit_no_report: u8 = 2
 fn is_file_name(name: Str) -> Bool { name is not "" | "." | ".." and not name.has('/') }
 
 fn run(command: Command) -> u8 {
-  :timeline(folder, paths, options) = command
+  options = match command {
+    :timeline(given) | :digest(given) => given
+  }
+
   completion = Completion { marker: options.marker, is_assumed: options.assume_complete }
-  surveyed = survey.run(archive.open(folder.path()), completion, paths)
-  io.with_stdout(add => add(timeline.text(surveyed.datasets, surveyed.snapshots)))
+  surveyed = survey.run(archive.open(options.archive.path()), completion, options.paths)
+  report = match command {
+    :timeline(_) => timeline.text(surveyed.datasets_since(options.since), surveyed.snapshots)
+    :digest(_) => digest.of(surveyed, options.since).text(surveyed)
+  }
+
+  io.with_stdout(add => add(report))
   warn(surveyed, completion)
 }
 

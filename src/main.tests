@@ -41,6 +41,39 @@ test "the timeline tells additions from rewrites, returns, removals and failed c
   })
 }
 
+test "the digest has altered history and failed collections, but no plain addition" with scenarios {
+  with_archive(eventful + ["a=x,1;y,2;z,4", "a=x,1;y,2;z,40;", ""], () => {
+    expected = """
+      2 datasets in 9 snapshots, 2027-01-01 to 2027-01-09
+
+      Altered history
+        2027-01-05  rewritten   a  v3: 3 lines, 12 bytes; differs from 2027-01-02/a at line 2
+        2027-01-06  returned    a  to v1 of 2027-01-01, in place of 2027-01-05/a
+        2027-01-06  removed     b  the last copy is 2027-01-05/b
+        2027-01-08  added       a  v5: +0 lines, +2 bytes, lengthening the last line of 2027-01-07/a
+
+      Failed collections
+        2027-01-03 to 2027-01-04  the snapshot has no marker
+        2027-01-09  the snapshot is empty
+
+      Not yet accounted for
+        2027-01-09  missing     a  the snapshot is incomplete
+      """
+    expect run_command("digest archive") == printed(expected)
+  })
+}
+
+test "--since hides earlier events, but still judges by them" with scenarios {
+  with_archive(eventful, () => {
+    expect run_command("timeline archive a --since 2027-01-06")
+      == printed("a\n  2027-01-06  returned    to v1 of 2027-01-01, in place of 2027-01-05/a")
+    recent = run_command("digest archive --since 2027-01-06").stdout
+    expect recent.contains("returned") and recent.contains("removed")
+    expect not recent.contains("rewritten") and not recent.contains("marker")
+    expect run_command("digest archive --since 9999-12-31").stdout.count("  none\n") == 3
+  })
+}
+
 test "a dataset keeps its versions through renames and a removal" with scenarios {
   days: List<Text> = ["a=1; z=", "?", "? b=1;", "b=1;2; z=", "z=", "c=1;2; z=", "z=", "c=1; z="]
   with_archive(days, () => {

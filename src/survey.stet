@@ -1,5 +1,6 @@
 // Runs a whole survey: scans the archive, and then tells each dataset's history.
 import cores
+import time { Date }
 import ./archive { Archive }
 import ./history { History }
 import ./lineage
@@ -36,6 +37,21 @@ pub fn run(archive: Archive, completion: Completion, paths: [Text]) -> Survey {
 
   datasets.sort_by(dataset => dataset.path[..])
   Survey { snapshots: tracker.snapshots, datasets }
+}
+
+// Returns the position of the first snapshot that isn't before `since`.
+pub fn Survey.start_of(self, since: Date?) -> Size {
+  date = since else return 0
+  @snapshots.count(snapshot => snapshot.date < date)
+}
+
+// Leaves out the events that ended before `since`, and the datasets that have no others.
+pub fn Survey.datasets_since(self, since: Date?) -> List<History> {
+  start = @start_of(since)
+  @datasets.filter_map(dataset => {
+    events = dataset.events.filter(event => event.through >= start)
+    if events.is_empty() { none } else { History { path: dataset.path, events } }
+  })
 }
 
 fn is_within(path: Str, wanted: Str) -> Bool {

@@ -13,8 +13,8 @@ pub fn text(datasets: [History], snapshots: [Snapshot]) -> Text {
     if not out.is_empty() { out.add("\n") }
     out.add("{printable(dataset.path)}\n")
     for event in dataset.events {
-      label = label_of(event.what).pad_end(label_width)
-      out.add("  {printable("{snapshots[event.at].name}  {label}  {details(event, snapshots)}")}\n")
+      line = "{heading(event, snapshots)}  {details(event, snapshots)}"
+      out.add("  {printable(line)}\n")
     }
   }
 
@@ -23,6 +23,10 @@ pub fn text(datasets: [History], snapshots: [Snapshot]) -> Text {
 
 // Publishers choose the files' names, so a name mustn't be able to forge a line of the report.
 pub fn printable(line: Str) -> Text { "{system.unquoted_line(line)}" }
+
+pub fn heading(event: Event, snapshots: [Snapshot]) -> Text {
+  "{snapshots[event.at].name}  {label_of(event.what).pad_end(label_width)}"
+}
 
 fn label_of(what: Happening) -> Str {
   match what {
@@ -41,7 +45,7 @@ fn label_of(what: Happening) -> Str {
   }
 }
 
-fn details(event: Event, snapshots: [Snapshot]) -> Text {
+pub fn details(event: Event, snapshots: [Snapshot]) -> Text {
   match event.what {
     :first_seen(version) => "v{version.number}: {size_of(version.content)}"
     :changed(revision) => revision_details(revision, snapshots) + extent(event, snapshots)

@@ -1,0 +1,132 @@
+// Picks out of a survey what a volunteer should look at: altered history, and the failed
+// collections that may hide more of it.
+import time { Date }
+import ./history { Event, Happening, History }
+import ./snapshots { Snapshot }
+import ./survey { Survey }
+import ./timeline { count, printable }
+
+pub table Fault | message: Str {
+  no_snapshot   | "there's no snapshot"
+  unfinished    | "the snapshot is named as unfinished"
+  unreadable    | "the snapshot can't all be read"
+  unmarked      | "the snapshot has no marker"
+  empty         | "the snapshot is empty"
+}
+
+// Consecutive collections that failed in one way. The ends are snapshots' names, or else dates.
+pub data Outage { from: Text, through: Text, fault: Fault }
+
+pub data Digest {
+  alterations: List<Event>,
+  outages: List<Outage>,
+  unsettled: List<Event>,  // This has the last event of each dataset whose fate isn't known yet.
+}
+
+pub fn of(surveyed: Survey, since: Date?) -> Digest {
+  Digest {
+    alterations: alterations(surveyed.datasets, surveyed.start_of(since)),
+    outages: outages(surveyed.snapshots, since),
+    unsettled: surveyed.datasets.filter_map(unsettled_event),
+  }
+}
+
+// Whether bytes that had been published were changed or withdrawn. A reappearance counts, so that a
+// removal isn't shown without its end.
+fn is_alteration(what: Happening) -> Bool {
+  match what {
+    :changed(revision) => match revision.change {
+      :rewritten(_) | :returned => true
+      :added(lengthens_last_line) => lengthens_last_line
+      :cut_short => false
+    }
+    :removed(_) | :reappeared => true
+    :first_seen(_) | :renamed(_) | :missing | :unreadable => false
+  }
+}
+
+// Returns the alterations from the snapshot at `start` on, oldest first.
+fn alterations(datasets: [History], start: Int) -> List<Event> {
+  var found = List<Event>()
+  for dataset in datasets {
+    found.append(dataset.events.filter(event => event.at >= start and is_alteration(event.what)))
+  }
+
+  found.sorted_by(event => event.at)
+}
+
+fn unsettled_event(dataset: History) -> Event? {
+  last = try dataset.events.last()
+  is_cut_short = last.what is :changed(revision) and revision.change is :cut_short
+  if is_cut_short or last.what is :missing | :unreadable { last } else { none }
+}
+
+fn fault_of(snapshot: Snapshot) -> Fault? {
+  if snapshot.is_complete() { return none }
+  if not snapshot.problems.is_empty() { return :unreadable }
+  match snapshot.collection {
+    :unfinished => :unfinished
+    :unmarked => :unmarked
+    :finished => :empty
+  }
+}
+
+fn outages(snapshots: [Snapshot], since: Date?) -> List<Outage> {
+  var found = List<Outage>()
+  var ongoing: Fault? = none
+  for at, snapshot in snapshots {
+    if since is some(date) and snapshot.date < date { continue }
+    if at > 0 and gap_between(snapshots[at - 1].date, snapshot.date, since) is some(gap) {
+      found.push(gap)
+      ongoing = none
+    }
+
+    fault = fault_of(snapshot)
+    if fault is some(today) {
+      if fault == ongoing {
+        found[found.size - 1].through = snapshot.name
+      } else {
+        found.push(Outage { from: snapshot.name, through: snapshot.name, fault: today })
+      }
+    }
+
+    ongoing = fault
+  }
+
+  found
+}
+
+fn gap_between(earlier: Date, later: Date, since: Date?) -> Outage? {
+  var first = try earlier.plus_days(1)
+  if since is some(date) and date > first { first = date }
+  last = try later.plus_days(-1)
+  if first > last { return none }
+  Outage { from: "{first}", through: "{last}", fault: :no_snapshot }
+}
+
+pub fn Digest.text(self, surveyed: Survey) -> Text {
+  snapshots = surveyed.snapshots
+  var out = "{count(surveyed.datasets.size, "dataset")} in {count(snapshots.size, "snapshot")}, "
+  out.add(printable(period(snapshots[0].name, snapshots[snapshots.size - 1].name)) + "\n")
+  add_section(edit out, "Altered history", @alterations.map(event => line_of(event, snapshots)))
+  add_section(edit out, "Failed collections", @outages.map(outage => {
+    "{period(outage.from, outage.through)}  {outage.fault.message}"
+  }))
+
+  add_section(edit out, "Not yet accounted for", @unsettled.map(event => line_of(event, snapshots)))
+  out
+}
+
+fn line_of(event: Event, snapshots: [Snapshot]) -> Text {
+  "{timeline.heading(event, snapshots)}  {event.path}  {timeline.details(event, snapshots)}"
+}
+
+fn period(from: Str, through: Str) -> Text {
+  if from == through { from } else { "{from} to {through}" }
+}
+
+fn add_section(edit out: Text, title: Str, lines: [Text]) {
+  out.add("\n{title}\n")
+  if lines.is_empty() { out.add("  none\n") }
+  for line in lines { out.add("  {printable(line)}\n") }
+}
