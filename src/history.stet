@@ -16,6 +16,23 @@ pub type Happening =
   | missing
   | unreadable
 
+pub fn Happening.label(self) -> Str {
+  match self {
+    :first_seen(_) => "first seen"
+    :changed(revision) => match revision.change {
+      :added(_) => "added"
+      :rewritten(_) => "rewritten"
+      :returned => "returned"
+      :cut_short => "cut short"
+    }
+    :renamed(_) => "renamed"
+    :removed(_) => "removed"
+    :reappeared => "reappeared"
+    :missing => "missing"
+    :unreadable => "unreadable"
+  }
+}
+
 // Only what a failed collection leaves can last for several snapshots. Otherwise `through` is `at`.
 pub data Event { at: Position, through: Position, path: Text, what: Happening }
 

@@ -4,6 +4,7 @@ import io
 import time { Date }
 import ./archive
 import ./digest
+import ./export
 import ./listing { Completion }
 import ./survey { Survey }
 import ./timeline
@@ -21,6 +22,7 @@ data Options {
   since: Date?,                  // leave out what happened before this day
   marker: Marker = ".complete",  // the file that the collector writes when it has finished
   assume_complete: Bool,         // trust snapshots that have no marker
+  json: Bool,                    // print JSON
 }
 
 Command is cli.Cli
@@ -42,12 +44,23 @@ fn run(command: Command) -> u8 {
   completion = Completion { marker: options.marker, is_assumed: options.assume_complete }
   surveyed = survey.run(archive.open(options.archive.path()), completion, options.paths)
   report = match command {
-    :timeline(_) => timeline.text(surveyed.datasets_since(options.since), surveyed.snapshots)
-    :digest(_) => digest.of(surveyed, options.since).text(surveyed)
+    :timeline(_) => timeline_report(surveyed, options)
+    :digest(_) => digest_report(surveyed, options)
   }
 
   io.with_stdout(add => add(report))
   warn(surveyed, completion)
+}
+
+fn timeline_report(surveyed: Survey, options: Options) -> Text {
+  datasets = surveyed.datasets_since(options.since)
+  if options.json { return export.timeline_json(datasets, surveyed.snapshots) }
+  timeline.text(datasets, surveyed.snapshots)
+}
+
+fn digest_report(surveyed: Survey, options: Options) -> Text {
+  found = digest.of(surveyed, options.since)
+  if options.json { export.digest_json(found, surveyed.snapshots) } else { found.text(surveyed) }
 }
 
 // Says what limits the report, and returns the exit code.

@@ -1,4 +1,5 @@
 // These tests run the real main on a simulated machine. sketches.tests explains the archives.
+import json
 import server/scenarios { CommandResult, main_host, run_command, write_file }
 import ./sketches
 
@@ -93,6 +94,24 @@ test "a dataset keeps its versions through renames and a removal" with scenarios
     for name in ["a", "b", "c"] {
       expect run_command("timeline archive {name}") == printed(expected)
     }
+  })
+}
+
+test "both reports come as JSON, with the evidence for each change" with scenarios {
+  with_archive(eventful, () => {
+    told = json.parse(run_command("timeline archive a --json").stdout)
+    events = told.at("datasets").item(0).at("events")
+    expect events.items().map(event => "{event.at("event").text()}")
+      == ["first_seen", "added", "cut_short", "missing", "rewritten", "returned"]
+    expect events.item(0).at("version").at("sha256").text()
+      == "34d8d1f3f0ac10b451df684b5989b0ba3c56c815fccf1343d605ec2598baf57a"
+    expect events.item(4).at("first_changed_line").int() == 2
+
+    expected = `{"altered_history":[{"snapshot":"2027-01-06","through":"2027-01-06","path":"b",`
+      + `"event":"removed","previous_copy":"2027-01-05/b"}],`
+      + `"failed_collections":[{"from":"2027-01-03","through":"2027-01-04","fault":"unmarked"}],`
+      + `"not_accounted_for":[]}`
+    expect run_command("digest archive b --json") == printed(expected)
   })
 }
 

@@ -1,7 +1,7 @@
 // Writes datasets' events for people to read.
 import system
 import ./contents { Content }
-import ./history { Event, Happening, History, Revision }
+import ./history { Event, History, Revision }
 import ./snapshots { Snapshot }
 
 const label_width = "first seen".size
@@ -25,24 +25,7 @@ pub fn text(datasets: [History], snapshots: [Snapshot]) -> Text {
 pub fn printable(line: Str) -> Text { "{system.unquoted_line(line)}" }
 
 pub fn heading(event: Event, snapshots: [Snapshot]) -> Text {
-  "{snapshots[event.at].name}  {label_of(event.what).pad_end(label_width)}"
-}
-
-fn label_of(what: Happening) -> Str {
-  match what {
-    :first_seen(_) => "first seen"
-    :changed(revision) => match revision.change {
-      :added(_) => "added"
-      :rewritten(_) => "rewritten"
-      :returned => "returned"
-      :cut_short => "cut short"
-    }
-    :renamed(_) => "renamed"
-    :removed(_) => "removed"
-    :reappeared => "reappeared"
-    :missing => "missing"
-    :unreadable => "unreadable"
-  }
+  "{snapshots[event.at].name}  {event.what.label().pad_end(label_width)}"
 }
 
 pub fn details(event: Event, snapshots: [Snapshot]) -> Text {

@@ -1,0 +1,91 @@
+// Writes the reports as JSON. These records are the format, so a field's name mustn't change.
+import codec
+import json { Json }
+import ./changes { Version }
+import ./digest { Digest }
+import ./history { Event, History }
+import ./snapshots { Snapshot }
+
+data VersionRecord { number: Int, bytes: Int, lines: Int, sha256: Text }
+
+data EventRecord {
+  snapshot: Text,
+  through: Text,
+  path: Text,
+  event: Text,
+  version: VersionRecord? = none,
+  previous_version: VersionRecord? = none,
+  previous_copy: Text? = none,
+  previous_path: Text? = none,
+  first_changed_line: Int? = none,
+  lengthens_last_line: Bool? = none,
+}
+
+data DatasetRecord { path: Text, events: List<EventRecord> }
+data OutageRecord { from: Text, through: Text, fault: Text }
+data TimelineRecord is Json { datasets: List<DatasetRecord> }
+
+data DigestRecord is Json {
+  altered_history: List<EventRecord>,
+  failed_collections: List<OutageRecord>,
+  not_accounted_for: List<EventRecord>,
+}
+
+pub fn timeline_json(datasets: [History], snapshots: [Snapshot]) -> Text {
+  records = datasets.map(dataset => {
+    DatasetRecord { path: dataset.path, events: event_records(dataset.events, snapshots) }
+  })
+
+  json.encode(TimelineRecord { datasets: records }) + "\n"
+}
+
+pub fn digest_json(found: Digest, snapshots: [Snapshot]) -> Text {
+  record = DigestRecord {
+    altered_history: event_records(found.alterations, snapshots),
+    failed_collections: found.outages.map(outage => {
+      OutageRecord { from: outage.from, through: outage.through, fault: outage.fault.name }
+    }),
+    not_accounted_for: event_records(found.unsettled, snapshots),
+  }
+
+  json.encode(record) + "\n"
+}
+
+fn event_records(events: [Event], snapshots: [Snapshot]) -> List<EventRecord> {
+  events.map(event => event_record(event, snapshots))
+}
+
+fn event_record(event: Event, snapshots: [Snapshot]) -> EventRecord {
+  var record = EventRecord {
+    snapshot: snapshots[event.at].name,
+    through: snapshots[event.through].name,
+    path: event.path,
+    event: event.what.label().replace(" ", "_"),
+  }
+
+  match event.what {
+    :first_seen(version) => record.version = version_record(version)
+    :changed(revision) => {
+      record.previous_version = version_record(revision.earlier)
+      record.previous_copy = revision.earlier_copy
+      if revision.change is not :cut_short { record.version = version_record(revision.later) }
+      if revision.change is :added(lengthens) { record.lengthens_last_line = lengthens }
+      if revision.change is :rewritten(line) { record.first_changed_line = line }
+    }
+    :renamed(from) => record.previous_path = from
+    :removed(last_copy) => record.previous_copy = last_copy
+    :reappeared | :missing | :unreadable => {}
+  }
+
+  record
+}
+
+fn version_record(version: Version) -> VersionRecord {
+  content = version.content
+  VersionRecord {
+    number: version.number,
+    bytes: content.size,
+    lines: content.lines,
+    sha256: codec.hex(content.sha256),
+  }
+}
