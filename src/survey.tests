@@ -1,0 +1,193 @@
+// Checks whole surveys of generated archives against the spec's rules, worked out on plain text.
+import io
+import system { FakeDisk }
+import ./sketches
+
+with Fs, Disk, FileInfo, FileControl = FakeDisk.new()
+
+// There are few bodies, and some start others, so that every kind of change is common.
+table Body | text: Str {
+  empty    | ""
+  broken   | "h;1"
+  one_row  | "h;1;"
+  two_rows | "h;1;2;"
+  altered  | "h;9;2;3;"
+}
+
+// A file that's `kept` is a hard link to the day before's, if that has one.
+type Slot = kept | absent | unreadable | fresh(Body)
+data Day { slots: [Slot; 3], is_unmarked: Bool }
+type Days = List<Day> where 1 <= it.size <= 9
+
+const names: List<Text> = ["a", "b", "sub/a"]
+
+data PlainDay {
+  sketch: Text,
+  files: Map<Text, Text> = Map(),
+  is_marked: Bool,
+  is_readable: Bool = true,
+}
+
+fn PlainDay.shows_absence(self) -> Bool { @is_marked and @is_readable and not @files.is_empty() }
+
+// Unless `may_rename`, no two paths ever have the same rows.
+fn plain_days(days: [Day], may_rename: Bool) -> List<PlainDay> {
+  var built = List<PlainDay>()
+  for day in days {
+    var plain = PlainDay {
+      sketch: if day.is_unmarked { "?" } else { "" },
+      is_marked: not day.is_unmarked,
+    }
+
+    for at, name in names {
+      match day.slots[at] {
+        :absent => {}
+        :unreadable => {
+          plain.sketch.add(" {name}!")
+          plain.is_readable = false
+        }
+        :kept => if built.last()?.files.get(name) is some(text) {
+          plain.sketch.add(" {name}<{name}")
+          plain.files[name] = text
+        }
+        :fresh(body) => {
+          text = body.text.replace("h", if may_rename { "h" } else { "{at}" })
+          plain.sketch.add(" {name}={text}")
+          plain.files[name] = text.replace(";", "\n")
+        }
+      }
+    }
+
+    built.push(plain)
+  }
+
+  built
+}
+
+fn survey_archive() -> Survey { run(archive.open("archive"), sketches.by_marker, []) }
+
+// What the spec says of one path, with what NOTES.md adds about returns and broken downloads.
+fn plain_history(days: [PlainDay], name: Str) -> List<Text> {
+  var events = List<Text>(), seen = List<Text>(), is_removed = false
+  for at, day in days {
+    text = day.files.get(name) else {
+      if not seen.is_empty() and not is_removed and day.shows_absence() {
+        events.push("{at} removed")
+        is_removed = true
+      }
+
+      continue
+    }
+
+    if is_removed { events.push("{at} reappeared") }
+    is_removed = false
+    if seen.last() is some(current) {
+      if text == current or (current.starts_with(text) and not day.is_marked) { continue }
+      kind = if seen.has(text) {
+        "returned"
+      } else if text.starts_with(current) {
+        "added"
+      } else {
+        "rewritten"
+      }
+
+      events.push("{at} {kind}")
+    } else {
+      events.push("{at} first seen")
+    }
+
+    seen.push(text)
+  }
+
+  events
+}
+
+test "without renames, each history matches a plain model" (days: Days) {
+  plain = plain_days(days, may_rename: false)
+  sketches.build(plain.map(day => day.sketch))
+  surveyed = survey_archive()
+  for name in names {
+    events =
+      surveyed.datasets.filter(dataset => dataset.path == name).flat_map(dataset => dataset.events)
+    told = events.filter(event => event.what.label() is not "missing" | "unreadable" | "cut short")
+    expect told.map(event => "{event.at} {event.what.label()}") == plain_history(plain, name)
+  }
+}
+
+// Replays a history against the archive, and returns the files that it accounts for.
+fn replay(dataset: History, days: [PlainDay]) -> List<Text> {
+  var path = "", current = "", is_published = false, accounted = List<Text>()
+  for at, day in days {
+    var is_in_doubt = false
+    for event in dataset.events.filter(event => event.at <= at <= event.through) {
+      path = event.path
+      found = day.files.get(path)
+      match event.what {
+        :renamed(_) | :reappeared => is_published = true
+        :removed(_) => {
+          expect found is none and day.shows_absence()
+          is_published = false
+        }
+        :missing | :unreadable => {
+          expect found is none and not day.shows_absence()
+          is_in_doubt = true
+        }
+        :first_seen(_) => (current, is_published) = (found else panic("{path} isn't there"), true)
+        :changed(revision) => {
+          text = found else panic("{path} isn't there")
+          expect text != current
+          match revision.change {
+            :added(_) => expect text.starts_with(current)
+            :rewritten(_) => expect not text.starts_with(current)
+            :returned => expect days[revision.later.first_seen].files.values().has(text)
+            :cut_short => expect current.starts_with(text) and not day.is_marked
+          }
+
+          if revision.change is :cut_short { is_in_doubt = true } else { current = text }
+        }
+      }
+    }
+
+    if not is_published { continue }
+    if not is_in_doubt { expect day.files.get(path) == current }
+    if day.files.has(path) { accounted.push("{at} {path}") }
+  }
+
+  accounted
+}
+
+test "with renames, the histories account for every file exactly once" (days: Days) {
+  plain = plain_days(days, may_rename: true)
+  sketches.build(plain.map(day => day.sketch))
+  var files = List<Text>()
+  for at, day in plain {
+    for path, _ in day.files { files.push("{at} {path}") }
+  }
+
+  expect survey_archive().datasets.flat_map(dataset => replay(dataset, plain)).sorted()
+    == files.sorted()
+}
+
+test "whichever call of the disk fails, no removal or rewrite is made up" {
+  sketches.build([
+    "a=h;1; sub/b=h;2; sub/c=3;",
+    "a=h;1;4; sub/b<sub/b sub/d<sub/c",
+    "a=h;1;4; sub/e=h;2;5; sub/d<sub/d",
+  ])
+
+  var calls_before_failure = 0
+  loop {
+    Fs.failing_calls = [calls_before_failure]
+    datasets = survey_archive().datasets catch io.Error(_) { [] }  // It may give no report at all.
+    for dataset in datasets {
+      expect not dataset.events.any(
+        event => event.what.label() is "removed" | "rewritten" | "returned"
+      )
+    }
+
+    if not Fs.failing_calls.is_empty() { break }  // The survey made fewer calls than that.
+    calls_before_failure += 1
+  }
+
+  expect calls_before_failure > 50
+}
