@@ -11,6 +11,15 @@ pub type Change =
   | returned
   | cut_short  // An unfinished snapshot has just the start of the current version.
 
+spec fn is_true_of(change: Change, old_bytes: [u8], new_bytes: [u8]) -> Bool {
+  match change {
+    :added(_) => new_bytes.starts_with(old_bytes)
+    :rewritten(_) => not new_bytes.starts_with(old_bytes)
+    :cut_short => old_bytes.starts_with(new_bytes)
+    :returned => true  // That depends on the earlier versions, and not on these two.
+  }
+}
+
 pub type Versions { pub readonly current: Version, by_content: Map<Content, Version> }
 
 pub fn Versions.new(content: Content, at: Position) -> Versions {
@@ -29,6 +38,22 @@ pub fn Versions.record(
   is_finished: Bool,
 ) -> Change {
   require content != @current.content
+  claim every old_bytes: List<u8> {
+    every new_bytes: List<u8> {
+      if old_bytes.size == old @current.content.size
+          and new_bytes.size == content.size
+          and old_bytes != new_bytes
+          and contents.is_overlap(old_bytes, new_bytes, comparison.overlap.size) {
+        is_true_of(result, old_bytes, new_bytes)
+      }
+    }
+  }
+
+  claim if result is :cut_short {
+    not is_finished and @current == old @current
+  } else {
+    (result is :returned) == (old @by_content).has(content)
+  }
 
   earlier = @current.content
   overlap = comparison.overlap

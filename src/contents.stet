@@ -56,8 +56,24 @@ pub data Overlap { size: Size, line_breaks: Size }
 // `splits_line` says that in the later file, the overlap ends inside a line.
 pub data Comparison { overlap: Overlap, splits_line: Bool }
 
+// Whether the two agree on their first `size` bytes, and on no more.
+pub spec fn is_overlap(earlier: [u8], later: [u8], size: Int) -> Bool {
+  0 <= size <= min(earlier.size, later.size)
+    and earlier[..size] == later[..size]
+    and (size == min(earlier.size, later.size) or earlier[size] != later[size])
+}
+
 // Compares the bytes themselves, and not their hashes.
 pub fn compare(earlier: io.File, later: io.File) -> Comparison {
+  claim never uses files except [files.read]
+  claim every old_bytes: List<u8> {
+    every new_bytes: List<u8> {
+      if succeeds and io.holds(earlier.name, old_bytes) and io.holds(later.name, new_bytes) {
+        is_overlap(old_bytes, new_bytes, result.overlap.size)
+      }
+    }
+  }
+
   shared = overlap(earlier, later)
   Comparison { overlap: shared, splits_line: is_inside_line(later, shared.size) }
 }
@@ -66,6 +82,15 @@ fn overlap(earlier: io.File, later: io.File, chunk_size: ChunkSize = usual_chunk
   end = min(earlier.size(), later.size())
   var size = 0, line_breaks = 0
   while size < end {
+    invariant 0 <= size <= end
+    invariant every old_bytes: List<u8> {
+      every new_bytes: List<u8> {
+        if io.holds(earlier.name, old_bytes) and io.holds(later.name, new_bytes) {
+          end == min(old_bytes.size, new_bytes.size) and old_bytes[..size] == new_bytes[..size]
+        }
+      }
+    }
+
     wanted = min(chunk_size, end - size)
     left = earlier.read_exact(size, wanted) else fail earlier.error(:changed)
     right = later.read_exact(size, wanted) else fail later.error(:changed)
@@ -80,6 +105,7 @@ fn overlap(earlier: io.File, later: io.File, chunk_size: ChunkSize = usual_chunk
 
 fn matching_size(left: [u8], right: [u8]) -> Size {
   require left.size == right.size
+  claim is_overlap(left, right, result)
 
   if left == right { return left.size }  // This is the usual case, and much faster than the loop.
   var size = 0
