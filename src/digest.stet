@@ -45,8 +45,19 @@ fn is_alteration(what: Happening) -> Bool {
   }
 }
 
+spec fn must_be_listed(what: Happening) -> Bool {
+  what is :removed(_)
+    or (what is :changed(revision) and revision.change is :rewritten(_) | :returned)
+}
+
 // Returns the alterations from the snapshot at `start` on, oldest first.
 fn alterations(datasets: [History], start: Int) -> List<Event> {
+  claim every dataset in datasets {
+    every event in dataset.events {
+      if event.at >= start and must_be_listed(event.what) { result.has(event) }
+    }
+  }
+
   var found = List<Event>()
   for dataset in datasets {
     found.append(dataset.events.filter(event => event.at >= start and is_alteration(event.what)))

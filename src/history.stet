@@ -1,7 +1,7 @@
 // Tells a dataset's history, from the stints that it's made of.
 import ./archive { Archive }
 import ./changes { Change, Version, Versions }
-import ./snapshots { Position, Snapshot }
+import ./snapshots { Position, Snapshot, shows_absence }
 import ./stints { Sighting, Span, Stint }
 
 // `earlier_copy` is the last place in the archive where the earlier version was seen.
@@ -39,15 +39,27 @@ pub data Event { at: Position, through: Position, path: Text, what: Happening }
 // `path` is the dataset's latest name.
 pub data History { path: Text, events: List<Event> }
 
+pub spec fn removals_are_shown(events: [Event], snapshots: [Snapshot]) -> Bool {
+  every event in events {
+    event.what is not :removed(_) or shows_absence(snapshots, event.at)
+  }
+}
+
 // Reads the copies on each side of every change again, and fails if that's no longer possible.
 pub fn tell(stints: [Stint], snapshots: [Snapshot], archive: Archive) -> History {
   require not stints.is_empty()
+  proved require every stint in stints { stint.ends_on_evidence(snapshots) }
+  claim if succeeds { removals_are_shown(result.events, snapshots) }
 
   var teller = Teller.new(stints[0].first_sighting())
   for index, stint in stints {
+    invariant removals_are_shown(teller.events, snapshots)
+
     // From the next stint's start, the dataset isn't missing or removed. It's under its new name.
     end = stints.get(index + 1)?.start() else snapshots.size
     for span in stint.spans {
+      invariant removals_are_shown(teller.events, snapshots)
+
       if span.from >= end { break }
       clipped = Span { ..span, through: min(span.through, end - 1) }
       teller.add_span(clipped, stint.path, snapshots, archive)
@@ -83,6 +95,11 @@ fn Teller.note_span(edit self, span: Span, path: Str, take what: Happening) {
 }
 
 fn Teller.add_span(edit self, span: Span, path: Str, snapshots: [Snapshot], archive: Archive) {
+  // A copy with the current version's contents is no change, whatever its inode or its time.
+  claim if span.state is :held(held) and held.content == old @versions.current.content {
+    succeeds and @events == old @events
+  }
+
   (some(first), some(last)) = (span.first_sighting(path), span.last_sighting(path))
     else return @note_span(span, path, if span.state is :missing { :missing } else { :unreadable })
 

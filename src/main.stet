@@ -85,6 +85,8 @@ fn warn(surveyed: Survey, completion: Completion) -> u8 {
 fn complain(message: Str) { io.print_error("lifeof: {timeline.printable(message)}") }
 
 fn main() -> u8 {
+  claim never uses files except [files.read]
+
   command = cli.read<Command>("lifeof") catch e { return cli.report(e) }
   run(command) catch failure {
     complain(match failure {

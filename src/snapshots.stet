@@ -30,6 +30,14 @@ pub fn Snapshot.is_complete(self) -> Bool {
   @is_finished() and @problems.is_empty() and @file_count > 0
 }
 
+// The same rule for claims. It doesn't call is_complete, so a slip there breaks their proofs.
+pub spec fn shows_absence(snapshots: [Snapshot], at: Position) -> Bool {
+  at < snapshots.size
+    and snapshots[at].collection == :finished
+    and snapshots[at].problems.size == 0
+    and snapshots[at].file_count > 0
+}
+
 const unfinished_suffixes: List<Text> = [".partial", ".incomplete", ".failed", ".tmp"]
 
 // Returns the date that a snapshot's name starts with, or none if it isn't a snapshot's name.

@@ -2,7 +2,7 @@
 import ./archive { Location, Scan }
 import ./contents { Content }
 import ./listing { Stamp }
-import ./snapshots { Position, Snapshot }
+import ./snapshots { Position, Snapshot, shows_absence }
 
 // The stamps are those of the copies in a span's first and last snapshots.
 pub data Held { content: Content, first_stamp: Stamp, last_stamp: Stamp }
@@ -24,6 +24,10 @@ pub fn Stint.start(self) -> Position { @spans[0].from }
 
 pub fn Stint.is_gone_before(self, position: Position) -> Bool {
   @gone_at is some(at) and at < position
+}
+
+pub spec fn Stint.ends_on_evidence(self, snapshots: [Snapshot]) -> Bool {
+  if @gone_at is some(at) { shows_absence(snapshots, at) } else { true }
 }
 
 // A path's copy in one snapshot.
@@ -52,6 +56,7 @@ pub type Tracker {
   pub readonly stints: List<Stint> = [],  // These are in order of first snapshot, and then of path.
   ongoing: Map<Text, Size> = Map(),       // This finds the stint of each path that isn't gone.
 }
+  claim every stint in @stints { stint.ends_on_evidence(@snapshots) }
 
 pub fn Tracker.new() -> Tracker { Tracker {} }
 

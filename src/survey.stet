@@ -15,6 +15,13 @@ pub type Refusal = no_snapshots | no_such_dataset(path: Text)
 
 // Surveys the datasets that have ever been at or below one of `paths`, or all if it's empty.
 pub fn run(archive: Archive, completion: Completion, paths: [Text]) -> Survey {
+  // Absence from an incomplete or unreadable snapshot is never called a removal.
+  claim if succeeds {
+    every dataset in result.datasets {
+      history.removals_are_shown(dataset.events, result.snapshots)
+    }
+  }
+
   var tracker = Tracker.new()
   archive.scan(completion, scan => tracker.add(scan))
   if tracker.snapshots.is_empty() { fail Refusal.no_snapshots }
@@ -31,12 +38,21 @@ pub fn run(archive: Archive, completion: Completion, paths: [Text]) -> Survey {
     })
   }
 
-  var datasets = cores.map(chains, chain => {
-    history.tell(chain.map(index => tracker.stints[index]), tracker.snapshots, archive)
-  })
-
+  var datasets = tell_all(chains, tracker, archive)
   datasets.sort_by(dataset => dataset.path[..])
   Survey { snapshots: tracker.snapshots, datasets }
+}
+
+fn tell_all(chains: [List<Size>], tracker: Tracker, archive: Archive) -> List<History> {
+  claim if succeeds {
+    every dataset in result {
+      history.removals_are_shown(dataset.events, tracker.snapshots)
+    }
+  }
+
+  cores.map(chains, chain => {
+    history.tell(chain.map(index => tracker.stints[index]), tracker.snapshots, archive)
+  })
 }
 
 // Returns the position of the first snapshot that isn't before `since`.
