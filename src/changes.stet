@@ -20,7 +20,12 @@ spec fn is_true_of(change: Change, old_bytes: [u8], new_bytes: [u8]) -> Bool {
   }
 }
 
-pub type Versions { pub readonly current: Version, by_content: Map<Content, Version> }
+// `whole` has the contents that are known not to be a broken download.
+pub type Versions {
+  pub readonly current: Version,
+  by_content: Map<Content, Version>,
+  whole: Set<Content> = Set(),
+}
 
 pub fn Versions.new(content: Content, at: Position) -> Versions {
   first = Version { number: 1, content, first_seen: at }
@@ -28,6 +33,9 @@ pub fn Versions.new(content: Content, at: Position) -> Versions {
   by_content[content] = first
   Versions { current: first, by_content }
 }
+
+// Notes that a finished snapshot holds the current version.
+pub fn Versions.confirm_whole(edit self) { @whole.add(@current.content) }
 
 // Takes in contents that differ from the current version's. `is_finished` is about their snapshot.
 pub fn Versions.record(
@@ -70,7 +78,8 @@ pub fn Versions.record(
   @current = Version { number: @by_content.size + 1, content, first_seen: at }
   @by_content[content] = @current
   if overlap.size == earlier.size and content.size > earlier.size {
-    :added(comparison.splits_line)
+    // A broken download usually stops inside a line, and completing that line alters nothing.
+    :added(comparison.splits_line and @whole.has(earlier))
   } else {
     :rewritten(overlap.line_breaks + 1)
   }

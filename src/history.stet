@@ -114,5 +114,6 @@ fn Teller.add_span(edit self, span: Span, path: Str, snapshots: [Snapshot], arch
     @note(first.at, path, :changed(revision))
   }
 
+  if snapshots[first.at].is_finished() { @versions.confirm_whole() }
   @latest = last
 }

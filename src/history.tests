@@ -46,3 +46,10 @@ test "nothing is guessed about a copy that changed after the scan" {
   io.save("archive/2027-01-01/a", "3\n")
   expect first_history(tracker) fails io.Error { reason: :changed, .. }
 }
+
+test "completing the line that a broken download stopped in doesn't count as lengthening it" {
+  expect first_history(sketches.track(["a=1;", "? a=1;2", "a=1;23;"]))[2]
+    == "2-2 added(false) v3 after 2027-01-02/a"
+  expect first_history(sketches.track(["a=1;", "? a=1;2", "a<a", "? a<a", "a=1;23;"]))[2]
+    == "4-4 added(true) v3 after 2027-01-04/a"
+}
