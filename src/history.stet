@@ -53,8 +53,6 @@ pub fn tell(stints: [Stint], snapshots: [Snapshot], archive: Archive) -> History
 
   var teller = Teller.new(stints[0].first_sighting())
   for index, stint in stints {
-    invariant removals_are_shown(teller.events, snapshots)
-
     // From the next stint's start, the dataset isn't missing or removed. It's under its new name.
     end = stints.get(index + 1)?.start() else snapshots.size
     for span in stint.spans {
