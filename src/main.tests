@@ -115,6 +115,14 @@ test "both reports come as JSON, with the evidence for each change" with scenari
   })
 }
 
+test "a recent rename is in the JSON, and a dataset with nothing recent isn't" with scenarios {
+  with_archive(["a=1; quiet=2;", "b<a quiet<quiet"], () => {
+    expected = `{"datasets":[{"path":"b","events":[{"snapshot":"2027-01-02",`
+      + `"through":"2027-01-02","path":"b","event":"renamed","previous_path":"a"}]}]}`
+    expect run_command("timeline archive --since 2027-01-02 --json") == printed(expected)
+  })
+}
+
 test "paths choose datasets" with scenarios {
   with_archive(["roads/a=1; roadside=2;"], () => {
     expect run_command("timeline archive roads")
