@@ -19,3 +19,28 @@
 5. A dataset keeps its history through a rename or an absence.
 6. A file isn't read again for the days that only hard link to it.
 7. The survey never changes the archive.
+
+## Other rules
+- Anything in the archive whose name doesn't start with a date is ignored, and so is a dated file.
+- A snapshot whose name ends in `.partial`, `.incomplete`, `.failed` or `.tmp` is never finished, even
+  with a marker or `--assume-complete`. It comes before the one that has the plain name.
+- Days with no snapshot, between the first and the last, are failed collections.
+- Every regular file in a snapshot is a dataset, except the marker and whatever is hidden by a
+  leading dot, so that's where a collector should keep its logs and temporary files.
+- Symbolic links below the archive aren't followed. Like pipes and devices, they count as unreadable,
+  and one unreadable name stops its whole snapshot from showing any removal.
+- Contents are taken to be identical if their size and SHA-256 are. Files are never parsed, so lines
+  are counted and not rows.
+- A path that stays is the same dataset, even if its old contents turn up under another name. So two
+  files that swap names are two rewrites, and a copy that appears beside its original is a new dataset.
+- A new path continues one that has gone by the first of these that applies: a hard link to it; the
+  same file name and contents; the same contents; contents that start with all of its two or more
+  lines. Empty files match only by a link. A tie goes to the one that was seen last, and then by path.
+- After a removal, a dataset reappears by its last path, or else by its last contents.
+- A file that's renamed and rewritten at once can't be recognized. It's a removal and a new dataset.
+- A rename seen only in incomplete snapshots is withdrawn if the old path turns up in a later one,
+  before a complete snapshot has lacked it.
+- A copy that's cut short becomes a rewrite or a return once a finished snapshot holds it.
+- An addition is said to lengthen the last line only if a finished snapshot held the shorter line.
+- Reports escape control characters in names, and show a byte that isn't UTF-8 as `\x{e9}`. In JSON
+  such a byte is the character U+10FE00 plus its value.

@@ -1,3 +1,114 @@
 # Life of a Public File
 
-`lifeof` surveys a folder of daily snapshots, and tells the history of each dataset in it.
+`lifeof` surveys daily snapshots of published tables, and tells each dataset's history. It separates
+added rows from quiet rewrites, removals and failed collections, and follows datasets through renames
+and absences. It runs on Linux, and only reads.
+
+    lifeof timeline ARCHIVE [PATH...]   all that happened to each dataset
+    lifeof digest ARCHIVE [PATH...]     altered history and failed collections
+
+| Option | Meaning |
+|-|-|
+| `PATH` | Only the datasets that have ever been at or below this path in a snapshot |
+| `--since DATE` | Leave out what happened before this day. Earlier versions are still recognized |
+| `--marker NAME` | The file that marks a finished snapshot, in place of `.complete` |
+| `--assume-complete` | Trust snapshots that have no marker |
+| `--json` | Print JSON, with each version's SHA-256. src/export.stet has the fields |
+
+The exit code is 0 for a report, 1 for a report on an archive that couldn't all be read (standard
+error says which parts), and 2 if the survey couldn't be made.
+
+## Try it
+
+Build it with `stet build -o tmp/lifeof`, and put tmp/lifeof on your PATH. Then, in an empty folder:
+
+```sh
+mkdir archive && cd archive
+mkdir 2027-01-01 2027-01-02 2027-01-03 2027-01-04
+touch 2027-01-01/.complete 2027-01-02/.complete 2027-01-04/.complete
+printf 'north,4\n' > 2027-01-01/potholes.csv
+printf 'north,4\nsouth,9\n' > 2027-01-02/potholes.csv
+printf 'north,4\nsouth,2\n' > 2027-01-04/potholes.csv
+printf 'mayor,310\n' > 2027-01-01/gifts.csv
+ln 2027-01-01/gifts.csv 2027-01-02/hospitality.csv
+lifeof timeline .
+```
+```text
+hospitality.csv
+  2027-01-01  first seen  v1: 1 line, 10 bytes
+  2027-01-02  renamed     from gifts.csv to hospitality.csv
+  2027-01-03  missing     the snapshot is incomplete
+  2027-01-04  removed     the last copy is 2027-01-02/hospitality.csv
+
+potholes.csv
+  2027-01-01  first seen  v1: 1 line, 8 bytes
+  2027-01-02  added       v2: +1 line, +8 bytes
+  2027-01-03  missing     the snapshot is incomplete
+  2027-01-04  rewritten   v3: 2 lines, 16 bytes; differs from 2027-01-02/potholes.csv at line 2
+```
+```sh
+lifeof digest .
+```
+```text
+2 datasets in 4 snapshots, 2027-01-01 to 2027-01-04
+
+Altered history
+  2027-01-04  removed     hospitality.csv  the last copy is 2027-01-02/hospitality.csv
+  2027-01-04  rewritten   potholes.csv  v3: 2 lines, 16 bytes; differs from 2027-01-02/potholes.csv at line 2
+
+Failed collections
+  2027-01-03  the snapshot has no marker
+
+Not yet accounted for
+  none
+```
+
+## What the collector has to do
+
+- **Name each snapshot's folder by its date,** as in `2027-01-04` or `2027-01-04T0600`.
+- **Write `.complete` in it last, and only if every fetch worked.** If a day starts as `cp -al` of the
+  day before, remove the inherited marker first. Without markers nothing is called removed, unless
+  you pass `--assume-complete`.
+- **Replace a changed file, and never write into it.** That would change every day that's linked to
+  it, and no survey could recover what those days held.
+
+A snapshot is *finished* if it has its marker, and *complete* if it's also wholly readable and has at
+least one dataset.
+
+## What the events mean
+
+| Event | Meaning |
+|-|-|
+| added | The old bytes are an exact prefix of the new. The digest lists it only if it lengthens the last line |
+| rewritten | The contents are new, and don't start with the old bytes |
+| returned | The contents are those of an earlier version |
+| renamed | The path is gone, and a new one has its contents, perhaps with rows added |
+| removed, reappeared | A complete snapshot lacks the dataset, or a later one has it again |
+| missing, unreadable | The collection failed, so nothing is known about that day |
+| cut short | An unfinished snapshot has only the start of the file, as after a broken download |
+
+A dataset whose latest event is one of the last three is "not yet accounted for" in the digest.
+NOTES.md has the finer rules.
+
+## What's proved, and what's tested
+
+Proved:
+- The comparison of two files finds exactly how many bytes they start with in common, if neither
+  changes meanwhile. Given that and their sizes, a change is classed as an addition only if the old
+  bytes are an exact prefix of the new, and as a rewrite only if they aren't. Choosing the two files
+  is only tested.
+- A survey never dates a removal to a snapshot that it found unfinished, partly unreadable or empty.
+  Noticing those faults, and that the file is absent, is only tested.
+- A copy with the size, line count and SHA-256 of the current version isn't recorded as a change.
+  Working those out is only tested.
+- The digest's selection has every rewrite, return and removal in the timelines, from its starting
+  snapshot on. Finding that snapshot and printing the digest are only tested.
+- The program never writes to a file.
+
+Checked at run time: a file that has been read still has the inode, size and time that it was listed
+with. If it doesn't on the first reading, it's unreadable. If it doesn't when it's read again to class
+a change or trace a rename, the survey stops and says so.
+
+Only tested: following renames and absences, recognizing returns, and not rereading hard links. The
+tests compare generated archives with a plain model, fail each disk call in turn, and have the kernel
+count the bytes read from a year of real snapshots.
