@@ -64,6 +64,107 @@ test "the digest has altered history and failed collections, but no plain additi
   })
 }
 
+// The digest ends with this section, so this is all that it lists there.
+fn unaccounted_for() -> Text {
+  ran = run_command("digest archive")
+  ran.stdout.cut_text("\nNot yet accounted for\n").1 else panic("the section is always printed")
+}
+
+const wards = "a.csv=ward,count;north,4;"
+const both_tables = "{wards} b.csv=name;mayor;"
+
+test "a table that comes back unchanged is accounted for, with no event" with scenarios {
+  with_archive([both_tables, "? b.csv=name;mayor;", both_tables, both_tables], () => {
+    digested = """
+      2 datasets in 4 snapshots, 2027-01-01 to 2027-01-04
+
+      Altered history
+        none
+
+      Failed collections
+        2027-01-02  the snapshot has no marker
+
+      Not yet accounted for
+        none
+      """
+    expect run_command("digest archive") == printed(digested)
+    expect run_command("digest archive --json").stdout.ends_with(`"not_accounted_for":[]}` + "\n")
+
+    told = """
+      a.csv
+        2027-01-01  first seen  v1: 2 lines, 19 bytes
+        2027-01-02  missing     the snapshot is incomplete
+      """
+    expect run_command("timeline archive a.csv") == printed(told)
+  })
+}
+
+test "a whole copy makes up for one that was cut short or unreadable" with scenarios {
+  with_archive([wards, each("? a.csv=ward,co", "a.csv!"), each("", "? ") + wards], () => {
+    expect unaccounted_for() == "  none\n"
+  })
+}
+
+test "a retry on the same day accounts for what the first attempt lacked" with scenarios {
+  with_archive([both_tables, both_tables], () => {
+    write_file("archive/2027-01-02.partial/a.csv", "ward,co")
+    expected = """
+      2 datasets in 3 snapshots, 2027-01-01 to 2027-01-02
+
+      Altered history
+        none
+
+      Failed collections
+        2027-01-02.partial  the snapshot is named as unfinished
+
+      Not yet accounted for
+        none
+      """
+    expect run_command("digest archive") == printed(expected)
+  })
+}
+
+test "an unfinished snapshot accounts for just the tables that it holds whole" with scenarios {
+  with_archive(["{both_tables} c.csv=stop;12;", "? .log=", "? {wards} c.csv=sto"], () => {
+    expected = """
+      3 datasets in 3 snapshots, 2027-01-01 to 2027-01-03
+
+      Altered history
+        none
+
+      Failed collections
+        2027-01-02 to 2027-01-03  the snapshot has no marker
+
+      Not yet accounted for
+        2027-01-02  missing     b.csv  the snapshot is incomplete (through 2027-01-03)
+        2027-01-03  cut short   c.csv  the snapshot is unfinished, and has just the start of v1
+      """
+    expect run_command("digest archive") == printed(expected)
+  })
+}
+
+test "a table that goes missing again is listed by its latest absence" with scenarios {
+  with_archive([both_tables, "? .log=", both_tables, "? b.csv=name;mayor;"], () => {
+    expect unaccounted_for() == "  2027-01-04  missing     a.csv  the snapshot is incomplete\n"
+  })
+}
+
+test "a removal accounts for a table that was missing" with scenarios {
+  with_archive([both_tables, "? .log=", wards], () => {
+    expect run_command("digest archive").stdout
+      .contains("  2027-01-03  removed     b.csv  the last copy is 2027-01-01/b.csv\n")
+    expect unaccounted_for() == "  none\n"
+  })
+}
+
+test "--since doesn't hide a table that's still in doubt" with scenarios {
+  with_archive([both_tables, "? .log=", "? {wards}"], () => {
+    expected = `{"altered_history":[],"failed_collections":[],"not_accounted_for":[`
+      + `{"snapshot":"2027-01-02","through":"2027-01-03","path":"b.csv","event":"missing"}]}`
+    expect run_command("digest archive --since 2027-01-09 --json") == printed(expected)
+  })
+}
+
 test "--since hides earlier events, but still judges by them" with scenarios {
   with_archive(eventful, () => {
     expect run_command("timeline archive a --since 2027-01-06")
