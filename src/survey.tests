@@ -1,6 +1,7 @@
 // Checks whole surveys of generated archives against the spec's rules, worked out on plain text.
 import io
 import system { FakeDisk }
+import ./digest
 import ./sketches
 
 with Fs, Disk, FileInfo, FileControl = FakeDisk.new()
@@ -25,10 +26,12 @@ data PlainDay {
   sketch: Text,
   files: Map<Text, Text> = Map(),
   is_marked: Bool,
-  is_readable: Bool = true,
+  unreadable: List<Text> = [],
 }
 
-fn PlainDay.shows_absence(self) -> Bool { @is_marked and @is_readable and not @files.is_empty() }
+fn PlainDay.shows_absence(self) -> Bool {
+  @is_marked and @unreadable.is_empty() and not @files.is_empty()
+}
 
 // Unless `may_rename`, no two paths ever have the same rows.
 fn plain_days(days: [Day], may_rename: Bool) -> List<PlainDay> {
@@ -44,7 +47,7 @@ fn plain_days(days: [Day], may_rename: Bool) -> List<PlainDay> {
         :absent => {}
         :unreadable => {
           plain.sketch.add(" {name}!")
-          plain.is_readable = false
+          plain.unreadable.push(name)
         }
         :kept => if built.last()?.files.get(name) is some(text) {
           plain.sketch.add(" {name}<{name}")
@@ -166,6 +169,55 @@ test "with renames, the histories account for every file exactly once" (days: Da
 
   expect survey_archive().datasets.flat_map(dataset => replay(dataset, plain)).sorted()
     == files.sorted()
+}
+
+// The text of a dataset's latest version, or none if it has been removed since. This takes nothing
+// from the events of failed collections, and `replay` checks the others.
+fn published_text(dataset: History, days: [PlainDay]) -> Text? {
+  var text: Text? = none, is_removed = false
+  for event in dataset.events {
+    match event.what.label() {
+      "first seen" | "added" | "rewritten" | "returned" =>
+        text = days[event.at].files.get(event.path)
+      "removed" => is_removed = true
+      "reappeared" => is_removed = false
+      else => {}
+    }
+  }
+
+  if is_removed { none } else { text }
+}
+
+// Says how the newest day fails to hold a dataset whole, and how long it has been just that way.
+fn plain_doubt(dataset: History, days: [PlainDay]) -> Text? {
+  whole = try published_text(dataset, days)
+  (path, newest) = (dataset.path, days.size - 1)
+  (found, is_unreadable) = (days[newest].files.get(path), days[newest].unreadable.has(path))
+  if found == whole { return none }
+
+  var from = newest
+  while days[from - 1].files.get(path) == found
+      and days[from - 1].unreadable.has(path) == is_unreadable {
+    from -= 1
+  }
+
+  kind = if is_unreadable { "unreadable" } else if found is none { "missing" } else { "cut short" }
+  "{from}-{newest} {kind} {path}"
+}
+
+test "a dataset is unaccounted for exactly when it's neither removed nor whole in the newest snapshot" (
+  days: Days,
+  may_rename: Bool,
+) {
+  plain = plain_days(days, may_rename)
+  sketches.build(plain.map(day => day.sketch))
+  surveyed = survey_archive()
+  expected = surveyed.datasets.filter_map(dataset => plain_doubt(dataset, plain))
+  for since in [none, Date.of(2027, 1, 3), Date.of(9999, 12, 31)] {
+    listed = digest.of(surveyed, since).unsettled
+    expect listed.map(event => "{event.at}-{event.through} {event.what.label()} {event.path}")
+      == expected
+  }
 }
 
 test "whichever call of the disk fails, no removal or rewrite is made up" {
