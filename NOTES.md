@@ -19,6 +19,9 @@
 5. A dataset keeps its history through a rename or an absence.
 6. A file isn't read again for the days that only hard link to it.
 7. The survey never changes the archive.
+8. A dataset that the newest snapshot holds whole is never called unaccounted for.
+9. A dataset whose fate is still unknown is never left out of "Not yet accounted for", even by
+   `--since`.
 
 ## Other rules
 - Anything in the archive whose name doesn't start with a date is ignored, and so is a dated file.

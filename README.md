@@ -10,7 +10,7 @@ and absences. It runs on Linux, and only reads.
 | Option | Meaning |
 |-|-|
 | `PATH` | Only the datasets that have ever been at or below this path in a snapshot |
-| `--since DATE` | Leave out what happened before this day. Earlier versions are still recognized |
+| `--since DATE` | Leave out what happened before this day. Earlier versions are still recognized, and a dataset that's still in doubt is still listed in the digest |
 | `--marker NAME` | The file that marks a finished snapshot, in place of `.complete` |
 | `--assume-complete` | Trust snapshots that have no marker |
 | `--json` | Print JSON, with each version's SHA-256. src/export.stet has the fields |
@@ -87,7 +87,10 @@ least one dataset.
 | missing, unreadable | The collection failed, so nothing is known about that day |
 | cut short | An unfinished snapshot has only the start of the file, as after a broken download |
 
-A dataset whose latest event is one of the last three is "not yet accounted for" in the digest.
+The digest lists a dataset as "not yet accounted for" exactly when it's missing, unreadable or cut
+short in the newest snapshot, and shows the latest such event. A readable copy there that isn't cut
+short accounts for it, changed or not, even if that snapshot is unfinished. So does a removal. Coming
+back unchanged isn't an event, so a timeline can end in "missing" though the dataset is back.
 NOTES.md has the finer rules.
 
 ## What's proved, and what's tested
@@ -109,6 +112,7 @@ Checked at run time: a file that has been read still has the inode, size and tim
 with. If it doesn't on the first reading, it's unreadable. If it doesn't when it's read again to class
 a change or trace a rename, the survey stops and says so.
 
-Only tested: following renames and absences, recognizing returns, and not rereading hard links. The
-tests compare generated archives with a plain model, fail each disk call in turn, and have the kernel
-count the bytes read from a year of real snapshots.
+Only tested: following renames and absences, recognizing returns, choosing the datasets that are not
+yet accounted for, and not rereading hard links. The tests compare generated archives with a plain
+model, fail each disk call in turn, and have the kernel count the bytes read from a year of real
+snapshots.

@@ -2,7 +2,7 @@
 // collections that may hide more of it.
 import time { Date }
 import ./history { Event, Happening, History }
-import ./snapshots { Snapshot }
+import ./snapshots { Position, Snapshot }
 import ./survey { Survey }
 import ./timeline { count, printable }
 
@@ -24,10 +24,11 @@ pub data Digest {
 }
 
 pub fn of(surveyed: Survey, since: Date?) -> Digest {
+  newest = surveyed.snapshots.size - 1
   Digest {
     alterations: alterations(surveyed.datasets, surveyed.start_of(since)),
     outages: outages(surveyed.snapshots, since),
-    unsettled: surveyed.datasets.filter_map(unsettled_event),
+    unsettled: surveyed.datasets.filter_map(dataset => unsettled_event(dataset, newest)),
   }
 }
 
@@ -66,8 +67,11 @@ fn alterations(datasets: [History], start: Int) -> List<Event> {
   found.sorted_by(event => event.at)
 }
 
-fn unsettled_event(dataset: History) -> Event? {
+fn unsettled_event(dataset: History, newest: Position) -> Event? {
   last = try dataset.events.last()
+
+  // Coming back unchanged isn't an event, so even the last one may be over.
+  if last.through < newest { return none }
   is_cut_short = last.what is :changed(revision) and revision.change is :cut_short
   if is_cut_short or last.what is :missing | :unreadable { last } else { none }
 }
