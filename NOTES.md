@@ -1,15 +1,11 @@
 # Notes
 
 ## Open questions
-- **How does a snapshot show that it's complete?** The spec doesn't say, and a collector that died
-  halfway leaves a folder that looks just like a day of removals. So a snapshot has to hold a marker
-  file, `.complete`, before anything is called removed. `--marker` names another file, and
-  `--assume-complete` is for archives that have none. If the volunteers' collector keeps a manifest
-  of what it tried to fetch, that would be better evidence.
-- **Is a change that's both an addition and a return one or the other?** Rows that were withdrawn
-  and then put back are called a return, since that says more.
-- **Is it an addition if the new bytes lengthen the last row,** as from `a,1` to `a,10`? By the
-  spec's rule it is, so it's called one. But it changes a published figure, so the digest lists it.
+- **Should an unreadable name be "not yet accounted for" if no current dataset has it?** That's a
+  file that has never been read, or one at the path of a dataset that was removed. Neither has an
+  event to show, and a removal accounts for a dataset, so neither is listed until a copy has been
+  read. The snapshot is still a failed collection, standard error names the file, and the exit code
+  is 1.
 
 ## Rules that must always hold
 1. A change is called an addition only when the old bytes are an exact prefix of the new.
@@ -24,6 +20,11 @@
    `--since`.
 
 ## Other rules
+- A marker shows that a snapshot is finished, since a collector that died halfway leaves a folder
+  that looks just like a day of removals.
+- Rows that were withdrawn and then put back are a return, and not an addition.
+- Lengthening the last row, as from `a,1` to `a,10`, is an addition. It changes a published figure,
+  so the digest lists it.
 - Anything in the archive whose name doesn't start with a date is ignored, and so is a dated file.
 - A snapshot whose name ends in `.partial`, `.incomplete`, `.failed` or `.tmp` is never finished, even
   with a marker or `--assume-complete`. It comes before the one that has the plain name.
