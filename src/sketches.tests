@@ -2,7 +2,8 @@
 //
 // A sketch is words with spaces between them. `a=1;2;` is the file a, with a line break for each
 // semicolon. `b<a` is a hard link to the day before's a, and `a!` is a file that can't be read. A
-// day has its marker unless it has the word `?`.
+// day has its marker unless it has the word `?`. Days are named from 2027-01-01 on, unless a word
+// such as `@2027-02-03.partial` gives the name.
 import file_details
 import io
 import ./archive
@@ -11,26 +12,32 @@ import ./stints { Tracker }
 
 pub const by_marker = Completion { marker: ".complete" }
 
-fn day_name(position: Int) -> Text { "2027-01-{(position + 1).zero_pad(2)}" }
+fn day_name(days: [Text], position: Int) -> Text {
+  if days[position].words().first_where(word => word.starts_with("@")) is some(word) {
+    return word[1..]
+  }
+
+  "2027-01-{(position + 1).zero_pad(2)}"
+}
 
 pub fn build(days: [Text]) {
   io.remove_tree("archive")
   top = io.Folder.open_or_create("archive")
   for position, sketch in days {
-    top.make_folders(day_name(position), durable: false)
-    if not sketch.words().has("?") { add_file(top, position, ".complete=") }
+    top.make_folders(day_name(days, position), durable: false)
+    if not sketch.words().has("?") { add_file(top, days, position, ".complete=") }
     for word in sketch.words() {
-      if word != "?" { add_file(top, position, word) }
+      if word != "?" and not word.starts_with("@") { add_file(top, days, position, word) }
     }
   }
 }
 
-fn add_file(top: io.Folder, position: Int, word: Str) {
+fn add_file(top: io.Folder, days: [Text], position: Int, word: Str) {
   at = word.find_in(ascii_set("=<!")) else panic("{word} isn't a sketch of a file")
-  (path, rest) = ("{day_name(position)}/{word[..at]}", word[at + 1..])
+  (path, rest) = ("{day_name(days, position)}/{word[..at]}", word[at + 1..])
   top.make_folders(path.cut_last('/').0, durable: false)
   match word[at] {
-    '<' => file_details.make_hard_link_in(top, "{day_name(position - 1)}/{rest}", path)
+    '<' => file_details.make_hard_link_in(top, "{day_name(days, position - 1)}/{rest}", path)
     '!' => top.save(path, "", mode: 0o200, durable: false)
     else => top.save(path, rest.replace(";", "\n"), durable: false)
   }

@@ -2,70 +2,10 @@
 import io
 import system { FakeDisk }
 import ./digest
+import ./samples { Days, Name, PlainDay, plain_days }
 import ./sketches
 
 with Fs, Disk, FileInfo, FileControl = FakeDisk.new()
-
-// There are few bodies, and some start others, so that every kind of change is common.
-table Body | text: Str {
-  empty    | ""
-  broken   | "h;1"
-  one_row  | "h;1;"
-  two_rows | "h;1;2;"
-  altered  | "h;9;2;3;"
-}
-
-// A file that's `kept` is a hard link to the day before's, if that has one.
-type Slot = kept | absent | unreadable | fresh(Body)
-data Day { slots: [Slot; 3], is_unmarked: Bool }
-type Days = List<Day> where 1 <= it.size <= 9
-
-const names: List<Text> = ["a", "b", "sub/a"]
-
-data PlainDay {
-  sketch: Text,
-  files: Map<Text, Text> = Map(),
-  is_marked: Bool,
-  unreadable: List<Text> = [],
-}
-
-fn PlainDay.shows_absence(self) -> Bool {
-  @is_marked and @unreadable.is_empty() and not @files.is_empty()
-}
-
-// Unless `may_rename`, no two paths ever have the same rows.
-fn plain_days(days: [Day], may_rename: Bool) -> List<PlainDay> {
-  var built = List<PlainDay>()
-  for day in days {
-    var plain = PlainDay {
-      sketch: if day.is_unmarked { "?" } else { "" },
-      is_marked: not day.is_unmarked,
-    }
-
-    for at, name in names {
-      match day.slots[at] {
-        :absent => {}
-        :unreadable => {
-          plain.sketch.add(" {name}!")
-          plain.unreadable.push(name)
-        }
-        :kept => if built.last()?.files.get(name) is some(text) {
-          plain.sketch.add(" {name}<{name}")
-          plain.files[name] = text
-        }
-        :fresh(body) => {
-          text = body.text.replace("h", if may_rename { "h" } else { "{at}" })
-          plain.sketch.add(" {name}={text}")
-          plain.files[name] = text.replace(";", "\n")
-        }
-      }
-    }
-
-    built.push(plain)
-  }
-
-  built
-}
 
 fn survey_archive() -> Survey { run(archive.open("archive"), sketches.by_marker, []) }
 
@@ -85,7 +25,7 @@ fn plain_history(days: [PlainDay], name: Str) -> List<Text> {
     if is_removed { events.push("{at} reappeared") }
     is_removed = false
     if seen.last() is some(current) {
-      if text == current or (current.starts_with(text) and not day.is_marked) { continue }
+      if text == current or (current.starts_with(text) and not day.is_finished) { continue }
       kind = if seen.has(text) {
         "returned"
       } else if text.starts_with(current) {
@@ -109,11 +49,11 @@ test "without renames, each history matches a plain model" (days: Days) {
   plain = plain_days(days, may_rename: false)
   sketches.build(plain.map(day => day.sketch))
   surveyed = survey_archive()
-  for name in names {
+  for path in Name.all.map(name => name.path) {
     events =
-      surveyed.datasets.filter(dataset => dataset.path == name).flat_map(dataset => dataset.events)
+      surveyed.datasets.filter(dataset => dataset.path == path).flat_map(dataset => dataset.events)
     told = events.filter(event => event.what.label() is not "missing" | "unreadable" | "cut short")
-    expect told.map(event => "{event.at} {event.what.label()}") == plain_history(plain, name)
+    expect told.map(event => "{event.at} {event.what.label()}") == plain_history(plain, path)
   }
 }
 
@@ -143,7 +83,7 @@ fn replay(dataset: History, days: [PlainDay]) -> List<Text> {
             :added(_) => expect text.starts_with(current)
             :rewritten(_) => expect not text.starts_with(current)
             :returned => expect days[revision.later.first_seen].files.values().has(text)
-            :cut_short => expect current.starts_with(text) and not day.is_marked
+            :cut_short => expect current.starts_with(text) and not day.is_finished
           }
 
           if revision.change is :cut_short { is_in_doubt = true } else { current = text }
@@ -213,7 +153,7 @@ test "a dataset is unaccounted for exactly when it's neither removed nor whole i
   sketches.build(plain.map(day => day.sketch))
   surveyed = survey_archive()
   expected = surveyed.datasets.filter_map(dataset => plain_doubt(dataset, plain))
-  for since in [none, Date.of(2027, 1, 3), Date.of(9999, 12, 31)] {
+  for since in [none, samples.date_of(2), Date.of(9999, 12, 31)] {
     listed = digest.of(surveyed, since).unsettled
     expect listed.map(event => "{event.at}-{event.through} {event.what.label()} {event.path}")
       == expected

@@ -1,0 +1,107 @@
+// Generates small archives, and describes each in plain text for the models to work on.
+import time { Date }
+
+// There are few bodies, and some start others, so that every kind of change is common.
+pub table Body | text: Str {
+  empty        | ""
+  heading      | "h;"
+  broken       | "h;1"
+  one_row      | "h;1;"
+  longer_row   | "h;10;"
+  two_rows     | "h;1;2;"
+  altered      | "h;9;2;3;"
+}
+
+// These are in order of path. Two have the same file name.
+pub table Name | path: Str {
+  a            | "a"
+  b            | "b"
+  c            | "c"
+  sub_b        | "sub/b"
+}
+
+// A file that's `kept` or `linked` is a hard link to the snapshot before, if that has the name.
+pub type Slot = kept | linked(Name) | absent | unreadable | fresh(Body)
+
+// A snapshot that's partial is named so, and is tried again on the same day unless `follows_gap`.
+pub data Mishap { is_unmarked: Bool = false, is_partial: Bool = false, follows_gap: Bool = false }
+
+// On a day with no mishap, an `unreadable` slot is absent. So complete snapshots are common too.
+pub data Day { slots: [Slot; 4], mishap: Mishap? }
+pub type Days = List<Day> where 1 <= it.size <= 9
+
+pub data PlainDay {
+  name: Text,
+  date: Date,
+  is_partial: Bool,
+  is_finished: Bool,
+  sketch: Text,
+  files: Map<Text, Text> = Map(),
+  inodes: Map<Text, Text> = Map(),  // Each is the place where the file was first written.
+  unreadable: List<Text> = [],
+}
+
+pub fn PlainDay.shows_absence(self) -> Bool {
+  @is_finished and @unreadable.is_empty() and not @files.is_empty()
+}
+
+// Unless `may_rename`, no two paths ever have the same rows or the same inode.
+pub fn plain_days(days: [Day], may_rename: Bool) -> List<PlainDay> {
+  var built = List<PlainDay>()
+  for day in days {
+    var plain = day_after(built.last(), day.mishap else Mishap {})
+    for at, name in Name.all {
+      path = name.path
+      match day.slots[at] {
+        :absent => {}
+        :unreadable => if day.mishap is not none {
+          plain.sketch.add(" {path}!")
+          plain.unreadable.push(path)
+        }
+        :kept => plain.link(path, built.last(), path)
+        :linked(other) => plain.link(path, built.last(), if may_rename { other.path } else { path })
+        :fresh(body) => {
+          text = body.text.replace("h", if may_rename { "h" } else { "{at}" })
+          plain.sketch.add(" {path}={text}")
+          plain.files[path] = text.replace(";", "\n")
+          plain.inodes[path] = "{plain.name}/{path}"
+        }
+      }
+    }
+
+    built.push(plain)
+  }
+
+  built
+}
+
+// The archives start just before a month ends.
+pub fn date_of(day_number: Int) -> Date {
+  Date { year: 2027, month: 1, day: 29 }.plus_days(day_number) else panic("it's a few days on")
+}
+
+fn day_after(previous: read PlainDay?, mishap: Mishap) -> PlainDay {
+  Mishap { is_unmarked, is_partial, follows_gap } = mishap
+  var date = date_of(0)
+  if previous is some(earlier) {
+    step = if follows_gap { 3 } else if earlier.is_partial and not is_partial { 0 } else { 1 }
+    date = earlier.date.plus_days(step) else panic("it's a few days on")
+  }
+
+  name = if is_partial { "{date}.partial" } else { "{date}" }
+  PlainDay {
+    name,
+    date,
+    is_partial,
+    is_finished: not is_unmarked and not is_partial,
+    sketch: if is_unmarked { "@{name} ?" } else { "@{name}" },
+  }
+}
+
+fn PlainDay.link(edit self, path: Str, previous: read PlainDay?, from: Str) {
+  earlier = previous else return
+  text = earlier.files.get(from) else return
+  @sketch.add(" {path}<{from}")
+  @files[path] = text
+  @inodes[path] = earlier.inodes[from]
+}
