@@ -1,4 +1,6 @@
 import system { FakeDisk }
+import ./model
+import ./samples { Days }
 import ./sketches
 
 with Fs, Disk, FileInfo, FileControl = FakeDisk.new()
@@ -17,6 +19,16 @@ test "a rename is followed by its hard link or by its contents" {
 test "among identical files, a link decides, then the file's name, and then the order" {
   expect datasets(["a=1 b=1 old/c=1 p=1 q=1", "e<b f<a g=1 h=1 new/c=1"])
     == ["a f", "b e", "old/c new/c", "p g", "q h"]
+}
+
+test "a link is traced to the latest of a path's fresh copies" {
+  for mark in ["", "? "] {
+    expect datasets(["a=0 b=0", "{mark}a=1 b=1", "{mark}a=1 b=1", "c<b d<a"]) == ["a d", "b c"]
+  }
+}
+
+test "a path is continued once, though its whole copy and its broken one both turn up" {
+  expect datasets(["a=12", "? a=1", "b=12 c=1"]) == ["a b", "c"]
 }
 
 test "a path that stays is the same dataset, wherever its old contents go" {
@@ -63,4 +75,13 @@ test "a table that's renamed and grows on one day is followed, by its longest ma
 test "sharing a heading, or the rows of a table that was removed earlier, isn't a rename" {
   expect datasets(["a=h; b=h;1;", "c=h;2;"]) == ["a", "b", "c"]
   expect datasets(["a=h;1;", "z=", "b=h;1;2;"]) == ["a", "z", "b"]
+}
+
+test "each new path continues the one that a plain model chooses" (days: Days) {
+  plain = samples.plain_days(days, may_rename: true)
+  tracker = sketches.track(plain.map(day => day.sketch))
+  stints = tracker.stints
+  chains = trace_datasets(stints, tracker.snapshots, archive.open("archive"))
+  expect chains.map(chain => chain.map(index => "{stints[index].path}@{stints[index].start()}"))
+    == model.datasets(plain).map(lives => lives.map(life => "{life.path}@{life.first}"))
 }
