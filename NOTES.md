@@ -43,7 +43,8 @@
   and then by path. Among new paths with the same kind of match, the oldest chooses first, and then
   they go by path.
 - Since a copy in an unfinished snapshot may be broken, a path is also recognized by its nearest copy
-  that a finished snapshot holds.
+  that a finished snapshot holds. If a new path's finished copy doesn't start with its first one, it
+  counts only after all renames have been tried without it.
 - After a removal, a dataset reappears by its last path, or else by its last contents.
 - A file that's renamed and rewritten at once can't be recognized. It's a removal and a new dataset.
 - A rename seen only in incomplete snapshots is withdrawn if the old path turns up in a later one,

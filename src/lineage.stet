@@ -36,18 +36,39 @@ fn file_name(path: Str) -> Str { path.cut_last('/').1 else path }
 
 // Where a stint's path arrives or departs, and the copies to recognize it by. Those are the one
 // that's nearest to that end and, since it may be a broken download, the nearest that's known to be
-// whole. An arrival's `beginnings` are the departed contents that it starts with, longest first.
-data End { stint: Size, at: Position, sightings: List<Sighting>, beginnings: List<Content> = [] }
+// whole.
+data End {
+  stint: Size,
+  at: Position,
+  sightings: List<Sighting>,
+
+  // Whether an arrival's whole copy replaced its first one, and didn't just complete it.
+  is_replaced: Bool = false,
+
+  // For each copy of an arrival, the departed contents that it starts with, longest first.
+  beginnings: List<List<Content>> = [],
+}
 
 fn is_whole(span: Span, snapshots: [Snapshot]) -> Bool {
   span.state is :held(_) and snapshots[span.from].is_finished()
 }
 
-fn arrival_of(index: Size, stint: Stint, snapshots: [Snapshot]) -> End {
+fn arrival_of(index: Size, stint: Stint, snapshots: [Snapshot], archive: Archive) -> End {
   var sightings: List<Sighting> = [stint.first_sighting()]
   whole = stint.spans.first_where(span => is_whole(span, snapshots))
   if whole?.first_sighting(stint.path) is some(sighting) { sightings.push_unique(sighting) }
-  End { stint: index, at: stint.start(), sightings }
+
+  // Nothing has departed before the first snapshot, so that one's files aren't read for this.
+  is_replaced = stint.start() > 0
+    and sightings is [first, later]
+    and not is_start_of(first, later, snapshots, archive)
+  End { stint: index, at: stint.start(), sightings, is_replaced }
+}
+
+fn is_start_of(part: Sighting, whole: Sighting, snapshots: [Snapshot], archive: Archive) -> Bool {
+  if part.content.size >= whole.content.size { return part.content == whole.content }
+  comparison = archive.compare(part.location(snapshots), whole.location(snapshots))
+  comparison.overlap.size == part.content.size
 }
 
 fn departure_of(index: Size, stint: Stint, snapshots: [Snapshot]) -> End {
@@ -76,7 +97,7 @@ pub fn trace_datasets(
 ) -> List<List<Size>> {
   var joiner = Joiner {}
   for index, stint in stints {
-    joiner.arrivals.push(arrival_of(index, stint, snapshots))
+    joiner.arrivals.push(arrival_of(index, stint, snapshots, archive))
     joiner.departures.push(departure_of(index, stint, snapshots))
   }
 
@@ -85,11 +106,15 @@ pub fn trace_datasets(
   joiner.departures.reverse()
   joiner.departures.sort_by_int(end => end.at)
 
-  for rule in Rule.all {
+  // A replacement says less about where a path came from than the copy that it arrived with. So it
+  // counts only once every rename has been tried without it.
+  for rule in Rule.all.filter(rule => not rule.crosses_removal) {
     // This reads files, so it waits until the cheaper rules have joined all that they can.
     if rule == :grown_copy { joiner.find_beginnings(stints, snapshots, archive) }
-    joiner.apply(rule, stints)
+    joiner.apply(rule, stints, counts_replacements: false)
   }
+
+  for rule in Rule.all { joiner.apply(rule, stints, counts_replacements: true) }
 
   joiner.arrivals.map(end => joiner.chain_from(end.stint))
 }
@@ -98,7 +123,7 @@ pub fn trace_datasets(
 const min_lines_to_recognize = 2
 
 fn Joiner.find_beginnings(edit self, stints: [Stint], snapshots: [Snapshot], archive: Archive) {
-  var found = List<List<Content>>()
+  var found = List<List<List<Content>>>()
   for arrivals in @arrivals.chunks_by(end => end.at) {
     candidates = @contents_in_transit(arrivals[0].at, stints)
     found.append(cores.map(arrivals, end => end.beginnings_among(candidates, snapshots, archive)))
@@ -126,15 +151,15 @@ fn End.beginnings_among(
   candidates: [Content],
   snapshots: [Snapshot],
   archive: Archive,
-) -> List<Content> {
+) -> List<List<Content>> {
   if candidates.is_empty() { return [] }
-  @sightings.flat_map(sighting => {
+  @sightings.map(sighting => {
     archive.beginnings_among(sighting.location(snapshots), candidates).reversed()
   })
 }
 
 // Joins each arrival to the latest departure before it that gives the same clue.
-fn Joiner.apply(edit self, rule: Rule, stints: [Stint]) {
+fn Joiner.apply(edit self, rule: Rule, stints: [Stint], counts_replacements: Bool) {
   var waiting = Map<Clue, List<Size>>(), departed = 0, unjoined = List<End>()
   for arrival in replace(edit @arrivals, []) {
     while @departures.get(departed) is some(departure) and departure.at < arrival.at {
@@ -142,7 +167,7 @@ fn Joiner.apply(edit self, rule: Rule, stints: [Stint]) {
       departed += 1
     }
 
-    found = pop_match(edit waiting, arrival.clues(rule), earlier => {
+    found = pop_match(edit waiting, arrival.clues(rule, counts_replacements), earlier => {
       not @successors.has(earlier)
         and (rule.crosses_removal or not stints[earlier].is_gone_before(arrival.at))
     })
@@ -158,10 +183,12 @@ fn Joiner.apply(edit self, rule: Rule, stints: [Stint]) {
   @departures.retain(end => not @successors.has(end.stint))
 }
 
-fn End.clues(self, rule: Rule) -> List<Clue> {
-  clues = @sightings.filter_map(sighting => rule.clue(sighting))
+fn End.clues(self, rule: Rule, counts_replacements: Bool = true) -> List<Clue> {
+  copies = if @is_replaced and not counts_replacements { 1 } else { @sightings.size }
+  clues = @sightings[..copies].filter_map(sighting => rule.clue(sighting))
   if rule == :grown_copy {
-    clues + @beginnings.map(content => Clue.content(content))
+    clues
+      + @beginnings.first_items(copies).flat_map(starts => starts.map(start => Clue.content(start)))
   } else {
     clues
   }

@@ -55,6 +55,20 @@ test "a rename is followed past a broken download on each side" {
   expect datasets(["a=123", "? a=1", "? b=12", "b=123"]) == ["a b"]
 }
 
+test "a later return to old contents doesn't outweigh the contents that a path arrived with" {
+  expect datasets(["a=h;1;", "? b=h;1;2;", "? c=h;1;2;3;", "c=h;1;"]) == ["a b c"]
+  expect datasets(["a=h;1234;", "? b=h;1234;5;", "? b=h;6;", "? c=h;6;7;", "c=h;1234;"])
+    == ["a b c"]
+}
+
+test "a whole copy that completes the first one counts as much as it does" {
+  expect datasets(["a=h;1;2;3; b=h;1;", "? c=h;1;2", "c=h;1;2;3;"]) == ["a c", "b"]
+}
+
+test "a rename is followed past a first copy that matches nothing" {
+  expect datasets(["a=1", "? b=error", "b=1", "a=2 b<b"]) == ["a b", "a"]
+}
+
 test "a removed dataset comes back by its path, or else by its contents" {
   expect datasets(["a=1 b=2 z=0", "z<z", "a=3 c=1 d=2 z<z"]) == ["a a", "b d", "z", "c"]
 }

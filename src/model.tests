@@ -39,10 +39,13 @@ fn Life.file_on(self, day: PlainDay) -> File {
   File { path: @path, text: day.files[@path], inode: day.inodes[@path] }
 }
 
-// The first copy, and the first that a finished snapshot holds.
-fn Life.first_files(self, days: [PlainDay]) -> List<File> {
-  whole = @days_where(days, day => day.files.has(@path) and day.is_finished)
-  [@file_on(days[@first])] + whole.first_items(1).map(at => @file_on(days[at]))
+// The first copy, and the first that a finished snapshot holds. Until the `last_resort`, that has
+// to start with the first.
+fn Life.first_files(self, days: [PlainDay], last_resort: Bool) -> List<File> {
+  first = @file_on(days[@first])
+  finished = @days_where(days, day => day.files.has(@path) and day.is_finished)
+  whole = finished.first_items(1).map(at => @file_on(days[at]))
+  [first] + whole.filter(file => last_resort or file.text.starts_with(first.text))
 }
 
 // The last copy, and the last that a finished snapshot holds or that's unchanged since one did.
@@ -72,13 +75,19 @@ fn Evidence.relates(self, before: File, after: File) -> Bool {
 }
 
 // Of the lives that `later` could continue on this evidence, returns the one that it does.
-fn Evidence.choose(self, later: Life, others: [Life], days: [PlainDay]) -> Life? {
+fn Evidence.choose(
+  self,
+  later: Life,
+  others: [Life],
+  days: [PlainDay],
+  last_resort: Bool,
+) -> Life? {
   departed = others.filter(life => {
     life.last_seen(days) < later.first
       and (life.end >= later.first or self is :last_path | :last_contents)
   })
 
-  for after in later.first_files(days) {
+  for after in later.first_files(days, last_resort) {
     var matches = List<(Int, Life)>()
     for life in departed {
       for before in life.last_files(days).filter(before => @relates(before, after)) {
@@ -100,11 +109,15 @@ fn Evidence.choose(self, later: Life, others: [Life], days: [PlainDay]) -> Life?
 pub fn datasets(days: [PlainDay]) -> List<List<Life>> {
   all = lives(days)
   var next = Map<Life, Life>()
-  for evidence in Evidence.all {
+  of_renames = [Evidence.link, :name_and_contents, :contents, :beginning]
+  for (evidence, last_resort) in of_renames.map(one => (one, false))
+      + Evidence.all.map(one => (one, true)) {
     for later in all {
       if next.values().has(later) { continue }
       unclaimed = all.filter(life => not next.has(life))
-      if evidence.choose(later, unclaimed, days) is some(earlier) { next[earlier] = later }
+      if evidence.choose(later, unclaimed, days, last_resort) is some(earlier) {
+        next[earlier] = later
+      }
     }
   }
 
