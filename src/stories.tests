@@ -1,0 +1,113 @@
+// Plays the part of a publisher, who knows which table each file really is, and expects the survey
+// to tell that story. Unlike model.tests, this knows nothing of the rules for matching files.
+import system { FakeDisk }
+import ./archive
+import ./sketches
+import ./survey
+
+with Fs, Disk, FileInfo, FileControl = FakeDisk.new()
+
+type Edit =
+  | leave
+  | copy_afresh
+  | append
+  | rewrite
+  | restore_first_version
+  | withdraw
+  | move(Destination, Method)
+
+type Destination = new_name | new_folder
+type Method = by_link | by_copy | with_a_new_row
+
+// On a day that fails, the collector fetches only some tables. The others wait to be edited, so no
+// table is renamed and rewritten between two copies, which NOTES.md says can't be recognized.
+data Day { edits: [Edit; 3], fetched_before_failing: [Bool; 3]? }
+type Story = List<Day> where it.size <= 12
+
+// No two tables share a heading or a name.
+type Table {
+  heading: Text,
+  path: Text,
+  rows: Text = "0;",
+  last_collected: Int = 0,
+  is_withdrawn: Bool = false,
+  is_known_gone: Bool = false,
+  events: List<Text>,
+}
+
+fn Table.new(name: Str) -> Table {
+  Table { heading: "{name};", path: name, events: ["0 first seen {name}"] }
+}
+
+fn Table.tell(edit self, day: Int, label: Str) { @events.push("{day} {label} {@path}") }
+
+fn Table.fresh_copy(self) -> Text { "{@path}={@heading}{@rows}" }
+
+// Makes the edit, and returns the sketch of the table's file, which is empty if there's none.
+fn Table.publish(edit self, change: Edit, day: Int, is_complete: Bool) -> Text {
+  if change == :withdraw or (change == :leave and @is_withdrawn) {
+    if is_complete and not @is_known_gone { @tell(day, "removed") }
+    (@is_withdrawn, @is_known_gone) = (true, @is_known_gone or is_complete)
+    return ""
+  }
+
+  (old_path, was_gone, can_link) = (@path, @is_known_gone, @last_collected == day - 1)
+  (@is_withdrawn, @is_known_gone, @last_collected) = (false, false, day)
+  if change is :move(destination, _) {
+    file_name = old_path.cut_last('/').1 else old_path
+    @path = if destination == :new_name { "{file_name}{day}" } else { "{day}/{file_name}" }
+  }
+
+  if was_gone { @tell(day, "reappeared") }
+  if @path != old_path { @tell(day, "renamed") }
+  match change {
+    :leave | :move(_, :by_link) if can_link => return "{@path}<{old_path}"
+
+    // After a removal, only the last path or the last contents identify a table.
+    :move(_, :with_a_new_row) if was_gone => {}
+    :append | :move(_, :with_a_new_row) => {
+      @rows.add("{day};")
+      @tell(day, "added")
+    }
+    :rewrite => {
+      @rows = "{day};"
+      @tell(day, "rewritten")
+    }
+
+    // In a failed collection, this could look just like a broken download.
+    :restore_first_version if is_complete and @rows != "0;" => {
+      @rows = "0;"
+      @tell(day, "returned")
+    }
+    else => {}
+  }
+
+  @fresh_copy()
+}
+
+test "each table keeps its whole history, however it's moved, missed or withdrawn" (story: Story) {
+  var tables = ["a", "b", "c"].map(name => Table.new(name))
+
+  // The index keeps every snapshot from being empty.
+  var days: List<Text> = ["index= " + tables.map(one => one.fresh_copy()).join(" ")]
+  for day in story {
+    is_complete = day.fetched_before_failing is none
+    var sketch = if is_complete { "index=" } else { "? index=" }
+    for at, change in day.edits {
+      if day.fetched_before_failing is some(fetched) and not fetched[at] { continue }
+      sketch.add(" " + tables[at].publish(change, days.size, is_complete))
+    }
+
+    days.push(sketch)
+  }
+
+  sketches.build(days)
+  surveyed = survey.run(archive.open("archive"), sketches.by_marker, [])
+  told = surveyed.datasets.filter(dataset => dataset.path != "index").map(dataset => {
+    dataset.events
+      .filter(event => event.what is not :missing)
+      .map(event => "{event.at} {event.what.label()} {event.path}")
+  })
+
+  expect told.sorted() == tables.map(one => one.events).sorted()
+}
