@@ -1,6 +1,8 @@
 // These tests run the real main on a simulated machine. sketches.tests explains the archives.
 import json
 import server/scenarios { CommandResult, main_host, run_command, write_file }
+import ./model
+import ./samples { Days }
 import ./sketches
 
 fn with_archive(days: [Text], scene: fn()) {
@@ -273,5 +275,23 @@ test "a wrong command line or archive gives no report" with scenarios {
 
     refused = run_command("timeline archive --marker ../done")
     expect refused.exit_code == 2 and refused.stderr.contains("must be a file's name")
+  })
+}
+
+// Counts days from the first snapshot, so it can be before, inside or after the archive.
+type Offset = Int where -1 <= it <= 14
+
+fn since_option(since: Date?) -> Text {
+  if since is some(date) { " --since {date}" } else { "" }
+}
+
+test "the timeline of a generated archive is what a plain model prints" (days: Days, offset: Offset)
+    with scenarios {
+  plain = samples.plain_days(days, may_rename: true)
+  with_archive(plain.map(day => day.sketch), () => {
+    for since in [none, samples.date_of(offset)] {
+      expect run_command("timeline archive{since_option(since)}").stdout
+        == model.timeline_text(plain, since)
+    }
   })
 }

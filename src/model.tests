@@ -1,5 +1,6 @@
 // A slow, plain model of the survey, written from SPEC.md, README.md and NOTES.md. It works on the
 // text of whole days, and shares no code with the program.
+import time { Date }
 import ./samples { Name, PlainDay }
 
 // A path, from the day on which it's first read until the day, if any, that shows it to be gone.
@@ -126,4 +127,143 @@ pub fn datasets(days: [PlainDay]) -> List<List<Life>> {
     while next.get(chain[chain.size - 1]) is some(life) { chain.push(life) }
     chain
   })
+}
+
+// `details` is what the reports print after the label and the path.
+data Line {
+  at: Int,
+  through: Int,
+  path: Text,
+  label: Text,
+  details: Text,
+  lengthens_last_line: Bool = false,
+}
+
+fn Line.text(self, days: [PlainDay], shows_path: Bool) -> Text {
+  path = if shows_path { "{@path}  " } else { "" }
+  extent = if @through == @at { "" } else { " (through {days[@through].name})" }
+  "  {days[@at].name}  {@label.pad_end(10)}  {path}{@details}{extent}\n"
+}
+
+// `versions` has each text with the name of the day that first held it, and `whole` has the texts
+// that a finished snapshot has held.
+type Teller {
+  lines: List<Line> = [],
+  versions: List<(Text, Text)> = [],
+  whole: List<Text> = [],
+  current: Text = "",
+  last_copy: Text = "",
+}
+
+// Goes through a dataset's days one at a time.
+fn timeline(dataset: [Life], days: [PlainDay]) -> List<Line> {
+  var teller = Teller {}, life = dataset[0]
+  for at in life.first..days.size {
+    if dataset[1..].first_where(next => next.first == at) is some(next) {
+      if life.end < at { teller.say(at, next.path, "reappeared", "at {next.path}") }
+      if life.path != next.path {
+        teller.say(at, next.path, "renamed", "from {life.path} to {next.path}")
+      }
+
+      life = next
+    }
+
+    if at < life.end { teller.look(days, at, life.path) }
+    if at == life.end {
+      teller.say(at, life.path, "removed", "the last copy is {teller.last_copy}")
+    }
+  }
+
+  teller.lines
+}
+
+fn Teller.say(edit self, at: Int, path: Str, label: Str, details: Str) {
+  @lines.push(Line { at, through: at, path, label, details })
+}
+
+// A doubt goes on for as long as the path is in just the same state.
+fn Teller.doubt(edit self, days: [PlainDay], at: Int, path: Str, label: Str, details: Str) {
+  edit last = @lines[@lines.size - 1]
+  is_same_file = days[at].files.get(path) == days[at - 1].files.get(path)
+  if last.label == label and last.through == at - 1 and is_same_file {
+    last.through = at
+  } else {
+    @say(at, path, label, details)
+  }
+}
+
+fn Teller.look(edit self, days: [PlainDay], at: Int, path: Str) {
+  day = days[at]
+  if day.unreadable.has(path) {
+    return @doubt(days, at, path, "unreadable", "its contents are unknown")
+  }
+
+  text =
+    day.files.get(path) else return @doubt(days, at, path, "missing", "the snapshot is incomplete")
+
+  if @versions.is_empty() {
+    @say(at, path, "first seen", "v1: {size_of(text)}")
+  } else if text != @current {
+    if @current.starts_with(text) and not day.is_finished {
+      details = "the snapshot is unfinished, and has just the start of v{@number_of(@current)}"
+      return @doubt(days, at, path, "cut short", details)
+    }
+
+    @say_change(at, path, text)
+  }
+
+  if @number_of(text) > @versions.size { @versions.push((text, day.name)) }
+  if day.is_finished { @whole.push(text) }
+  (@current, @last_copy) = (text, "{day.name}/{path}")
+}
+
+// A text that's new gets the next number.
+fn Teller.number_of(self, text: Str) -> Int {
+  1 + (@versions.find_where(version => version.0 == text) else @versions.size)
+}
+
+fn Teller.say_change(edit self, at: Int, path: Str, text: Str) {
+  number = @number_of(text)
+  if @versions.get(number - 1) is some((_, day)) {
+    @say(at, path, "returned", "to v{number} of {day}, in place of {@last_copy}")
+  } else if text.strip_prefix(@current) is some(rest) {
+    new_lines = text.lines().size - @current.lines().size
+    var details = "v{number}: +{counted(new_lines, "line")}, +{counted(rest.size, "byte")}"
+    is_mid_line = @current != "" and not @current.ends_with("\n") and not rest.starts_with("\n")
+    lengthens_last_line = is_mid_line and @whole.has(@current)
+    if lengthens_last_line { details.add(", lengthening the last line of {@last_copy}") }
+    @lines.push(Line { at, through: at, path, label: "added", details, lengthens_last_line })
+  } else {
+    var shared = 0
+    while text.get(shared) == @current.get(shared) { shared += 1 }
+    line = 1 + text[..shared].count("\n")
+    details = "v{number}: {size_of(text)}; differs from {@last_copy} at line {line}"
+    @say(at, path, "rewritten", details)
+  }
+}
+
+fn size_of(text: Str) -> Text {
+  "{counted(text.lines().size, "line")}, {counted(text.size, "byte")}"
+}
+
+fn counted(number: Int, noun: Str) -> Text { number.with_noun(noun, "{noun}s") }
+
+// Each dataset's latest name and its timeline, in order of name.
+fn timelines(days: [PlainDay]) -> List<(Text, List<Line>)> {
+  datasets(days)
+    .map(lives => (lives[lives.size - 1].path, timeline(lives, days)))
+    .sorted_by(named => named.0[..])
+}
+
+fn is_since(date: Date, since: Date?) -> Bool { date >= (since else date) }
+
+pub fn timeline_text(days: [PlainDay], since: Date?) -> Text {
+  var paragraphs = List<Text>()
+  for (path, lines) in timelines(days) {
+    recent = lines.filter(line => is_since(days[line.through].date, since))
+    if recent.is_empty() { continue }
+    paragraphs.push("{path}\n" + recent.map(line => line.text(days, shows_path: false)).join(""))
+  }
+
+  paragraphs.join("\n")
 }
