@@ -295,3 +295,36 @@ test "the timeline of a generated archive is what a plain model prints" (days: D
     }
   })
 }
+
+// Returns some fields of each record in one section of the digest's JSON.
+fn fields_in(exported: json.Doc, section: Str, names: [Text]) -> List<Text> {
+  exported.at(section)
+    .items()
+    .map(record => names.map(name => "{record.at(name).text()}").join(" "))
+}
+
+fn expect_events(exported: json.Doc, section: Str, lines: [model.Line], days: [samples.PlainDay]) {
+  expect fields_in(exported, section, ["snapshot", "through", "path", "event"])
+    == lines.map(line => {
+      "{days[line.at].name} {days[line.through].name} {line.path} {line.label.replace(" ", "_")}"
+    })
+}
+
+test "the digest of a generated archive is what a plain model prints" (days: Days, offset: Offset)
+    with scenarios {
+  plain = samples.plain_days(days, may_rename: true)
+  with_archive(plain.map(day => day.sketch), () => {
+    for since in [none, samples.date_of(offset)] {
+      expected = model.digest(plain, since)
+      ran = run_command("digest archive{since_option(since)}")
+      expect ran.stdout == expected.text(plain)
+      expect ran.exit_code == if plain.all(day => day.unreadable.is_empty()) { 0 } else { 1 }
+
+      exported = json.parse(run_command("digest archive --json{since_option(since)}").stdout)
+      expect_events(exported, "altered_history", expected.altered, plain)
+      expect_events(exported, "not_accounted_for", expected.unaccounted, plain)
+      expect fields_in(exported, "failed_collections", ["from", "through", "fault"])
+        == expected.failed.map(run => "{run.from} {run.through} {run.fault}")
+    }
+  })
+}

@@ -130,7 +130,7 @@ pub fn datasets(days: [PlainDay]) -> List<List<Life>> {
 }
 
 // `details` is what the reports print after the label and the path.
-data Line {
+pub data Line {
   at: Int,
   through: Int,
   path: Text,
@@ -266,4 +266,77 @@ pub fn timeline_text(days: [PlainDay], since: Date?) -> Text {
   }
 
   paragraphs.join("\n")
+}
+
+pub data Failure { from: Text, through: Text, fault: Text, message: Text }
+
+pub data Digest { altered: List<Line>, failed: List<Failure>, unaccounted: List<Line> }
+
+pub fn digest(days: [PlainDay], since: Date?) -> Digest {
+  var altered = List<Line>(), unaccounted = List<Line>()
+  all = timelines(days).flat_map(named => named.1)
+  for at, day in days {
+    if not is_since(day.date, since) { continue }
+    for line in all.filter(line => line.at == at) {
+      is_listed = line.label is "rewritten" | "returned" | "removed" | "reappeared"
+      if is_listed or line.lengthens_last_line { altered.push(line) }
+    }
+  }
+
+  for line in all.filter(line => line.through == days.size - 1) {
+    if line.label is "missing" | "unreadable" | "cut short" { unaccounted.push(line) }
+  }
+
+  Digest { altered, failed: failures(days, since), unaccounted }
+}
+
+// Walks the calendar, notes how each collection went, and then joins the runs that went alike.
+fn failures(days: [PlainDay], since: Date?) -> List<Failure> {
+  var collections = List<(Text, (Text, Text)?)>(), date = days[0].date
+  while date <= days[days.size - 1].date {
+    if is_since(date, since) {
+      attempts = days.filter(day => day.date == date)
+      if attempts.is_empty() {
+        collections.push(("{date}", ("no_snapshot", "there's no snapshot")))
+      }
+
+      for day in attempts { collections.push((day.name, fault_of(day))) }
+    }
+
+    date = date.plus_days(1) else break
+  }
+
+  var found = List<Failure>()
+  for run in collections.chunks_by(collection => collection.1) {
+    (from, some((fault, message))) = run[0] else continue
+    found.push(Failure { from, through: run[run.size - 1].0, fault, message })
+  }
+
+  found
+}
+
+fn fault_of(day: PlainDay) -> (Text, Text)? {
+  if not day.unreadable.is_empty() { return ("unreadable", "the snapshot can't all be read") }
+  if day.is_partial { return ("unfinished", "the snapshot is named as unfinished") }
+  if not day.is_finished { return ("unmarked", "the snapshot has no marker") }
+  if day.files.is_empty() { return ("empty", "the snapshot is empty") }
+  none
+}
+
+pub fn Digest.text(self, days: [PlainDay]) -> Text {
+  extent = period(days[0].name, days[days.size - 1].name)
+  "{counted(datasets(days).size, "dataset")} in {counted(days.size, "snapshot")}, {extent}\n"
+    + section("Altered history", @altered.map(line => line.text(days, shows_path: true)))
+    + section("Failed collections", @failed.map(run => {
+      "  {period(run.from, run.through)}  {run.message}\n"
+    }))
+    + section("Not yet accounted for", @unaccounted.map(line => line.text(days, shows_path: true)))
+}
+
+fn period(from: Str, through: Str) -> Text {
+  if from == through { from } else { "{from} to {through}" }
+}
+
+fn section(title: Str, lines: [Text]) -> Text {
+  "\n{title}\n" + if lines.is_empty() { "  none\n" } else { lines.join("") }
 }

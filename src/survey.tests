@@ -160,6 +160,31 @@ test "a dataset is unaccounted for exactly when it's neither removed nor whole i
   }
 }
 
+// This looks only at the files, and asks nothing about versions or which dataset is which.
+test "published bytes never vanish between two complete snapshots without the digest saying so" (
+  days: Days,
+) {
+  plain = plain_days(days, may_rename: true)
+  sketches.build(plain.map(day => day.sketch))
+  surveyed = survey_archive()
+  for at in 1..plain.size {
+    (before, after) = (plain[at - 1], plain[at])
+    if not before.shows_absence() or not after.shows_absence() { continue }
+    listed = digest.of(surveyed, after.date).alterations.filter(event => event.at == at)
+    for path, text in before.files {
+      is_kept = if after.files.get(path) is some(later) {
+        later.starts_with(text)
+      } else {
+        after.files.any(
+          (new_path, later) => not before.files.has(new_path) and later.starts_with(text)
+        )
+      }
+
+      expect is_kept or listed.any(event => event.path == path)
+    }
+  }
+}
+
 test "whichever call of the disk fails, no removal or rewrite is made up" {
   sketches.build([
     "a=h;1; sub/b=h;2; sub/c=3;",
