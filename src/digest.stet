@@ -24,9 +24,16 @@ pub data Digest {
 }
 
 pub fn of(surveyed: Survey, since: Date?) -> Digest {
+  // Altered history has each event that belongs there once, and no other, oldest first.
+  claim is_permutation(
+    result.alterations,
+    altered_history(surveyed.datasets, surveyed.snapshots, since),
+  )
+  claim is_oldest_first(result.alterations)
+
   newest = surveyed.snapshots.size - 1
   Digest {
-    alterations: alterations(surveyed.datasets, surveyed.start_of(since)),
+    alterations: alterations(surveyed, since),
     outages: outages(surveyed.snapshots, since),
     unsettled: surveyed.datasets.filter_map(dataset => unsettled_event(dataset, newest)),
   }
@@ -46,22 +53,43 @@ fn is_alteration(what: Happening) -> Bool {
   }
 }
 
+// The same rule for claims. It doesn't call is_alteration, so a slip there breaks their proofs.
 spec fn must_be_listed(what: Happening) -> Bool {
-  what is :removed(_)
-    or (what is :changed(revision) and revision.change is :rewritten(_) | :returned)
+  what is :removed(_) | :reappeared
+    or (what is :changed(revision) and revision.change is :rewritten(_) | :returned | :added(true))
 }
 
-// Returns the alterations from the snapshot at `start` on, oldest first.
-fn alterations(datasets: [History], start: Int) -> List<Event> {
-  claim every dataset in datasets {
-    every event in dataset.events {
-      if event.at >= start and must_be_listed(event.what) { result.has(event) }
-    }
+spec fn is_too_old(event: Event, snapshots: [Snapshot], since: Date?) -> Bool {
+  since is some(date) and snapshots.get(event.at) is some(snapshot) and snapshot.date < date
+}
+
+spec fn altered_history(datasets: [History], snapshots: [Snapshot], since: Date?) -> [Event] {
+  datasets.flat_map(dataset => {
+    dataset.events.filter(
+      event => must_be_listed(event.what) and not is_too_old(event, snapshots, since)
+    )
+  })
+}
+
+spec fn is_oldest_first(events: [Event]) -> Bool {
+  every later in 0..events.size {
+    every earlier in 0..later { events[earlier].at <= events[later].at }
   }
+}
+
+fn alterations(surveyed: Survey, since: Date?) -> List<Event> {
+  claim is_permutation(result, altered_history(surveyed.datasets, surveyed.snapshots, since))
+  claim is_oldest_first(result)
 
   var found = List<Event>()
-  for dataset in datasets {
-    found.append(dataset.events.filter(event => event.at >= start and is_alteration(event.what)))
+  for index, dataset in surveyed.datasets {
+    invariant found == altered_history(surveyed.datasets[..index], surveyed.snapshots, since)
+
+    found.append(
+      dataset.events.filter(
+        event => is_alteration(event.what) and surveyed.is_since(event.at, since)
+      )
+    )
   }
 
   found.sorted_by(event => event.at)

@@ -5,7 +5,7 @@ import ./archive { Archive }
 import ./history { History }
 import ./lineage
 import ./listing { Completion }
-import ./snapshots { Snapshot }
+import ./snapshots { Position, Snapshot }
 import ./stints { Tracker }
 
 // The datasets are in order of their latest names.
@@ -55,17 +55,16 @@ fn tell_all(chains: [List<Size>], tracker: Tracker, archive: Archive) -> List<Hi
   })
 }
 
-// Returns the position of the first snapshot that isn't before `since`.
-pub fn Survey.start_of(self, since: Date?) -> Size {
-  date = since else return 0
-  @snapshots.count(snapshot => snapshot.date < date)
+// Whether the snapshot at this position isn't from before `since`.
+pub fn Survey.is_since(self, at: Position, since: Date?) -> Bool {
+  date = since else return true
+  @snapshots[at].date >= date
 }
 
 // Leaves out the events that ended before `since`, and the datasets that have no others.
 pub fn Survey.datasets_since(self, since: Date?) -> List<History> {
-  start = @start_of(since)
   @datasets.filter_map(dataset => {
-    events = dataset.events.filter(event => event.through >= start)
+    events = dataset.events.filter(event => @is_since(event.through, since))
     if events.is_empty() { none } else { History { path: dataset.path, events } }
   })
 }
