@@ -14,7 +14,9 @@ const snapshots_listed_at_once = 16
 pub data Capture { content: Content, stamp: Stamp }
 
 // A snapshot, and each of its files that could be read, by path.
-pub data Scan { snapshot: Snapshot, captures: Map<Text, Capture> }
+pub type Scan { pub readonly snapshot: Snapshot, pub readonly captures: Map<Text, Capture> }
+  // A file that was listed can't be dropped silently, or it would look like a removal.
+  claim @snapshot.problems.size > 0 or every path in @snapshot.listed_paths { @captures.has(path) }
 
 pub type Archive { folder: io.Folder }
 
@@ -42,8 +44,16 @@ pub fn Archive.scan(self, completion: Completion, visit: fn(Scan)) {
 }
 
 fn Archive.read_snapshot(self, name: Str, listed: Listing, edit known: KnownFiles) -> Scan {
+  claim result.snapshot.listed_paths == listed.entries.map(entry => entry.path)
+  claim result.snapshot.collection == listed.collection
+  claim result.snapshot.problems.size >= listed.problems.size
+
   var captures = Map<Text, Capture>(), unread = Map<Stamp, List<Entry>>()
-  for entry in listed.entries {
+  for at, entry in listed.entries {
+    invariant every done in listed.entries[..at] {
+      captures.has(done.path) or (unread.get(done.stamp) is some(links) and links.has(done))
+    }
+
     if known.follow_link(entry.stamp) is some(content) {
       captures[entry.path] = Capture { content, stamp: entry.stamp }
     } else {
@@ -55,6 +65,11 @@ fn Archive.read_snapshot(self, name: Str, listed: Listing, edit known: KnownFile
   readings = cores.map(files, links => @read_file(name, links[0]))
   var problems = listed.problems
   for at, links in files {
+    invariant problems.size >= listed.problems.size
+    invariant problems.size > 0 or every entry in listed.entries {
+      captures.has(entry.path) or any index in at..files.size { files[index].has(entry) }
+    }
+
     match readings[at] {
       :content(content) => {
         known.remember(links[0].stamp, content, links[0].link_count - links.size)
@@ -72,6 +87,7 @@ fn Archive.read_snapshot(self, name: Str, listed: Listing, edit known: KnownFile
     collection: listed.collection,
     file_count: captures.size,
     problems,
+    listed_paths: proof_only(listed.entries.map(entry => entry.path)),
   }
 
   Scan { snapshot, captures }

@@ -41,7 +41,7 @@ pub data History { path: Text, events: List<Event> }
 
 pub spec fn removals_are_shown(events: [Event], snapshots: [Snapshot]) -> Bool {
   every event in events {
-    event.what is not :removed(_) or shows_absence(snapshots, event.at)
+    event.what is not :removed(_) or shows_absence(snapshots, event.at, event.path)
   }
 }
 

@@ -19,6 +19,7 @@ pub data Snapshot {
   collection: Collection,
   file_count: Size,
   problems: List<Problem> = [],
+  listed_paths: ProofOnly<List<Text>> = proof_only([]),  // Every file that the walk came upon.
 }
 
 // Whether the files that are in this snapshot are known to be whole.
@@ -30,12 +31,14 @@ pub fn Snapshot.is_complete(self) -> Bool {
   @is_finished() and @problems.is_empty() and @file_count > 0
 }
 
-// The same rule for claims. It doesn't call is_complete, so a slip there breaks their proofs.
-pub spec fn shows_absence(snapshots: [Snapshot], at: Position) -> Bool {
+// Whether a snapshot is complete and lacks this path. It doesn't call is_complete, so a slip there
+// breaks the proofs.
+pub spec fn shows_absence(snapshots: [Snapshot], at: Position, path: Str) -> Bool {
   at < snapshots.size
     and snapshots[at].collection == :finished
     and snapshots[at].problems.size == 0
     and snapshots[at].file_count > 0
+    and not snapshots[at].listed_paths.has(path)
 }
 
 const unfinished_suffixes: List<Text> = [".partial", ".incomplete", ".failed", ".tmp"]

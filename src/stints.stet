@@ -27,7 +27,7 @@ pub fn Stint.is_gone_before(self, position: Position) -> Bool {
 }
 
 pub spec fn Stint.ends_on_evidence(self, snapshots: [Snapshot]) -> Bool {
-  if @gone_at is some(at) { shows_absence(snapshots, at) } else { true }
+  if @gone_at is some(at) { shows_absence(snapshots, at, @path) } else { true }
 }
 
 // A path's copy in one snapshot.
@@ -57,6 +57,7 @@ pub type Tracker {
   ongoing: Map<Text, Size> = Map(),       // This finds the stint of each path that isn't gone.
 }
   claim every stint in @stints { stint.ends_on_evidence(@snapshots) }
+  claim every path, index in @ongoing { index < @stints.size and @stints[index].path == path }
 
 pub fn Tracker.new() -> Tracker { Tracker {} }
 

@@ -15,7 +15,8 @@ pub type Refusal = no_snapshots | no_such_dataset(path: Text)
 
 // Surveys the datasets that have ever been at or below one of `paths`, or all if it's empty.
 pub fn run(archive: Archive, completion: Completion, paths: [Text]) -> Survey {
-  // Absence from an incomplete or unreadable snapshot is never called a removal.
+  // Absence from an incomplete or unreadable snapshot is never called a removal, and nor is a file
+  // that the snapshot has.
   claim if succeeds {
     every dataset in result.datasets {
       history.removals_are_shown(dataset.events, result.snapshots)
