@@ -17,6 +17,7 @@ pub data Capture { content: Content, stamp: Stamp }
 pub type Scan { pub readonly snapshot: Snapshot, pub readonly captures: Map<Text, Capture> }
   // A file that was listed can't be dropped silently, or it would look like a removal.
   claim @snapshot.problems.size > 0 or every path in @snapshot.listed_paths { @captures.has(path) }
+  claim identical(@snapshot.captures, @captures)
 
 pub type Archive { folder: io.Folder }
 
@@ -88,6 +89,7 @@ fn Archive.read_snapshot(self, name: Str, listed: Listing, edit known: KnownFile
     file_count: captures.size,
     problems,
     listed_paths: proof_only(listed.entries.map(entry => entry.path)),
+    captures: proof_only(captures),
   }
 
   Scan { snapshot, captures }
@@ -105,7 +107,20 @@ fn Archive.read_file(self, snapshot: Str, entry: Entry) -> Reading {
 // Where to find a file that a scan has read. The path starts with its snapshot's name.
 pub data Location { path: Text, stamp: Stamp }
 
+// Whether every read of the file at this path, so far, has agreed with these bytes.
+pub spec fn Archive.holds(self, path: Str, bytes: [u8]) -> Bool {
+  io.holds(@folder.name_of(path), bytes)
+}
+
 pub fn Archive.compare(self, earlier: Location, later: Location) -> Comparison {
+  claim every old_bytes: List<u8> {
+    every new_bytes: List<u8> {
+      if succeeds and @holds(earlier.path, old_bytes) and @holds(later.path, new_bytes) {
+        contents.is_overlap(old_bytes, new_bytes, result.overlap.size)
+      }
+    }
+  }
+
   @with_file(earlier, first => @with_file(later, second => contents.compare(first, second)))
 }
 

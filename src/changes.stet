@@ -11,7 +11,7 @@ pub type Change =
   | returned
   | cut_short  // An unfinished snapshot has just the start of the current version.
 
-spec fn is_true_of(change: Change, old_bytes: [u8], new_bytes: [u8]) -> Bool {
+pub spec fn is_true_of(change: Change, old_bytes: [u8], new_bytes: [u8]) -> Bool {
   match change {
     :added(_) => new_bytes.starts_with(old_bytes)
     :rewritten(_) => not new_bytes.starts_with(old_bytes)
@@ -26,6 +26,7 @@ pub type Versions {
   by_content: Map<Content, Version>,
   whole: Set<Content> = Set(),
 }
+  claim every content, version in @by_content { version.content == content }
 
 pub fn Versions.new(content: Content, at: Position) -> Versions {
   first = Version { number: 1, content, first_seen: at }
@@ -60,7 +61,7 @@ pub fn Versions.record(
   claim if result is :cut_short {
     not is_finished and @current == old @current
   } else {
-    (result is :returned) == (old @by_content).has(content)
+    @current.content == content and (result is :returned) == (old @by_content).has(content)
   }
 
   earlier = @current.content

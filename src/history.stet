@@ -1,11 +1,21 @@
 // Tells a dataset's history, from the stints that it's made of.
 import ./archive { Archive }
 import ./changes { Change, Version, Versions }
-import ./snapshots { Position, Snapshot, shows_absence }
+import ./evidence { changes_are_shown, changes_are_true, removals_are_shown }
+import ./snapshots { Position, Snapshot, shows_content }
 import ./stints { Sighting, Span, Stint }
 
 // `earlier_copy` is the last place in the archive where the earlier version was seen.
-pub data Revision { change: Change, earlier: Version, later: Version, earlier_copy: Text }
+pub data Revision {
+  change: Change,
+  earlier: Version,
+  later: Version,
+  earlier_copy: Text,
+  compared: ProofOnly<Copies>,
+}
+
+// The two copies whose bytes were compared to class a change, and the later one's place.
+pub data Copies { earlier: Sighting, later: Sighting, later_copy: Text }
 
 pub type Happening =
   | first_seen(Version)
@@ -39,24 +49,31 @@ pub data Event { at: Position, through: Position, path: Text, what: Happening }
 // `path` is the dataset's latest name.
 pub data History { path: Text, events: List<Event> }
 
-pub spec fn removals_are_shown(events: [Event], snapshots: [Snapshot]) -> Bool {
-  every event in events {
-    event.what is not :removed(_) or shows_absence(snapshots, event.at, event.path)
-  }
-}
-
 // Reads the copies on each side of every change again, and fails if that's no longer possible.
 pub fn tell(stints: [Stint], snapshots: [Snapshot], archive: Archive) -> History {
   require not stints.is_empty()
-  proved require every stint in stints { stint.ends_on_evidence(snapshots) }
+  require every index in 1..stints.size { stints[index - 1].start() < stints[index].start() }
+  proved require every stint in stints {
+    stint.ends_on_evidence(snapshots) and stint.is_faithful(snapshots)
+  }
+
   claim if succeeds { removals_are_shown(result.events, snapshots) }
+  claim if succeeds { changes_are_shown(result.events, snapshots) }
+  claim if succeeds { changes_are_true(result.events, archive) }
 
   var teller = Teller.new(stints[0].first_sighting())
   for index, stint in stints {
+    invariant teller.is_sound(snapshots)
+    invariant changes_are_true(teller.events, archive)
+    invariant index == stints.size or teller.is_before(stints[index].spans[0])
+
     // From the next stint's start, the dataset isn't missing or removed. It's under its new name.
     end = stints.get(index + 1)?.start() else snapshots.size
-    for span in stint.spans {
-      invariant removals_are_shown(teller.events, snapshots)
+    for number, span in stint.spans {
+      invariant teller.is_sound(snapshots)
+      invariant changes_are_true(teller.events, archive)
+      invariant teller.latest.at < end
+      invariant number == stint.spans.size or teller.is_before(stint.spans[number])
 
       if span.from >= end { break }
       clipped = Span { ..span, through: min(span.through, end - 1) }
@@ -78,6 +95,21 @@ pub fn tell(stints: [Stint], snapshots: [Snapshot], archive: Archive) -> History
 // `latest` is the newest copy of the current version.
 type Teller { versions: Versions, latest: Sighting, events: List<Event> = [] }
 
+spec fn Teller.is_sound(self, snapshots: [Snapshot]) -> Bool {
+  evidence.version_after(@events) == @versions.current
+    and shows_content(snapshots, @latest.at, @latest.path, @versions.current.content)
+    and changes_are_shown(@events, snapshots)
+    and removals_are_shown(@events, snapshots)
+}
+
+// Whether a span comes after the latest copy, or else is the first span, which that copy is from.
+spec fn Teller.is_before(self, span: Span) -> Bool {
+  @latest.at < span.from
+    or (@latest.at == span.from
+      and span.state is :held(held)
+      and held.content == @versions.current.content)
+}
+
 fn Teller.new(first: Sighting) -> Teller {
   var teller = Teller { versions: Versions.new(first.content, first.at), latest: first }
   teller.note(first.at, first.path, :first_seen(teller.versions.current))
@@ -93,9 +125,22 @@ fn Teller.note_span(edit self, span: Span, path: Str, take what: Happening) {
 }
 
 fn Teller.add_span(edit self, span: Span, path: Str, snapshots: [Snapshot], archive: Archive) {
+  proved require @is_sound(snapshots) and @is_before(span) and span.is_faithful(path, snapshots)
+  claim if succeeds { @is_sound(snapshots) and @latest.at <= span.through }
+  claim if succeeds {
+    (old @events).is_prefix_of(@events) and changes_are_true(@events[(old @events.size)..], archive)
+  }
+
   // A copy with the current version's contents is no change, whatever its inode or its time.
   claim if span.state is :held(held) and held.content == old @versions.current.content {
     succeeds and @events == old @events
+  }
+
+  // A copy with other contents is never passed over.
+  claim if succeeds
+      and span.state is :held(held)
+      and held.content != old @versions.current.content {
+    @events.size == old @events.size + 1 and @events[@events.size - 1].what is :changed(_)
   }
 
   (some(first), some(last)) = (span.first_sighting(path), span.last_sighting(path))
@@ -103,11 +148,18 @@ fn Teller.add_span(edit self, span: Span, path: Str, snapshots: [Snapshot], arch
 
   earlier = @versions.current
   if first.content != earlier.content {
-    location = @latest.location(snapshots)
-    comparison = archive.compare(location, first.location(snapshots))
+    (old_copy, new_copy) = (@latest.location(snapshots), first.location(snapshots))
+    comparison = archive.compare(old_copy, new_copy)
     change =
       @versions.record(first.content, comparison, first.at, snapshots[first.at].is_finished())
-    revision = Revision { change, earlier, later: @versions.current, earlier_copy: location.path }
+    revision = Revision {
+      change,
+      earlier,
+      later: @versions.current,
+      earlier_copy: old_copy.path,
+      compared: proof_only(Copies { earlier: @latest, later: first, later_copy: new_copy.path }),
+    }
+
     if change is :cut_short { return @note_span(span, path, :changed(revision)) }
     @note(first.at, path, :changed(revision))
   }

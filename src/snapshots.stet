@@ -1,5 +1,7 @@
 // What a snapshot's name means, and how far the snapshot can be trusted.
 import time { Date }
+import ./archive { Capture }
+import ./contents { Content }
 
 // A position in the list of snapshots, which has the oldest first.
 pub type Position = Size
@@ -20,6 +22,7 @@ pub data Snapshot {
   file_count: Size,
   problems: List<Problem> = [],
   listed_paths: ProofOnly<List<Text>> = proof_only([]),  // Every file that the walk came upon.
+  captures: ProofOnly<Map<Text, Capture>> = proof_only(Map()),  // Those that were read.
 }
 
 // Whether the files that are in this snapshot are known to be whole.
@@ -39,6 +42,13 @@ pub spec fn shows_absence(snapshots: [Snapshot], at: Position, path: Str) -> Boo
     and snapshots[at].problems.size == 0
     and snapshots[at].file_count > 0
     and not snapshots[at].listed_paths.has(path)
+}
+
+// Whether the scan found these contents at this path.
+pub spec fn shows_content(snapshots: [Snapshot], at: Int, path: Str, content: Content) -> Bool {
+  0 <= at < snapshots.size
+    and snapshots[at].captures.get(path) is some(capture)
+    and capture.content == content
 }
 
 const unfinished_suffixes: List<Text> = [".partial", ".incomplete", ".failed", ".tmp"]

@@ -2,7 +2,7 @@
 import ./archive { Location, Scan }
 import ./contents { Content }
 import ./listing { Stamp }
-import ./snapshots { Position, Snapshot, shows_absence }
+import ./snapshots { Position, Snapshot, shows_absence, shows_content }
 
 // The stamps are those of the copies in a span's first and last snapshots.
 pub data Held { content: Content, first_stamp: Stamp, last_stamp: Stamp }
@@ -28,6 +28,26 @@ pub fn Stint.is_gone_before(self, position: Position) -> Bool {
 
 pub spec fn Stint.ends_on_evidence(self, snapshots: [Snapshot]) -> Bool {
   if @gone_at is some(at) { shows_absence(snapshots, at, @path) } else { true }
+}
+
+// Whether the spans are in order, and each snapshot of a held one has just those contents.
+pub spec fn Stint.is_faithful(self, snapshots: [Snapshot]) -> Bool {
+  @spans.size > 0
+    and (every index in 1..@spans.size { @spans[index].from == @spans[index - 1].through + 1 })
+    and every span in @spans { span.is_faithful(@path, snapshots) }
+}
+
+pub spec fn Span.is_faithful(self, path: Str, snapshots: [Snapshot]) -> Bool {
+  @from <= @through < snapshots.size
+    and if @state is :held(held) {
+      every at in @from..=@through { shows_content(snapshots, at, path, held.content) }
+    } else {
+      true
+    }
+}
+
+spec fn Stint.reaches(self, position: Int) -> Bool {
+  @gone_at is none and @spans.last() is some(last) and last.through == position
 }
 
 // A path's copy in one snapshot.
@@ -57,7 +77,12 @@ pub type Tracker {
   ongoing: Map<Text, Size> = Map(),       // This finds the stint of each path that isn't gone.
 }
   claim every stint in @stints { stint.ends_on_evidence(@snapshots) }
-  claim every path, index in @ongoing { index < @stints.size and @stints[index].path == path }
+  claim every stint in @stints { stint.is_faithful(@snapshots) }
+  claim every path, index in @ongoing {
+    index < @stints.size
+      and @stints[index].path == path
+      and @stints[index].reaches(@snapshots.size - 1)
+  }
 
 pub fn Tracker.new() -> Tracker { Tracker {} }
 
@@ -67,11 +92,22 @@ pub fn Tracker.add(edit self, scan: Scan) {
   @snapshots.push(scan.snapshot)
   unreadable = Set.of(scan.snapshot.problems.map(problem => problem.path))
   for path, index in @ongoing {
+    invariant every stint in @stints { stint.is_faithful(@snapshots) }
+    invariant every other, at in @ongoing {
+      at < @stints.size
+        and @stints[at].path == other
+        and if _rest.has(other) {
+          @stints[at].reaches(now - 1)
+        } else {
+          @stints[at].gone_at == now or @stints[at].reaches(now)
+        }
+    }
+
     state = state_in(scan, path, unreadable)
     if state is :missing and scan.snapshot.is_complete() {
       @stints[index].gone_at = now
     } else {
-      extend(edit @stints[index].spans, state, @snapshots)
+      @stints[index].extend(state, @snapshots)
     }
   }
 
@@ -83,6 +119,8 @@ pub fn Tracker.add(edit self, scan: Scan) {
   }
 
   for path in new_paths.sorted() {
+    invariant every stint in @stints { stint.is_faithful(@snapshots) }
+
     @ongoing[path] = @stints.size
     span = Span { from: now, through: now, state: state_in(scan, path, unreadable) }
     @stints.push(Stint { path, spans: [span] })
@@ -98,9 +136,14 @@ fn state_in(scan: Scan, path: Str, unreadable: Set<Text>) -> State {
 }
 
 // Records a path's state in the newest of the snapshots.
-fn extend(edit spans: List<Span>, state: State, snapshots: [Snapshot]) {
+fn Stint.extend(edit self, state: State, snapshots: [Snapshot]) {
+  proved require @is_faithful(snapshots) and @reaches(snapshots.size - 2)
+  proved require state is not :held(_)
+    or (state is :held(held) and shows_content(snapshots, snapshots.size - 1, @path, held.content))
+  claim @is_faithful(snapshots) and @reaches(snapshots.size - 1) and @path == old @path
+
   now = snapshots.size - 1
-  edit last = spans[spans.size - 1]
+  edit last = @spans[@spans.size - 1]
 
   // Contents that were only seen in unfinished snapshots may have been a broken download. So the
   // first finished snapshot to hold them starts a new span, which is judged afresh.
@@ -116,5 +159,5 @@ fn extend(edit spans: List<Span>, state: State, snapshots: [Snapshot]) {
     return
   }
 
-  spans.push(Span { from: now, through: now, state })
+  @spans.push(Span { from: now, through: now, state })
 }

@@ -2,6 +2,7 @@
 import cores
 import time { Date }
 import ./archive { Archive }
+import ./evidence { changes_are_shown, changes_are_true, removals_are_shown }
 import ./history { History }
 import ./lineage
 import ./listing { Completion }
@@ -15,12 +16,22 @@ pub type Refusal = no_snapshots | no_such_dataset(path: Text)
 
 // Surveys the datasets that have ever been at or below one of `paths`, or all if it's empty.
 pub fn run(archive: Archive, completion: Completion, paths: [Text]) -> Survey {
+  claim never uses files except [files.read]
+
   // Absence from an incomplete or unreadable snapshot is never called a removal, and nor is a file
   // that the snapshot has.
   claim if succeeds {
-    every dataset in result.datasets {
-      history.removals_are_shown(dataset.events, result.snapshots)
-    }
+    every dataset in result.datasets { removals_are_shown(dataset.events, result.snapshots) }
+  }
+
+  // A change is judged by the event's own file and an earlier copy of the version before it.
+  claim if succeeds {
+    every dataset in result.datasets { changes_are_shown(dataset.events, result.snapshots) }
+  }
+
+  // It's an addition only if the bytes of that copy are an exact prefix of that file's.
+  claim if succeeds {
+    every dataset in result.datasets { changes_are_true(dataset.events, archive) }
   }
 
   var tracker = Tracker.new()
@@ -46,9 +57,15 @@ pub fn run(archive: Archive, completion: Completion, paths: [Text]) -> Survey {
 
 fn tell_all(chains: [List<Size>], tracker: Tracker, archive: Archive) -> List<History> {
   claim if succeeds {
-    every dataset in result {
-      history.removals_are_shown(dataset.events, tracker.snapshots)
-    }
+    every dataset in result { removals_are_shown(dataset.events, tracker.snapshots) }
+  }
+
+  claim if succeeds {
+    every dataset in result { changes_are_shown(dataset.events, tracker.snapshots) }
+  }
+
+  claim if succeeds {
+    every dataset in result { changes_are_true(dataset.events, archive) }
   }
 
   cores.map(chains, chain => {
