@@ -58,3 +58,51 @@ test "symbolic links and pipes are problems, and aren't followed" {
   expect listing.paths() == ["a.csv", "roads/b.csv"]
   expect listing.problems == [problem("pipe", :not_file), problem("streets", :link)]
 }
+
+// A collector that's at work on the snapshot, and acts just after the walk has read its names.
+type Collector = finishes | starts_again | removes_a_table
+
+Collector is Fs {
+  forward begin,
+    read,
+    write,
+    list_with_stat,
+    stat_path,
+    prefetch,
+    mkdir,
+    mkdir_above,
+    rename,
+    remove
+
+  fn list(self, at: system.At) -> Fs.list {
+    names = Fs.list(at)
+    @act() catch e { panic("{e}") }
+    match names {
+      :ok(found) => :ok(found)
+      else => panic("the folder can be listed")
+    }
+  }
+}
+
+fn Collector.act(self) {
+  match self {
+    :finishes => for name in ["z.csv", ".complete"] { io.save("archive/day/{name}", "") }
+    :starts_again => io.remove("archive/day/.complete")
+    :removes_a_table => io.remove("archive/day/a.csv")
+  }
+}
+
+test "a marker that's written during the walk doesn't vouch for the listing" {
+  io.remove("archive/day/.complete")
+  listing = with Fs = Collector.finishes { listed() }
+  expect listing.collection == :unmarked and not listing.paths().has("z.csv")
+  expect listed().collection == :finished and listed().paths().has("z.csv")
+}
+
+test "nor does a marker that's taken away during the walk" {
+  with Fs = Collector.starts_again { expect listed().collection == :unmarked }
+}
+
+test "a name that vanishes during the walk is a problem, and not an absence" {
+  with Fs = Collector.removes_a_table { expect listed().problems == [problem("a.csv", :missing)] }
+}

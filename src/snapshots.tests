@@ -12,6 +12,12 @@ test date_in {
 expect oldest_first(["2027-01-04", "2027-01-03T18", "2027-01-03", "2027-01-03.partial"])
   == ["2027-01-03.partial", "2027-01-03", "2027-01-03T18", "2027-01-04"]
 
+test "each suffix of a failed attempt marks its snapshot as unfinished" {
+  name = "2027-01-03" + each(".partial", ".incomplete", ".failed", ".tmp")
+  expect is_named_unfinished(name) and not is_named_unfinished("{name}.retried")
+  expect oldest_first(["2027-01-03", name]) == [name, "2027-01-03"]
+}
+
 test "a complete snapshot is finished, wholly readable and not empty" {
   date = Date { year: 2027, month: 1, day: 3 }
   good = Snapshot { name: "{date}", date, collection: :finished, file_count: 1 }

@@ -208,3 +208,27 @@ test "whichever call of the disk fails, no removal or rewrite is made up" {
 
   expect calls_before_failure > 50
 }
+
+test "whichever call of the disk fails, the digest is the same or else admits to a failure" {
+  sketches.build(["a=h;1; b=h;2; c=3;", "? a=h;9; d=h;2;", "a=h;1; d=h;2;4;"])
+  expected = digest.of(survey_archive(), none)
+  expect expected.alterations.map(event => event.what.label())
+    == ["rewritten", "returned", "removed"]
+
+  var calls_before_failure = 0
+  loop {
+    Fs.failing_calls = [calls_before_failure]
+    calls_before_failure += 1
+    surveyed = survey_archive() catch io.Error(_) { continue }
+    if not Fs.failing_calls.is_empty() { break }
+    found = digest.of(surveyed, none)
+    expect surveyed.snapshots.size == 3
+    if found.outages == expected.outages {
+      expect found.text(surveyed) == expected.text(surveyed)
+    } else {
+      expect found.outages.any(outage => not expected.outages.has(outage))
+    }
+  }
+
+  expect calls_before_failure > 50
+}
