@@ -65,8 +65,21 @@ test "a whole copy that completes the first one counts as much as it does" {
   expect datasets(["a=h;1;2;3; b=h;1;", "? c=h;1;2", "c=h;1;2;3;"]) == ["a c", "b"]
 }
 
+test "a whole copy replaces the first one only if it doesn't start with it" {
+  for (whole, is_replaced) in [("12", false), ("123", false), ("1", true), ("134", true)] {
+    tracker = sketches.track(["", "? a=12", "a={whole}"])
+    arrival = arrival_of(0, tracker.stints[0], tracker.snapshots, archive.open("archive"))
+    expect arrival.is_replaced == is_replaced
+  }
+}
+
 test "a rename is followed past a first copy that matches nothing" {
   expect datasets(["a=1", "? b=error", "b=1", "a=2 b<b"]) == ["a b", "a"]
+  expect datasets(["a=h;1;", "? b=error", "b=h;1;2;"]) == ["a b"]
+}
+
+test "but a path that arrived with the old rows comes before one that got them later" {
+  expect datasets(["a=h;1;", "? b=error c=h;1;2;", "b=h;1;3; c<c"]) == ["a c", "b"]
 }
 
 test "a removed dataset comes back by its path, or else by its contents" {

@@ -59,6 +59,19 @@ test "symbolic links and pipes are problems, and aren't followed" {
   expect listing.problems == [problem("pipe", :not_file), problem("streets", :link)]
 }
 
+test "two files share a stamp only if device, inode, size and time all agree" {
+  file = file_details.metadata_of(io.open("archive/day/a.csv"))
+  other = each(
+    Metadata { ..file, device: file.device + 1 },
+    Metadata { ..file, inode: file.inode + 1 },
+    Metadata { ..file, size: file.size + 1 },
+    Metadata { ..file, modified: FileTime { ..file.modified, seconds: 1 } },
+  )
+
+  expect Stamp.of(other) != Stamp.of(file)
+  expect Stamp.of(Metadata { ..file, links: file.links + 1 }) == Stamp.of(file)
+}
+
 // A collector that's at work on the snapshot, and acts just after the walk has read its names.
 type Collector = finishes | starts_again | removes_a_table
 

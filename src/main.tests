@@ -218,6 +218,35 @@ test "both reports come as JSON, with the evidence for each change" with scenari
   })
 }
 
+test "each change in the JSON names the versions on both sides, and the earlier copy"
+    with scenarios {
+  with_archive(["a=x,1", "a=x,10;y;", "? a=x", "a=z;", "a=x,1"], () => {
+    told = json.parse(run_command("timeline archive --json").stdout)
+    events = told.at("datasets").item(0).at("events")
+    outlines = events.items().map(event => {
+      sides = ["previous_version", "version"].map(side => {
+        ["number", "lines", "bytes"]
+          .map(field => "{event.at(side).at(field).as_int() else 0}")
+          .join(",")
+      })
+
+      "{event.at("event").text()} {sides.join(" to ")}"
+    })
+
+    expect outlines == [
+      "first_seen 0,0,0 to 1,1,3",
+      "added 1,1,3 to 2,2,7",
+      "cut_short 2,2,7 to 0,0,0",
+      "rewritten 2,2,7 to 3,1,2",
+      "returned 3,1,2 to 1,1,3",
+    ]
+
+    expect [1, 2, 3, 4].map(at => "{events.item(at).at("previous_copy").text()}")
+      == ["2027-01-01/a", "2027-01-02/a", "2027-01-02/a", "2027-01-04/a"]
+    expect events.item(1).at("lengthens_last_line").bool()
+  })
+}
+
 test "a recent rename is in the JSON, and a dataset with nothing recent isn't" with scenarios {
   with_archive(["a=1; quiet=2;", "b<a quiet<quiet"], () => {
     expected = `{"datasets":[{"path":"b","events":[{"snapshot":"2027-01-02",`
@@ -230,6 +259,7 @@ test "paths choose datasets" with scenarios {
   with_archive(["roads/a=1; roadside=2;"], () => {
     expect run_command("timeline archive roads")
       == printed("roads/a\n  2027-01-01  first seen  v1: 1 line, 2 bytes")
+    expect run_command("timeline archive roads roadside") == run_command("timeline archive")
     expect run_command("timeline archive roads rail") == CommandResult {
       exit_code: 2,
       stderr: "lifeof: no snapshot has a readable dataset at rail\n",

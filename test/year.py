@@ -22,6 +22,7 @@ def build_archive():
             (today / ".complete").touch()
             with open(today / "census.csv", "wb") as census:
                 census.truncate(CENSUS_BYTES)
+            os.link(today / "census.csv", today / "census-latest.csv")
             for table in range(TABLES):
                 (today / f"{table}.csv").write_text(f"table {table}\n")
         else:
@@ -45,5 +46,5 @@ read = bytes_read() - at_start
 
 datasets = json.loads(output)["datasets"]
 counts = collections.Counter(event["event"] for dataset in datasets for event in dataset["events"])
-assert counts == {"first_seen": TABLES + 1, "added": DAYS - 1}, counts
+assert counts == {"first_seen": TABLES + 2, "added": DAYS - 1}, counts
 assert CENSUS_BYTES <= read < 1.1 * CENSUS_BYTES, f"read {read} bytes, and not the census just once"
