@@ -66,7 +66,6 @@ fn Archive.read_snapshot(self, name: Str, listed: Listing, edit known: KnownFile
   readings = cores.map(files, links => @read_file(name, links[0]))
   var problems = listed.problems
   for at, links in files {
-    invariant problems.size >= listed.problems.size
     invariant problems.size > 0 or every entry in listed.entries {
       captures.has(entry.path) or any index in at..files.size { files[index].has(entry) }
     }
