@@ -83,11 +83,7 @@ fn departure_of(index: Size, stint: Stint, snapshots: [Snapshot]) -> End {
 }
 
 // Both lists of ends are oldest first, and have only those that aren't joined yet.
-type Joiner {
-  arrivals: List<End> = [],
-  departures: List<End> = [],
-  successors: Map<Size, Size> = Map(),
-}
+type Joiner { arrivals: List<End>, departures: List<End>, successors: Map<Size, Size> = Map() }
 
 // Returns each dataset as the indexes of its stints, oldest first.
 pub fn trace_datasets(
@@ -95,10 +91,10 @@ pub fn trace_datasets(
   snapshots: [Snapshot],
   archive: Archive,
 ) -> List<List<Size>> {
-  var joiner = Joiner {}
-  for index, stint in stints {
-    joiner.arrivals.push(arrival_of(index, stint, snapshots, archive))
-    joiner.departures.push(departure_of(index, stint, snapshots))
+  indexes = List.filled_by(stints.size, index => index)
+  var joiner = Joiner {
+    arrivals: cores.map(indexes, index => arrival_of(index, stints[index], snapshots, archive)),
+    departures: indexes.map(index => departure_of(index, stints[index], snapshots)),
   }
 
   // The last match in the list is the one that's taken, so this makes ties go to the first path.
