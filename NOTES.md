@@ -39,9 +39,9 @@
   files that swap names are two rewrites, and a copy that appears beside its original is a new dataset.
 - A new path continues one that has gone by the first of these that applies: a hard link to it; the
   same file name and contents; the same contents; contents that start with all of its two or more
-  lines, the longest first. Empty files match only by a link. A tie goes to the one that was seen last,
-  and then by path. Among new paths with the same kind of match, the oldest chooses first, and then
-  they go by path.
+  lines, the longest first. Empty files match only by a link. A tie goes to the one that was seen
+  last, and then by path. Among new paths with the same kind of match, the oldest chooses first, and
+  then they go by path.
 - Since a copy in an unfinished snapshot may be broken, a path is also recognized by its nearest copy
   that a finished snapshot holds. If a new path's finished copy doesn't start with its first one, it
   counts only after all renames have been tried without it.

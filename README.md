@@ -96,23 +96,35 @@ NOTES.md has the finer rules.
 ## What's proved, and what's tested
 
 Proved:
-- The comparison of two files finds exactly how many bytes they start with in common, if neither
-  changes meanwhile. Given that and their sizes, a change is classed as an addition only if the old
-  bytes are an exact prefix of the new, and as a rewrite only if they aren't. Choosing the two files
-  is only tested.
-- A survey never dates a removal to a snapshot that it found unfinished, partly unreadable or empty.
-  Noticing those faults, and that the file is absent, is only tested.
-- A copy with the size, line count and SHA-256 of the current version isn't recorded as a change.
-  Working those out is only tested.
-- The digest's selection has every rewrite, return and removal in the timelines, from its starting
-  snapshot on. Finding that snapshot and printing the digest are only tested.
+- **Additions and rewrites.** Each change in a survey is judged by two files. One is at the event's
+  own snapshot and path. The other is the copy that the event names, which is in an earlier snapshot,
+  and which the scan found to hold the version that the timeline had got to. The change is an
+  addition only if that copy's bytes are an exact prefix of the new file's, and a rewrite only if
+  they aren't. This supposes that the two files still differ, have the sizes that the scan found, and
+  don't change while they're compared. Among files with that version's contents, choosing the
+  dataset's own latest copy is only tested.
+- **Removals.** A survey dates a removal only to a snapshot that it found finished, wholly readable
+  and not empty, and whose listing has no file at that path. Walking the folder and noticing its
+  faults are only tested, and so are telling a removal from a rename, and reporting every one.
+- **Fresh copies.** A copy with the size, line count and SHA-256 of the current version isn't recorded
+  as a change. Working those out, or taking them from a hard link, is only tested.
+- **Altered history.** That section of the digest has each rewrite, return, removal, reappearance and
+  lengthened last line that's in the timelines and isn't from before `--since`. It has each once,
+  oldest first, and has nothing else. Printing it is only tested, and so is that the timelines leave
+  out no change.
 - The program never writes to a file.
 
-Checked at run time: a file that has been read still has the inode, size and time that it was listed
-with. If it doesn't on the first reading, it's unreadable. If it doesn't when it's read again to class
-a change or trace a rename, the survey stops and says so.
+Checked at run time:
+- A file that has been read still has the inode, size and time that it was listed with. If it doesn't
+  on the first reading, it's unreadable. If it doesn't when it's read again to class a change or trace
+  a rename, the survey stops and says so.
+- Each of a dataset's names starts later than the one before. The proof about additions relies on it.
 
-Only tested: following renames and absences, recognizing returns, choosing the datasets that are not
-yet accounted for, and not rereading hard links. The tests compare generated archives with a plain
-model, fail each disk call in turn, and have the kernel count the bytes read from a year of real
-snapshots.
+Only tested: following renames and absences, recognizing returns and lengthened lines, the digest's
+other two sections, and not rereading hard links. The tests:
+- compare both reports on generated archives with a plain model (src/model.tests), with and without
+  `--since`
+- play a publisher who edits, moves and withdraws tables, and expect each one's true history back
+  (src/stories.tests)
+- fail each disk call in turn, and change a snapshot while it's being listed
+- have the kernel count the bytes read from a year of real snapshots
