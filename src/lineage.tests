@@ -27,6 +27,11 @@ test "a link is traced to the latest of a path's fresh copies" {
   }
 }
 
+test "a link to the last finished snapshot is traced, though a failed one fetched the file again" {
+  expect datasets(["a=", "? a=", "b<<a"]) == ["a b"]
+  expect datasets(["a=1 b=1", "? a=1 b=1", "c<<b d<<a"]) == ["a d", "b c"]
+}
+
 test "a path is continued once, though its whole copy and its broken one both turn up" {
   expect datasets(["a=12", "? a=1", "b=12 c=1"]) == ["a b", "c"]
 }

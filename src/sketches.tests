@@ -1,9 +1,9 @@
 // Builds archives for tests on the fake disk, from a sketch of each day.
 //
 // A sketch is words with spaces between them. `a=1;2;` is the file a, with a line break for each
-// semicolon. `b<a` is a hard link to the day before's a, and `a!` is a file that can't be read. A
-// day has its marker unless it has the word `?`. Days are named from 2027-01-01 on, unless a word
-// such as `@2027-02-03.partial` gives the name.
+// semicolon. `b<a` is a hard link to the day before's a, and each further `<` goes back a day. `a!`
+// is a file that can't be read. A day has its marker unless it has the word `?`. Days are named
+// from 2027-01-01 on, unless a word such as `@2027-02-03.partial` gives the name.
 import file_details
 import io
 import ./archive
@@ -37,7 +37,10 @@ fn add_file(top: io.Folder, days: [Text], position: Int, word: Str) {
   (path, rest) = ("{day_name(days, position)}/{word[..at]}", word[at + 1..])
   top.make_folders(path.cut_last('/').0, durable: false)
   match word[at] {
-    '<' => file_details.make_hard_link_in(top, "{day_name(days, position - 1)}/{rest}", path)
+    '<' => {
+      original = "{day_name(days, position - word.count("<"))}/{rest.trim_chars("<")}"
+      file_details.make_hard_link_in(top, original, path)
+    }
     '!' => top.save(path, "", mode: 0o200, durable: false)
     else => top.save(path, rest.replace(";", "\n"), durable: false)
   }
