@@ -32,6 +32,37 @@ test "a link to the last finished snapshot is traced, though a failed one fetche
   expect datasets(["a=1 b=1", "? a=1 b=1", "c<<b d<<a"]) == ["a d", "b c"]
 }
 
+type Fetch = by_link | afresh | not_at_all
+data Attempt { fetch: Fetch, is_finished: Bool }
+type Attempts = List<Attempt> where it.size <= 6
+
+// The two tables are identical, so only their links can tell which is which.
+test "a link to the last copy or the last finished one is traced, whatever has come between" (
+  attempts: Attempts,
+) {
+  var days: List<Text> = ["a=1 b=1"], last = 0, last_finished = 0
+  for attempt in attempts {
+    link = "<".repeat(days.size - last)
+    files = match attempt.fetch {
+      :by_link => "a{link}a b{link}b"
+      :afresh => "a=1 b=1"
+      :not_at_all => ""
+    }
+
+    if attempt.fetch != :not_at_all {
+      last = days.size
+      if attempt.is_finished { last_finished = last }
+    }
+
+    days.push(if attempt.is_finished { files } else { "? {files}" })
+  }
+
+  for original in [last, last_finished] {
+    link = "<".repeat(days.size - original)
+    expect datasets(days + ["c{link}b d{link}a"]) == ["a d", "b c"]
+  }
+}
+
 test "a path is continued once, though its whole copy and its broken one both turn up" {
   expect datasets(["a=12", "? a=1", "b=12 c=1"]) == ["a b", "c"]
 }

@@ -49,15 +49,10 @@ fn Life.first_files(self, days: [PlainDay], last_resort: Bool) -> List<File> {
   [first] + whole.filter(file => last_resort or file.text.starts_with(first.text))
 }
 
-// The last copy, and the last that a finished snapshot holds or that's unchanged since one did.
+// The last copy, and the last that a finished snapshot holds.
 fn Life.last_files(self, days: [PlainDay]) -> List<File> {
   held = @days_where(days, day => day.files.has(@path))
-  var whole = List<Int>()
-  for at in held {
-    is_unchanged = whole.has(at - 1) and days[at].files[@path] == days[at - 1].files[@path]
-    if days[at].is_finished or is_unchanged { whole.push(at) }
-  }
-
+  whole = held.filter(at => days[at].is_finished)
   (held.last_items(1) + whole.last_items(1)).map(at => @file_on(days[at]))
 }
 

@@ -20,8 +20,10 @@ pub table Name | path: Str {
   sub_b        | "sub/b"
 }
 
-// A file that's `kept` or `linked` is a hard link to the snapshot before, if that has the name.
-pub type Slot = kept | linked(Name) | absent | unreadable | fresh(Body)
+// A file that's `kept` is a hard link to the snapshot before, if that has the name. One that's
+// `linked` may also have another name there, or reach further back.
+pub type Slot = kept | linked(Name, Reach) | absent | unreadable | fresh(Body)
+pub type Reach = Int where 1 <= it <= 3
 
 // A snapshot that's partial is named so, and is tried again on the same day unless `follows_gap`.
 pub data Mishap { is_unmarked: Bool = false, is_partial: Bool = false, follows_gap: Bool = false }
@@ -58,8 +60,9 @@ pub fn plain_days(days: [Day], may_rename: Bool) -> List<PlainDay> {
           plain.sketch.add(" {path}!")
           plain.unreadable.push(path)
         }
-        :kept => plain.link(path, built.last(), path)
-        :linked(other) => plain.link(path, built.last(), if may_rename { other.path } else { path })
+        :kept => plain.link(path, built, 1, path)
+        :linked(other, reach) =>
+          plain.link(path, built, reach, if may_rename { other.path } else { path })
         :fresh(body) => {
           text = body.text.replace("h", if may_rename { "h" } else { "{at}" })
           plain.sketch.add(" {path}={text}")
@@ -98,10 +101,10 @@ fn day_after(previous: read PlainDay?, mishap: Mishap) -> PlainDay {
   }
 }
 
-fn PlainDay.link(edit self, path: Str, previous: read PlainDay?, from: Str) {
-  earlier = previous else return
+fn PlainDay.link(edit self, path: Str, built: [PlainDay], reach: Reach, from: Str) {
+  earlier = built.get(built.size - reach) else return
   text = earlier.files.get(from) else return
-  @sketch.add(" {path}<{from}")
+  @sketch.add(" {path}{"<".repeat(reach)}{from}")
   @files[path] = text
   @inodes[path] = earlier.inodes[from]
 }
