@@ -145,11 +145,11 @@ fn Stint.extend(edit self, state: State, snapshots: [Snapshot]) {
   now = snapshots.size - 1
   edit last = @spans[@spans.size - 1]
 
-  // Contents that were only seen in unfinished snapshots may have been a broken download. So the
-  // first finished snapshot to hold them starts a new span, which is judged afresh.
-  is_confirmation = snapshots[now].is_finished() and not snapshots[last.from].is_finished()
+  // Finished and unfinished snapshots never share a held span. What may have been a broken download
+  // is then judged afresh once it's known to be whole, and the last whole copy keeps its stamp.
+  is_same_kind = snapshots[now].is_finished() == snapshots[last.from].is_finished()
   if edit last.state is :held(held) {
-    if state is :held(today) and today.content == held.content and not is_confirmation {
+    if state is :held(today) and today.content == held.content and is_same_kind {
       held.last_stamp = today.last_stamp
       last.through = now
       return

@@ -34,6 +34,7 @@ test "an unmarked, partly unreadable or empty snapshot ends no stint" {
     == "a: held 0-0, missing 1-3, unreadable 4-4, held 5-5"
 }
 
-test "the first finished snapshot to hold some contents starts a span" {
-  expect outlines(["? a=1", "? a<a", "a<a", "? a<a", "a<a"]) == ["a: held 0-1, held 2-4"]
+test "finished and unfinished snapshots never share a held span" {
+  expect outlines(["? a=1", "? a<a", "a<a", "? a<a", "a<a"])
+    == ["a: held 0-1, held 2-2, held 3-3, held 4-4"]
 }
