@@ -91,6 +91,18 @@ test "a rename is followed past a broken download on each side" {
   expect datasets(["a=123", "? a=1", "? b=12", "b=123"]) == ["a b"]
 }
 
+test "a download that broke before a rename doesn't hide the table's latest version" {
+  expect datasets(["a=h;1;", "? a=h;9;8;", "? a=h", "b=h;9;8;"]) == ["a b"]
+  expect datasets(["? a=h;1;2;", "? a=h;1", "? a=h", "? b=h;1;2;"]) == ["a b"]
+}
+
+test "a file that matches a broken download continues the table only if nothing else does" {
+  expect datasets(["a=h;1;2;", "? a=h;", "b=h; c=h;1;2;"]) == ["a c", "b"]
+  expect datasets(["a=h;1;2;", "? a=h;", "b=h; c=h;1;2;3;"]) == ["a c", "b"]
+  expect datasets(["a=h;1;2;", "? a=h;", "z=", "b=h; c=h;1;2;"]) == ["a c", "z", "b"]
+  expect datasets(["a=h;1;2;", "? a=h;", "b=h;"]) == ["a b"]
+}
+
 test "a later return to old contents doesn't outweigh the contents that a path arrived with" {
   expect datasets(["a=h;1;", "? b=h;1;2;", "? c=h;1;2;3;", "c=h;1;"]) == ["a b c"]
   expect datasets(["a=h;1234;", "? b=h;1234;5;", "? b=h;6;", "? c=h;6;7;", "c=h;1234;"])
