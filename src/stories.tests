@@ -17,14 +17,18 @@ type Edit =
   | move(Destination, Method)
 
 type Destination = new_name | new_folder
-type Method = by_link | by_copy | with_a_new_row
 
-// On a day that fails, the collector fetches only some tables. The others wait to be edited, so no
-// table is renamed and rewritten between two copies, which NOTES.md says can't be recognized.
-data Day { edits: [Edit; 3], fetched_before_failing: [Bool; 3]? }
+// A stub is a new table that has only the heading of the one that moves.
+type Method = by_link | by_copy | with_a_new_row | beside_a_stub
+
+type Fetch = missed | whole | cut_short
+
+// On a day that fails, the collector fetches only some tables whole. The others wait to be edited,
+// so no table is renamed and rewritten between two copies, which NOTES.md says can't be recognized.
+data Day { edits: [Edit; 3], fetched_before_failing: [Fetch; 3]? }
 type Story = List<Day> where it.size <= 12
 
-// No two tables share a heading or a name.
+// Stubs aside, no two tables share a heading or a name.
 type Table {
   heading: Text,
   path: Text,
@@ -33,6 +37,7 @@ type Table {
   is_withdrawn: Bool = false,
   is_known_gone: Bool = false,
   events: List<Text>,
+  stubs: List<Text> = [],
 }
 
 fn Table.new(name: Str) -> Table {
@@ -51,7 +56,7 @@ fn Table.publish(edit self, change: Edit, day: Int, is_complete: Bool) -> Text {
     return ""
   }
 
-  (old_path, was_gone, can_link) = (@path, @is_known_gone, @last_collected == day - 1)
+  (old_path, was_gone, link) = (@path, @is_known_gone, "<".repeat(day - @last_collected))
   (@is_withdrawn, @is_known_gone, @last_collected) = (false, false, day)
   if change is :move(destination, _) {
     file_name = old_path.cut_last('/').1 else old_path
@@ -61,7 +66,8 @@ fn Table.publish(edit self, change: Edit, day: Int, is_complete: Bool) -> Text {
   if was_gone { @tell(day, "reappeared") }
   if @path != old_path { @tell(day, "renamed") }
   match change {
-    :leave | :move(_, :by_link) if can_link => return "{@path}<{old_path}"
+    :leave | :move(_, :by_link) => return "{@path}{link}{old_path}"
+    :move(_, :beside_a_stub) => @stubs.push("0/{@path}.stub={@heading}")
 
     // After a removal, only the last path or the last contents identify a table.
     :move(_, :with_a_new_row) if was_gone => {}
@@ -85,6 +91,11 @@ fn Table.publish(edit self, change: Edit, day: Int, is_complete: Bool) -> Text {
   @fresh_copy()
 }
 
+// The download breaks just after the heading.
+fn Table.cut_short(self) -> Text {
+  if @is_withdrawn { "" } else { "{@path}={@heading}" }
+}
+
 test "each table keeps its whole history, however it's moved, missed or withdrawn" (story: Story) {
   var tables = ["a", "b", "c"].map(name => Table.new(name))
 
@@ -94,8 +105,14 @@ test "each table keeps its whole history, however it's moved, missed or withdraw
     is_complete = day.fetched_before_failing is none
     var sketch = if is_complete { "index=" } else { "? index=" }
     for at, change in day.edits {
-      if day.fetched_before_failing is some(fetched) and not fetched[at] { continue }
-      sketch.add(" " + tables[at].publish(change, days.size, is_complete))
+      fetch: Fetch = if day.fetched_before_failing is some(fetches) { fetches[at] } else { :whole }
+      file = match fetch {
+        :missed => ""
+        :whole => tables[at].publish(change, days.size, is_complete)
+        :cut_short => tables[at].cut_short()
+      }
+
+      sketch.add(" {file} {tables[at].stubs.join(" ")}")
     }
 
     days.push(sketch)
@@ -103,9 +120,12 @@ test "each table keeps its whole history, however it's moved, missed or withdraw
 
   sketches.build(days)
   surveyed = survey.run(archive.open("archive"), sketches.by_marker, [])
-  told = surveyed.datasets.filter(dataset => dataset.path != "index").map(dataset => {
+  of_tables = surveyed.datasets.filter(
+    dataset => dataset.path != "index" and not dataset.path.ends_with(".stub")
+  )
+  told = of_tables.map(dataset => {
     dataset.events
-      .filter(event => event.what is not :missing)
+      .filter(event => event.what.label() is not "missing" | "cut short")
       .map(event => "{event.at} {event.what.label()} {event.path}")
   })
 
