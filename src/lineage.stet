@@ -34,16 +34,17 @@ fn Rule.clue(self, sighting: Sighting) -> Clue? {
 
 fn file_name(path: Str) -> Str { path.cut_last('/').1 else path }
 
-// Where a stint's path arrives or departs, and the copies to recognize it by. Those are the one
-// that's nearest to that end and, since it may be a broken download, the nearest that's known to be
-// whole.
+// Where a stint's path arrives or departs, and the copies to recognize it by. There can be several,
+// since the one that's nearest to that end may be a broken download.
 data End {
   stint: Size,
   at: Position,
   sightings: List<Sighting>,
 
-  // Whether an arrival's whole copy replaced its first one, and didn't just complete it.
-  is_replaced: Bool = false,
+  // Whether the last sighting says less than the others do. That's an arrival's whole copy if it
+  // replaced the first one and didn't just complete it, or a departure's last copy if it's cut
+  // short.
+  has_last_resort: Bool = false,
 
   // For each copy of an arrival, the departed contents that it starts with, longest first.
   beginnings: List<List<Content>> = [],
@@ -62,7 +63,7 @@ fn arrival_of(index: Size, stint: Stint, snapshots: [Snapshot], archive: Archive
   is_replaced = stint.start() > 0
     and sightings is [first, later]
     and not is_start_of(first, later, snapshots, archive)
-  End { stint: index, at: stint.start(), sightings, is_replaced }
+  End { stint: index, at: stint.start(), sightings, has_last_resort: is_replaced }
 }
 
 fn is_start_of(part: Sighting, whole: Sighting, snapshots: [Snapshot], archive: Archive) -> Bool {
@@ -71,15 +72,26 @@ fn is_start_of(part: Sighting, whole: Sighting, snapshots: [Snapshot], archive: 
   comparison.overlap.size == part.content.size
 }
 
-fn departure_of(index: Size, stint: Stint, snapshots: [Snapshot]) -> End {
-  var sightings = List<Sighting>()
-  held = stint.spans.last_where(span => span.state is :held(_))
-  whole = stint.spans.last_where(span => is_whole(span, snapshots))
-  if held?.last_sighting(stint.path) is some(sighting) { sightings.push(sighting) }
-  if whole?.last_sighting(stint.path) is some(sighting) { sightings.push_unique(sighting) }
+// Returns none if the path is still there in the newest snapshot.
+fn departure_of(index: Size, stint: Stint, snapshots: [Snapshot], archive: Archive) -> End? {
   present = stint.spans.last_where(span => span.state is not :missing)
     else panic("a stint's first span is held")
-  End { stint: index, at: present.through, sightings }
+  if present.through == snapshots.size - 1 { return none }
+
+  whole = stint.spans.find_last_where(span => is_whole(span, snapshots))
+  copies = stint.spans[(whole else 0)..].filter_map(span => span.last_sighting(stint.path))
+  var latest_version = copies[0]
+  for later in copies[1..] {
+    is_cut_short = later.content != latest_version.content
+      and is_start_of(later, latest_version, snapshots, archive)
+    if not is_cut_short { latest_version = later }
+  }
+
+  last = copies[copies.size - 1]
+  var sightings: List<Sighting> = [latest_version]
+  if whole is not none { sightings.push_unique(copies[0]) }
+  sightings.push_unique(last)
+  End { stint: index, at: present.through, sightings, has_last_resort: last != latest_version }
 }
 
 // Both lists of ends are oldest first, and have only those that aren't joined yet.
@@ -94,7 +106,9 @@ pub fn trace_datasets(
   indexes = List.filled_by(stints.size, index => index)
   var joiner = Joiner {
     arrivals: cores.map(indexes, index => arrival_of(index, stints[index], snapshots, archive)),
-    departures: indexes.map(index => departure_of(index, stints[index], snapshots)),
+    departures: cores
+      .map(indexes, index => departure_of(index, stints[index], snapshots, archive))
+      .filter_map(end => end),
   }
 
   // The last match in the list is the one that's taken, so this makes ties go to the first path.
@@ -102,15 +116,16 @@ pub fn trace_datasets(
   joiner.departures.reverse()
   joiner.departures.sort_by_int(end => end.at)
 
-  // A replacement says less about where a path came from than the copy that it arrived with. So it
-  // counts only once every rename has been tried without it.
-  for rule in Rule.all.filter(rule => not rule.crosses_removal) {
-    // This reads files, so it waits until the cheaper rules have joined all that they can.
-    if rule == :grown_copy { joiner.find_beginnings(stints, snapshots, archive) }
-    joiner.apply(rule, stints, counts_replacements: false)
-  }
+  // Renames come before reappearances, and every rule for each is tried before its last resorts.
+  for rules in Rule.all.chunks_by(rule => rule.crosses_removal) {
+    for rule in rules {
+      // This reads files, so it waits until the cheaper rules have joined all that they can.
+      if rule == :grown_copy { joiner.find_beginnings(stints, snapshots, archive) }
+      joiner.apply(rule, stints, is_last_resort: false)
+    }
 
-  for rule in Rule.all { joiner.apply(rule, stints, counts_replacements: true) }
+    for rule in rules { joiner.apply(rule, stints, is_last_resort: true) }
+  }
 
   joiner.arrivals.map(end => joiner.chain_from(end.stint))
 }
@@ -155,15 +170,18 @@ fn End.beginnings_among(
 }
 
 // Joins each arrival to the latest departure before it that gives the same clue.
-fn Joiner.apply(edit self, rule: Rule, stints: [Stint], counts_replacements: Bool) {
+fn Joiner.apply(edit self, rule: Rule, stints: [Stint], is_last_resort: Bool) {
   var waiting = Map<Clue, List<Size>>(), departed = 0, unjoined = List<End>()
   for arrival in replace(edit @arrivals, []) {
     while @departures.get(departed) is some(departure) and departure.at < arrival.at {
-      for clue in departure.clues(rule) { waiting.get_or_insert(clue, []).push(departure.stint) }
+      for clue in departure.clues(rule, is_last_resort) {
+        waiting.get_or_insert(clue, []).push(departure.stint)
+      }
+
       departed += 1
     }
 
-    found = pop_match(edit waiting, arrival.clues(rule, counts_replacements), earlier => {
+    found = pop_match(edit waiting, arrival.clues(rule, is_last_resort), earlier => {
       not @successors.has(earlier)
         and (rule.crosses_removal or not stints[earlier].is_gone_before(arrival.at))
     })
@@ -179,8 +197,8 @@ fn Joiner.apply(edit self, rule: Rule, stints: [Stint], counts_replacements: Boo
   @departures.retain(end => not @successors.has(end.stint))
 }
 
-fn End.clues(self, rule: Rule, counts_replacements: Bool = true) -> List<Clue> {
-  copies = if @is_replaced and not counts_replacements { 1 } else { @sightings.size }
+fn End.clues(self, rule: Rule, is_last_resort: Bool) -> List<Clue> {
+  copies = if @has_last_resort and not is_last_resort { 1 } else { @sightings.size }
   clues = @sightings[..copies].filter_map(sighting => rule.clue(sighting))
   if rule == :grown_copy {
     clues

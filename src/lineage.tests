@@ -117,7 +117,7 @@ test "a whole copy replaces the first one only if it doesn't start with it" {
   for (whole, is_replaced) in [("12", false), ("123", false), ("1", true), ("134", true)] {
     tracker = sketches.track(["", "? a=12", "a={whole}"])
     arrival = arrival_of(0, tracker.stints[0], tracker.snapshots, archive.open("archive"))
-    expect arrival.is_replaced == is_replaced
+    expect arrival.has_last_resort == is_replaced
   }
 }
 

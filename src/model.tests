@@ -49,11 +49,20 @@ fn Life.first_files(self, days: [PlainDay], last_resort: Bool) -> List<File> {
   [first] + whole.filter(file => last_resort or file.text.starts_with(first.text))
 }
 
-// The last copy, and the last that a finished snapshot holds.
-fn Life.last_files(self, days: [PlainDay]) -> List<File> {
+// The last copy that isn't cut short, and the last that a finished snapshot holds. As a
+// `last_resort`, there's also the last of all.
+fn Life.last_files(self, days: [PlainDay], last_resort: Bool) -> List<File> {
   held = @days_where(days, day => day.files.has(@path))
   whole = held.filter(at => days[at].is_finished)
-  (held.last_items(1) + whole.last_items(1)).map(at => @file_on(days[at]))
+  var current = @first
+  for at in held {
+    (version, text) = (days[current].files[@path], days[at].files[@path])
+    if days[at].is_finished or text == version or not version.starts_with(text) { current = at }
+  }
+
+  ([current] + whole.last_items(1) + held.last_items(Int(last_resort))).map(
+    at => @file_on(days[at])
+  )
 }
 
 // NOTES.md lists these in this order. Only the last two apply after a removal.
@@ -86,7 +95,7 @@ fn Evidence.choose(
   for after in later.first_files(days, last_resort) {
     var matches = List<(Int, Life)>()
     for life in departed {
-      for before in life.last_files(days).filter(before => @relates(before, after)) {
+      for before in life.last_files(days, last_resort).filter(before => @relates(before, after)) {
         matches.push((if self == :beginning { before.text.size } else { 0 }, life))
       }
     }
@@ -101,13 +110,17 @@ fn Evidence.choose(
   none
 }
 
+// Each kind of evidence is tried without the last resorts, and then each with them.
+fn rounds(kinds: [Evidence]) -> List<(Evidence, Bool)> {
+  kinds.map(kind => (kind, false)) + kinds.map(kind => (kind, true))
+}
+
 // Returns each dataset as its lives, oldest first.
 pub fn datasets(days: [PlainDay]) -> List<List<Life>> {
   all = lives(days)
   var next = Map<Life, Life>()
-  of_renames = [Evidence.link, :name_and_contents, :contents, :beginning]
-  for (evidence, last_resort) in of_renames.map(one => (one, false))
-      + Evidence.all.map(one => (one, true)) {
+  for (evidence, last_resort) in rounds([:link, :name_and_contents, :contents, :beginning])
+      + rounds([:last_path, :last_contents]) {
     for later in all {
       if next.values().has(later) { continue }
       unclaimed = all.filter(life => not next.has(life))
