@@ -103,6 +103,15 @@ test "a file that matches a broken download continues the table only if nothing 
   expect datasets(["a=h;1;2;", "? a=h;", "b=h;"]) == ["a b"]
 }
 
+test "a download that broke after a rename is made up for, even by an unfinished snapshot" {
+  expect datasets(["a=h;1;2;", "? b=h", "? b=h;1;2;"]) == ["a b"]
+  expect datasets(["a=h;1;2;", "? b=h", "? b=h;1;2;", "b=h;1;9;"]) == ["a b"]
+}
+
+test "a table that has grown goes by its longest match, though its first download broke" {
+  expect datasets(["a=h;1;2;3; b=h;1;", "? c=h;1;2", "c=h;1;2;3;4; d=h;1;5;"]) == ["a c", "b d"]
+}
+
 test "a later return to old contents doesn't outweigh the contents that a path arrived with" {
   expect datasets(["a=h;1;", "? b=h;1;2;", "? c=h;1;2;3;", "c=h;1;"]) == ["a b c"]
   expect datasets(["a=h;1234;", "? b=h;1234;5;", "? b=h;6;", "? c=h;6;7;", "c=h;1234;"])
