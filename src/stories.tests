@@ -24,9 +24,12 @@ type Method = by_link | by_copy | with_a_new_row | beside_a_stub
 type Fetch = missed | whole | cut_short
 
 // On a day that fails, the collector fetches only some tables whole. The others wait to be edited,
-// so no table is renamed and rewritten between two copies, which NOTES.md says can't be recognized.
+// so no table is renamed and rewritten between two whole copies, which can't be recognized.
 data Day { edits: [Edit; 3], fetched_before_failing: [Fetch; 3]? }
 type Story = List<Day> where it.size <= 12
+
+// This ends a story in which a table still awaits a whole copy.
+const last_day = Day { edits: [:leave; 3], fetched_before_failing: [:whole; 3] }
 
 // Stubs aside, no two tables share a heading or a name.
 type Table {
@@ -36,6 +39,7 @@ type Table {
   last_collected: Int = 0,
   is_withdrawn: Bool = false,
   is_known_gone: Bool = false,
+  awaits_whole_copy: Bool = false,  // It has moved, and every download since has broken.
   events: List<Text>,
   stubs: List<Text> = [],
 }
@@ -48,8 +52,17 @@ fn Table.tell(edit self, day: Int, label: Str) { @events.push("{day} {label} {@p
 
 fn Table.fresh_copy(self) -> Text { "{@path}={@heading}{@rows}" }
 
+fn Table.move_to(edit self, destination: Destination, day: Int) {
+  file_name = @path.cut_last('/').1 else @path
+  @path = if destination == :new_name { "{file_name}{day}" } else { "{day}/{file_name}" }
+}
+
 // Makes the edit, and returns the sketch of the table's file, which is empty if there's none.
 fn Table.publish(edit self, change: Edit, day: Int, is_complete: Bool) -> Text {
+  if replace(edit @awaits_whole_copy, false) and change != :append {
+    return @publish(:copy_afresh, day, is_complete)
+  }
+
   if change == :withdraw or (change == :leave and @is_withdrawn) {
     if is_complete and not @is_known_gone { @tell(day, "removed") }
     (@is_withdrawn, @is_known_gone) = (true, @is_known_gone or is_complete)
@@ -58,11 +71,7 @@ fn Table.publish(edit self, change: Edit, day: Int, is_complete: Bool) -> Text {
 
   (old_path, was_gone, link) = (@path, @is_known_gone, "<".repeat(day - @last_collected))
   (@is_withdrawn, @is_known_gone, @last_collected) = (false, false, day)
-  if change is :move(destination, _) {
-    file_name = old_path.cut_last('/').1 else old_path
-    @path = if destination == :new_name { "{file_name}{day}" } else { "{day}/{file_name}" }
-  }
-
+  if change is :move(destination, _) { @move_to(destination, day) }
   if was_gone { @tell(day, "reappeared") }
   if @path != old_path { @tell(day, "renamed") }
   match change {
@@ -91,9 +100,16 @@ fn Table.publish(edit self, change: Edit, day: Int, is_complete: Bool) -> Text {
   @fresh_copy()
 }
 
-// The download breaks just after the heading.
-fn Table.cut_short(self) -> Text {
-  if @is_withdrawn { "" } else { "{@path}={@heading}" }
+// The download breaks just after the heading, so the only edit that shows is a move.
+fn Table.cut_short(edit self, change: Edit, day: Int) -> Text {
+  if @is_withdrawn { return "" }
+  if change is :move(destination, _) and not @awaits_whole_copy {
+    @move_to(destination, day)
+    @tell(day, "renamed")
+    @awaits_whole_copy = true
+  }
+
+  "{@path}={@heading}"
 }
 
 test "each table keeps its whole history, however it's moved, missed or withdrawn" (story: Story) {
@@ -101,7 +117,8 @@ test "each table keeps its whole history, however it's moved, missed or withdraw
 
   // The index keeps every snapshot from being empty.
   var days: List<Text> = ["index= " + tables.map(one => one.fresh_copy()).join(" ")]
-  for day in story {
+  for number, day in story + [last_day] {
+    if number == story.size and not tables.any(one => one.awaits_whole_copy) { break }
     is_complete = day.fetched_before_failing is none
     var sketch = if is_complete { "index=" } else { "? index=" }
     for at, change in day.edits {
@@ -109,7 +126,7 @@ test "each table keeps its whole history, however it's moved, missed or withdraw
       file = match fetch {
         :missed => ""
         :whole => tables[at].publish(change, days.size, is_complete)
-        :cut_short => tables[at].cut_short()
+        :cut_short => tables[at].cut_short(change, days.size)
       }
 
       sketch.add(" {file} {tables[at].stubs.join(" ")}")
