@@ -43,10 +43,11 @@
   last, and then by path. Among new paths with the same kind of match, the oldest chooses first, and
   then they go by path.
 - Since a copy in an unfinished snapshot may be broken, a path is also recognized by its nearest copy
-  that a finished snapshot holds. If a new path's finished copy doesn't start with its first one, it
-  counts only after all renames have been tried without it.
-- A path that has gone is recognized by its latest version. A last copy that's cut short counts only
-  after all renames, or all reappearances, have been tried without it.
+  that a finished snapshot holds. Until then, a new path is recognized by each copy that starts with
+  its fullest one so far. If its finished copy doesn't, that counts only as a last resort, after all
+  renames, or all reappearances, have been tried without it.
+- A path that has gone is recognized by its latest version. A last copy that's cut short is a last
+  resort too.
 - After a removal, a dataset reappears by its last path, or else by its last contents.
 - A file that's renamed and rewritten at once can't be recognized. It's a removal and a new dataset.
 - A rename seen only in incomplete snapshots is withdrawn if the old path turns up in a later one,

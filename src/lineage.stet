@@ -42,11 +42,12 @@ data End {
   sightings: List<Sighting>,
 
   // Whether the last sighting says less than the others do. That's an arrival's whole copy if it
-  // replaced the first one and didn't just complete it, or a departure's last copy if it's cut
+  // replaced the others and didn't just complete them, or a departure's last copy if it's cut
   // short.
   has_last_resort: Bool = false,
 
-  // For each copy of an arrival, the departed contents that it starts with, longest first.
+  // The departed contents that an arrival's fullest copy starts with, longest first, and then those
+  // of its last resort.
   beginnings: List<List<Content>> = [],
 }
 
@@ -55,15 +56,24 @@ fn is_whole(span: Span, snapshots: [Snapshot]) -> Bool {
 }
 
 fn arrival_of(index: Size, stint: Stint, snapshots: [Snapshot], archive: Archive) -> End {
-  var sightings: List<Sighting> = [stint.first_sighting()]
-  whole = stint.spans.first_where(span => is_whole(span, snapshots))
-  if whole?.first_sighting(stint.path) is some(sighting) { sightings.push_unique(sighting) }
+  var end = End { stint: index, at: stint.start(), sightings: [stint.first_sighting()] }
 
   // Nothing has departed before the first snapshot, so that one's files aren't read for this.
-  is_replaced = stint.start() > 0
-    and sightings is [first, later]
-    and not is_start_of(first, later, snapshots, archive)
-  End { stint: index, at: stint.start(), sightings, has_last_resort: is_replaced }
+  if end.at == 0 { return end }
+
+  for span in stint.spans[1..] {
+    fullest = end.sightings[end.sightings.size - 1]
+    if snapshots[fullest.at].is_finished() { break }
+    later = span.first_sighting(stint.path) else continue
+    if is_start_of(fullest, later, snapshots, archive) {
+      end.sightings.push(later)
+    } else if is_whole(span, snapshots) {
+      end.sightings.push(later)
+      end.has_last_resort = true
+    }
+  }
+
+  end
 }
 
 fn is_start_of(part: Sighting, whole: Sighting, snapshots: [Snapshot], archive: Archive) -> Bool {
@@ -164,7 +174,7 @@ fn End.beginnings_among(
   archive: Archive,
 ) -> List<List<Content>> {
   if candidates.is_empty() { return [] }
-  @sightings.map(sighting => {
+  @sightings.last_items(1 + Int(@has_last_resort)).map(sighting => {
     archive.beginnings_among(sighting.location(snapshots), candidates).reversed()
   })
 }
@@ -198,14 +208,11 @@ fn Joiner.apply(edit self, rule: Rule, stints: [Stint], is_last_resort: Bool) {
 }
 
 fn End.clues(self, rule: Rule, is_last_resort: Bool) -> List<Clue> {
-  copies = if @has_last_resort and not is_last_resort { 1 } else { @sightings.size }
-  clues = @sightings[..copies].filter_map(sighting => rule.clue(sighting))
-  if rule == :grown_copy {
-    clues
-      + @beginnings.first_items(copies).flat_map(starts => starts.map(start => Clue.content(start)))
-  } else {
-    clues
-  }
+  left_out = Int(@has_last_resort and not is_last_resort)
+  clues = @sightings[..@sightings.size - left_out].filter_map(sighting => rule.clue(sighting))
+  if rule != :grown_copy or @beginnings.is_empty() { return clues }
+  beginnings = @beginnings[..@beginnings.size - left_out]
+  clues + beginnings.flat_map(starts => starts.map(start => Clue.content(start)))
 }
 
 // A stint that isn't eligible now never will be, so it's dropped. That keeps the work linear, even

@@ -40,13 +40,18 @@ fn Life.file_on(self, day: PlainDay) -> File {
   File { path: @path, text: day.files[@path], inode: day.inodes[@path] }
 }
 
-// The first copy, and the first that a finished snapshot holds. Until the `last_resort`, that has
-// to start with the first.
+// The first copy, and each that starts with all those before it, until a finished snapshot holds
+// one. As a `last_resort`, that one counts whatever it starts with.
 fn Life.first_files(self, days: [PlainDay], last_resort: Bool) -> List<File> {
-  first = @file_on(days[@first])
-  finished = @days_where(days, day => day.files.has(@path) and day.is_finished)
-  whole = finished.first_items(1).map(at => @file_on(days[at]))
-  [first] + whole.filter(file => last_resort or file.text.starts_with(first.text))
+  var files = List<File>()
+  for at in @days_where(days, day => day.files.has(@path)) {
+    file = @file_on(days[at])
+    completes = files.all(earlier => file.text.starts_with(earlier.text))
+    if completes or (last_resort and days[at].is_finished) { files.push(file) }
+    if days[at].is_finished { break }
+  }
+
+  files
 }
 
 // The last copy that isn't cut short, and the last that a finished snapshot holds. As a
@@ -92,7 +97,8 @@ fn Evidence.choose(
       and (life.end >= later.first or self is :last_path | :last_contents)
   })
 
-  for after in later.first_files(days, last_resort) {
+  fullest = later.first_files(days, last_resort: false).last_items(Int(self == :beginning))
+  for after in fullest + later.first_files(days, last_resort) {
     var matches = List<(Int, Life)>()
     for life in departed {
       for before in life.last_files(days, last_resort).filter(before => @relates(before, after)) {
