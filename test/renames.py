@@ -1,0 +1,47 @@
+#!/usr/bin/env python3
+"""Checks that following many renames takes about as much CPU time as following as many edits."""
+import datetime
+import json
+import os
+import resource
+import subprocess
+import tempfile
+from pathlib import Path
+
+# Trying each new path against each old one takes several times this much.
+MAX_SLOWDOWN = 5
+
+
+def survey(days, tables, name_of, text_of):
+    """Returns the CPU time that a survey takes, and the number of datasets that it finds."""
+    with tempfile.TemporaryDirectory(dir=".") as archive:
+        for day in range(days):
+            today = Path(archive, str(datetime.date(2026, 1, 1) + datetime.timedelta(day)))
+            today.mkdir()
+            (today / ".complete").touch()
+            for table in range(tables):
+                (today / name_of(day, table)).write_text(text_of(day, table))
+
+        at_start = cpu_seconds()
+        output = subprocess.check_output([os.environ["PROGRAM"], "timeline", archive, "--json"])
+        return cpu_seconds() - at_start, len(json.loads(output)["datasets"])
+
+
+def cpu_seconds():
+    usage = resource.getrusage(resource.RUSAGE_CHILDREN)
+    return usage.ru_utime + usage.ru_stime
+
+
+def check(days, tables, text_of, datasets):
+    """Compares an archive whose names change every day with one whose names don't."""
+    usual, _ = survey(days, tables, lambda day, table: f"{table}.csv", text_of)
+    taken, found = survey(days, tables, lambda day, table: f"{day}-{table}.csv", text_of)
+    assert found == datasets, f"{text_of.__name__}: {found} datasets"
+    assert taken < MAX_SLOWDOWN * usual, f"{text_of.__name__}: {taken:.1f} s against {usual:.1f} s"
+
+
+def grown(day, table):
+    return f"ward\n{table:06}\n" + "row\n" * day
+
+
+check(2, 20_000, grown, datasets=20_000)
