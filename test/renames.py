@@ -12,13 +12,14 @@ from pathlib import Path
 MAX_SLOWDOWN = 5
 
 
-def survey(days, tables, name_of, text_of):
+def survey(days, tables, name_of, text_of, is_marked):
     """Returns the CPU time that a survey takes, and the number of datasets that it finds."""
     with tempfile.TemporaryDirectory(dir=".") as archive:
         for day in range(days):
             today = Path(archive, str(datetime.date(2026, 1, 1) + datetime.timedelta(day)))
             today.mkdir()
-            (today / ".complete").touch()
+            if is_marked or day == 0:
+                (today / ".complete").touch()
             for table in range(tables):
                 (today / name_of(day, table)).write_text(text_of(day, table))
 
@@ -32,10 +33,10 @@ def cpu_seconds():
     return usage.ru_utime + usage.ru_stime
 
 
-def check(days, tables, text_of, datasets):
+def check(days, tables, text_of, datasets, is_marked=True):
     """Compares an archive whose names change every day with one whose names don't."""
-    usual, _ = survey(days, tables, lambda day, table: f"{table}.csv", text_of)
-    taken, found = survey(days, tables, lambda day, table: f"{day}-{table}.csv", text_of)
+    usual, _ = survey(days, tables, lambda day, table: f"{table}.csv", text_of, is_marked)
+    taken, found = survey(days, tables, lambda day, table: f"{day}-{table}.csv", text_of, is_marked)
     assert found == datasets, f"{text_of.__name__}: {found} datasets"
     assert taken < MAX_SLOWDOWN * usual, f"{text_of.__name__}: {taken:.1f} s against {usual:.1f} s"
 
@@ -44,4 +45,22 @@ def grown(day, table):
     return f"ward\n{table:06}\n" + "row\n" * day
 
 
+def of_every_size(day, table):
+    return f"ward\n{table:06}{'x' * table}\n" + "row\n" * day
+
+
+def identical(day, table):
+    return "ward\nnorth\n" + "row\n" * day
+
+
+def rewritten(day, table):
+    return f"ward\n{table:06},{day:04}\n"
+
+
 check(2, 20_000, grown, datasets=20_000)
+check(2, 10_000, of_every_size, datasets=10_000)
+check(2, 10_000, identical, datasets=10_000)
+check(2_000, 10, rewritten, datasets=20_000)
+
+# With no markers nothing is removed, so every old path stays a candidate.
+check(2_000, 10, rewritten, datasets=20_000, is_marked=False)
