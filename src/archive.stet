@@ -3,7 +3,7 @@ import cores
 import file_details
 import io
 import system { FsError }
-import ./contents { Comparison, Content }
+import ./contents { Candidates, Comparison, Content }
 import ./listing { Completion, Entry, Listing, Stamp }
 import ./snapshots { Snapshot }
 
@@ -123,7 +123,7 @@ pub fn Archive.compare(self, earlier: Location, later: Location) -> Comparison {
   @with_file(earlier, first => @with_file(later, second => contents.compare(first, second)))
 }
 
-pub fn Archive.beginnings_among(self, location: Location, candidates: [Content]) -> List<Content> {
+pub fn Archive.beginnings_among(self, location: Location, candidates: Candidates) -> List<Content> {
   @with_file(location, file => contents.beginnings_among(file, candidates))
 }
 

@@ -7,21 +7,48 @@ type ChunkSize = Int where 1 <= it <= 1 << 20
 const usual_chunk_size = 1 << 16
 
 // Stands for a file's bytes. It says nothing of the file's name, times or inode, so a fresh copy
-// has the same Content.
-pub data Content { size: Size, lines: Size, sha256: [u8; 32] }
+// has the same Content. A file's head is its longest start whose size is a power of two.
+pub data Content { size: Size, lines: Size, sha256: [u8; 32], head_sha256: [u8; 32] }
 
 // Works out the Content of the bytes that it has been given so far.
-type Summary { hash: Sha256 = Sha256.new(), line_breaks: Size = 0, is_mid_line: Bool = false }
+type Summary {
+  hash: Sha256 = Sha256.new(),
+  head_sha256: [u8; 32] = [0; 32],
+  line_breaks: Size = 0,
+  is_mid_line: Bool = false,
+}
 
 fn Summary.add(edit self, bytes: [u8]) {
   last = bytes.last() else return
-  @hash.add(bytes)
+  rest_of_head = max(head_size_of(@hash.size() + bytes.size) - @hash.size(), 0)
+  @hash.add(bytes[..rest_of_head])
+  if rest_of_head > 0 { @head_sha256 = @hash.digest() }
+  @hash.add(bytes[rest_of_head..])
   @line_breaks += count_line_breaks(bytes)
   @is_mid_line = last != '\n'
 }
 
+fn head_size_of(size: Int) -> Int { 1 << (size.bit_width() - 1) }
+
+// Reads on until it has `size` bytes in all. Returns false if the input ends first.
+fn Summary.read_to(edit self, size: Int, edit input: io.Reader) -> Bool {
+  while @hash.size() < size {
+    if input.fill(1) == 0 { return false }
+    wanted = min(input.buffered().size, size - @hash.size())
+    @add(input.buffered()[..wanted])
+    input.skip(wanted)
+  }
+
+  true
+}
+
 fn Summary.content(self) -> Content {
-  Content { size: @hash.size(), lines: @line_breaks + Int(@is_mid_line), sha256: @hash.digest() }
+  Content {
+    size: @hash.size(),
+    lines: @line_breaks + Int(@is_mid_line),
+    sha256: @hash.digest(),
+    head_sha256: @head_sha256,
+  }
 }
 
 fn count_line_breaks(bytes: [u8]) -> Size { bytes.count(byte => byte == '\n') }
@@ -32,19 +59,37 @@ pub fn of_file(file: io.File) -> Content {
   summary.content()
 }
 
-// Returns those of the candidates that the file starts with. They have to be in order of size, so
-// that one pass over the file tests them all.
-pub fn beginnings_among(file: io.File, candidates: [Content]) -> List<Content> {
-  var input = file.reader(), summary = Summary {}, found = List<Content>()
-  for candidate in candidates {
-    while summary.hash.size() < candidate.size {
-      if input.fill(1) == 0 { return found }
-      wanted = min(input.buffered().size, candidate.size - summary.hash.size())
-      summary.add(input.buffered()[..wanted])
-      input.skip(wanted)
-    }
+// Contents that a file may start with. It can only start with those whose heads it starts with, so
+// the others cost nothing, however many there are. Each head's sizes are in rising order.
+pub type Candidates {
+  contents: Set<Content> = Set(),
+  sizes_by_head: Map<[u8; 32], List<Size>> = Map(),
+  max_size: Size = 0,
+}
 
-    if summary.content() == candidate { found.push(candidate) }
+pub fn Candidates.new() -> Candidates { Candidates {} }
+
+pub fn Candidates.is_empty(self) -> Bool { @contents.is_empty() }
+
+pub fn Candidates.add(edit self, content: Content) {
+  @contents.add(content)
+  @max_size = max(@max_size, content.size)
+  edit sizes = @sizes_by_head.get_or_insert(content.head_sha256, [])
+  at = sizes.partition_point(size => size < content.size)
+  if sizes.get(at) != content.size { sizes.insert(at, content.size) }
+}
+
+// Returns the candidates that the file starts with, shortest first, leaving out an empty one.
+pub fn beginnings_among(file: io.File, candidates: Candidates) -> List<Content> {
+  var input = file.reader(), summary = Summary {}, found = List<Content>(), head_size = 1
+  while head_size <= candidates.max_size and summary.read_to(head_size, edit input) {
+    head_size *= 2
+    sizes = candidates.sizes_by_head.get(summary.head_sha256) else continue
+    for size in sizes {
+      if not summary.read_to(size, edit input) { return found }
+      beginning = summary.content()
+      if candidates.contents.has(beginning) { found.push(beginning) }
+    }
   }
 
   found

@@ -4,7 +4,7 @@
 // publisher therefore can't hide a rewrite by keeping the old contents under another name.
 import cores
 import ./archive { Archive }
-import ./contents { Content }
+import ./contents { Candidates, Content }
 import ./listing { Stamp }
 import ./snapshots { Position, Snapshot }
 import ./stints { Sighting, Span, Stint }
@@ -45,10 +45,6 @@ data End {
   // replaced the others and didn't just complete them, or a departure's last copy if it's cut
   // short.
   has_last_resort: Bool = false,
-
-  // The departed contents that an arrival's fullest copy starts with, longest first, and then those
-  // of its last resort.
-  beginnings: List<List<Content>> = [],
 }
 
 fn is_whole(span: Span, snapshots: [Snapshot]) -> Bool {
@@ -129,12 +125,13 @@ pub fn trace_datasets(
   // Renames come before reappearances, and every rule for each is tried before its last resorts.
   for rules in Rule.all.chunks_by(rule => rule.crosses_removal) {
     for rule in rules {
-      // This reads files, so it waits until the cheaper rules have joined all that they can.
-      if rule == :grown_copy { joiner.find_beginnings(stints, snapshots, archive) }
-      joiner.apply(rule, stints, is_last_resort: false)
+      joiner.apply(rule, stints, snapshots, archive, is_last_resort: false)
     }
 
-    for rule in rules { joiner.apply(rule, stints, is_last_resort: true) }
+    if not joiner.has_last_resorts() { continue }  // This saves reading files again.
+    for rule in rules {
+      joiner.apply(rule, stints, snapshots, archive, is_last_resort: true)
+    }
   }
 
   joiner.arrivals.map(end => joiner.chain_from(end.stint))
@@ -143,76 +140,93 @@ pub fn trace_datasets(
 // A heading alone is shared by unrelated tables, so it takes a row too to recognize one.
 const min_lines_to_recognize = 2
 
-fn Joiner.find_beginnings(edit self, stints: [Stint], snapshots: [Snapshot], archive: Archive) {
-  var found = List<List<List<Content>>>()
-  for arrivals in @arrivals.chunks_by(end => end.at) {
-    candidates = @contents_in_transit(arrivals[0].at, stints)
-    found.append(cores.map(arrivals, end => end.beginnings_among(candidates, snapshots, archive)))
-  }
+// What the paths last held that have left and aren't yet removed. The next complete snapshot
+// removes them all at once.
+type InTransit { contents: Candidates = Candidates.new(), gone_at: Position? = none }
 
-  for index, beginnings in found { @arrivals[index].beginnings = beginnings }
+// Departures have to be added oldest first.
+fn InTransit.add(edit self, departure: End, gone_at: Position?) {
+  if gone_at != @gone_at { self = InTransit { gone_at } }
+  for sighting in departure.sightings {
+    if sighting.content.lines >= min_lines_to_recognize { @contents.add(sighting.content) }
+  }
 }
 
-// Returns what the stints last held that have left before `now` and aren't yet removed, by size.
-fn Joiner.contents_in_transit(self, now: Position, stints: [Stint]) -> List<Content> {
-  var contents = Set<Content>()
-  for end in @departures {
-    if end.at >= now { break }
-    if stints[end.stint].is_gone_before(now) { continue }
-    for sighting in end.sightings {
-      if sighting.content.lines >= min_lines_to_recognize { contents.add(sighting.content) }
-    }
-  }
-
-  contents.keys().sorted_by(content => content.size)
-}
-
-fn End.beginnings_among(
+// Returns the contents in transit that each of one snapshot's arrivals starts with.
+fn InTransit.beginnings_of(
   self,
-  candidates: [Content],
+  arrivals: [End],
   snapshots: [Snapshot],
   archive: Archive,
+  is_last_resort: Bool,
 ) -> List<List<Content>> {
-  if candidates.is_empty() { return [] }
-  @sightings.last_items(1 + Int(@has_last_resort)).map(sighting => {
-    archive.beginnings_among(sighting.location(snapshots), candidates).reversed()
+  is_removed = @gone_at is some(at) and at < arrivals[0].at
+  if is_removed or @contents.is_empty() { return List.filled(arrivals.size, []) }
+
+  // The longest comes first. An arrival's fullest copy starts with all that its earlier ones do.
+  cores.map(arrivals, end => {
+    copies = end.copies(is_last_resort).last_items(1 + Int(end.has_last_resort and is_last_resort))
+    var found = List<Content>()
+    for sighting in copies {
+      found.append(archive.beginnings_among(sighting.location(snapshots), @contents).reversed())
+    }
+
+    found
   })
 }
 
+fn Joiner.has_last_resorts(self) -> Bool {
+  @arrivals.any(end => end.has_last_resort) or @departures.any(end => end.has_last_resort)
+}
+
 // Joins each arrival to the latest departure before it that gives the same clue.
-fn Joiner.apply(edit self, rule: Rule, stints: [Stint], is_last_resort: Bool) {
-  var waiting = Map<Clue, List<Size>>(), departed = 0, unjoined = List<End>()
-  for arrival in replace(edit @arrivals, []) {
-    while @departures.get(departed) is some(departure) and departure.at < arrival.at {
+fn Joiner.apply(
+  edit self,
+  rule: Rule,
+  stints: [Stint],
+  snapshots: [Snapshot],
+  archive: Archive,
+  is_last_resort: Bool,
+) {
+  var waiting = Map<Clue, List<Size>>(), in_transit = InTransit {}, departed = 0
+  unjoined = replace(edit @arrivals, [])
+  for arrivals in unjoined.chunks_by(end => end.at) {
+    now = arrivals[0].at
+    while @departures.get(departed) is some(departure) and departure.at < now {
       for clue in departure.clues(rule, is_last_resort) {
         waiting.get_or_insert(clue, []).push(departure.stint)
       }
 
+      if rule == :grown_copy { in_transit.add(departure, stints[departure.stint].gone_at) }
       departed += 1
     }
 
-    found = pop_match(edit waiting, arrival.clues(rule, is_last_resort), earlier => {
-      not @successors.has(earlier)
-        and (rule.crosses_removal or not stints[earlier].is_gone_before(arrival.at))
-    })
+    beginnings = in_transit.beginnings_of(arrivals, snapshots, archive, is_last_resort)
+    for index, arrival in arrivals {
+      clues =
+        arrival.clues(rule, is_last_resort) + beginnings[index].map(start => Clue.content(start))
+      found = pop_match(edit waiting, clues, earlier => {
+        not @successors.has(earlier)
+          and (rule.crosses_removal or not stints[earlier].is_gone_before(now))
+      })
 
-    if found is some(earlier) {
-      @successors[earlier] = arrival.stint
-    } else {
-      unjoined.push(arrival)
+      if found is some(earlier) {
+        @successors[earlier] = arrival.stint
+      } else {
+        @arrivals.push(arrival)
+      }
     }
   }
 
-  @arrivals = unjoined
   @departures.retain(end => not @successors.has(end.stint))
 }
 
+fn End.copies(self, is_last_resort: Bool) -> [Sighting] {
+  @sightings[..@sightings.size - Int(@has_last_resort and not is_last_resort)]
+}
+
 fn End.clues(self, rule: Rule, is_last_resort: Bool) -> List<Clue> {
-  left_out = Int(@has_last_resort and not is_last_resort)
-  clues = @sightings[..@sightings.size - left_out].filter_map(sighting => rule.clue(sighting))
-  if rule != :grown_copy or @beginnings.is_empty() { return clues }
-  beginnings = @beginnings[..@beginnings.size - left_out]
-  clues + beginnings.flat_map(starts => starts.map(start => Clue.content(start)))
+  @copies(is_last_resort).filter_map(sighting => rule.clue(sighting))
 }
 
 // A stint that isn't eligible now never will be, so it's dropped. That keeps the work linear, even

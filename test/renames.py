@@ -60,6 +60,7 @@ def rewritten(day, table):
 check(2, 20_000, grown, datasets=20_000)
 check(2, 10_000, of_every_size, datasets=10_000)
 check(2, 10_000, identical, datasets=10_000)
+check(2_000, 10, grown, datasets=10)
 check(2_000, 10, rewritten, datasets=20_000)
 
 # With no markers nothing is removed, so every old path stays a candidate.
