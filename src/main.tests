@@ -287,6 +287,15 @@ test "what can't be read is named, and the report goes on" with scenarios {
   })
 }
 
+test "a marker that can't be examined is named, and isn't taken for none" with scenarios {
+  with_archive(["a=1; b=2;", "a<a"], () => {
+    main_host().edit_disk(disk => disk.denied.push("archive/2027-01-02/.complete"))
+    ran = run_command("digest archive")
+    expect ran.stderr == "lifeof: 2027-01-02/.complete: access is denied\n" and ran.exit_code == 1
+    expect ran.stdout.contains("  2027-01-02  the snapshot can't all be read\n")
+  })
+}
+
 test "a file's name can't forge a line" with scenarios {
   with_archive([""], () => {
     write_file("archive/2027-01-01/a\n  2027-01-01  removed", "")
