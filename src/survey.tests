@@ -209,7 +209,7 @@ test "whichever call of the disk fails, no removal or rewrite is made up" {
   expect calls_before_failure > 50
 }
 
-test "whichever call of the disk fails, the digest is the same or else admits to a failure" {
+test "whichever call of the disk fails, the digest is the same or else says that a read failed" {
   sketches.build(["a=h;1; b=h;2; c=3;", "? a=h;9; d=h;2;", "a=h;1; d=h;2;4;"])
   expected = digest.of(survey_archive(), none)
   expect expected.alterations.map(event => event.what.label())
@@ -226,7 +226,7 @@ test "whichever call of the disk fails, the digest is the same or else admits to
     if found.outages == expected.outages {
       expect found.text(surveyed) == expected.text(surveyed)
     } else {
-      expect found.outages.any(outage => not expected.outages.has(outage))
+      expect found.outages.any(outage => outage.fault == :unreadable)
     }
   }
 
