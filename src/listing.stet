@@ -25,22 +25,34 @@ pub data Listing { collection: Collection, entries: List<Entry> = [], problems: 
 pub fn list(archive: io.Folder, name: Str, completion: Completion) -> Listing {
   // The marker has to be there both before and after the walk. Otherwise the collector could finish
   // during it, and vouch for a listing that lacks its last files.
-  was_marked = has_marker(archive, name, completion.marker)
+  var marker = look_for_marker(archive, name, completion.marker)
   var listing = Listing { collection: :unmarked }
   listing.walk(archive, name, completion.marker)
   if snapshots.is_named_unfinished(name) {
     listing.collection = :unfinished
-  } else if completion.is_assumed or (was_marked and has_marker(archive, name, completion.marker)) {
+  } else if completion.is_assumed {
     listing.collection = :finished
+  } else {
+    if marker is :present { marker = look_for_marker(archive, name, completion.marker) }
+    match marker {
+      :present => listing.collection = :finished
+      :absent => {}
+
+      // If the snapshot's own folder can't be read, that says it all.
+      :unknown(reason) => if not listing.problems.any(found => found.path.is_empty()) {
+        listing.problems.push(problem(completion.marker, reason))
+      }
+    }
   }
 
   listing
 }
 
-// A marker that can't be examined vouches for nothing. The walk reports the folder's problem.
-fn has_marker(archive: io.Folder, name: Str, marker: Str) -> Bool {
-  stat = archive.stat("{name}/{marker}") catch io.Error(_) { return false }
-  stat?.kind == :file
+type Presence = present | absent | unknown(FsError)
+
+fn look_for_marker(archive: io.Folder, name: Str, marker: Str) -> Presence {
+  stat = archive.stat("{name}/{marker}") catch e { return :unknown(e.reason) }
+  if stat?.kind == :file { :present } else { :absent }
 }
 
 // The library's walks pass over a name that vanishes. Here every name has to be accounted for,
