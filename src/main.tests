@@ -159,6 +159,14 @@ test "a removal accounts for a table that was missing" with scenarios {
   })
 }
 
+test "a table that's unreadable is unaccounted for, though it's new or was removed" with scenarios {
+  with_archive([each(wards, both_tables), wards, "{wards} b.csv!", "{wards} b.csv!"], () => {
+    expect unaccounted_for()
+      == "  2027-01-03  unreadable  b.csv  its contents are unknown (through 2027-01-04)\n"
+    expect run_command("digest archive a.csv").stdout.ends_with("accounted for\n  none\n")
+  })
+}
+
 test "--since doesn't hide a table that's still in doubt" with scenarios {
   with_archive([both_tables, "? .log=", "? {wards}"], () => {
     expected = `{"altered_history":[],"failed_collections":[],"not_accounted_for":[`
