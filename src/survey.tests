@@ -160,6 +160,14 @@ test "a dataset is unaccounted for exactly when it's neither removed nor whole i
   }
 }
 
+// This starts from the files, so it doesn't matter which datasets the survey has found.
+test "each file that can't be read in the newest snapshot is unaccounted for, once" (days: Days) {
+  plain = plain_days(days, may_rename: true)
+  sketches.build(plain.map(day => day.sketch))
+  listed = digest.of(survey_archive(), none).unsettled.filter(event => event.what is :unreadable)
+  expect listed.map(event => event.path) == plain[plain.size - 1].unreadable
+}
+
 // This looks only at the files, and asks nothing about versions or which dataset is which.
 test "published bytes never vanish between two complete snapshots without the digest saying so" (
   days: Days,
