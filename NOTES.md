@@ -1,11 +1,7 @@
 # Notes
 
 ## Open questions
-- **Should an unreadable name be "not yet accounted for" if no current dataset has it?** That's a
-  file that has never been read, or one at the path of a dataset that was removed. Neither has an
-  event to show, and a removal accounts for a dataset, so neither is listed until a copy has been
-  read. The snapshot is still a failed collection, standard error names the file, and the exit code
-  is 1.
+None.
 
 ## Rules that must always hold
 1. A change is called an addition only when the old bytes are an exact prefix of the new.
@@ -33,6 +29,8 @@
   leading dot, so that's where a collector should keep its logs and temporary files.
 - Symbolic links below the archive aren't followed. Like pipes and devices, they count as unreadable,
   and one unreadable name stops its whole snapshot from showing any removal.
+- A regular file that can't be read in the newest snapshot is "not yet accounted for", even if its
+  path is new or was removed. It's in no timeline, and isn't counted, until a copy has been read.
 - Contents are taken to be identical if their size and SHA-256 are. Files are never parsed, so lines
   are counted and not rows.
 - A path that stays is the same dataset, even if its old contents turn up under another name. So two

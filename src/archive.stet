@@ -5,7 +5,7 @@ import io
 import system { FsError }
 import ./contents { Candidates, Comparison, Content }
 import ./listing { Completion, Entry, Listing, Stamp }
-import ./snapshots { Snapshot }
+import ./snapshots { Problem, Snapshot }
 
 // Listings are most of the work, so several are made side by side. This bounds their memory.
 const snapshots_listed_at_once = 16
@@ -75,7 +75,9 @@ fn Archive.read_snapshot(self, name: Str, listed: Listing, edit known: KnownFile
         known.remember(links[0].stamp, content, links[0].link_count - links.size)
         for link in links { captures[link.path] = Capture { content, stamp: link.stamp } }
       }
-      :failed(reason) => for link in links { problems.push(listing.problem(link.path, reason)) }
+      :failed(reason) => for link in links {
+        problems.push(Problem { ..listing.problem(link.path, reason), is_dataset: true })
+      }
     }
   }
 

@@ -54,7 +54,7 @@ test "a file that can't be read is a problem in each snapshot that links to it" 
   write("2027-01-01/a", "1\n")
   link("2027-01-01/a", "2027-01-02/a")
   file_details.chmod("archive/2027-01-01/a", 0)
-  denied = listing.problem("a", :denied)
+  denied = Problem { ..listing.problem("a", :denied), is_dataset: true }
   expect scan_all().map(scan => scan.snapshot.problems) == [[denied], [denied]]
 }
 

@@ -32,10 +32,11 @@ pub fn of(surveyed: Survey, since: Date?) -> Digest {
   claim is_oldest_first(result.alterations)
 
   newest = surveyed.snapshots.size - 1
+  in_doubt = surveyed.datasets.filter_map(dataset => unsettled_event(dataset, newest))
   Digest {
     alterations: alterations(surveyed, since),
     outages: outages(surveyed.snapshots, since),
-    unsettled: surveyed.datasets.filter_map(dataset => unsettled_event(dataset, newest)),
+    unsettled: (in_doubt + surveyed.unidentified).sorted_by(event => event.path[..]),
   }
 }
 

@@ -301,7 +301,19 @@ pub fn digest(days: [PlainDay], since: Date?) -> Digest {
     if line.label is "missing" | "unreadable" | "cut short" { unaccounted.push(line) }
   }
 
+  unaccounted.append(unidentified(days))
+  unaccounted.sort_by(line => line.path[..])
   Digest { altered, failed: failures(days, since), unaccounted }
+}
+
+// The last day's unreadable files whose paths have no life then.
+pub fn unidentified(days: [PlainDay]) -> List<Line> {
+  through = days.size - 1
+  living = lives(days).filter(life => life.end > through).map(life => life.path)
+  days[through].unreadable.filter(path => not living.has(path)).map(path => {
+    at = 1 + (days.find_last_where(day => not day.unreadable.has(path)) else -1)
+    Line { at, through, path, label: "unreadable", details: "its contents are unknown" }
+  })
 }
 
 // Walks the calendar, notes how each collection went, and then joins the runs that went alike.

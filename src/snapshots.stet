@@ -12,8 +12,9 @@ pub type Collection =
   | unmarked    // It has no marker, so the collector may have stopped at any point.
   | unfinished  // Its name says that the collector didn't finish.
 
-// Something that couldn't be read. An empty path means the snapshot's own folder.
-pub data Problem { path: Text, reason: Text }
+// Something that couldn't be read. An empty path means the snapshot's own folder. It's a dataset
+// if it was listed as a regular file.
+pub data Problem { path: Text, reason: Text, is_dataset: Bool = false }
 
 pub data Snapshot {
   name: Text,

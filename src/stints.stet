@@ -75,6 +75,9 @@ pub type Tracker {
   pub readonly snapshots: List<Snapshot> = [],
   pub readonly stints: List<Stint> = [],  // These are in order of first snapshot, and then of path.
   ongoing: Map<Text, Size> = Map(),       // This finds the stint of each path that isn't gone.
+
+  // The newest snapshot's unreadable files that are in no stint, and since when each has been so.
+  pub readonly unread_since: Map<Text, Position> = Map(),
 }
   claim every stint in @stints { stint.ends_on_evidence(@snapshots) }
   claim every stint in @stints { stint.is_faithful(@snapshots) }
@@ -113,6 +116,8 @@ pub fn Tracker.add(edit self, scan: Scan) {
 
   @ongoing.retain((_, index) => @stints[index].gone_at is none)
 
+  @unread_since = @unread_outside_stints(scan.snapshot, now)
+
   var new_paths = List<Text>()
   for path, _ in scan.captures {
     if not @ongoing.has(path) { new_paths.push(path) }
@@ -125,6 +130,12 @@ pub fn Tracker.add(edit self, scan: Scan) {
     span = Span { from: now, through: now, state: state_in(scan, path, unreadable) }
     @stints.push(Stint { path, spans: [span] })
   }
+}
+
+fn Tracker.unread_outside_stints(self, snapshot: Snapshot, now: Position) -> Map<Text, Position> {
+  unread =
+    snapshot.problems.filter(problem => problem.is_dataset and not @ongoing.has(problem.path))
+  Map.of(unread, problem => (problem.path, @unread_since.get(problem.path) else now))
 }
 
 fn state_in(scan: Scan, path: Str, unreadable: Set<Text>) -> State {

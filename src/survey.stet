@@ -3,14 +3,15 @@ import cores
 import time { Date }
 import ./archive { Archive }
 import ./evidence { changes_are_shown, changes_are_true, removals_are_shown }
-import ./history { History }
+import ./history { Event, History }
 import ./lineage
 import ./listing { Completion }
 import ./snapshots { Position, Snapshot }
 import ./stints { Tracker }
 
-// The datasets are in order of their latest names.
-pub data Survey { snapshots: List<Snapshot>, datasets: List<History> }
+// The datasets are in order of their latest names. `unidentified` has the newest snapshot's
+// unreadable files that are in no history, because it takes a file's contents to tell whose it is.
+pub data Survey { snapshots: List<Snapshot>, datasets: List<History>, unidentified: List<Event> }
 
 pub type Refusal = no_snapshots | no_such_dataset(path: Text)
 
@@ -52,7 +53,18 @@ pub fn run(archive: Archive, completion: Completion, paths: [Text]) -> Survey {
 
   var datasets = tell_all(chains, tracker, archive)
   datasets.sort_by(dataset => dataset.path[..])
-  Survey { snapshots: tracker.snapshots, datasets }
+  Survey {
+    snapshots: tracker.snapshots,
+    datasets,
+    unidentified: unidentified_files(tracker, paths),
+  }
+}
+
+fn unidentified_files(tracker: Tracker, paths: [Text]) -> List<Event> {
+  newest = tracker.snapshots.size - 1
+  events =
+    tracker.unread_since.map((path, at) => Event { at, through: newest, path, what: :unreadable })
+  events.filter(event => paths.is_empty() or paths.any(path => is_within(event.path, path)))
 }
 
 fn tell_all(chains: [List<Size>], tracker: Tracker, archive: Archive) -> List<History> {

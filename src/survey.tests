@@ -2,6 +2,7 @@
 import io
 import system { FakeDisk }
 import ./digest
+import ./model
 import ./samples { Days, Name, PlainDay, plain_days }
 import ./sketches
 
@@ -152,7 +153,9 @@ test "a dataset is unaccounted for exactly when it's neither removed nor whole i
   plain = plain_days(days, may_rename)
   sketches.build(plain.map(day => day.sketch))
   surveyed = survey_archive()
-  expected = surveyed.datasets.filter_map(dataset => plain_doubt(dataset, plain))
+  doubts = surveyed.datasets.filter_map(dataset => plain_doubt(dataset, plain))
+    + model.unidentified(plain).map(line => "{line.at}-{line.through} unreadable {line.path}")
+  expected = doubts.sorted_by(doubt => doubt.cut_last(' ').1 else panic("it ends with its path"))
   for since in [none, samples.date_of(2), Date.of(9999, 12, 31)] {
     listed = digest.of(surveyed, since).unsettled
     expect listed.map(event => "{event.at}-{event.through} {event.what.label()} {event.path}")

@@ -50,6 +50,14 @@ streets/potholes.csv
 END
 test "$(grep -c '^lifeof: 2027-01-03/' err)" = 2
 
+# A link puts that day's removal in doubt, but isn't itself a dataset to account for.
+ln -s streets archive/2027-01-05/avenues
+"$PROGRAM" digest archive 2> err | sed '1,/^Not yet accounted for/d' > out
+diff - out <<'END'
+  2027-01-05  missing     caf\x{e9}.csv  the snapshot is incomplete
+END
+rm archive/2027-01-05/avenues
+
 # A name that isn't UTF-8 can be asked for, and the archive itself may be a link.
 rm -r archive/2027-01-03
 ln -s archive linked
