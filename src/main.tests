@@ -311,6 +311,13 @@ test "a file's name can't forge a line" with scenarios {
   })
 }
 
+test "nor can a name pass for an event by starting with spaces" with scenarios {
+  with_archive([""], () => {
+    write_file("archive/2027-01-01/  2027-01-01  removed", "")
+    expect run_command("timeline archive").stdout.lines()[0] == `\x20 2027-01-01  removed`
+  })
+}
+
 test "a wrong command line or archive gives no report" with scenarios {
   with_archive([], () => {
     expect run_command("timeline nowhere")
