@@ -318,6 +318,16 @@ test "nor can a name pass for an event by starting with spaces" with scenarios {
   })
 }
 
+test "whatever a name starts with, only events are indented" with scenarios {
+  with_archive([""], () => {
+    starts = List.filled_by(127, code => Char(u8(code + 1))).filter(start => start is not '.' | '/')
+    for start in starts { write_file("archive/2027-01-01/{start} name", "") }
+    lines = run_command("timeline archive").stdout.lines().filter(line => not line.is_empty())
+    expect lines.size == 2 * starts.size
+    expect lines.count(line => line[0].is_space()) == starts.size
+  })
+}
+
 test "a wrong command line or archive gives no report" with scenarios {
   with_archive([], () => {
     expect run_command("timeline nowhere")
