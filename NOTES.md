@@ -52,5 +52,6 @@ None.
   before a complete snapshot has lacked it.
 - A copy that's cut short becomes a rewrite or a return once a finished snapshot holds it.
 - An addition is said to lengthen the last line only if a finished snapshot held the shorter line.
-- Reports escape control characters in names, and show a byte that isn't UTF-8 as `\x{e9}`. In JSON
-  such a byte is the character U+10FE00 plus its value.
+- Reports escape control characters in names, other than tabs, and show a byte that isn't UTF-8 as
+  `\x{e9}`. In JSON such a byte is the character U+10FE00 plus its value.
+- In a timeline's heading, a space or a tab that starts the name is escaped, as in `\x20`.

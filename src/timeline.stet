@@ -11,7 +11,7 @@ pub fn text(datasets: [History], snapshots: [Snapshot]) -> Text {
   var out = ""
   for dataset in datasets {
     if not out.is_empty() { out.add("\n") }
-    out.add("{printable(dataset.path)}\n")
+    out.add("{title(dataset.path)}\n")
     for event in dataset.events {
       line = "{heading(event, snapshots)}  {details(event, snapshots)}"
       out.add("  {printable(line)}\n")
@@ -23,6 +23,12 @@ pub fn text(datasets: [History], snapshots: [Snapshot]) -> Text {
 
 // Publishers choose the files' names, so a name mustn't be able to forge a line of the report.
 pub fn printable(line: Str) -> Text { "{system.unquoted_line(line)}" }
+
+// A name that was indented would pass for an event.
+fn title(path: Str) -> Text {
+  name = printable(path)
+  if name[0].is_space() { "\\x{name[0].hex(2)}{name[1..]}" } else { name }
+}
 
 pub fn heading(event: Event, snapshots: [Snapshot]) -> Text {
   "{snapshots[event.at].name}  {event.what.label().pad_end(label_width)}"
