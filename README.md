@@ -106,8 +106,9 @@ Proved:
 - **Removals.** A survey dates a removal only to a snapshot that it found finished, wholly readable
   and not empty, and whose listing has no file at that path. Walking the folder and noticing its
   faults are only tested, and so are telling a removal from a rename, and reporting every one.
-- **Fresh copies.** A copy with the size, line count and SHA-256 of the current version isn't recorded
+- **Fresh copies.** A copy with the size, line count and hashes of the current version isn't recorded
   as a change. Working those out, or taking them from a hard link, is only tested.
+- **Broken downloads.** A copy is called cut short only in a snapshot that wasn't found finished.
 - **Altered history.** That section of the digest has each rewrite, return, removal, reappearance and
   lengthened last line that's in the timelines and isn't from before `--since`. It has each once,
   oldest first, and has nothing else. Printing it is only tested, and so is that the timelines leave

@@ -32,7 +32,8 @@ pub spec fn version_after(events: [Event]) -> Version? {
 }
 
 // The later copy is the event's own file, and the other is the one that the report names, in an
-// earlier snapshot. The scan found each of them to hold its version.
+// earlier snapshot. The scan found each of them to hold its version, and their contents differ.
+// Only an unfinished snapshot can excuse a shorter copy as a broken download.
 spec fn compares_its_versions(revision: Revision, event: Event, snapshots: [Snapshot]) -> Bool {
   (earlier, later) = (revision.compared.earlier, revision.compared.later)
   earlier.at < event.at < snapshots.size
@@ -40,8 +41,9 @@ spec fn compares_its_versions(revision: Revision, event: Event, snapshots: [Snap
     and revision.compared.later_copy == "{snapshots[event.at].name}/{event.path}"
     and shows_content(snapshots, earlier.at, earlier.path, revision.earlier.content)
     and shows_content(snapshots, event.at, event.path, later.content)
+    and later.content != revision.earlier.content
     and if revision.change is :cut_short {
-      revision.later == revision.earlier
+      revision.later == revision.earlier and snapshots[event.at].collection != :finished
     } else {
       revision.later.content == later.content
     }
