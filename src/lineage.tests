@@ -139,6 +139,14 @@ test "but a path that arrived with the old rows comes before one that got them l
   expect datasets(["a=h;1;", "? b=error c=h;1;2;", "b=h;1;3; c<c"]) == ["a c", "b"]
 }
 
+test "a copy that was later replaced can still match the old path's last resort" {
+  expect datasets(["a=h;1;2;", "? a=h;1;", "? b=h;1;9;", "b=x"]) == ["a b"]
+}
+
+test "what a path holds after its first finished copy says nothing of where it came from" {
+  expect datasets(["a=h;1;", "b=h", "b=h;1;"]) == ["a", "b"]
+}
+
 test "a removed dataset comes back by its path, or else by its contents" {
   expect datasets(["a=1 b=2 z=0", "z<z", "a=3 c=1 d=2 z<z"]) == ["a a", "b d", "z", "c"]
 }
