@@ -1,7 +1,18 @@
 # Notes
 
 ## Open questions
-None.
+- **Should one unreadable name stop its whole snapshot from showing removals?** It does, so a symbolic
+  link that's in every snapshot means that nothing is ever called removed. The alternative is to doubt
+  only the paths at or below that name, though a table may have moved there.
+- **Should a rename in an incomplete snapshot stand if the old name comes back?** It doesn't. A table
+  that's renamed there and then renamed back shows as a second dataset that's removed. So can a name
+  that it passes through there, on its way to one that matches the first better. The alternative
+  would take a copy for a rename whenever its original wasn't collected.
+- **Which comes first, a rename or a reappearance?** If a removed path comes back just as another
+  leaves whose rows it starts with, that's called a rename, and the digest shows nothing. The
+  alternative is a reappearance and a removal.
+- **Should numbers in snapshots' names be compared as numbers?** They're compared as text, so
+  `2027-01-04-10` comes before `2027-01-04-9`, and rows that it added look withdrawn.
 
 ## Rules that must always hold
 1. A change is called an addition only when the old bytes are an exact prefix of the new.

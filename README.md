@@ -65,7 +65,8 @@ Not yet accounted for
 
 ## What the collector has to do
 
-- **Name each snapshot's folder by its date,** as in `2027-01-04` or `2027-01-04T0600`.
+- **Name each snapshot's folder by its date,** as in `2027-01-04` or `2027-01-04T0600`. The names have to
+  sort in order of time, so pad any number with zeros.
 - **Write `.complete` in it last, and only if every fetch worked.** If a day starts as `cp -al` of the
   day before, remove the inherited marker first. Without markers nothing is called removed, unless
   you pass `--assume-complete`.
@@ -125,7 +126,8 @@ Only tested: following renames and absences, recognizing returns and lengthened 
 other two sections, and not rereading hard links. The tests:
 - compare both reports on generated archives with a plain model (src/model.tests), with and without
   `--since`
-- play a publisher who edits, moves and withdraws tables, and expect each one's true history back
-  (src/stories.tests)
+- play a publisher who edits, moves and withdraws tables while downloads break, and expect each one's
+  true history back (src/stories.tests)
 - fail each disk call in turn, and change a snapshot while it's being listed
 - have the kernel count the bytes read from a year of real snapshots
+- check that following thousands of renames takes about as long as following as many edits
