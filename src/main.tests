@@ -208,6 +208,87 @@ test "a dataset keeps its versions through renames and a removal" with scenarios
   })
 }
 
+const spent_900 = "ward,sum;north,900;"
+const spent_100 = "ward,sum;north,100;"
+
+test "a table that comes back with a draft's figure has reappeared, rewritten" with scenarios {
+  back = each("spending.csv={spent_100}", "spending.csv<draft.csv")
+  with_archive(["spending.csv={spent_900}", "draft.csv={spent_100}", back], () => {
+    expected = """
+      2 datasets in 3 snapshots, 2027-01-01 to 2027-01-03
+
+      Altered history
+        2027-01-02  removed     spending.csv  the last copy is 2027-01-01/spending.csv
+        2027-01-03  removed     draft.csv  the last copy is 2027-01-02/draft.csv
+        2027-01-03  reappeared  spending.csv  at spending.csv
+        2027-01-03  rewritten   spending.csv  v2: 2 lines, 19 bytes; differs from 2027-01-01/spending.csv at line 2
+
+      Failed collections
+        none
+
+      Not yet accounted for
+        none
+      """
+    expect run_command("digest archive") == printed(expected)
+  })
+}
+
+test "the draft that leaves as a table comes back can still be renamed" with scenarios {
+  back = "spending.csv={spent_100} wards.csv={spent_100}"
+  with_archive(["spending.csv={spent_900}", "draft.csv={spent_100}", back], () => {
+    expected = """
+      spending.csv
+        2027-01-01  first seen  v1: 2 lines, 19 bytes
+        2027-01-02  removed     the last copy is 2027-01-01/spending.csv
+        2027-01-03  reappeared  at spending.csv
+        2027-01-03  rewritten   v2: 2 lines, 19 bytes; differs from 2027-01-01/spending.csv at line 2
+
+      wards.csv
+        2027-01-02  first seen  v1: 2 lines, 19 bytes
+        2027-01-03  renamed     from draft.csv to wards.csv
+      """
+    expect run_command("timeline archive") == printed(expected)
+  })
+}
+
+const north_only = "north.csv={spent_900}"
+const north_and_south = "spending.csv={spent_900}south,40;"
+
+test "a shorter table that leaves as another comes back is removed" with scenarios {
+  with_archive(["{north_and_south} {north_only}", north_only, north_and_south], () => {
+    expected = """
+      north.csv
+        2027-01-01  first seen  v1: 2 lines, 19 bytes
+        2027-01-03  removed     the last copy is 2027-01-02/north.csv
+
+      spending.csv
+        2027-01-01  first seen  v1: 3 lines, 28 bytes
+        2027-01-02  removed     the last copy is 2027-01-01/spending.csv
+        2027-01-03  reappeared  at spending.csv
+      """
+    expect run_command("timeline archive") == printed(expected)
+  })
+}
+
+test "or it's only missing, if that snapshot is incomplete" with scenarios {
+  with_archive(["{north_and_south} {north_only}", north_only, "? {north_and_south}"], () => {
+    expected = """
+      2 datasets in 3 snapshots, 2027-01-01 to 2027-01-03
+
+      Altered history
+        2027-01-02  removed     spending.csv  the last copy is 2027-01-01/spending.csv
+        2027-01-03  reappeared  spending.csv  at spending.csv
+
+      Failed collections
+        2027-01-03  the snapshot has no marker
+
+      Not yet accounted for
+        2027-01-03  missing     north.csv  the snapshot is incomplete
+      """
+    expect run_command("digest archive") == printed(expected)
+  })
+}
+
 test "both reports come as JSON, with the evidence for each change" with scenarios {
   with_archive(eventful, () => {
     told = json.parse(run_command("timeline archive a --json").stdout)
