@@ -32,6 +32,24 @@ pub data Mishap { is_unmarked: Bool = false, is_partial: Bool = false, follows_g
 pub data Day { slots: [Slot; 4], mishap: Mishap? }
 pub type Days = List<Day> where 1 <= it.size <= 9
 
+// In Days, a path is seldom removed and then back. In these, paths come and go all the time, and
+// most snapshots are complete.
+pub type Churn = [ChurnDay; 7]
+pub data ChurnDay { slots: [Slot; 4], is_present: [Bool; 4], mishap: Mishap?, is_spared: Bool }
+
+pub fn churning_days(churn: Churn) -> List<PlainDay> {
+  days = churn.map(day => {
+    var slots = day.slots
+    for at, is_present in day.is_present {
+      if not is_present { slots[at] = :absent }
+    }
+
+    Day { slots, mishap: if day.is_spared { none } else { day.mishap } }
+  })
+
+  plain_days(days, may_rename: true)
+}
+
 pub data PlainDay {
   name: Text,
   date: Date,

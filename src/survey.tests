@@ -3,7 +3,7 @@ import io
 import system { FakeDisk }
 import ./digest
 import ./model
-import ./samples { Days, Name, PlainDay, plain_days }
+import ./samples { Churn, Days, Name, PlainDay, churning_days, plain_days }
 import ./sketches
 
 with Fs, Disk, FileInfo, FileControl = FakeDisk.new()
@@ -192,6 +192,51 @@ test "published bytes never vanish between two complete snapshots without the di
       }
 
       expect is_kept or listed.any(event => event.path == path)
+    }
+  }
+}
+
+test "no dataset stays removed once its path is back" (churn: Churn) {
+  plain = churning_days(churn)
+  sketches.build(plain.map(day => day.sketch))
+  for dataset in survey_archive().datasets {
+    for index, event in dataset.events {
+      if event.what is not :removed(_) { continue }
+      days_away = plain[event.at..].find_where(day => day.files.has(event.path)) else continue
+      expect dataset.events.get(index + 1) is some(next)
+        and next.what is :reappeared
+        and (next.at < event.at + days_away or next.path == event.path)
+    }
+  }
+}
+
+// A volunteer reads the digest each day, so this surveys the archive as it grows.
+test "the day that a removed table's path is back, the digest says so, and shows any rewrite" (
+  churn: Churn,
+) {
+  plain = churning_days(churn)
+  var last_texts = Map<Text, Text>()
+  for at, day in plain {
+    sketches.build(plain[..at + 1].map(so_far => so_far.sketch))
+    surveyed = survey_archive()
+    listed = digest.of(surveyed, none).alterations.filter(event => event.at == at)
+    for path, last_text in last_texts {
+      text = day.files.get(path) else continue
+      labels = listed.filter(event => event.path == path).map(event => "{event.what.label()}")
+      expect labels.has("reappeared")
+      may_be_broken = last_text.starts_with(text) and not day.is_finished
+      if not text.starts_with(last_text) and not may_be_broken {
+        expect labels.has("rewritten") or labels.has("returned")
+      }
+    }
+
+    // What's made of an incomplete snapshot may be revised the next day.
+    last_texts.clear()
+    if not day.shows_absence() { continue }
+    for dataset in surveyed.datasets {
+      if dataset.events[dataset.events.size - 1].what is not :removed(_) { continue }
+      before = History { ..dataset, events: dataset.events[..dataset.events.size - 1] }
+      last_texts[dataset.path] = published_text(before, plain) else panic("it was published")
     }
   }
 }
