@@ -8,9 +8,6 @@
   that's renamed there and then renamed back shows as a second dataset that's removed. So can a name
   that it passes through there, on its way to one that matches the first better. The alternative
   would take a copy for a rename whenever its original wasn't collected.
-- **Which comes first, a rename or a reappearance?** If a removed path comes back just as another
-  leaves whose rows it starts with, that's called a rename, and the digest shows nothing. The
-  alternative is a reappearance and a removal.
 - **Should numbers in snapshots' names be compared as numbers?** They're compared as text, so
   `2027-01-04-10` comes before `2027-01-04-9`, and rows that it added look withdrawn.
 
@@ -19,12 +16,15 @@
 2. Absence from an incomplete or unreadable snapshot is never called a removal.
 3. A fresh copy with identical contents is no change.
 4. No rewrite, return or removal is left out of the digest.
-5. A dataset keeps its history through a rename or an absence.
+5. A dataset keeps its history through a rename or an absence, unless it's renamed onto a path that
+   rule 10 gives to another.
 6. A file isn't read again for the days that only hard link to it.
 7. The survey never changes the archive.
 8. A dataset that the newest snapshot holds whole is never called unaccounted for.
 9. A dataset whose fate is still unknown is never left out of "Not yet accounted for", even by
    `--since`.
+10. When a removed table's path comes back while that table is still removed, the digest says that it
+    reappeared, and shows any rewrite, whatever else left that day.
 
 ## Other rules
 - A marker shows that a snapshot is finished, since a collector that died halfway leaves a folder
@@ -57,7 +57,11 @@
   renames, or all reappearances, have been tried without it.
 - A path that has gone is recognized by its latest version. A last copy that's cut short is a last
   resort too.
-- After a removal, a dataset reappears by its last path, or else by its last contents.
+- After a removal, a dataset reappears by its last path, or else by its last contents. A name that it
+  had left before its removal is free for any rename.
+- A path that's back can be a rename only if its dataset had reappeared under another name in an
+  earlier snapshot, even an incomplete one. If it is a rename, that reappearance stands. If it isn't,
+  the path takes its dataset back, and the other name was a copy.
 - A file that's renamed and rewritten at once can't be recognized. It's a removal and a new dataset.
 - A rename seen only in incomplete snapshots is withdrawn if the old path turns up in a later one,
   before a complete snapshot has lacked it.

@@ -92,7 +92,14 @@ The digest lists a dataset as "not yet accounted for" exactly when it's missing,
 short in the newest snapshot, and shows the latest such event. A readable copy there that isn't cut
 short accounts for it, changed or not, even if that snapshot is unfinished. So does a removal. Coming
 back unchanged isn't an event, so a timeline can end in "missing" though the dataset is back.
-NOTES.md has the finer rules.
+
+A path whose dataset was removed, and hasn't reappeared since, continues that dataset when it comes
+back, ahead of any rename. NOTES.md has the finer rules.
+
+## Limits
+
+- A real rename onto a removed table's path reads as that table's reappearance and the other's
+  removal, even if the file is a hard link to the one that left.
 
 ## What's proved, and what's tested
 

@@ -1,7 +1,8 @@
 // Joins stints into datasets, by finding where each stint that ends is taken up by a later one.
 //
 // A path that's there from one snapshot to the next is one stint, and so always one dataset. A
-// publisher therefore can't hide a rewrite by keeping the old contents under another name.
+// publisher therefore can't hide a rewrite by keeping the old contents under another name. A
+// removed path takes up its dataset when it comes back, so withdrawing it first doesn't help.
 import cores
 import ./archive { Archive }
 import ./contents { Candidates, Content }
@@ -9,23 +10,21 @@ import ./listing { Stamp }
 import ./snapshots { Position, Snapshot }
 import ./stints { Sighting, Span, Stint }
 
-// The ways in which a later stint can continue an earlier one, with the best evidence first.
+// The ways in which a stint's files can show that it continues an earlier one, the best first.
 table Rule      | crosses_removal: Bool {
   hard_link     | false
   moved_copy    | false
   renamed_copy  | false
   grown_copy    | false
-  restored_path | true
   restored_copy | true
 }
 
 // A rule joins two stints that give the same clue.
-type Clue = file(Stamp) | named_content(Text, Content) | content(Content) | path(Text)
+type Clue = file(Stamp) | named_content(Text, Content) | content(Content)
 
 fn Rule.clue(self, sighting: Sighting) -> Clue? {
   match self {
     :hard_link => :file(sighting.stamp)
-    :restored_path => :path(sighting.path)
     _ if sighting.content.size == 0 => none  // Being empty doesn't make two files related.
     :moved_copy => :named_content(file_name(sighting.path), sighting.content)
     :renamed_copy | :grown_copy | :restored_copy => :content(sighting.content)
@@ -100,9 +99,6 @@ fn departure_of(index: Size, stint: Stint, snapshots: [Snapshot], archive: Archi
   End { stint: index, at: present.through, sightings, has_last_resort: last != latest_version }
 }
 
-// Both lists of ends are oldest first, and have only those that aren't joined yet.
-type Joiner { arrivals: List<End>, departures: List<End>, successors: Map<Size, Size> = Map() }
-
 // Returns each dataset as the indexes of its stints, oldest first.
 pub fn trace_datasets(
   stints: [Stint],
@@ -110,7 +106,7 @@ pub fn trace_datasets(
   archive: Archive,
 ) -> List<List<Size>> {
   indexes = List.filled_by(stints.size, index => index)
-  var joiner = Joiner {
+  var tracer = Tracer {
     arrivals: cores.map(indexes, index => arrival_of(index, stints[index], snapshots, archive)),
     departures: cores
       .map(indexes, index => departure_of(index, stints[index], snapshots, archive))
@@ -118,35 +114,191 @@ pub fn trace_datasets(
   }
 
   // The last match in the list is the one that's taken, so this makes ties go to the first path.
-  joiner.departures.sort_by(end => stints[end.stint].path[..])
-  joiner.departures.reverse()
-  joiner.departures.sort_by_int(end => end.at)
+  tracer.departures.sort_by(end => stints[end.stint].path[..])
+  tracer.departures.reverse()
+  tracer.departures.sort_by_int(end => end.at)
 
-  // Renames come before reappearances, and every rule for each is tried before its last resorts.
-  for rules in Rule.all.chunks_by(rule => rule.crosses_removal) {
-    for rule in rules {
-      joiner.apply(rule, stints, snapshots, archive, is_last_resort: false)
-    }
-
-    if not joiner.has_last_resorts() { continue }  // This saves reading files again.
-    for rule in rules {
-      joiner.apply(rule, stints, snapshots, archive, is_last_resort: true)
+  // A period runs through the next complete snapshot. No rename crosses into another period, but
+  // what's removed in one decides which paths can be renames in the later ones.
+  for at, snapshot in snapshots {
+    if snapshot.is_complete() or at == snapshots.size - 1 {
+      tracer.trace_period(at, stints, snapshots, archive)
     }
   }
 
-  joiner.arrivals.map(end => joiner.chain_from(end.stint))
+  // Contents come last, since a removed dataset goes to its own path even if that's back later.
+  var rest = Joiner { arrivals: take tracer.arrivals, departures: take tracer.departures }
+  var links = take tracer.links
+  rest.arrivals.retain(end => not links.continuations.has(end.stint))
+  rest.departures.retain(end => not links.successors.has(end.stint))
+  rest.join(snapshots, archive, across_removals: true)
+  for earlier, later in rest.successors { links.add(earlier, later) }
+  rest.arrivals.map(end => links.chain_from(end.stint))
+}
+
+// `continuations` has the values of `successors`.
+type Links { successors: Map<Size, Size> = Map(), continuations: Set<Size> = Set() }
+
+fn Links.add(edit self, earlier: Size, later: Size) {
+  @successors[earlier] = later
+  @continuations.add(later)
+}
+
+fn Links.chain_from(self, first: Size) -> List<Size> {
+  var chain: List<Size> = [first]
+  while @successors.get(chain[chain.size - 1]) is some(next) { chain.push(next) }
+  chain
+}
+
+// How many of a Tracer's arrivals and departures have been dealt with.
+data Progress { arrived: Size = 0, departed: Size = 0 }
+
+// Indexes into a Tracer's arrivals and departures.
+data EndIndexes { arrivals: List<Size> = [], departures: List<Size> = [] }
+
+// Both lists have all of the archive's ends, oldest first.
+type Tracer {
+  arrivals: List<End>,
+  departures: List<End>,
+  traced: Progress = Progress {},
+  links: Links = Links {},
+  removed: Map<Text, Size> = Map(),  // This finds the departure of each path that isn't back yet.
+
+  // Few archives need this, so it's only brought up to date when it's used.
+  by_content: Map<Clue, EndIndexes> = Map(),
+  indexed: Progress = Progress {},
+}
+
+// Joins the next period's renames, and its comebacks, which are the arrivals at removed paths.
+fn Tracer.trace_period(
+  edit self,
+  through: Position,
+  stints: [Stint],
+  snapshots: [Snapshot],
+  archive: Archive,
+) {
+  until = Progress {
+    arrived: @arrivals.partition_point(end => end.at <= through),
+    departed: @departures.partition_point(end => end.at < through),
+  }
+
+  var comebacks = Map<Size, End>()  // This has each one's stint, and where its path departed.
+  for end in @arrivals[@traced.arrived..until.arrived] {
+    index = @removed.swap_remove(stints[end.stint].path) else continue
+    comebacks[end.stint] = @departures[index]
+  }
+
+  // A comeback can be a rename only if its dataset had already reappeared under another name.
+  var renames = @renames(until, Map(), snapshots, archive), reappeared = Map<Size, Size>()
+  if renames.successors.any((_, later) => comebacks.has(later)) {
+    renames = @renames(until, comebacks, snapshots, archive)
+    reappeared = @reappearances_before(comebacks, renames.arrivals, stints, snapshots, archive)
+    var still_removed = copy comebacks
+    still_removed.retain((_, departure) => not reappeared.has(departure.stint))
+    if still_removed.size < comebacks.size {
+      renames = @renames(until, still_removed, snapshots, archive)
+    }
+  }
+
+  for earlier, later in renames.successors { @links.add(earlier, later) }
+  for comeback, departure in comebacks {
+    is_rename = @links.continuations.has(comeback)
+    @links.add(departure.stint, if is_rename { reappeared[departure.stint] } else { comeback })
+  }
+
+  for index in @traced.departed..until.departed {
+    stint = @departures[index].stint
+    if stints[stint].gone_at is not none and not @links.successors.has(stint) {
+      @removed[stints[stint].path] = index
+    }
+  }
+
+  @traced = until
+}
+
+// Works out the next period's renames, leaving out some of its comebacks.
+fn Tracer.renames(
+  self,
+  until: Progress,
+  left_out: Map<Size, End>,
+  snapshots: [Snapshot],
+  archive: Archive,
+) -> Joiner {
+  var joiner = Joiner {
+    arrivals: @arrivals[@traced.arrived..until.arrived].filter(end => not left_out.has(end.stint)),
+    departures: @departures[@traced.departed..until.departed],
+  }
+
+  joiner.join(snapshots, archive, across_removals: false)
+  joiner
+}
+
+// Returns successors for those of the comebacks' departures whose contents were back before their
+// paths. `newcomers` are the period's arrivals that are neither comebacks nor renames.
+fn Tracer.reappearances_before(
+  edit self,
+  comebacks: Map<Size, End>,
+  newcomers: [End],
+  stints: [Stint],
+  snapshots: [Snapshot],
+  archive: Archive,
+) -> Map<Size, Size> {
+  var joiner = @loose_ends_like(comebacks.values() + newcomers)
+  joiner.arrivals.extend(newcomers)
+  for comeback, departure in comebacks {
+    joiner.deadlines[departure.stint] = stints[comeback].start()
+  }
+
+  joiner.join(snapshots, archive, across_removals: true)
+  joiner.successors
+}
+
+// Returns the earlier periods' unjoined ends that share contents with these, directly or through
+// one another. The others can't affect how they're joined, and would take quadratic time to try.
+fn Tracer.loose_ends_like(edit self, ends: [End]) -> Joiner {
+  @index_contents()
+  var found = EndIndexes {}, searched = Set<Clue>()
+  var pending = ends.flat_map(end => end.contents())
+  while pending.pop() is some(content) {
+    if not searched.add(content) { continue }
+    edit alike = @by_content.get(content) else continue
+    alike.arrivals.retain(index => not @links.continuations.has(@arrivals[index].stint))
+    alike.departures.retain(index => not @links.successors.has(@departures[index].stint))
+    for index in alike.arrivals { pending.append(@arrivals[index].contents()) }
+    for index in alike.departures { pending.append(@departures[index].contents()) }
+    found.arrivals.extend(alike.arrivals)
+    found.departures.extend(alike.departures)
+  }
+
+  Joiner {
+    arrivals: Set.of(found.arrivals).keys().sorted().map(index => @arrivals[index]),
+    departures: Set.of(found.departures).keys().sorted().map(index => @departures[index]),
+  }
+}
+
+fn Tracer.index_contents(edit self) {
+  for index in @indexed.arrived..@traced.arrived {
+    for content in @arrivals[index].contents() {
+      @by_content.get_or_insert(content, EndIndexes {}).arrivals.push(index)
+    }
+  }
+
+  for index in @indexed.departed..@traced.departed {
+    for content in @departures[index].contents() {
+      @by_content.get_or_insert(content, EndIndexes {}).departures.push(index)
+    }
+  }
+
+  @indexed = @traced
 }
 
 // A heading alone is shared by unrelated tables, so it takes a row too to recognize one.
 const min_lines_to_recognize = 2
 
-// What the paths last held that have left and aren't yet removed. The next complete snapshot
-// removes them all at once.
-type InTransit { contents: Candidates = Candidates.new(), gone_at: Position? = none }
+// What the paths last held that have left and aren't yet removed.
+type InTransit { contents: Candidates = Candidates.new() }
 
-// Departures have to be added oldest first.
-fn InTransit.add(edit self, departure: End, gone_at: Position?) {
-  if gone_at != @gone_at { self = InTransit { gone_at } }
+fn InTransit.add(edit self, departure: End) {
   for sighting in departure.sightings {
     if sighting.content.lines >= min_lines_to_recognize { @contents.add(sighting.content) }
   }
@@ -160,8 +312,7 @@ fn InTransit.beginnings_of(
   archive: Archive,
   is_last_resort: Bool,
 ) -> List<List<Content>> {
-  is_removed = @gone_at is some(at) and at < arrivals[0].at
-  if is_removed or @contents.is_empty() { return List.filled(arrivals.size, []) }
+  if @contents.is_empty() { return List.filled(arrivals.size, []) }
 
   // The longest comes first. An arrival's fullest copy starts with all that its earlier ones do.
   cores.map(arrivals, end => {
@@ -175,6 +326,24 @@ fn InTransit.beginnings_of(
   })
 }
 
+// Both lists of ends are oldest first, and have only those that aren't joined yet.
+type Joiner {
+  arrivals: List<End>,
+  departures: List<End>,
+  deadlines: Map<Size, Position> = Map(),  // These stints' successors have to start before then.
+  successors: Map<Size, Size> = Map(),
+}
+
+// Finds either reappearances, or the renames among one period's ends. Every rule is tried before
+// any of their last resorts.
+fn Joiner.join(edit self, snapshots: [Snapshot], archive: Archive, across_removals: Bool) {
+  rules = Rule.all.filter(rule => rule.crosses_removal == across_removals)
+  for rule in rules { @apply(rule, snapshots, archive, is_last_resort: false) }
+
+  if not @has_last_resorts() { return }  // This saves reading files again.
+  for rule in rules { @apply(rule, snapshots, archive, is_last_resort: true) }
+}
+
 fn Joiner.has_last_resorts(self) -> Bool {
   @arrivals.any(end => end.has_last_resort) or @departures.any(end => end.has_last_resort)
 }
@@ -183,7 +352,6 @@ fn Joiner.has_last_resorts(self) -> Bool {
 fn Joiner.apply(
   edit self,
   rule: Rule,
-  stints: [Stint],
   snapshots: [Snapshot],
   archive: Archive,
   is_last_resort: Bool,
@@ -197,7 +365,7 @@ fn Joiner.apply(
         waiting.get_or_insert(clue, []).push(departure.stint)
       }
 
-      if rule == :grown_copy { in_transit.add(departure, stints[departure.stint].gone_at) }
+      if rule == :grown_copy { in_transit.add(departure) }
       departed += 1
     }
 
@@ -206,8 +374,7 @@ fn Joiner.apply(
       clues =
         arrival.clues(rule, is_last_resort) + beginnings[index].map(start => Clue.content(start))
       found = pop_match(edit waiting, clues, earlier => {
-        not @successors.has(earlier)
-          and (rule.crosses_removal or not stints[earlier].is_gone_before(now))
+        not @successors.has(earlier) and now < (@deadlines.get(earlier) else snapshots.size)
       })
 
       if found is some(earlier) {
@@ -229,6 +396,8 @@ fn End.clues(self, rule: Rule, is_last_resort: Bool) -> List<Clue> {
   @copies(is_last_resort).filter_map(sighting => rule.clue(sighting))
 }
 
+fn End.contents(self) -> List<Clue> { @clues(:restored_copy, is_last_resort: true) }
+
 // A stint that isn't eligible now never will be, so it's dropped. That keeps the work linear, even
 // if thousands of files have the same contents.
 fn pop_match(
@@ -244,10 +413,4 @@ fn pop_match(
   }
 
   none
-}
-
-fn Joiner.chain_from(self, first: Size) -> List<Size> {
-  var chain: List<Size> = [first]
-  while @successors.get(chain[chain.size - 1]) is some(next) { chain.push(next) }
-  chain
 }

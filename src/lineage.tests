@@ -1,6 +1,6 @@
 import system { FakeDisk }
 import ./model
-import ./samples { Days }
+import ./samples { Churn, Days, PlainDay }
 import ./sketches
 
 with Fs, Disk, FileInfo, FileControl = FakeDisk.new()
@@ -151,8 +151,60 @@ test "a removed dataset comes back by its path, or else by its contents" {
   expect datasets(["a=1 b=2 z=0", "z<z", "a=3 c=1 d=2 z<z"]) == ["a a", "b d", "z", "c"]
 }
 
+test "a removed path takes up its dataset ahead of every kind of rename" {
+  (back, mark) = (each("a<x/a", "a=h;2;", "a=h;2;3;"), each("", "? "))
+  expect datasets(["a=h;1;", "x/a=h;2;", mark + back]) == ["a a", "x/a"]
+  expect datasets(["a=h;1;", "b=h;2;", "? b=h", "{mark}a=h"]) == ["a a", "b"]
+}
+
+test "two identical tables that take turns stay apart" {
+  expect datasets(["a=1 b=1", "b<b", "a<b", "b<a", "a<b"]) == ["a a a", "b b"]
+}
+
+test "a table that reappears under another name can take its old one again" {
+  (first, second) = (each("", "? "), each("", "? "))
+  expect datasets(["a=1", "z=", "{first}b=1", "{second}a=1"]) == ["a b a", "z"]
+  expect datasets(["a=1", "z=", "{first}b=1", "{second}a<b c=1"]) == ["a b a", "z", "c"]
+  expect datasets(["a=1", "z=", "{first}b=1", "{second}c<b", "c=2", "a=2"]) == ["a b c a", "z"]
+}
+
+test "a dataset that has reappeared leaves its path free for another's rename" {
+  expect datasets(["a=1", "x=2", each("", "? ") + "b=1 x<x", "a<x b<b"]) == ["a b", "x a"]
+}
+
+test "but without a rename, the path takes its dataset back from an earlier copy" {
+  expect datasets(["a=1", "z=", "b=1", "a=2 b<b"]) == ["a a", "z", "b"]
+}
+
+test "old contents that turn up with the path, or after it, don't free it for a rename" {
+  mark = each("", "? ")
+  expect datasets(["a=1", "x=2", "{mark}a<x b=1"]) == ["a a", "x", "b"]
+  expect datasets(["a=1", "x=2", "{mark}a<x", "a<a b=1"]) == ["a a", "x", "b"]
+}
+
+test "nor does a copy that's older than the removal, or that continues another table" {
+  mark = each("", "? ")
+  expect datasets(["a=1", "a<a b=1", "b<b x=2", "a<x b<b"]) == ["a a", "b", "x"]
+  expect datasets(["a=1 b=1", "b<b x=2", "{mark}c=1 x<x", "a<x c<c"]) == ["a a", "b c", "x"]
+  expect datasets(["a=1 b=1", "x=2", "{mark}c=1 x<x", "b<x c<c"]) == ["a c", "b b", "x"]
+  expect datasets(["a=1 b=12", "x=2", "? c=1", "c=12 x=2", "b<x c<c"]) == ["a c", "b b", "x"]
+}
+
+test "once one of two identical tables is back, a copy is the other's" {
+  mark = each("", "? ")
+  expect datasets(["a=1 b=1", "z=", "{mark}a=2", "{mark}a<a c=1", "a<a b<c"])
+    == ["a a", "b c b", "z"]
+  expect datasets(["a=1 b=1", "z=", "c=1", "a=2 c<c", "a<a b<c"]) == ["a a", "b c b", "z"]
+}
+
+test "a reappearance that freed a path stands, though a better match turns up later" {
+  expect datasets(["a=12", "? a=1", "x=3", "b=1 x<x", "a<x b<b", "a<a b<b c=12"])
+    == ["a b", "x a", "c"]
+}
+
 test "a name that a dataset has left can start another" {
   expect datasets(["a=1", "b<a", "a=2 b<b"]) == ["a b", "a"]
+  expect datasets(["a=1", "b<a", "x=2", "a<x"]) == ["a b", "x a"]
 }
 
 test "empty files are related only by a link" {
@@ -169,11 +221,18 @@ test "sharing a heading, or the rows of a table that was removed earlier, isn't 
   expect datasets(["a=h;1;", "z=", "b=h;1;2;"]) == ["a", "z", "b"]
 }
 
-test "each new path continues the one that a plain model chooses" (days: Days) {
-  plain = samples.plain_days(days, may_rename: true)
+fn expect_as_modeled(plain: [PlainDay]) {
   tracker = sketches.track(plain.map(day => day.sketch))
   stints = tracker.stints
   chains = trace_datasets(stints, tracker.snapshots, archive.open("archive"))
   expect chains.map(chain => chain.map(index => "{stints[index].path}@{stints[index].start()}"))
     == model.datasets(plain).map(lives => lives.map(life => "{life.path}@{life.first}"))
+}
+
+test "each new path continues the one that a plain model chooses" (days: Days) {
+  expect_as_modeled(samples.plain_days(days, may_rename: true))
+}
+
+test "so does each path that comes back" (churn: Churn) {
+  expect_as_modeled(samples.churning_days(churn))
 }

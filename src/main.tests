@@ -289,6 +289,40 @@ test "or it's only missing, if that snapshot is incomplete" with scenarios {
   })
 }
 
+test "a table that's renamed and then renamed back has one history" with scenarios {
+  away = "wards.csv={spent_900}"
+  with_archive(["spending.csv={spent_900}", away, away, north_and_south], () => {
+    expected = """
+      spending.csv
+        2027-01-01  first seen  v1: 2 lines, 19 bytes
+        2027-01-02  renamed     from spending.csv to wards.csv
+        2027-01-04  renamed     from wards.csv to spending.csv
+        2027-01-04  added       v2: +1 line, +9 bytes
+      """
+    expect run_command("timeline archive") == printed(expected)
+  })
+}
+
+test "so has one that reappears under another name, and then takes its old one" with scenarios {
+  days: List<Text> = [
+    "spending.csv={spent_900}",
+    "",
+    "wards.csv={spent_900}",
+    "spending.csv={spent_900}",
+  ]
+  with_archive(days.map(day => "{day} roads.csv=road;A1;"), () => {
+    expected = """
+      spending.csv
+        2027-01-01  first seen  v1: 2 lines, 19 bytes
+        2027-01-02  removed     the last copy is 2027-01-01/spending.csv
+        2027-01-03  reappeared  at wards.csv
+        2027-01-03  renamed     from spending.csv to wards.csv
+        2027-01-04  renamed     from wards.csv to spending.csv
+      """
+    expect run_command("timeline archive spending.csv") == printed(expected)
+  })
+}
+
 test "both reports come as JSON, with the evidence for each change" with scenarios {
   with_archive(eventful, () => {
     told = json.parse(run_command("timeline archive a --json").stdout)

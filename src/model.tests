@@ -70,8 +70,8 @@ fn Life.last_files(self, days: [PlainDay], last_resort: Bool) -> List<File> {
   )
 }
 
-// NOTES.md lists these in this order. Only the last two apply after a removal.
-type Evidence = link | name_and_contents | contents | beginning | last_path | last_contents
+// NOTES.md lists these in this order. Only the last applies after a removal.
+type Evidence = link | name_and_contents | contents | beginning | last_contents
 
 fn Evidence.relates(self, before: File, after: File) -> Bool {
   is_same = before.text == after.text and before.text != ""
@@ -80,7 +80,6 @@ fn Evidence.relates(self, before: File, after: File) -> Bool {
     :name_and_contents => is_same and before.path.split('/').last() == after.path.split('/').last()
     :contents | :last_contents => is_same
     :beginning => before.text.lines().size >= 2 and after.text.starts_with(before.text)
-    :last_path => before.path == after.path
   }
 }
 
@@ -93,8 +92,9 @@ fn Evidence.choose(
   last_resort: Bool,
 ) -> Life? {
   departed = others.filter(life => {
-    life.last_seen(days) < later.first
-      and (life.end >= later.first or self is :last_path | :last_contents)
+    if life.end >= later.first { return life.last_seen(days) < later.first }
+    self == :last_contents
+      and not days[life.end..later.first + 1].any(day => day.files.has(life.path))
   })
 
   fullest = later.first_files(days, last_resort: false).last_items(Int(self == :beginning))
@@ -116,18 +116,20 @@ fn Evidence.choose(
   none
 }
 
-// Each kind of evidence is tried without the last resorts, and then each with them.
-fn rounds(kinds: [Evidence]) -> List<(Evidence, Bool)> {
-  kinds.map(kind => (kind, false)) + kinds.map(kind => (kind, true))
-}
+const of_renames: List<Evidence> = [:link, :name_and_contents, :contents, :beginning]
 
-// Returns each dataset as its lives, oldest first.
-pub fn datasets(days: [PlainDay]) -> List<List<Life>> {
+// Returns `next` with what these lives continue. Each kind of evidence is tried without the last
+// resorts, and then each with them.
+fn joined(
+  take next: Map<Life, Life>,
+  new: [Life],
+  kinds: [Evidence],
+  days: [PlainDay],
+) -> Map<Life, Life> {
   all = lives(days)
-  var next = Map<Life, Life>()
-  for (evidence, last_resort) in rounds([:link, :name_and_contents, :contents, :beginning])
-      + rounds([:last_path, :last_contents]) {
-    for later in all {
+  for (evidence, last_resort) in kinds.map(kind => (kind, false))
+      + kinds.map(kind => (kind, true)) {
+    for later in new {
       if next.values().has(later) { continue }
       unclaimed = all.filter(life => not next.has(life))
       if evidence.choose(later, unclaimed, days, last_resort) is some(earlier) {
@@ -136,6 +138,41 @@ pub fn datasets(days: [PlainDay]) -> List<List<Life>> {
     }
   }
 
+  next
+}
+
+// Returns each dataset as its lives, oldest first.
+pub fn datasets(days: [PlainDay]) -> List<List<Life>> {
+  all = lives(days)
+  var next = Map<Life, Life>(), other_paths = List<Life>()
+
+  // The paths that arrive up to each complete day are judged together.
+  for new in all.chunks_by(life => days[..life.first].count(day => day.shows_absence())) {
+    var comebacks = List<(Life, Life)>()
+    for later in new {
+      before = all.last_where(life => life.path == later.path and life.first < later.first)
+      if before is some(removed) and not next.has(removed) {
+        comebacks.push((removed, later))
+      } else {
+        other_paths.push(later)
+      }
+    }
+
+    // A dataset that hasn't reappeared under another name takes its path ahead of any rename.
+    without_comebacks =
+      joined(joined(next, other_paths, of_renames, days), other_paths, [:last_contents], days)
+    for (removed, later) in comebacks {
+      if not without_comebacks.has(removed) { next[removed] = later }
+    }
+
+    next = joined(next, new, of_renames, days)
+    for (removed, later) in comebacks {
+      if next.has(removed) { continue }
+      next[removed] = if next.values().has(later) { without_comebacks[removed] } else { later }
+    }
+  }
+
+  next = joined(next, all, [:last_contents], days)
   all.filter(life => not next.values().has(life)).map(first => {
     var chain: List<Life> = [first]
     while next.get(chain[chain.size - 1]) is some(life) { chain.push(life) }
