@@ -33,10 +33,14 @@ def cpu_seconds():
     return usage.ru_utime + usage.ru_stime
 
 
-def check(days, tables, text_of, datasets, is_marked=True):
+def dated(day, table):
+    return f"{day}-{table}.csv"
+
+
+def check(days, tables, text_of, datasets, is_marked=True, name_of=dated):
     """Compares an archive whose names change every day with one whose names don't."""
     usual, _ = survey(days, tables, lambda day, table: f"{table}.csv", text_of, is_marked)
-    taken, found = survey(days, tables, lambda day, table: f"{day}-{table}.csv", text_of, is_marked)
+    taken, found = survey(days, tables, name_of, text_of, is_marked)
     assert found == datasets, f"{text_of.__name__}: {found} datasets"
     assert taken < MAX_SLOWDOWN * usual, f"{text_of.__name__}: {taken:.1f} s against {usual:.1f} s"
 
@@ -57,6 +61,14 @@ def rewritten(day, table):
     return f"ward\n{table:06},{day:04}\n"
 
 
+def drafted(day, table):
+    return rewritten((day + 1) // 2, table)
+
+
+def dated_every_other_day(day, table):
+    return dated(day, table) if day % 2 else f"{table}.csv"
+
+
 check(2, 20_000, grown, datasets=20_000)
 check(2, 10_000, of_every_size, datasets=10_000)
 check(2, 10_000, identical, datasets=10_000)
@@ -65,3 +77,7 @@ check(2_000, 10, rewritten, datasets=20_000)
 
 # With no markers nothing is removed, so every old path stays a candidate.
 check(2_000, 10, rewritten, datasets=20_000, is_marked=False)
+
+# Each table is removed, and comes back with the rows of a draft that leaves that day.
+check(3, 10_000, drafted, datasets=20_000, name_of=dated_every_other_day)
+check(2_000, 10, drafted, datasets=10_010, name_of=dated_every_other_day)
