@@ -402,6 +402,34 @@ test "an archive with no markers has no removals, unless the user vouches for it
   })
 }
 
+test "the warning about markers says what altered history leaves out" with scenarios {
+  days: List<Text> = [
+    "? {north_and_south} count.csv=a,1",
+    "? spending.csv={spent_900} count.csv=a,10",
+    "? {north_and_south} count.csv=a,10",
+  ]
+
+  (option, marker) = each(("", ".complete"), (" --marker DONE", "DONE"))
+  with_archive(days, () => {
+    expected = """
+      2 datasets in 3 snapshots, 2027-01-01 to 2027-01-03
+
+      Altered history
+        none
+
+      Failed collections
+        2027-01-01 to 2027-01-03  the snapshot has no marker
+
+      Not yet accounted for
+        none
+      """
+    stderr = "lifeof: no snapshot is marked by a {marker} file, so altered history leaves out "
+      + "removals, rows withdrawn from a file's end and lengthened last lines. "
+      + "See --marker and --assume-complete\n"
+    expect run_command("digest archive{option}") == CommandResult { ..printed(expected), stderr }
+  })
+}
+
 test "what can't be read is named, and the report goes on" with scenarios {
   with_archive(["a=1;", "a!"], () => {
     ran = run_command("timeline archive")
