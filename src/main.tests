@@ -2,7 +2,7 @@
 import json
 import server/scenarios { CommandResult, main_host, run_command, write_file }
 import ./model
-import ./samples { Days }
+import ./samples { Body, Days }
 import ./sketches
 
 fn with_archive(days: [Text], scene: fn()) {
@@ -427,6 +427,27 @@ test "the warning about markers says what altered history leaves out" with scena
       + "removals, rows withdrawn from a file's end and lengthened last lines. "
       + "See --marker and --assume-complete\n"
     expect run_command("digest archive{option}") == CommandResult { ..printed(expected), stderr }
+  })
+}
+
+// What a reader would call an alteration.
+fn kind_of_alteration(before: Body, after: Body?) -> Text {
+  later = after else return "remov"  // As in "removed" or "removals".
+  if before.text.starts_with(later.text) { return "rows withdrawn from a file's end" }
+  if later.text.starts_with(before.text) { "lengthened last lines" } else { "rewrites" }
+}
+
+test "the warning names each kind of alteration that's hidden for want of markers" with scenarios {
+  before = each(Body.all)
+  after = Body.all.get(each(0..=Body.all.size))  // The last choice is no file at all.
+  second_day = if after is some(body) { "? z= a={body.text}" } else { "? z=" }
+  with_archive(["? z= a={before.text}", second_day], () => {
+    cautious = run_command("digest archive --json")
+    trusting = run_command("digest archive --json --assume-complete")
+    shown = fields_in(json.parse(cautious.stdout), "altered_history", ["event"])
+    if shown != fields_in(json.parse(trusting.stdout), "altered_history", ["event"]) {
+      expect cautious.stderr.contains(kind_of_alteration(before, after))
+    }
   })
 }
 
