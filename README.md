@@ -68,8 +68,9 @@ Not yet accounted for
 - **Name each snapshot's folder by its date,** as in `2027-01-04` or `2027-01-04T0600`. The names have to
   sort in order of time, so pad any number with zeros.
 - **Write `.complete` in it last, and only if every fetch worked.** If a day starts as `cp -al` of the
-  day before, remove the inherited marker first. Without markers nothing is called removed, unless
-  you pass `--assume-complete`.
+  day before, remove the inherited marker first. Without markers, altered history leaves out
+  removals, rows withdrawn from a file's end and lengthened last lines, unless you pass
+  `--assume-complete`.
 - **Replace a changed file, and never write into it.** That would change every day that's linked to
   it, and no survey could recover what those days held.
 

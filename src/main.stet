@@ -67,7 +67,9 @@ fn digest_report(surveyed: Survey, options: Options) -> Text {
 fn warn(surveyed: Survey, completion: Completion) -> u8 {
   if not completion.is_assumed and not surveyed.snapshots.any(snapshot => snapshot.is_finished()) {
     complain(
-      "no snapshot is marked by a {completion.marker} file, so nothing is called removed. See --marker and --assume-complete"
+      "no snapshot is marked by a {completion.marker} file, so altered history leaves out "
+        + "removals, rows withdrawn from a file's end and lengthened last lines. "
+        + "See --marker and --assume-complete"
     )
   }
 
