@@ -1,16 +1,5 @@
 # Notes
 
-## Open questions
-- **Should one unreadable name stop its whole snapshot from showing removals?** It does, so a symbolic
-  link that's in every snapshot means that nothing is ever called removed. The alternative is to doubt
-  only the paths at or below that name, though a table may have moved there.
-- **Should a rename in an incomplete snapshot stand if the old name comes back?** It doesn't. A table
-  that's renamed there and then renamed back shows as a second dataset that's removed. So can a name
-  that it passes through there, on its way to one that matches the first better. The alternative
-  would take a copy for a rename whenever its original wasn't collected.
-- **Should numbers in snapshots' names be compared as numbers?** They're compared as text, so
-  `2027-01-04-10` comes before `2027-01-04-9`, and rows that it added look withdrawn.
-
 ## Rules that must always hold
 1. A change is called an addition only when the old bytes are an exact prefix of the new.
 2. Absence from an incomplete or unreadable snapshot is never called a removal.
@@ -38,8 +27,7 @@
 - Days with no snapshot, between the first and the last, are failed collections.
 - Every regular file in a snapshot is a dataset, except the marker and whatever is hidden by a
   leading dot, so that's where a collector should keep its logs and temporary files.
-- Symbolic links below the archive aren't followed. Like pipes and devices, they count as unreadable,
-  and one unreadable name stops its whole snapshot from showing any removal.
+- Symbolic links below the archive aren't followed. Like pipes and devices, they count as unreadable.
 - A regular file that can't be read in the newest snapshot is "not yet accounted for", even if its
   path is new or was removed. It's in no timeline, and isn't counted, until a copy has been read.
 - Contents are taken to be identical if their size and SHA-256 are. Files are never parsed, so lines
@@ -63,8 +51,6 @@
   earlier snapshot, even an incomplete one. If it is a rename, that reappearance stands. If it isn't,
   the path takes its dataset back, and the other name was a copy.
 - A file that's renamed and rewritten at once can't be recognized. It's a removal and a new dataset.
-- A rename seen only in incomplete snapshots is withdrawn if the old path turns up in a later one,
-  before a complete snapshot has lacked it.
 - A copy that's cut short becomes a rewrite or a return once a finished snapshot holds it.
 - An addition is said to lengthen the last line only if a finished snapshot held the shorter line.
 - Reports escape control characters in names, other than tabs, and show a byte that isn't UTF-8 as

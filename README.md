@@ -65,8 +65,8 @@ Not yet accounted for
 
 ## What the collector has to do
 
-- **Name each snapshot's folder by its date,** as in `2027-01-04` or `2027-01-04T0600`. The names have to
-  sort in order of time, so pad any number with zeros.
+- **Name each snapshot's folder by its date,** as in `2027-01-04` or `2027-01-04T0600`. The names are
+  compared as text, so pad any number with zeros, or `-10` comes before `-9`.
 - **Write `.complete` in it last, and only if every fetch worked.** If a day starts as `cp -al` of the
   day before, remove the inherited marker first. Without markers, altered history leaves out
   removals, rows withdrawn from a file's end and lengthened last lines, unless you pass
@@ -101,6 +101,12 @@ back, ahead of any rename. NOTES.md has the finer rules.
 
 - A real rename onto a removed table's path reads as that table's reappearance and the other's
   removal, even if the file is a hard link to the one that left.
+- One unreadable name stops its whole snapshot from showing removals. So a collector must keep
+  symbolic links out of its snapshots, or give them names that start with a dot.
+- A rename seen only in incomplete snapshots is withdrawn if the old path comes back before a
+  complete snapshot has lacked it.
+- A download under a new name that breaks exactly at the contents of another departed table is
+  matched with that table.
 
 ## What's proved, and what's tested
 
@@ -130,12 +136,15 @@ Checked at run time:
   a rename, the survey stops and says so.
 - Each of a dataset's names starts later than the one before. The proof about additions relies on it.
 
-Only tested: following renames and absences, recognizing returns and lengthened lines, the digest's
-other two sections, and not rereading hard links. The tests:
+Only tested: following renames, absences and reappearances, recognizing returns and lengthened lines,
+the digest's other two sections, the warning about markers, and not rereading hard links. The tests:
 - compare both reports on generated archives with a plain model (src/model.tests), with and without
   `--since`
 - play a publisher who edits, moves and withdraws tables while downloads break, and expect each one's
   true history back (src/stories.tests)
+- survey generated archives day by day, and expect the digest to say when a removed table's path is
+  back, and to show any rewrite
 - fail each disk call in turn, and change a snapshot while it's being listed
 - have the kernel count the bytes read from a year of real snapshots
-- check that following thousands of renames takes about as long as following as many edits
+- check that following thousands of renames or reappearances takes about as long as following as
+  many edits
