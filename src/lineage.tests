@@ -190,6 +190,17 @@ test "nor does a copy that's older than the removal, or that continues another t
   expect datasets(["a=1 b=12", "x=2", "? c=1", "c=12 x=2", "b<x c<c"]) == ["a c", "b b", "x"]
 }
 
+test "of two paths that come back together, only one whose dataset has reappeared is a rename" {
+  expect datasets(["a=1 b=2", "x=3", "c=1 x<x", "a<c b<x"]) == ["a c a", "b b", "x"]
+  expect datasets(["a=1 b=2", "? b=1", "z=", "c=1", "a=3 b<c"]) == ["a a", "b c b", "z"]
+}
+
+test "whether a dataset has reappeared can depend on contents that it never had" {
+  expect datasets(["a=1 b=12", "x=2", "? c=1", "? c=12", "b<<<x c<c"]) == ["a c", "b b", "x"]
+  expect datasets(["a=1 b=1", "? a=2 b=1", "x=3", "c=2 d=1 x<x", "b<x c<c d<d"])
+    == ["a c", "b d", "x b"]
+}
+
 test "once one of two identical tables is back, a copy is the other's" {
   mark = each("", "? ")
   expect datasets(["a=1 b=1", "z=", "{mark}a=2", "{mark}a<a c=1", "a<a b<c"])
