@@ -201,6 +201,9 @@ fn Tracer.trace_period(
   }
 
   for earlier, later in renames.successors { @links.add(earlier, later) }
+
+  // A reappearance that freed a path for a rename has to stand. Its arrival is still unjoined,
+  // since letting comebacks compete can only take renames away from the other arrivals.
   for comeback, departure in comebacks {
     is_rename = @links.continuations.has(comeback)
     @links.add(departure.stint, if is_rename { reappeared[departure.stint] } else { comeback })
