@@ -14,6 +14,11 @@
    `--since`.
 10. When a removed table's path comes back while that table is still removed, the digest says that it
     reappeared, and shows any rewrite, whatever else left that day.
+11. In `rows`, a row that one finished copy holds more times than its dataset's next is always shown
+    or counted as lost, unless the change is listed as not text.
+12. A row that only moved is never called lost.
+13. A broken download or an error page in an unfinished snapshot is never one of the copies whose
+    rows are compared.
 
 ## Other rules
 - A marker shows that a snapshot is finished, since a collector that died halfway leaves a folder
@@ -30,8 +35,8 @@
 - Symbolic links below the archive aren't followed. Like pipes and devices, they count as unreadable.
 - A regular file that can't be read in the newest snapshot is "not yet accounted for", even if its
   path is new or was removed. It's in no timeline, and isn't counted, until a copy has been read.
-- Contents are taken to be identical if their size and SHA-256 are. Files are never parsed, so lines
-  are counted and not rows.
+- Contents are taken to be identical if their size and SHA-256 are. `timeline` and `digest` never
+  parse a file, so they count lines and not rows.
 - A path that stays is the same dataset, even if its old contents turn up under another name. So two
   files that swap names are two rewrites, and a copy that appears beside its original is a new dataset.
 - A new path continues one that has gone by the first of these that applies: a hard link to it; the
@@ -56,3 +61,14 @@
 - Reports escape control characters in names, other than tabs, and show a byte that isn't UTF-8 as
   `\x{e9}`. In JSON such a byte is the character U+10FE00 plus its value.
 - In a timeline's heading, a space or a tab that starts the name is escaped, as in `\x20`.
+- `rows` compares the copies in a finished snapshot even if other files there can't be read. A removal
+  names the same last copy as in the digest, though that one may be in an unfinished snapshot.
+- If the later copy has a row fewer times, its last occurrences in the earlier copy are the lost ones.
+  If more times, its last occurrences in the later copy are the new ones.
+- A carriage return is part of its row unless a line feed follows it. Line numbers count empty and
+  ignored lines, and a NUL byte makes a copy not text even in an ignored line.
+- `--ignore` takes the next argument even if it starts with a dash, and matches it byte for byte,
+  after any byte-order mark.
+- Changed and gone rows come in the earlier copy's order, and then the other new rows in the later's.
+- A row is cut before it's escaped as names are. A character is a Unicode code point, or a byte that
+  isn't UTF-8.
