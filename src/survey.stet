@@ -8,6 +8,7 @@ import ./lineage
 import ./listing { Completion }
 import ./snapshots { Position, Snapshot }
 import ./stints { Tracker }
+import ./updates
 
 // The datasets are in order of their latest names. `unidentified` has the newest snapshot's
 // unreadable files that are in no history, because it takes a file's contents to tell whose it is.
@@ -16,7 +17,12 @@ pub data Survey { snapshots: List<Snapshot>, datasets: List<History>, unidentifi
 pub type Refusal = no_snapshots | no_such_dataset(path: Text)
 
 // Surveys the datasets that have ever been at or below one of `paths`, or all if it's empty.
-pub fn run(archive: Archive, completion: Completion, paths: [Text]) -> Survey {
+pub fn run(
+  archive: Archive,
+  completion: Completion,
+  paths: [Text],
+  finds_updates: Bool = false,
+) -> Survey {
   claim never uses files except [files.read]
 
   // Absence from an incomplete or unreadable snapshot is never called a removal, and nor is a file
@@ -51,7 +57,7 @@ pub fn run(archive: Archive, completion: Completion, paths: [Text]) -> Survey {
     })
   }
 
-  var datasets = tell_all(chains, tracker, archive)
+  var datasets = tell_all(chains, tracker, archive, finds_updates)
   datasets.sort_by(dataset => dataset.path[..])
   Survey {
     snapshots: tracker.snapshots,
@@ -67,7 +73,12 @@ fn unidentified_files(tracker: Tracker, paths: [Text]) -> List<Event> {
   events.filter(event => paths.is_empty() or paths.any(path => is_within(event.path, path)))
 }
 
-fn tell_all(chains: [List<Size>], tracker: Tracker, archive: Archive) -> List<History> {
+fn tell_all(
+  chains: [List<Size>],
+  tracker: Tracker,
+  archive: Archive,
+  finds_updates: Bool,
+) -> List<History> {
   claim if succeeds {
     every dataset in result { removals_are_shown(dataset.events, tracker.snapshots) }
   }
@@ -81,7 +92,10 @@ fn tell_all(chains: [List<Size>], tracker: Tracker, archive: Archive) -> List<Hi
   }
 
   cores.map(chains, chain => {
-    history.tell(chain.map(index => tracker.stints[index]), tracker.snapshots, archive)
+    stints = chain.map(index => tracker.stints[index])
+    var dataset = history.tell(stints, tracker.snapshots, archive)
+    if finds_updates { dataset.updates = updates.of(stints, tracker.snapshots) }
+    dataset
   })
 }
 
