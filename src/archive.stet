@@ -129,6 +129,11 @@ pub fn Archive.beginnings_among(self, location: Location, candidates: Candidates
   @with_file(location, file => contents.beginnings_among(file, candidates))
 }
 
+// Returns none if the file isn't text.
+pub fn Archive.text_at(self, location: Location) -> List<u8>? {
+  @with_file(location, contents.text_of)
+}
+
 // Fails unless what `use` has read is the very file that was listed, with nothing written since.
 fn Archive.with_file<T: Owned>(
   self,

@@ -1,4 +1,4 @@
-// Reads what files hold, a chunk at a time, so that a table of any size takes little memory.
+// Reads what files hold, a chunk at a time, so that surveying a table takes little memory.
 import io
 import sha256 { Sha256 }
 
@@ -57,6 +57,19 @@ pub fn of_file(file: io.File) -> Content {
   var summary = Summary {}
   file.read_with(chunk => summary.add(chunk))
   summary.content()
+}
+
+// Returns all of a file, or none if it has a NUL byte. It stops at the first, so that a large
+// archive or picture is never in memory.
+pub fn text_of(file: io.File) -> List<u8>? {
+  var input = file.reader(), text = List<u8>()
+  while input.fill(1) > 0 {
+    if input.buffered().has(0) { return none }
+    text.extend(input.buffered())
+    input.skip(input.buffered().size)
+  }
+
+  text
 }
 
 // Contents that a file may start with. It can only start with those whose heads it starts with, so

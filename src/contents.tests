@@ -23,6 +23,12 @@ test "a file of several chunks is summarized whole" {
   }
 }
 
+test "a file is text unless it has a NUL byte, however far in" {
+  text = each("", "ward,12\n".repeat(50_000))
+  expect text_of(file_of("a", text)) == copy text.bytes
+  expect text_of(file_of("a", text + "\0")) is none
+}
+
 test "the overlap ends at the first difference, wherever the chunks end" {
   chunk_size = each(1..8)
   shared = each("", "a", "a\nb\n", "a\nb\nc")

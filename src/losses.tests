@@ -1,0 +1,88 @@
+import io
+import system { FakeDisk }
+import ./sketches
+
+with Fs, Disk, FileInfo, FileControl = FakeDisk.new()
+
+const excerpts = Request { since: none, ignored: [], extent: :excerpt }
+
+fn survey_of(days: [Text]) -> Survey {
+  sketches.build(days)
+  survey.run(archive.open("archive"), sketches.by_marker, [], finds_updates: true)
+}
+
+fn outline(found: Losses) -> List<Text> {
+  found.entries.map(entry => match entry {
+    :event(event) => "{event.at} {event.what.label()} {event.path}"
+    :change(change) => "{change.at} {change.path} since {change.earlier_copy}"
+  })
+}
+
+test "entries go by snapshot, and then by each dataset's latest name" {
+  surveyed = survey_of(["a=1; b=2; c=3; d=4;", "a=5; b=6; d=4;7;", "z<a b=8; c=9; d=7;4;"])
+  found = of(surveyed, archive.open("archive"), excerpts)
+  expect found.changes_without_loss == 2
+  expect outline(found) == [
+    "1 b since 2027-01-01/b",
+    "1 removed c",
+    "1 a since 2027-01-01/a",
+    "2 b since 2027-01-02/b",
+    "2 reappeared c",
+    "2 c since 2027-01-01/c",
+  ]
+
+  recent = of(surveyed, archive.open("archive"), Request { ..excerpts, since: Date.of(2027, 1, 3) })
+  expect outline(recent) == outline(found)[3..] and recent.changes_without_loss == 1
+}
+
+test "a copy that has changed or gone since the scan stops the comparison" {
+  surveyed = survey_of(["a=1;", "a=2;"])
+  path: Path = "archive/{each("2027-01-01", "2027-01-02")}/a"
+  io.save(path, each("3\n", "\0"))
+  expect of(surveyed, archive.open("archive"), excerpts) fails io.Error { reason: :changed, .. }
+  io.remove(path)
+  expect of(surveyed, archive.open("archive"), excerpts) fails io.Error { reason: :missing, .. }
+}
+
+test "whichever call of the disk fails, the comparison stops" {
+  surveyed = survey_of(["a=1; b=2;", "a=3; b=2;4;"])
+  opened = archive.open("archive")
+  var calls_before_failure = 0
+  loop {
+    Fs.failing_calls = [calls_before_failure]
+    calls_before_failure += 1
+    found = of(surveyed, opened, excerpts) catch io.Error(_) { continue }
+    expect not Fs.failing_calls.is_empty()  // It only gets this far if no call failed.
+    expect outline(found) == ["1 a since 2027-01-01/a"] and found.changes_without_loss == 1
+    break
+  }
+
+  expect calls_before_failure > 12
+}
+
+test "a NUL byte in either copy makes a change not text, even if rows were only added" {
+  (earlier, later) = each(("a\0;", "a;"), ("a;", "a;\0"), ("\0;", "\0;b;"))
+  found = of(survey_of(["a={earlier}", "a={later}"]), archive.open("archive"), excerpts)
+  expect found.entries is [:change(Change { finding: :not_text, .. })]
+  expect found.changes_without_loss == 0
+}
+
+test "an excerpt has the first ten items, and counts them all" {
+  (gone, extent) = (each(8, 9, 10, 30), each(Extent.all))
+  earlier = "k,1\n" + "row\n".repeat(gone)
+  :lost_rows(loss) = finding_of(earlier.bytes, "new\nk,2".bytes, Request { ..excerpts, extent })
+    else panic("rows were lost")
+  expect (loss.changed, loss.gone, loss.new) == (1, gone, 1)
+  expect loss.items.size == if extent == :whole { gone + 2 } else { 10 }
+  expect loss.items[9].was?.line == if gone == 8 { none } else { 10 }
+}
+
+test "an excerpt cuts a row after 1,000 characters, whatever their size" {
+  character: List<u8> =
+    each(concat(["x"]), concat(["é"]), concat(["😀"]), concat(["\u{10fee9}"]), [0xe9])
+  longest = List.filled(1000, character).join("")
+  shown = system.decode_file_name(longest)
+  expect quote(Row { line: 1, text: longest }, :excerpt).text == shown
+  expect quote(Row { line: 1, text: longest + character }, :excerpt).text == shown + "..."
+  expect quote(Row { line: 1, text: longest + longest }, :whole).text == shown + shown
+}
