@@ -149,10 +149,16 @@ fn gap_between(earlier: Date, later: Date, since: Date?) -> Outage? {
 }
 
 pub fn Digest.text(self, surveyed: Survey) -> Text {
+  lines = @alterations.map(event => line_of(event, surveyed.snapshots))
+  @text_around(surveyed, out => add_section(edit out, "Altered history", lines))
+}
+
+// Writes all but altered history, and has `add_findings` write what goes in its place.
+pub fn Digest.text_around(self, surveyed: Survey, add_findings: fn(edit Text)) -> Text {
   snapshots = surveyed.snapshots
   var out = "{count(surveyed.datasets.size, "dataset")} in {count(snapshots.size, "snapshot")}, "
   out.add(printable(period(snapshots[0].name, snapshots[snapshots.size - 1].name)) + "\n")
-  add_section(edit out, "Altered history", @alterations.map(event => line_of(event, snapshots)))
+  add_findings(edit out)
   add_section(edit out, "Failed collections", @outages.map(outage => {
     "{period(outage.from, outage.through)}  {outage.fault.message}"
   }))
@@ -161,7 +167,7 @@ pub fn Digest.text(self, surveyed: Survey) -> Text {
   out
 }
 
-fn line_of(event: Event, snapshots: [Snapshot]) -> Text {
+pub fn line_of(event: Event, snapshots: [Snapshot]) -> Text {
   "{timeline.heading(event, snapshots)}  {event.path}  {timeline.details(event, snapshots)}"
 }
 
@@ -169,7 +175,7 @@ fn period(from: Str, through: Str) -> Text {
   if from == through { from } else { "{from} to {through}" }
 }
 
-fn add_section(edit out: Text, title: Str, lines: [Text]) {
+pub fn add_section(edit out: Text, title: Str, lines: [Text]) {
   out.add("\n{title}\n")
   if lines.is_empty() { out.add("  none\n") }
   for line in lines { out.add("  {printable(line)}\n") }

@@ -2,10 +2,11 @@
 import cli
 import io
 import time { Date }
-import ./archive
+import ./archive { Archive }
 import ./digest
 import ./export
 import ./listing { Completion }
+import ./losses { Request }
 import ./survey { Survey }
 import ./timeline
 
@@ -13,6 +14,7 @@ import ./timeline
 type Command =
   | timeline(Options)  // list all that happened to each dataset
   | digest(Options)    // list altered history and failed collections
+  | rows(Options)      // list lost rows and failed collections
 
 type Marker = Text where is_file_name(it), "must be a file's name, with no slash"
 
@@ -38,14 +40,24 @@ fn is_file_name(name: Str) -> Bool { name is not "" | "." | ".." and not name.ha
 
 fn run(command: Command) -> u8 {
   options = match command {
-    :timeline(given) | :digest(given) => given
+    :timeline(given) | :digest(given) | :rows(given) => given
   }
 
   completion = Completion { marker: options.marker, is_assumed: options.assume_complete }
-  surveyed = survey.run(archive.open(options.archive.path()), completion, options.paths)
+  opened = archive.open(options.archive.path())
+  surveyed = survey.run(opened, completion, options.paths, finds_updates: command is :rows(_))
+  if command is :rows(_) and not surveyed.has_finished_snapshot() {
+    name_problems(surveyed)  // One of them may have hidden a marker.
+    complain(
+      "no snapshot is finished, so no rows can be compared. See --marker and --assume-complete"
+    )
+    return exit_no_report
+  }
+
   report = match command {
     :timeline(_) => timeline_report(surveyed, options)
     :digest(_) => digest_report(surveyed, options)
+    :rows(_) => rows_report(surveyed, opened, options)
   }
 
   io.with_stdout(add => add(report))
@@ -63,9 +75,14 @@ fn digest_report(surveyed: Survey, options: Options) -> Text {
   if options.json { export.digest_json(found, surveyed.snapshots) } else { found.text(surveyed) }
 }
 
+fn rows_report(surveyed: Survey, opened: Archive, options: Options) -> Text {
+  request = Request { since: options.since, ignored: [], extent: :excerpt }
+  losses.of(surveyed, opened, request).text(digest.of(surveyed, options.since), surveyed)
+}
+
 // Says what limits the report, and returns the exit code.
 fn warn(surveyed: Survey, completion: Completion) -> u8 {
-  if not completion.is_assumed and not surveyed.snapshots.any(snapshot => snapshot.is_finished()) {
+  if not completion.is_assumed and not surveyed.has_finished_snapshot() {
     complain(
       "no snapshot is marked by a {completion.marker} file, so altered history leaves out "
         + "removals, rows withdrawn from a file's end and lengthened last lines. "
@@ -73,15 +90,20 @@ fn warn(surveyed: Survey, completion: Completion) -> u8 {
     )
   }
 
-  var code: u8 = 0
+  name_problems(surveyed)
+  if surveyed.snapshots.all(snapshot => snapshot.problems.is_empty()) {
+    0
+  } else {
+    exit_partly_unreadable
+  }
+}
+
+fn name_problems(surveyed: Survey) {
   for snapshot in surveyed.snapshots {
     for problem in snapshot.problems {
       complain("{snapshot.name}/{problem.path}: {problem.reason}")
-      code = exit_partly_unreadable
     }
   }
-
-  code
 }
 
 fn complain(message: Str) { io.print_error("lifeof: {timeline.printable(message)}") }

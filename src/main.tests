@@ -506,6 +506,168 @@ test "a wrong command line or archive gives no report" with scenarios {
   })
 }
 
+// The report of `rows` on an archive in which no collection failed.
+fn rows_printed(heading: Str, entries: Str, without_loss: Str) -> CommandResult {
+  indented = entries.lines().map(line => "  {line}\n").join("")
+  printed(
+    "{heading}\n\nLost rows\n{indented}\nChanges that lost no row: {without_loss}\n\n"
+      + "Failed collections\n  none\n\nNot yet accounted for\n  none"
+  )
+}
+
+const pay_before = "pay.csv=ward,sum;north,900;south,40;east,7;"
+const pay_after = "pay.csv=ward,sum;west,5;north,100;south,40;"
+
+test "rows shows what was lost, and only counts additions, reshuffles and new line endings"
+    with scenarios {
+  days: List<Text> = [
+    "{pay_before} top.csv=id,n;2,b;1,a; log.csv=day;mon; dos.csv=id;1;2 count.csv=a,1",
+    "{pay_after} top.csv=id,n;3,c;1,a;2,b; log.csv=day;mon;tue; count.csv=a,10",
+  ]
+
+  with_archive(days, () => {
+    write_file("archive/2027-01-02/dos.csv", "\u{feff}id\r\n1\r\n\r\n2\r\n")
+    entries = """
+      2027-01-02  lost rows   count.csv  1 changed, 0 gone, 0 new; compared with 2027-01-01/count.csv
+        was 1: a,1
+        now 1: a,10
+      2027-01-02  lost rows   pay.csv  1 changed, 1 gone, 1 new; compared with 2027-01-01/pay.csv
+        was 2: north,900
+        now 3: north,100
+        gone 4: east,7
+        new 2: west,5
+      """
+    expect run_command("rows archive")
+      == rows_printed("5 datasets in 2 snapshots, 2027-01-01 to 2027-01-02", entries, "3")
+  })
+}
+
+test "rows passes over unfinished snapshots, and dates a change to the finished copy"
+    with scenarios {
+  days: List<Text> = [
+    "a.csv={spent_900} b.csv=id,n;1,a; c.csv=stop,n;x,1;",
+    "? a.csv=<h1>503</h1>; b.csv=id,n;1,a;2, c.csv=stop,n;x,2;",
+    "a.csv={spent_900}south,40; b.csv=id,n;3,c;1,a;2,b; c.csv=stop,n;x,2;",
+    "? a.csv=ward,sum;nor b.csv=<h1>503</h1>; c.csv=stop,n;x,2;",
+  ]
+
+  with_archive(days, () => {
+    expected = """
+      3 datasets in 4 snapshots, 2027-01-01 to 2027-01-04
+
+      Lost rows
+        2027-01-03  lost rows   c.csv  1 changed, 0 gone, 0 new; compared with 2027-01-01/c.csv
+          was 2: x,1
+          now 2: x,2
+
+      Changes that lost no row: 2
+
+      Failed collections
+        2027-01-04  the snapshot has no marker
+
+      Not yet accounted for
+        2027-01-04  cut short   a.csv  the snapshot is unfinished, and has just the start of v3
+      """
+    expect run_command("rows archive --since 2027-01-03") == printed(expected)
+  })
+}
+
+test "rows follows a table through a rename and a removal" with scenarios {
+  days: List<Text> = [
+    "old.csv={spent_900} z.csv=n;1;",
+    "pay.csv={spent_900}south,40; z.csv=n;2;",
+    "z.csv=n;3;",
+    "pay.csv={spent_900} z.csv=n;3;4;",
+  ]
+
+  with_archive(days, () => {
+    entries = """
+      2027-01-03  removed     pay.csv  the last copy is 2027-01-02/pay.csv
+      2027-01-04  reappeared  pay.csv  at pay.csv
+      2027-01-04  lost rows   pay.csv  0 changed, 1 gone, 0 new; compared with 2027-01-02/pay.csv
+        gone 3: south,40
+      """
+    expect run_command("rows archive old.csv")
+      == rows_printed("1 dataset in 4 snapshots, 2027-01-01 to 2027-01-04", entries, "1")
+  })
+}
+
+test "rows shows ten items, cuts a long row, and doesn't compare what isn't text" with scenarios {
+  eleven = List.filled_by(11, index => "{index + 1},a;").join("")
+  days: List<Text> = [
+    "a.csv=id,n;{eleven} book.xlsx=PK\0a;b; wide.csv=id,note;1,{"x".repeat(1000)};",
+    "a.csv=id,n;1,b;12,a; book.xlsx=PK\0a;b;c; wide.csv=id,note;",
+  ]
+
+  with_archive(days, () => {
+    entries = """
+      2027-01-02  lost rows   a.csv  1 changed, 10 gone, 1 new; compared with 2027-01-01/a.csv
+        was 2: 1,a
+        now 2: 1,b
+        gone 3: 2,a
+        gone 4: 3,a
+        gone 5: 4,a
+        gone 6: 5,a
+        gone 7: 6,a
+        gone 8: 7,a
+        gone 9: 8,a
+        gone 10: 9,a
+        gone 11: 10,a
+        and 2 more
+      2027-01-02  not text    book.xlsx  differs from 2027-01-01/book.xlsx
+      2027-01-02  lost rows   wide.csv  0 changed, 1 gone, 0 new; compared with 2027-01-01/wide.csv
+        gone 2: 1,{"x".repeat(998)}...
+      """
+    expect run_command("rows archive")
+      == rows_printed("3 datasets in 2 snapshots, 2027-01-01 to 2027-01-02", entries, "0")
+  })
+}
+
+test "counts of rows have commas, and line numbers don't" with scenarios {
+  keyed = List.filled_by(1000, key => "{key},a;").join("")
+  days: List<Text> = [
+    "a={";".repeat(1000)}{"gone;".repeat(1001)}{keyed}",
+    "a={keyed.replace("a", "b")}{"new;".repeat(1002)}",
+  ]
+
+  with_archive(days, () => {
+    report = run_command("rows archive").stdout
+    expect report.contains("  a  1,000 changed, 1,001 gone, 1,002 new; compared with ")
+    expect report.contains("\n    gone 1010: gone\n    and 2,993 more\n")
+  })
+}
+
+test "a row is escaped as a name is, after it's cut" with scenarios {
+  with_archive(["", "a="], () => {
+    write_file("archive/2027-01-01/a", concat([
+      "\{\"a\r\u{1b}[2J\tcaf",
+      [0xe9],
+      "\n",
+      "\u{1}".repeat(1001),
+    ]))
+    lines = run_command("rows archive").stdout.lines()
+    expect lines[4] == `    gone 1: {"a\x0d\x1b[2J` + "\t" + `caf\x{e9}`
+    expect lines[5] == "    gone 2: {`\x01`.repeat(1000)}..."
+  })
+}
+
+const nothing_finished = "lifeof: no snapshot is finished, so no rows can be compared. See --marker and --assume-complete\n"
+
+test "rows needs a finished snapshot" with scenarios {
+  with_archive(["? a.csv=id;1;2;", "? a.csv=id;2;1;"], () => {
+    expect run_command("rows archive") == CommandResult { exit_code: 2, stderr: nothing_finished }
+    expect run_command("rows archive --assume-complete")
+      == rows_printed("1 dataset in 2 snapshots, 2027-01-01 to 2027-01-02", "none", "1")
+  })
+}
+
+test "if none is finished, rows still names what it couldn't read" with scenarios {
+  with_archive(["@2027-01-01.partial a!"], () => {
+    stderr = "lifeof: 2027-01-01.partial/a: access is denied\n" + nothing_finished
+    expect run_command("rows archive --assume-complete") == CommandResult { exit_code: 2, stderr }
+  })
+}
+
 // Counts days from the first snapshot, so it can be before, inside or after the archive.
 type Offset = Int where -1 <= it <= 14
 

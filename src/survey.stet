@@ -99,6 +99,10 @@ fn tell_all(
   })
 }
 
+pub fn Survey.has_finished_snapshot(self) -> Bool {
+  @snapshots.any(snapshot => snapshot.is_finished())
+}
+
 // Whether the snapshot at this position isn't from before `since`.
 pub fn Survey.is_since(self, at: Position, since: Date?) -> Bool {
   date = since else return true

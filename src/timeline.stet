@@ -31,7 +31,11 @@ fn title(path: Str) -> Text {
 }
 
 pub fn heading(event: Event, snapshots: [Snapshot]) -> Text {
-  "{snapshots[event.at].name}  {event.what.label().pad_end(label_width)}"
+  heading_of(snapshots[event.at], event.what.label())
+}
+
+pub fn heading_of(snapshot: Snapshot, label: Str) -> Text {
+  "{snapshot.name}  {label.pad_end(label_width)}"
 }
 
 pub fn details(event: Event, snapshots: [Snapshot]) -> Text {
