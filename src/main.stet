@@ -1,6 +1,7 @@
 // The command line of lifeof. README.md says what each command prints.
 import cli
 import io
+import system
 import time { Date }
 import ./archive { Archive }
 import ./digest
@@ -12,9 +13,9 @@ import ./timeline
 
 // Tells the history of each dataset in a folder of daily snapshots.
 type Command =
-  | timeline(Options)  // list all that happened to each dataset
-  | digest(Options)    // list altered history and failed collections
-  | rows(Options)      // list lost rows and failed collections
+  | timeline(Options)          // list all that happened to each dataset
+  | digest(Options)            // list altered history and failed collections
+  | rows(Options, RowOptions)  // list lost rows and failed collections
 
 type Marker = Text where is_file_name(it), "must be a file's name, with no slash"
 
@@ -27,7 +28,12 @@ data Options {
   json: Bool,                    // print JSON
 }
 
+data RowOptions {
+  ignore: List<cli.AnyText>,  // don't take lines that start with this for rows
+} where ignore.all(start => not start.text().is_empty()), "--ignore can't be empty"
+
 Command is cli.Cli
+RowOptions is cli.Cli { ignore as "--ignore TEXT" }
 
 Options is cli.Cli {
   archive as "ARCHIVE", paths as "PATH", since as "--since DATE", marker as "--marker NAME"
@@ -40,13 +46,14 @@ fn is_file_name(name: Str) -> Bool { name is not "" | "." | ".." and not name.ha
 
 fn run(command: Command) -> u8 {
   options = match command {
-    :timeline(given) | :digest(given) | :rows(given) => given
+    :timeline(given) | :digest(given) | :rows(given, _) => given
   }
 
   completion = Completion { marker: options.marker, is_assumed: options.assume_complete }
+  is_rows = command is :rows(_, _)
   opened = archive.open(options.archive.path())
-  surveyed = survey.run(opened, completion, options.paths, finds_updates: command is :rows(_))
-  if command is :rows(_) and not surveyed.has_finished_snapshot() {
+  surveyed = survey.run(opened, completion, options.paths, finds_updates: is_rows)
+  if is_rows and not surveyed.has_finished_snapshot() {
     name_problems(surveyed)  // One of them may have hidden a marker.
     complain(
       "no snapshot is finished, so no rows can be compared. See --marker and --assume-complete"
@@ -57,7 +64,7 @@ fn run(command: Command) -> u8 {
   report = match command {
     :timeline(_) => timeline_report(surveyed, options)
     :digest(_) => digest_report(surveyed, options)
-    :rows(_) => rows_report(surveyed, opened, options)
+    :rows(_, row_options) => rows_report(surveyed, opened, options, row_options)
   }
 
   io.with_stdout(add => add(report))
@@ -75,8 +82,14 @@ fn digest_report(surveyed: Survey, options: Options) -> Text {
   if options.json { export.digest_json(found, surveyed.snapshots) } else { found.text(surveyed) }
 }
 
-fn rows_report(surveyed: Survey, opened: Archive, options: Options) -> Text {
-  request = Request { since: options.since, ignored: [], extent: :excerpt }
+fn rows_report(
+  surveyed: Survey,
+  opened: Archive,
+  options: Options,
+  row_options: RowOptions,
+) -> Text {
+  ignored = row_options.ignore.map(start => system.raw_name_bytes(start.text()))
+  request = Request { since: options.since, ignored, extent: :excerpt }
   losses.of(surveyed, opened, request).text(digest.of(surveyed, options.since), surveyed)
 }
 

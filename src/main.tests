@@ -651,6 +651,47 @@ test "a row is escaped as a name is, after it's cut" with scenarios {
   })
 }
 
+test "ignored lines aren't rows, and a key that several lost rows have pairs none" with scenarios {
+  with_archive(["", ""], () => {
+    write_file(
+      "archive/2027-01-01/fines.csv",
+      "# Monday\nday;fine\nmon;50\ntue;20\nmon;50\ntue;30\nwed;5\nTotal;155\n",
+    )
+    write_file(
+      "archive/2027-01-02/fines.csv",
+      "# Tuesday\nday;fine\nwed;5\nmon;50\ntue;25\nwed;5\nTotal;85\n",
+    )
+    write_file("archive/2027-01-01/parks.csv", "park\nelm\nTotal 1\n")
+    write_file("archive/2027-01-02/parks.csv", "park\nelm\noak\nTotal 2\n")
+    entries = """
+      2027-01-02  lost rows   fines.csv  0 changed, 3 gone, 2 new; compared with 2027-01-01/fines.csv
+        gone 4: tue;20
+        gone 5: mon;50
+        gone 6: tue;30
+        new 5: tue;25
+        new 6: wed;5
+      """
+    expect run_command("rows archive --ignore Total --ignore #")
+      == rows_printed("2 datasets in 2 snapshots, 2027-01-01 to 2027-01-02", entries, "1")
+  })
+}
+
+test "ignored text may start with a dash, but can't be empty, and only rows takes it"
+    with scenarios {
+  with_archive(["a=1;--Monday;", "a=1;--Tuesday;"], () => {
+    expect run_command("rows archive --ignore --")
+      == rows_printed("1 dataset in 2 snapshots, 2027-01-01 to 2027-01-02", "none", "1")
+    for line in [
+      "rows archive --ignore x --ignore=",
+      "digest archive --ignore x",
+      "timeline archive --ignore x",
+    ] {
+      refused = run_command(line)
+      expect refused.exit_code == 2 and refused.stdout == "" and refused.stderr.contains("--ignore")
+    }
+  })
+}
+
 const nothing_finished = "lifeof: no snapshot is finished, so no rows can be compared. See --marker and --assume-complete\n"
 
 test "rows needs a finished snapshot" with scenarios {
