@@ -2,8 +2,9 @@
 import codec
 import json { Json }
 import ./changes { Version }
-import ./digest { Digest }
+import ./digest { Digest, Outage }
 import ./history { Event, History }
+import ./losses { Entry, Item, Losses, Quote }
 import ./snapshots { Snapshot }
 
 data VersionRecord { number: Int, bytes: Int, lines: Int, sha256: Text }
@@ -31,6 +32,25 @@ data DigestRecord is Json {
   not_accounted_for: List<EventRecord>,
 }
 
+data RowRecord { line: Int, text: Text }
+data ItemRecord { was: RowRecord?, now: RowRecord? }
+
+data LossRecord {
+  snapshot: Text,
+  through: Text,
+  path: Text,
+  event: Text,
+  previous_copy: Text?,
+  rows: List<ItemRecord>? = none,
+}
+
+data RowsRecord is Json {
+  lost_rows: List<LossRecord>,
+  changes_without_loss: Int,
+  failed_collections: List<OutageRecord>,
+  not_accounted_for: List<EventRecord>,
+}
+
 pub fn timeline_json(datasets: [History], snapshots: [Snapshot]) -> Text {
   records = datasets.map(dataset => {
     DatasetRecord { path: dataset.path, events: event_records(dataset.events, snapshots) }
@@ -42,14 +62,51 @@ pub fn timeline_json(datasets: [History], snapshots: [Snapshot]) -> Text {
 pub fn digest_json(found: Digest, snapshots: [Snapshot]) -> Text {
   record = DigestRecord {
     altered_history: event_records(found.alterations, snapshots),
-    failed_collections: found.outages.map(outage => {
-      OutageRecord { from: outage.from, through: outage.through, fault: outage.fault.name }
-    }),
+    failed_collections: found.outages.map(outage_record),
     not_accounted_for: event_records(found.unsettled, snapshots),
   }
 
   json.encode(record) + "\n"
 }
+
+pub fn rows_json(lost: Losses, digested: Digest, snapshots: [Snapshot]) -> Text {
+  record = RowsRecord {
+    lost_rows: lost.entries.map(entry => loss_record(entry, snapshots)),
+    changes_without_loss: lost.changes_without_loss,
+    failed_collections: digested.outages.map(outage_record),
+    not_accounted_for: event_records(digested.unsettled, snapshots),
+  }
+
+  json.encode(record) + "\n"
+}
+
+fn outage_record(outage: Outage) -> OutageRecord {
+  OutageRecord { from: outage.from, through: outage.through, fault: outage.fault.name }
+}
+
+fn loss_record(entry: Entry, snapshots: [Snapshot]) -> LossRecord {
+  match entry {
+    :event(happened) => {
+      EventRecord { snapshot, through, path, event, previous_copy, .. } =
+        event_record(happened, snapshots)
+      LossRecord { snapshot, through, path, event, previous_copy }
+    }
+    :change(change) => LossRecord {
+      snapshot: snapshots[change.at].name,
+      through: snapshots[change.at].name,
+      path: change.path,
+      event: change.finding.label().replace(" ", "_"),
+      previous_copy: change.earlier_copy,
+      rows: if change.finding is :lost_rows(loss) { loss.items.map(item_record) } else { none },
+    }
+  }
+}
+
+fn item_record(item: Item) -> ItemRecord {
+  ItemRecord { was: item.was.map(row_record), now: item.now.map(row_record) }
+}
+
+fn row_record(quote: Quote) -> RowRecord { RowRecord { line: quote.line, text: quote.text } }
 
 fn event_records(events: [Event], snapshots: [Snapshot]) -> List<EventRecord> {
   events.map(event => event_record(event, snapshots))

@@ -7,7 +7,7 @@ import ./archive { Archive }
 import ./digest
 import ./export
 import ./listing { Completion }
-import ./losses { Request }
+import ./losses { Extent, Request }
 import ./survey { Survey }
 import ./timeline
 
@@ -89,8 +89,11 @@ fn rows_report(
   row_options: RowOptions,
 ) -> Text {
   ignored = row_options.ignore.map(start => system.raw_name_bytes(start.text()))
-  request = Request { since: options.since, ignored, extent: :excerpt }
-  losses.of(surveyed, opened, request).text(digest.of(surveyed, options.since), surveyed)
+  extent: Extent = if options.json { :whole } else { :excerpt }
+  request = Request { since: options.since, ignored, extent }
+  (lost, digested) = (losses.of(surveyed, opened, request), digest.of(surveyed, options.since))
+  if options.json { return export.rows_json(lost, digested, surveyed.snapshots) }
+  lost.text(digested, surveyed)
 }
 
 // Says what limits the report, and returns the exit code.

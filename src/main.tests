@@ -692,6 +692,39 @@ test "ignored text may start with a dash, but can't be empty, and only rows take
   })
 }
 
+test "lost rows come as JSON" with scenarios {
+  days: List<Text> = [
+    "book.xlsx=PK\0a gifts.csv=mayor,310; {pay_before} top.csv=id;1;",
+    "book.xlsx=PK\0b {pay_after} top.csv=id;2;1;",
+  ]
+
+  with_archive(days, () => {
+    start = `{"snapshot":"2027-01-02","through":"2027-01-02","path":`
+    expected = `{"lost_rows":[`
+      + start
+      + `"book.xlsx","event":"not_text","previous_copy":"2027-01-01/book.xlsx"},`
+      + start
+      + `"gifts.csv","event":"removed","previous_copy":"2027-01-01/gifts.csv"},`
+      + start
+      + `"pay.csv","event":"lost_rows","previous_copy":"2027-01-01/pay.csv","rows":[`
+      + `{"was":{"line":2,"text":"north,900"},"now":{"line":3,"text":"north,100"}},`
+      + `{"was":{"line":4,"text":"east,7"}},{"now":{"line":2,"text":"west,5"}}]}],`
+      + `"changes_without_loss":1,"failed_collections":[],"not_accounted_for":[]}`
+    expect run_command("rows archive --json") == printed(expected)
+  })
+}
+
+test "JSON has every item, uncut, with odd bytes written as in names" with scenarios {
+  with_archive(["", "a="], () => {
+    long = "x".repeat(1001)
+    write_file("archive/2027-01-01/a", concat(["row\n".repeat(10), long, "\r", [0xe9]]))
+    exported = json.parse(run_command("rows archive --json").stdout)
+    items = exported.at("lost_rows").item(0).at("rows")
+    expect items.items().count() == 11
+    expect items.item(10).at("was").at("text").text() == "{long}\r\u{10fee9}"
+  })
+}
+
 const nothing_finished = "lifeof: no snapshot is finished, so no rows can be compared. See --marker and --assume-complete\n"
 
 test "rows needs a finished snapshot" with scenarios {
