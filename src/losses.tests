@@ -1,5 +1,6 @@
 import io
 import system { FakeDisk }
+import ./model
 import ./sketches
 
 with Fs, Disk, FileInfo, FileControl = FakeDisk.new()
@@ -85,4 +86,57 @@ test "an excerpt cuts a row after 1,000 characters, whatever their size" {
   expect quote(Row { line: 1, text: longest }, :excerpt).text == shown
   expect quote(Row { line: 1, text: longest + character }, :excerpt).text == shown + "..."
   expect quote(Row { line: 1, text: longest + longest }, :whole).text == shown + shown
+}
+
+// There are few pieces, so that rows and keys often repeat.
+table Start | text: Str {
+  bare      | ""
+  a         | "a"
+  b         | "b"
+  comment   | "#"
+  marked    | "\u{feff}a"
+}
+
+table Rest  | text: Str {
+  bare      | ""
+  one       | ",1"
+  two       | ",2"
+  semicolon | ";1,2"
+  tab       | "\t1"
+}
+
+table Ending  | text: Str {
+  unix        | "\n"
+  dos         | "\r\n"
+  lone_return | "\r"
+  unended     | ""
+}
+
+data Line { start: Start, rest: Rest, ending: Ending? }
+type Lines = List<Line> where it.size <= 12
+
+fn file_of(lines: [Line]) -> Text {
+  lines.map(line => "{line.start.text}{line.rest.text}{line.ending?.text else "\n"}").join("")
+}
+
+test "any two files lose the rows that a plain model says" (
+  shared: Lines,
+  before: Lines,
+  after: Lines,
+) {
+  (earlier, later) =
+    (file_of(shared + before), file_of(each(shared + after, after + shared.reversed())))
+  ignored: List<Text> = each([], ["#", "a,"])
+  request = Request { since: none, ignored: ignored.map(start => copy start.bytes), extent: :whole }
+  expected = model.items(earlier, later, ignored)
+  found = finding_of(earlier.bytes, later.bytes, request)
+  if expected.is_empty() {
+    expect found is none
+    return
+  }
+
+  some(:lost_rows(loss)) = found else panic("rows were lost")
+  expect loss.item_lines() == expected.flat_map(item => item.lines).map(line => "  {line}")
+  expect [loss.changed, loss.gone, loss.new].map(count => Int(count))
+    == ["changed", "gone", "new"].map(kind => expected.count(item => item.kind == kind))
 }

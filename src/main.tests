@@ -2,7 +2,7 @@
 import json
 import server/scenarios { CommandResult, main_host, run_command, write_file }
 import ./model
-import ./samples { Body, Days }
+import ./samples { Body, Churn, Days }
 import ./sketches
 
 fn with_archive(days: [Text], scene: fn()) {
@@ -791,4 +791,22 @@ test "the digest of a generated archive is what a plain model prints" (days: Day
         == expected.failed.map(run => "{run.from} {run.through} {run.fault}")
     }
   })
+}
+
+test "the lost rows of a generated archive are what a plain model prints" (
+  days: Days,
+  churn: Churn,
+  offset: Offset,
+) with scenarios {
+  for plain in [samples.plain_days(days, may_rename: true), samples.churning_days(churn)] {
+    with_archive(plain.map(day => day.sketch), () => {
+      for since in [none, samples.date_of(offset)] {
+        expected = model.rows_text(plain, since)
+        ran = run_command("rows archive{since_option(since)}")
+        expect ran.stdout == expected
+        expect ran.exit_code
+          == if expected == "" { 2 } else { u8(plain.any(day => not day.unreadable.is_empty())) }
+      }
+    })
+  }
 }

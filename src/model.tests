@@ -387,9 +387,16 @@ fn fault_of(day: PlainDay) -> (Text, Text)? {
 }
 
 pub fn Digest.text(self, days: [PlainDay]) -> Text {
+  @text_with(
+    section("Altered history", @altered.map(line => line.text(days, shows_path: true))),
+    days,
+  )
+}
+
+fn Digest.text_with(self, findings: Str, days: [PlainDay]) -> Text {
   extent = period(days[0].name, days[days.size - 1].name)
   "{counted(datasets(days).size, "dataset")} in {counted(days.size, "snapshot")}, {extent}\n"
-    + section("Altered history", @altered.map(line => line.text(days, shows_path: true)))
+    + findings
     + section("Failed collections", @failed.map(run => {
       "  {period(run.from, run.through)}  {run.message}\n"
     }))
@@ -402,4 +409,102 @@ fn period(from: Str, through: Str) -> Text {
 
 fn section(title: Str, lines: [Text]) -> Text {
   "\n{title}\n" + if lines.is_empty() { "  none\n" } else { lines.join("") }
+}
+
+data Row { line: Int, text: Text }
+
+fn rows_in(file: Str, ignored: [Text]) -> List<Row> {
+  lines = file.trim_prefix("\u{feff}").replace("\r\n", "\n").split('\n').list()
+  List
+    .filled_by(lines.size, at => Row { line: at + 1, text: lines[at] })
+    .filter(row => row.text != "" and not ignored.any(start => row.text.starts_with(start)))
+}
+
+// The occurrences of each row beyond as many as `others` has.
+fn extra(rows: [Row], others: [Row]) -> List<Row> {
+  rows.filter(row => {
+    rows.count(same => same.text == row.text and same.line <= row.line)
+      > others.count(same => same.text == row.text)
+  })
+}
+
+fn Row.key(self) -> Text { @text.replace(";", ",").replace("\t", ",").cut(',').0 }
+
+// An item's kind is changed, gone or new.
+pub data Item { kind: Text, lines: List<Text> }
+
+// Returns nothing unless a row was lost.
+pub fn items(earlier: Str, later: Str, ignored: [Text]) -> List<Item> {
+  (before, after) = (rows_in(earlier, ignored), rows_in(later, ignored))
+  (lost, new) = (extra(before, after), extra(after, before))
+  if lost.is_empty() { return [] }
+
+  changed_keys = lost.map(row => row.key()).filter(key => {
+    lost.count(row => row.key() == key) == 1 and new.count(row => row.key() == key) == 1
+  })
+
+  var found = List<Item>()
+  for row in lost {
+    if changed_keys.has(row.key()) {
+      now = new.first_where(other => other.key() == row.key()) else panic("one has the key")
+      found.push(Item {
+        kind: "changed",
+        lines: ["was {row.line}: {row.text}", "now {now.line}: {now.text}"],
+      })
+    } else {
+      found.push(Item { kind: "gone", lines: ["gone {row.line}: {row.text}"] })
+    }
+  }
+
+  for row in new.filter(row => not changed_keys.has(row.key())) {
+    found.push(Item { kind: "new", lines: ["new {row.line}: {row.text}"] })
+  }
+
+  found
+}
+
+// Each day on which a finished snapshot holds the dataset, with its path then.
+fn finished_copies(dataset: [Life], days: [PlainDay]) -> List<(Int, Text)> {
+  dataset.flat_map(life => {
+    life
+      .days_where(days, day => day.is_finished and day.files.has(life.path))
+      .map(at => (at, life.path))
+  })
+}
+
+// What `rows` prints. The samples' files are text, and too small for anything to be cut.
+pub fn rows_text(days: [PlainDay], since: Date?) -> Text {
+  if not days.any(day => day.is_finished) { return "" }
+  by_name = datasets(days).sorted_by(lives => lives[lives.size - 1].path[..])
+  var entries = List<Text>(), without_loss = 0
+  for at, day in days {
+    if not is_since(day.date, since) { continue }
+    for dataset in by_name {
+      for line in timeline(dataset, days) {
+        if line.at == at and line.label is "removed" | "reappeared" {
+          entries.push(line.text(days, shows_path: true))
+        }
+      }
+
+      copies = finished_copies(dataset, days)
+      (_, path) = copies.first_where(held => held.0 == at) else continue
+      (before, old_path) = copies.last_where(held => held.0 < at) else continue
+      (earlier, later) = (days[before].files[old_path], day.files[path])
+      found = items(earlier, later, [])
+      if found.is_empty() {
+        without_loss += Int(earlier != later)
+        continue
+      }
+
+      counts =
+        ["changed", "gone", "new"].map(kind => "{found.count(item => item.kind == kind)} {kind}")
+      entries.push(
+        "  {day.name}  lost rows   {path}  {counts.join(", ")}; compared with {days[before].name}/{old_path}\n"
+      )
+      for line in found.flat_map(item => item.lines) { entries.push("    {line}\n") }
+    }
+  }
+
+  findings = section("Lost rows", entries) + "\nChanges that lost no row: {without_loss}\n"
+  digest(days, since).text_with(findings, days)
 }
