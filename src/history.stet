@@ -4,7 +4,6 @@ import ./changes { Change, Version, Versions }
 import ./evidence { changes_are_shown, changes_are_true, removals_are_shown }
 import ./snapshots { Position, Snapshot, shows_content }
 import ./stints { Sighting, Span, Stint }
-import ./updates { Update }
 
 // `earlier_copy` is the last place in the archive where the earlier version was seen.
 pub data Revision {
@@ -47,8 +46,8 @@ pub fn Happening.label(self) -> Str {
 // Only what a failed collection leaves can last for several snapshots. Otherwise `through` is `at`.
 pub data Event { at: Position, through: Position, path: Text, what: Happening }
 
-// `path` is the dataset's latest name. `updates` is empty unless the survey was asked for them.
-pub data History { path: Text, events: List<Event>, updates: List<Update> = [] }
+// `path` is the dataset's latest name.
+pub data History { path: Text, events: List<Event> }
 
 // Reads the copies on each side of every change again, and fails if that's no longer possible.
 pub fn tell(stints: [Stint], snapshots: [Snapshot], archive: Archive) -> History {

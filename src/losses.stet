@@ -4,7 +4,7 @@ import system
 import time { Date }
 import ./archive { Archive }
 import ./digest { Digest }
-import ./history { Event, History }
+import ./history { Event }
 import ./rows { Row }
 import ./snapshots { Position, Snapshot }
 import ./survey { Survey }
@@ -51,8 +51,8 @@ pub data Losses { entries: List<Entry> = [], changes_without_loss: Size = 0 }
 pub fn of(surveyed: Survey, archive: Archive, request: Request) -> Losses {
   // A dataset's updates are taken in turn, so that a large table isn't in memory once for each
   // core.
-  by_dataset =
-    cores.map(surveyed.datasets, dataset => of_dataset(dataset, surveyed, archive, request))
+  indexes = List.filled_by(surveyed.datasets.size, index => index)
+  by_dataset = cores.map(indexes, index => of_dataset(index, surveyed, archive, request))
 
   var all = Losses {}
   for found in take by_dataset {
@@ -72,15 +72,15 @@ fn Entry.position(self) -> Position {
 }
 
 // Events come first, so that a reappearance is listed before the change that it brings.
-fn of_dataset(dataset: History, surveyed: Survey, archive: Archive, request: Request) -> Losses {
+fn of_dataset(index: Size, surveyed: Survey, archive: Archive, request: Request) -> Losses {
   var found = Losses {}
-  for event in dataset.events {
+  for event in surveyed.datasets[index].events {
     if event.what is :removed(_) | :reappeared and surveyed.is_since(event.at, request.since) {
       found.entries.push(:event(event))
     }
   }
 
-  for update in dataset.updates {
+  for update in surveyed.updates[index] {
     if not surveyed.is_since(update.later.at, request.since) { continue }
     if examine(update, surveyed.snapshots, archive, request) is some(change) {
       found.entries.push(:change(change))

@@ -8,11 +8,16 @@ import ./lineage
 import ./listing { Completion }
 import ./snapshots { Position, Snapshot }
 import ./stints { Tracker }
-import ./updates
+import ./updates { Update }
 
 // The datasets are in order of their latest names. `unidentified` has the newest snapshot's
 // unreadable files that are in no history, because it takes a file's contents to tell whose it is.
-pub data Survey { snapshots: List<Snapshot>, datasets: List<History>, unidentified: List<Event> }
+pub data Survey {
+  snapshots: List<Snapshot>,
+  datasets: List<History>,
+  unidentified: List<Event>,
+  updates: List<List<Update>>,  // This has a list for each dataset, if they were asked for.
+}
 
 pub type Refusal = no_snapshots | no_such_dataset(path: Text)
 
@@ -57,12 +62,12 @@ pub fn run(
     })
   }
 
-  var datasets = tell_all(chains, tracker, archive, finds_updates)
-  datasets.sort_by(dataset => dataset.path[..])
+  chains.sort_by(chain => tracker.stints[chain[chain.size - 1]].path[..])
   Survey {
-    snapshots: tracker.snapshots,
-    datasets,
+    datasets: tell_all(chains, tracker, archive),
     unidentified: unidentified_files(tracker, paths),
+    updates: if finds_updates { find_updates(chains, tracker) } else { [] },
+    snapshots: tracker.snapshots,
   }
 }
 
@@ -73,12 +78,11 @@ fn unidentified_files(tracker: Tracker, paths: [Text]) -> List<Event> {
   events.filter(event => paths.is_empty() or paths.any(path => is_within(event.path, path)))
 }
 
-fn tell_all(
-  chains: [List<Size>],
-  tracker: Tracker,
-  archive: Archive,
-  finds_updates: Bool,
-) -> List<History> {
+fn find_updates(chains: [List<Size>], tracker: Tracker) -> List<List<Update>> {
+  chains.map(chain => updates.of(chain.map(index => tracker.stints[index]), tracker.snapshots))
+}
+
+fn tell_all(chains: [List<Size>], tracker: Tracker, archive: Archive) -> List<History> {
   claim if succeeds {
     every dataset in result { removals_are_shown(dataset.events, tracker.snapshots) }
   }
@@ -92,10 +96,7 @@ fn tell_all(
   }
 
   cores.map(chains, chain => {
-    stints = chain.map(index => tracker.stints[index])
-    var dataset = history.tell(stints, tracker.snapshots, archive)
-    if finds_updates { dataset.updates = updates.of(stints, tracker.snapshots) }
-    dataset
+    history.tell(chain.map(index => tracker.stints[index]), tracker.snapshots, archive)
   })
 }
 

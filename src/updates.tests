@@ -9,7 +9,7 @@ with Fs, Disk, FileInfo, FileControl = FakeDisk.new()
 fn updates_in(days: [Text]) -> List<Text> {
   sketches.build(days)
   surveyed = survey.run(archive.open("archive"), sketches.by_marker, [], finds_updates: true)
-  surveyed.datasets.flat_map(dataset => dataset.updates).map((Update { earlier, later }) => {
+  surveyed.updates.flat_map(found => found).map((Update { earlier, later }) => {
     "{earlier.path}{earlier.at + 1} {later.path}{later.at + 1}"
   })
 }
@@ -35,5 +35,5 @@ test "updates cross renames and removals" {
 
 test "a survey keeps no updates unless it's asked to" {
   sketches.build(["a=1;", "a=2;"])
-  expect survey.run(archive.open("archive"), sketches.by_marker, []).datasets[0].updates.is_empty()
+  expect survey.run(archive.open("archive"), sketches.by_marker, []).updates.is_empty()
 }
