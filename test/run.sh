@@ -64,3 +64,11 @@ ln -s archive linked
 "$PROGRAM" digest linked "$latin1_name" > out
 grep -qF '2027-01-05  removed     caf\x{e9}.csv' out
 grep -qF "2027-01-03 to 2027-01-04  there's no snapshot" out
+
+# Neither rows nor the starts of ignored lines have to be UTF-8.
+publish 01/roads/potholes.csv 'ward,count\nnorth,4\n\351t\351,1\ncaf\351,2\n'
+"$PROGRAM" rows archive roads --ignore "$(printf '\351t')" | grep '^    ' > out
+diff - out <<'END'
+    gone 4: caf\x{e9},2
+    new 3: south,9
+END
