@@ -100,6 +100,14 @@ fn examine(update: Update, snapshots: [Snapshot], archive: Archive, request: Req
 }
 
 fn finding_of(earlier: [u8]?, later: [u8]?, request: Request) -> Finding? {
+  // A change is passed as harmless only if both copies are text, and the later has every row.
+  claim if result is none {
+    earlier is some(before) and later is some(after) and every text: List<u8> {
+      rows.times(rows.of(before, request.ignored), text)
+        <= rows.times(rows.of(after, request.ignored), text)
+    }
+  }
+
   (some(old_text), some(new_text)) = (earlier, later) else return :not_text
   differences =
     rows.differences(rows.of(old_text, request.ignored), rows.of(new_text, request.ignored))

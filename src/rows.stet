@@ -29,8 +29,19 @@ fn Row.key(self) -> [u8] { @text[..@text.find_in(separators) else @text.size] }
 // A changed row has both sides. One that's gone has only `was`, and a new one has only `now`.
 pub data Difference { was: Row?, now: Row? }
 
+pub spec fn times(rows: [Row], text: [u8]) -> Int { rows.count(row => row.text == text) }
+
+spec fn times_lost(found: [Difference], text: [u8]) -> Int {
+  found.count(difference => difference.was is some(row) and row.text == text)
+}
+
 // Returns the changed and gone rows, and then the other new ones, or nothing if no row was lost.
 pub fn differences(earlier: [Row], later: [Row]) -> List<Difference> {
+  // A row is lost just as many times as the later copy is short of it, so never for having moved.
+  claim every text: List<u8> {
+    times_lost(result, text) == max(times(earlier, text) - times(later, text), 0)
+  }
+
   lost = unmatched(earlier, later)
   if lost.is_empty() { return [] }
   pair_by_key(lost, unmatched(later, earlier))
@@ -38,11 +49,24 @@ pub fn differences(earlier: [Row], later: [Row]) -> List<Difference> {
 
 // Each of `others` matches the first of `rows` that has its text and isn't matched yet.
 fn unmatched(rows: [Row], others: [Row]) -> List<Row> {
+  claim every text: List<u8> {
+    times(result, text) == max(times(rows, text) - times(others, text), 0)
+  }
+
   var unused = Map<[u8], Int>()
-  for other in others { unused.increment(other.text) }
+  for at, other in others {
+    invariant every text: List<u8> { (unused.get(text) else 0) == times(others[..at], text) }
+
+    unused.increment(other.text)
+  }
 
   var found = List<Row>()
-  for row in rows {
+  for at, row in rows {
+    invariant every text: List<u8> {
+      (unused.get(text) else 0) == max(times(others, text) - times(rows[..at], text), 0)
+        and times(found, text) == max(times(rows[..at], text) - times(others, text), 0)
+    }
+
     if edit unused.get(row.text) is some(count) and count > 0 {
       count -= 1
     } else {
@@ -54,9 +78,13 @@ fn unmatched(rows: [Row], others: [Row]) -> List<Row> {
 }
 
 fn pair_by_key(lost: [Row], new: [Row]) -> List<Difference> {
+  claim every text: List<u8> { times_lost(result, text) == times(lost, text) }
+
   (lost_by_key, new_by_key) = (sole_holders(lost), sole_holders(new))
   var found = List<Difference>(), is_paired = List.filled(new.size, false)
-  for row in lost {
+  for at, row in lost {
+    invariant every text: List<u8> { times_lost(found, text) == times(lost[..at], text) }
+
     var now: Row? = none
     if lost_by_key[row.key()] is not none and new_by_key.get(row.key()) is some(some(index)) {
       now = new[index]
@@ -67,6 +95,8 @@ fn pair_by_key(lost: [Row], new: [Row]) -> List<Difference> {
   }
 
   for index, row in new {
+    invariant every text: List<u8> { times_lost(found, text) == times(lost, text) }
+
     if not is_paired[index] { found.push(Difference { was: none, now: row }) }
   }
 

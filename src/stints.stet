@@ -30,7 +30,8 @@ pub spec fn Stint.ends_on_evidence(self, snapshots: [Snapshot]) -> Bool {
   if @gone_at is some(at) { shows_absence(snapshots, at, @path) } else { true }
 }
 
-// Whether the spans are in order, and each snapshot of a held one has just those contents.
+// Whether the spans are in order, and each snapshot of a held one has just those contents. Those
+// snapshots are all finished, or else all unfinished.
 pub spec fn Stint.is_faithful(self, snapshots: [Snapshot]) -> Bool {
   @spans.size > 0
     and (every index in 1..@spans.size { @spans[index].from == @spans[index - 1].through + 1 })
@@ -40,7 +41,10 @@ pub spec fn Stint.is_faithful(self, snapshots: [Snapshot]) -> Bool {
 pub spec fn Span.is_faithful(self, path: Str, snapshots: [Snapshot]) -> Bool {
   @from <= @through < snapshots.size
     and if @state is :held(held) {
-      every at in @from..=@through { shows_content(snapshots, at, path, held.content) }
+      every at in @from..=@through {
+        shows_content(snapshots, at, path, held.content)
+          and (snapshots[at].collection == :finished) == (snapshots[@from].collection == :finished)
+      }
     } else {
       true
     }

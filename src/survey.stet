@@ -8,7 +8,7 @@ import ./lineage
 import ./listing { Completion }
 import ./snapshots { Position, Snapshot }
 import ./stints { Tracker }
-import ./updates { Update }
+import ./updates { Update, are_between_finished_copies }
 
 // The datasets are in order of their latest names. `unidentified` has the newest snapshot's
 // unreadable files that are in no history, because it takes a file's contents to tell whose it is.
@@ -46,6 +46,11 @@ pub fn run(
     every dataset in result.datasets { changes_are_true(dataset.events, archive) }
   }
 
+  // Nothing in an unfinished snapshot is ever picked to have its rows compared.
+  claim if succeeds {
+    every found in result.updates { are_between_finished_copies(found, result.snapshots) }
+  }
+
   var tracker = Tracker.new()
   archive.scan(completion, scan => tracker.add(scan))
   if tracker.snapshots.is_empty() { fail Refusal.no_snapshots }
@@ -79,6 +84,8 @@ fn unidentified_files(tracker: Tracker, paths: [Text]) -> List<Event> {
 }
 
 fn find_updates(chains: [List<Size>], tracker: Tracker) -> List<List<Update>> {
+  claim every found in result { are_between_finished_copies(found, tracker.snapshots) }
+
   chains.map(chain => updates.of(chain.map(index => tracker.stints[index]), tracker.snapshots))
 }
 
