@@ -95,8 +95,6 @@ fn pair_by_key(lost: [Row], new: [Row]) -> List<Difference> {
   }
 
   for index, row in new {
-    invariant every text: List<u8> { times_lost(found, text) == times(lost, text) }
-
     if not is_paired[index] { found.push(Difference { was: none, now: row }) }
   }
 

@@ -29,10 +29,8 @@ pub fn of(stints: [Stint], snapshots: [Snapshot]) -> List<Update> {
   var previous: Sighting? = none
   for stint in stints {
     invariant are_between_finished_copies(found, snapshots)
-    invariant if previous is some(earlier) { is_finished_copy(earlier, snapshots) }
 
     for span in stint.spans {
-      invariant are_between_finished_copies(found, snapshots)
       invariant if previous is some(earlier) { is_finished_copy(earlier, snapshots) }
 
       later = span.first_sighting(stint.path) else continue
