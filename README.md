@@ -6,6 +6,7 @@ and absences. It runs on Linux, and only reads.
 
     lifeof timeline ARCHIVE [PATH...]   all that happened to each dataset
     lifeof digest ARCHIVE [PATH...]     altered history and failed collections
+    lifeof rows ARCHIVE [PATH...]       the digest, with lost rows in place of altered history
 
 | Option | Meaning |
 |-|-|
@@ -13,10 +14,11 @@ and absences. It runs on Linux, and only reads.
 | `--since DATE` | Leave out what happened before this day. Earlier versions are still recognized, and a dataset that's still in doubt is still listed in the digest |
 | `--marker NAME` | The file that marks a finished snapshot, in place of `.complete` |
 | `--assume-complete` | Trust snapshots that have no marker |
-| `--json` | Print JSON, with each version's SHA-256. src/export.stet has the fields |
+| `--json` | Print JSON, with each version's SHA-256, or for `rows` every item uncut. src/export.stet has the fields |
+| `--ignore TEXT` | For `rows` only: lines that start with this aren't rows. It can be repeated, but can't be empty |
 
 The exit code is 0 for a report, 1 for a report on an archive that couldn't all be read (standard
-error says which parts), and 2 if the survey couldn't be made.
+error says which parts), and 2 if the survey couldn't be made, or `rows` finds no finished snapshot.
 
 ## Try it
 
@@ -62,6 +64,26 @@ Failed collections
 Not yet accounted for
   none
 ```
+```sh
+lifeof rows .
+```
+```text
+2 datasets in 4 snapshots, 2027-01-01 to 2027-01-04
+
+Lost rows
+  2027-01-04  removed     hospitality.csv  the last copy is 2027-01-02/hospitality.csv
+  2027-01-04  lost rows   potholes.csv  1 changed, 0 gone, 0 new; compared with 2027-01-02/potholes.csv
+    was 2: south,9
+    now 2: south,2
+
+Changes that lost no row: 1
+
+Failed collections
+  2027-01-03  the snapshot has no marker
+
+Not yet accounted for
+  none
+```
 
 ## What the collector has to do
 
@@ -97,8 +119,35 @@ back unchanged isn't an event, so a timeline can end in "missing" though the dat
 A path whose dataset was removed, and hasn't reappeared since, continues that dataset when it comes
 back, ahead of any rename. NOTES.md has the finer rules.
 
+## Lost rows
+
+Most rewrites are new rows on top, reshuffles or footers. `rows` lists only the changes that lose a
+published row, along with removals and reappearances, and counts the other changes.
+
+It compares each copy in a finished snapshot with its dataset's previous one, across renames, absences
+and removals, and dates a change to the later copy. A row is a line that isn't empty or ignored,
+without its LF or CRLF or the file's byte-order mark. Rows match byte for byte, in any order, and a
+repeated row counts each time. A row's key is all before its first comma, semicolon or tab, or else
+the whole row.
+
+| Word | Meaning |
+|-|-|
+| was, now | A changed row: exactly one lost row and exactly one new row have this key |
+| gone | Any other row that the later copy lacks, or has fewer times |
+| new | Any other row that the earlier copy lacks, or has fewer times |
+| not text | One of the two copies has a NUL byte, so their rows weren't compared |
+
+The number before a row is its line in the file. An entry shows ten items at most, a changed row being
+one, and cuts a row after 1,000 characters.
+
 ## Limits
 
+- Keys are a guess. A changed row may pair two that are unrelated, and an edit to a key, or to several
+  rows that share one, shows as gone and new. Either way the old row counts as lost.
+- Quotes aren't parsed. A quoted comma ends a key, and a quoted line break ends a row.
+- A row seen only in unfinished snapshots is never reported, since those copies may be error pages.
+- `rows` holds both copies in memory, for one table on each core. A million rows of 40 bytes take
+  under a second and 170 to 330 MB. With `--json`, every item of the report is in memory too.
 - A real rename onto a removed table's path reads as that table's reappearance and the other's
   removal, even if the file is a hard link to the one that left.
 - One unreadable name stops its whole snapshot from showing removals. So a collector must keep
@@ -128,23 +177,32 @@ Proved:
   lengthened last line that's in the timelines and isn't from before `--since`. It has each once,
   oldest first, and has nothing else. Printing it is only tested, and so is that the timelines leave
   out no change.
+- **Lost rows.** Given the rows of two copies, the comparison finds each one lost exactly as many
+  times as the later copy is short of it, so never for having moved. A change is found to have lost no
+  row only if the later copy has every row at least as often. Reading the files, splitting them into
+  rows, choosing which occurrences are lost, finding new and changed rows, and counting and printing
+  them are only tested.
+- **Error pages.** The two copies that a survey picks for `rows` to compare were both found in finished
+  snapshots, with different contents. That they're one dataset's consecutive finished copies, and that
+  no change is left out, are only tested.
 - The program never writes to a file.
 
 Checked at run time:
 - A file that has been read still has the inode, size and time that it was listed with. If it doesn't
-  on the first reading, it's unreadable. If it doesn't when it's read again to class a change or trace
-  a rename, the survey stops and says so.
+  on the first reading, it's unreadable. If it doesn't when it's read again to class a change, trace
+  a rename or compare rows, the survey stops and says so.
 - Each of a dataset's names starts later than the one before. The proof about additions relies on it.
 
 Only tested: following renames, absences and reappearances, recognizing returns and lengthened lines,
 the digest's other two sections, the warning about markers, and not rereading hard links. The tests:
-- compare both reports on generated archives with a plain model (src/model.tests), with and without
-  `--since`
+- compare all three reports on generated archives with a plain model (src/model.tests), with and without
+  `--since`, and do the same for the lost rows of generated files
 - play a publisher who edits, moves and withdraws tables while downloads break, and expect each one's
   true history back (src/stories.tests)
 - survey generated archives day by day, and expect the digest to say when a removed table's path is
   back, and to show any rewrite
 - fail each disk call in turn, and change a snapshot while it's being listed
-- have the kernel count the bytes read from a year of real snapshots
+- have the kernel count the bytes read from a year of real snapshots, and from a hard-linked table of
+  a million rows that's reshuffled and then rewritten
 - check that following thousands of renames or reappearances takes about as long as following as
   many edits
