@@ -72,3 +72,5 @@
 - Changed and gone rows come in the earlier copy's order, and then the other new rows in the later's.
 - A row is cut before it's escaped as names are. A character is a Unicode code point, or a byte that
   isn't UTF-8.
+- An archive with no snapshots, or a PATH that no snapshot has, is refused as in the digest before
+  `rows` asks for a finished snapshot.
