@@ -1,5 +1,11 @@
 # Notes
 
+## Open questions
+- Should an incomplete snapshot count toward `--removed-after N`? The ticket says "the Nth snapshot in
+  a row that lacks it", but counting one would rest a removal on a failed collection, against rule 2.
+  So only complete snapshots count. An incomplete one that lacks the dataset shows it as missing, and
+  doesn't restart the count either, or a collector that often fails could hide a removal for good.
+
 ## Rules that must always hold
 1. A change is called an addition only when the old bytes are an exact prefix of the new.
 2. Absence from an incomplete or unreadable snapshot is never called a removal.
@@ -19,6 +25,10 @@
 12. A row that only moved is never called lost.
 13. A broken download or an error page in an unfinished snapshot is never one of the copies whose
     rows are compared.
+14. A table that slips away and comes back altered has its rewrite and its lost rows reported, whatever
+    `--removed-after` is.
+15. `--removed-after` has no effect on which files belong to which dataset, and leaving it out is the
+    same as giving 1.
 
 ## Other rules
 - A marker shows that a snapshot is finished, since a collector that died halfway leaves a folder
@@ -35,6 +45,13 @@
 - Symbolic links below the archive aren't followed. Like pipes and devices, they count as unreadable.
 - A regular file that can't be read in the newest snapshot is "not yet accounted for", even if its
   path is new or was removed. It's in no timeline, and isn't counted, until a copy has been read.
+- The count for `--removed-after` starts afresh at any snapshot that has the dataset, even an unfinished
+  one, and even if the copy is cut short or its path can't be read. So a dataset that's only absent can
+  become unreadable, which is in its timeline.
+- A missing or unreadable day splits a run of absences into two events. A day with no snapshot doesn't.
+- The N of `--removed-after` is written in digits alone, and may be of any size.
+- In the rules on which files belong together, a dataset counts as removed from the first complete
+  snapshot that lacks it, even while it's reported as only absent.
 - Contents are taken to be identical if their size and SHA-256 are. `timeline` and `digest` never
   parse a file, so they count lines and not rows.
 - A path that stays is the same dataset, even if its old contents turn up under another name. So two
