@@ -50,7 +50,7 @@ fn is_alteration(what: Happening) -> Bool {
       :cut_short => false
     }
     :removed(_) | :reappeared => true
-    :first_seen(_) | :renamed(_) | :missing | :unreadable => false
+    :first_seen(_) | :renamed(_) | :absent | :missing | :unreadable => false
   }
 }
 
@@ -102,7 +102,7 @@ fn unsettled_event(dataset: History, newest: Position) -> Event? {
   // Coming back unchanged isn't an event, so even the last one may be over.
   if last.through < newest { return none }
   is_cut_short = last.what is :changed(revision) and revision.change is :cut_short
-  if is_cut_short or last.what is :missing | :unreadable { last } else { none }
+  if is_cut_short or last.what is :absent | :missing | :unreadable { last } else { none }
 }
 
 fn fault_of(snapshot: Snapshot) -> Fault? {

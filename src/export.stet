@@ -131,7 +131,7 @@ fn event_record(event: Event, snapshots: [Snapshot]) -> EventRecord {
     }
     :renamed(from) => record.previous_path = from
     :removed(last_copy) => record.previous_copy = last_copy
-    :reappeared | :missing | :unreadable => {}
+    :reappeared | :absent | :missing | :unreadable => {}
   }
 
   record

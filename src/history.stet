@@ -1,4 +1,5 @@
 // Tells a dataset's history, from the stints that it's made of.
+import ./absences { Patience }
 import ./archive { Archive }
 import ./changes { Change, Version, Versions }
 import ./evidence { changes_are_shown, changes_are_true, removals_are_shown }
@@ -23,6 +24,7 @@ pub type Happening =
   | renamed(from: Text)
   | removed(last_copy: Text)
   | reappeared
+  | absent
   | missing
   | unreadable
 
@@ -38,19 +40,26 @@ pub fn Happening.label(self) -> Str {
     :renamed(_) => "renamed"
     :removed(_) => "removed"
     :reappeared => "reappeared"
+    :absent => "absent"
     :missing => "missing"
     :unreadable => "unreadable"
   }
 }
 
-// Only what a failed collection leaves can last for several snapshots. Otherwise `through` is `at`.
+// Only an absence, or what a failed collection leaves, can last for several snapshots. Otherwise
+// `through` is `at`.
 pub data Event { at: Position, through: Position, path: Text, what: Happening }
 
 // `path` is the dataset's latest name.
 pub data History { path: Text, events: List<Event> }
 
 // Reads the copies on each side of every change again, and fails if that's no longer possible.
-pub fn tell(stints: [Stint], snapshots: [Snapshot], archive: Archive) -> History {
+pub fn tell(
+  stints: [Stint],
+  snapshots: [Snapshot],
+  archive: Archive,
+  removed_after: Patience,
+) -> History {
   require not stints.is_empty()
   require every index in 1..stints.size { stints[index - 1].start() < stints[index].start() }
   proved require every stint in stints {
@@ -80,12 +89,9 @@ pub fn tell(stints: [Stint], snapshots: [Snapshot], archive: Archive) -> History
       teller.add_span(clipped, stint.path, snapshots, archive)
     }
 
-    if stint.gone_at is some(at) and at < end {
-      teller.note(at, stint.path, :removed(teller.latest.location(snapshots).path))
-    }
-
+    is_removed = teller.add_absence(stint, end, snapshots, removed_after)
     next = stints.get(index + 1) else break
-    if stint.is_gone_before(end) { teller.note(end, next.path, :reappeared) }
+    if is_removed { teller.note(end, next.path, :reappeared) }
     if next.path != stint.path { teller.note(end, next.path, :renamed(stint.path)) }
   }
 
@@ -122,6 +128,23 @@ fn Teller.note(edit self, at: Position, path: Str, take what: Happening) {
 
 fn Teller.note_span(edit self, span: Span, path: Str, take what: Happening) {
   @events.push(Event { at: span.from, through: span.through, path, what })
+}
+
+// Tells what became of a stint's dataset between its going and `end`. Returns whether it was
+// removed.
+fn Teller.add_absence(
+  edit self,
+  stint: Stint,
+  end: Position,
+  snapshots: [Snapshot],
+  removed_after: Patience,
+) -> Bool {
+  gone_at = stint.gone_at else return false
+  absence = absences.follow(stint.path, gone_at, end, snapshots, removed_after)
+  for doubt in absence.doubts { @events.push(doubt) }
+  at = absence.removed_at else return false
+  @note(at, stint.path, :removed(@latest.location(snapshots).path))
+  true
 }
 
 fn Teller.add_span(edit self, span: Span, path: Str, snapshots: [Snapshot], archive: Archive) {

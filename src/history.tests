@@ -15,8 +15,8 @@ fn Event.outline(self) -> Text {
   "{@at}-{@through} {what}"
 }
 
-fn first_history(tracker: stints.Tracker) -> List<Text> {
-  tell(tracker.stints[..1], tracker.snapshots, archive.open("archive")).events
+fn first_history(tracker: stints.Tracker, removed_after: Patience = 1) -> List<Text> {
+  tell(tracker.stints[..1], tracker.snapshots, archive.open("archive"), removed_after).events
     .map(event => event.outline())
 }
 
@@ -39,6 +39,11 @@ test "a change is judged against the last whole copy, across failed collections"
     "4-4 unreadable",
     "5-5 rewritten(2) v2 after 2027-01-01/a",
   ]
+}
+
+test "a removal that has waited names the same last copy" {
+  expect first_history(sketches.track(["a=1;", "a<a", "?", "b=", "b=", "b="]), removed_after: 3)
+    == ["0-0 first seen", "2-2 missing", "3-4 absent", "5-5 removed after 2027-01-02/a"]
 }
 
 test "nothing is guessed about a copy that changed after the scan" {

@@ -21,7 +21,7 @@ pub data Snapshot {
   date: Date,
   collection: Collection,
   file_count: Size,
-  problems: List<Problem> = [],
+  problems: List<Problem> = [],  // These are in order of path.
   listed_paths: ProofOnly<List<Text>> = proof_only([]),  // Every file that the walk came upon.
   captures: ProofOnly<Map<Text, Capture>> = proof_only(Map()),  // Those that were read.
 }
@@ -33,6 +33,11 @@ pub fn Snapshot.is_finished(self) -> Bool { @collection == :finished }
 // that, since a collector with no network can finish without fetching anything.
 pub fn Snapshot.is_complete(self) -> Bool {
   @is_finished() and @problems.is_empty() and @file_count > 0
+}
+
+pub fn Snapshot.has_problem_at(self, path: Str) -> Bool {
+  index = @problems.partition_point(problem => problem.path < path)
+  @problems.get(index) is some(problem) and problem.path == path
 }
 
 // Whether a snapshot is complete and lacks this path. It doesn't call is_complete, so a slip there

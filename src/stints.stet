@@ -22,10 +22,6 @@ pub data Stint { path: Text, spans: List<Span>, gone_at: Position? = none }
 
 pub fn Stint.start(self) -> Position { @spans[0].from }
 
-pub fn Stint.is_gone_before(self, position: Position) -> Bool {
-  @gone_at is some(at) and at < position
-}
-
 pub spec fn Stint.ends_on_evidence(self, snapshots: [Snapshot]) -> Bool {
   if @gone_at is some(at) { shows_absence(snapshots, at, @path) } else { true }
 }

@@ -1,6 +1,7 @@
 // Runs a whole survey: scans the archive, and then tells each dataset's history.
 import cores
 import time { Date }
+import ./absences { Patience }
 import ./archive { Archive }
 import ./evidence { changes_are_shown, changes_are_true, removals_are_shown }
 import ./history { Event, History }
@@ -26,6 +27,7 @@ pub fn run(
   archive: Archive,
   completion: Completion,
   paths: [Text],
+  removed_after: Patience = 1,
   finds_updates: Bool = false,
 ) -> Survey {
   claim never uses files except [files.read]
@@ -68,18 +70,27 @@ pub fn run(
   }
 
   chains.sort_by(chain => tracker.stints[chain[chain.size - 1]].path[..])
+  datasets = tell_all(chains, tracker, archive, removed_after)
   Survey {
-    datasets: tell_all(chains, tracker, archive),
-    unidentified: unidentified_files(tracker, paths),
+    unidentified: unidentified_files(tracker, datasets, paths),
+    datasets,
     updates: if finds_updates { find_updates(chains, tracker) } else { [] },
     snapshots: tracker.snapshots,
   }
 }
 
-fn unidentified_files(tracker: Tracker, paths: [Text]) -> List<Event> {
+fn unidentified_files(tracker: Tracker, datasets: [History], paths: [Text]) -> List<Event> {
   newest = tracker.snapshots.size - 1
-  events =
-    tracker.unread_since.map((path, at) => Event { at, through: newest, path, what: :unreadable })
+  var unread = copy tracker.unread_since
+
+  // A path that was only absent is in no stint, but its dataset's history still tells of it.
+  for dataset in datasets {
+    if dataset.events.last() is some(last) and last.what is :unreadable and last.through == newest {
+      _ = unread.swap_remove(last.path)
+    }
+  }
+
+  events = unread.map((path, at) => Event { at, through: newest, path, what: :unreadable })
   events.filter(event => paths.is_empty() or paths.any(path => is_within(event.path, path)))
 }
 
@@ -89,7 +100,12 @@ fn find_updates(chains: [List<Size>], tracker: Tracker) -> List<List<Update>> {
   chains.map(chain => updates.of(chain.map(index => tracker.stints[index]), tracker.snapshots))
 }
 
-fn tell_all(chains: [List<Size>], tracker: Tracker, archive: Archive) -> List<History> {
+fn tell_all(
+  chains: [List<Size>],
+  tracker: Tracker,
+  archive: Archive,
+  removed_after: Patience,
+) -> List<History> {
   claim if succeeds {
     every dataset in result { removals_are_shown(dataset.events, tracker.snapshots) }
   }
@@ -103,7 +119,12 @@ fn tell_all(chains: [List<Size>], tracker: Tracker, archive: Archive) -> List<Hi
   }
 
   cores.map(chains, chain => {
-    history.tell(chain.map(index => tracker.stints[index]), tracker.snapshots, archive)
+    history.tell(
+      chain.map(index => tracker.stints[index]),
+      tracker.snapshots,
+      archive,
+      removed_after,
+    )
   })
 }
 

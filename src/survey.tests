@@ -8,7 +8,9 @@ import ./sketches
 
 with Fs, Disk, FileInfo, FileControl = FakeDisk.new()
 
-fn survey_archive() -> Survey { run(archive.open("archive"), sketches.by_marker, []) }
+fn survey_archive(removed_after: Patience = 1) -> Survey {
+  run(archive.open("archive"), sketches.by_marker, [], removed_after)
+}
 
 // What the spec says of one path, with what NOTES.md adds about returns and broken downloads.
 fn plain_history(days: [PlainDay], name: Str) -> List<Text> {
@@ -71,6 +73,10 @@ fn replay(dataset: History, days: [PlainDay]) -> List<Text> {
         :removed(_) => {
           expect found is none and day.shows_absence()
           is_published = false
+        }
+        :absent => {
+          expect found is none and day.shows_absence()
+          is_in_doubt = true
         }
         :missing | :unreadable => {
           expect found is none and not day.shows_absence()
@@ -169,6 +175,14 @@ test "each file that can't be read in the newest snapshot is unaccounted for, on
   sketches.build(plain.map(day => day.sketch))
   listed = digest.of(survey_archive(), none).unsettled.filter(event => event.what is :unreadable)
   expect listed.map(event => event.path) == plain[plain.size - 1].unreadable
+}
+
+test "an absent table that's back but can't be read is unaccounted for, once" {
+  sketches.build(["a=1; b=", "b=", "a! b= c!"])
+  surveyed = survey_archive(removed_after: 2)
+  expect surveyed.datasets[0].events.map(event => event.what.label())
+    == ["first seen", "absent", "unreadable"]
+  expect digest.of(surveyed, none).unsettled.map(event => event.path) == ["a", "c"]
 }
 
 // This looks only at the files, and asks nothing about versions or which dataset is which.

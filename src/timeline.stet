@@ -45,6 +45,7 @@ pub fn details(event: Event, snapshots: [Snapshot]) -> Text {
     :renamed(from) => "from {from} to {event.path}"
     :removed(last_copy) => "the last copy is {last_copy}"
     :reappeared => "at {event.path}"
+    :absent => "not yet a removal" + extent(event, snapshots)
     :missing => "the snapshot is incomplete" + extent(event, snapshots)
     :unreadable => "its contents are unknown" + extent(event, snapshots)
   }
