@@ -3,6 +3,7 @@ import cli
 import io
 import system
 import time { Date }
+import ./absences { Patience }
 import ./archive { Archive }
 import ./digest
 import ./export
@@ -18,6 +19,7 @@ type Command =
   | rows(Options, RowOptions)  // list lost rows and failed collections
 
 type Marker = Text where is_file_name(it), "must be a file's name, with no slash"
+type Count = Text where is_count(it), "must be a whole number, 1 or more"
 
 data Options {
   archive: cli.File,             // the folder that holds the snapshots
@@ -25,6 +27,7 @@ data Options {
   since: Date?,                  // leave out what happened before this day
   marker: Marker = ".complete",  // the file that the collector writes when it has finished
   assume_complete: Bool,         // trust snapshots that have no marker
+  removed_after: Count = "1",    // call a dataset removed once this many complete snapshots lack it
   json: Bool,                    // print JSON
 }
 
@@ -36,13 +39,24 @@ Command is cli.Cli
 RowOptions is cli.Cli { ignore as "--ignore TEXT" }
 
 Options is cli.Cli {
-  archive as "ARCHIVE", paths as "PATH", since as "--since DATE", marker as "--marker NAME"
+  archive as "ARCHIVE",
+  paths as "PATH",
+  since as "--since DATE",
+  marker as "--marker NAME",
+  removed_after as "--removed-after N"
 }
 
 const exit_partly_unreadable: u8 = 1
 const exit_no_report: u8 = 2
 
 fn is_file_name(name: Str) -> Bool { name is not "" | "." | ".." and not name.has('/') }
+
+fn is_count(text: Str) -> Bool {
+  text.bytes.all(byte => byte.is_digit()) and text.bytes.any(byte => byte != '0')
+}
+
+// No archive has as many snapshots as the largest Int, so a larger count gives the same report.
+fn patience_of(count: Count) -> Patience { count.to_int() else Int.max_value() }
 
 fn run(command: Command) -> u8 {
   options = match command {
@@ -52,7 +66,8 @@ fn run(command: Command) -> u8 {
   completion = Completion { marker: options.marker, is_assumed: options.assume_complete }
   is_rows = command is :rows(_, _)
   opened = archive.open(options.archive.path())
-  surveyed = survey.run(opened, completion, options.paths, finds_updates: is_rows)
+  removed_after = patience_of(options.removed_after)
+  surveyed = survey.run(opened, completion, options.paths, removed_after, finds_updates: is_rows)
   if is_rows and not surveyed.has_finished_snapshot() {
     name_problems(surveyed)  // One of them may have hidden a marker.
     complain(
