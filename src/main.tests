@@ -2,7 +2,7 @@
 import json
 import server/scenarios { CommandResult, main_host, run_command, write_file }
 import ./model
-import ./samples { Body, Churn, Days }
+import ./samples { Body, Churn, Days, Wait }
 import ./sketches
 
 fn with_archive(days: [Text], scene: fn()) {
@@ -927,7 +927,7 @@ test "the timeline of a generated archive is what a plain model prints" (days: D
   with_archive(plain.map(day => day.sketch), () => {
     for since in [none, samples.date_of(offset)] {
       expect run_command("timeline archive{since_option(since)}").stdout
-        == model.timeline_text(plain, since)
+        == model.timeline_text(plain, since, removed_after: 1)
     }
   })
 }
@@ -951,7 +951,7 @@ test "the digest of a generated archive is what a plain model prints" (days: Day
   plain = samples.plain_days(days, may_rename: true)
   with_archive(plain.map(day => day.sketch), () => {
     for since in [none, samples.date_of(offset)] {
-      expected = model.digest(plain, since)
+      expected = model.digest(plain, since, removed_after: 1)
       ran = run_command("digest archive{since_option(since)}")
       expect ran.stdout == expected.text(plain)
       expect ran.exit_code == if plain.all(day => day.unreadable.is_empty()) { 0 } else { 1 }
@@ -973,11 +973,30 @@ test "the lost rows of a generated archive are what a plain model prints" (
   for plain in [samples.plain_days(days, may_rename: true), samples.churning_days(churn)] {
     with_archive(plain.map(day => day.sketch), () => {
       for since in [none, samples.date_of(offset)] {
-        expected = model.rows_text(plain, since)
+        expected = model.rows_text(plain, since, removed_after: 1)
         ran = run_command("rows archive{since_option(since)}")
         expect ran.stdout == expected
         expect ran.exit_code
           == if expected == "" { 2 } else { u8(plain.any(day => not day.unreadable.is_empty())) }
+      }
+    })
+  }
+}
+
+test "with --removed-after, all three reports are what a plain model prints" (
+  days: Days,
+  churn: Churn,
+  offset: Offset,
+  wait: Wait,
+) with scenarios {
+  for plain in [samples.plain_days(days, may_rename: true), samples.churning_days(churn)] {
+    with_archive(plain.map(day => day.sketch), () => {
+      for since in [none, samples.date_of(offset)] {
+        arguments = "archive --removed-after {wait}{since_option(since)}"
+        expect run_command("timeline {arguments}").stdout == model.timeline_text(plain, since, wait)
+        expect run_command("digest {arguments}").stdout
+          == model.digest(plain, since, wait).text(plain)
+        expect run_command("rows {arguments}").stdout == model.rows_text(plain, since, wait)
       }
     })
   }

@@ -207,25 +207,37 @@ type Teller {
 }
 
 // Goes through a dataset's days one at a time.
-fn timeline(dataset: [Life], days: [PlainDay]) -> List<Line> {
-  var teller = Teller {}, life = dataset[0]
+fn timeline(dataset: [Life], days: [PlainDay], removed_after: Int) -> List<Line> {
+  var teller = Teller {}, life = dataset[0], is_removed = false
   for at in life.first..days.size {
     if dataset[1..].first_where(next => next.first == at) is some(next) {
-      if life.end < at { teller.say(at, next.path, "reappeared", "at {next.path}") }
+      if is_removed { teller.say(at, next.path, "reappeared", "at {next.path}") }
       if life.path != next.path {
         teller.say(at, next.path, "renamed", "from {life.path} to {next.path}")
       }
 
-      life = next
+      (life, is_removed) = (next, false)
     }
 
-    if at < life.end { teller.look(days, at, life.path) }
-    if at == life.end {
+    if is_removed { continue }
+    if days[at].files.has(life.path) or not days[at].shows_absence() {
+      teller.look(days, at, life.path)
+    } else if absences_ending(days[..at + 1], life.path) < removed_after {
+      teller.doubt(days, at, life.path, "absent", "not yet a removal")
+    } else {
       teller.say(at, life.path, "removed", "the last copy is {teller.last_copy}")
+      is_removed = true
     }
   }
 
   teller.lines
+}
+
+// The complete days since the last one that had this name.
+fn absences_ending(days: [PlainDay], path: Str) -> Int {
+  last_seen = days.find_last_where(day => day.files.has(path) or day.unreadable.has(path))
+    else panic("it was seen on its first day")
+  days[last_seen + 1..].count(day => day.shows_absence())
 }
 
 fn Teller.say(edit self, at: Int, path: Str, label: Str, details: Str) {
@@ -300,17 +312,17 @@ fn size_of(text: Str) -> Text {
 fn counted(number: Int, noun: Str) -> Text { number.with_noun(noun, "{noun}s") }
 
 // Each dataset's latest name and its timeline, in order of name.
-fn timelines(days: [PlainDay]) -> List<(Text, List<Line>)> {
+fn timelines(days: [PlainDay], removed_after: Int) -> List<(Text, List<Line>)> {
   datasets(days)
-    .map(lives => (lives[lives.size - 1].path, timeline(lives, days)))
+    .map(lives => (lives[lives.size - 1].path, timeline(lives, days, removed_after)))
     .sorted_by(named => named.0[..])
 }
 
 fn is_since(date: Date, since: Date?) -> Bool { date >= (since else date) }
 
-pub fn timeline_text(days: [PlainDay], since: Date?) -> Text {
+pub fn timeline_text(days: [PlainDay], since: Date?, removed_after: Int) -> Text {
   var paragraphs = List<Text>()
-  for (path, lines) in timelines(days) {
+  for (path, lines) in timelines(days, removed_after) {
     recent = lines.filter(line => is_since(days[line.through].date, since))
     if recent.is_empty() { continue }
     paragraphs.push("{path}\n" + recent.map(line => line.text(days, shows_path: false)).join(""))
@@ -323,9 +335,9 @@ pub data Failure { from: Text, through: Text, fault: Text, message: Text }
 
 pub data Digest { altered: List<Line>, failed: List<Failure>, unaccounted: List<Line> }
 
-pub fn digest(days: [PlainDay], since: Date?) -> Digest {
+pub fn digest(days: [PlainDay], since: Date?, removed_after: Int) -> Digest {
   var altered = List<Line>(), unaccounted = List<Line>()
-  all = timelines(days).flat_map(named => named.1)
+  all = timelines(days, removed_after).flat_map(named => named.1)
   for at, day in days {
     if not is_since(day.date, since) { continue }
     for line in all.filter(line => line.at == at) {
@@ -335,10 +347,13 @@ pub fn digest(days: [PlainDay], since: Date?) -> Digest {
   }
 
   for line in all.filter(line => line.through == days.size - 1) {
-    if line.label is "missing" | "unreadable" | "cut short" { unaccounted.push(line) }
+    if line.label is "absent" | "missing" | "unreadable" | "cut short" { unaccounted.push(line) }
   }
 
-  unaccounted.append(unidentified(days))
+  for line in unidentified(days) {
+    if not unaccounted.any(listed => listed.path == line.path) { unaccounted.push(line) }
+  }
+
   unaccounted.sort_by(line => line.path[..])
   Digest { altered, failed: failures(days, since), unaccounted }
 }
@@ -473,14 +488,14 @@ fn finished_copies(dataset: [Life], days: [PlainDay]) -> List<(Int, Text)> {
 }
 
 // What `rows` prints. The samples' files are text, and too small for anything to be cut.
-pub fn rows_text(days: [PlainDay], since: Date?) -> Text {
+pub fn rows_text(days: [PlainDay], since: Date?, removed_after: Int) -> Text {
   if not days.any(day => day.is_finished) { return "" }
   by_name = datasets(days).sorted_by(lives => lives[lives.size - 1].path[..])
   var entries = List<Text>(), without_loss = 0
   for at, day in days {
     if not is_since(day.date, since) { continue }
     for dataset in by_name {
-      for line in timeline(dataset, days) {
+      for line in timeline(dataset, days, removed_after) {
         if line.at == at and line.label is "removed" | "reappeared" {
           entries.push(line.text(days, shows_path: true))
         }
@@ -506,5 +521,5 @@ pub fn rows_text(days: [PlainDay], since: Date?) -> Text {
   }
 
   findings = section("Lost rows", entries) + "\nChanges that lost no row: {without_loss}\n"
-  digest(days, since).text_with(findings, days)
+  digest(days, since, removed_after).text_with(findings, days)
 }

@@ -32,6 +32,9 @@ pub data Mishap { is_unmarked: Bool = false, is_partial: Bool = false, follows_g
 pub data Day { slots: [Slot; 4], mishap: Mishap? }
 pub type Days = List<Day> where 1 <= it.size <= 9
 
+// A value for --removed-after that's short enough for these archives to reach.
+pub type Wait = Int where 2 <= it <= 4
+
 // In Days, a path is seldom removed and then back. In these, paths come and go all the time, and
 // most snapshots are complete.
 pub type Churn = [ChurnDay; 7]
