@@ -817,6 +817,16 @@ test "an absence loses no row, and --since goes by the day of the removal" with 
   })
 }
 
+test "a table that slips away and comes back altered is reported, whatever the wait"
+    with scenarios {
+  with_archive(slipping_away, () => {
+    arguments = "archive pay.csv --removed-after {each(1, 2, 3, 1000)}"
+    expect run_command("digest {arguments}").stdout.contains("2027-01-03  rewritten   pay.csv")
+    expect run_command("rows {arguments}").stdout
+      .contains("    was 2: north,900\n    now 2: north,100\n")
+  })
+}
+
 test "an absent table that's back under another name was only renamed" with scenarios {
   wages = "{stops} wages.csv={spent_900}"
   with_archive(["{stops} {gifts} {pay}", wages, "{wages} hospitality.csv=mayor,310;"], () => {

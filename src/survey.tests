@@ -3,7 +3,7 @@ import io
 import system { FakeDisk }
 import ./digest
 import ./model
-import ./samples { Churn, Days, Name, PlainDay, churning_days, plain_days }
+import ./samples { Churn, Days, Name, PlainDay, Wait, churning_days, plain_days }
 import ./sketches
 
 with Fs, Disk, FileInfo, FileControl = FakeDisk.new()
@@ -251,6 +251,50 @@ test "the day that a removed table's path is back, the digest says so, and shows
       if dataset.events[dataset.events.size - 1].what is not :removed(_) { continue }
       before = History { ..dataset, events: dataset.events[..dataset.events.size - 1] }
       last_texts[dataset.path] = published_text(before, plain) else panic("it was published")
+    }
+  }
+}
+
+// Leaves out what only says whether the dataset was there.
+fn versions_and_names(dataset: History) -> List<Text> {
+  dataset.events
+    .filter(event => event.what is :first_seen(_) | :changed(_) | :renamed(_))
+    .map(event => "{event.at} {event.what.label()} {event.path}")
+}
+
+test "waiting hides no change or lost row, and gives no file to another dataset" (
+  churn: Churn,
+  wait: Wait,
+) {
+  plain = churning_days(churn)
+  sketches.build(plain.map(day => day.sketch))
+  opened = archive.open("archive")
+  at_once = run(opened, sketches.by_marker, [], finds_updates: true)
+  patient = run(opened, sketches.by_marker, [], removed_after: wait, finds_updates: true)
+  expect patient.datasets.map(versions_and_names) == at_once.datasets.map(versions_and_names)
+  expect patient.updates == at_once.updates
+  expect patient.datasets.map(dataset => replay(dataset, plain))
+    == at_once.datasets.map(dataset => replay(dataset, plain))
+}
+
+// Nobody is told of a removal too soon, and no table drops out of sight while the survey waits.
+test "a table that's gone is either removed on enough evidence or else unaccounted for" (
+  churn: Churn,
+  wait: Wait,
+) {
+  plain = churning_days(churn)
+  sketches.build(plain.map(day => day.sketch))
+  surveyed = survey_archive(removed_after: wait)
+  digested = digest.of(surveyed, Date.of(9999, 12, 31))
+  for dataset in surveyed.datasets {
+    for removal in dataset.events.filter(event => event.what is :removed(_)) {
+      evidence = plain[..removal.at + 1].filter(day => day.shows_absence()).last_items(wait)
+      expect evidence.size == wait and not evidence.any(day => day.files.has(removal.path))
+    }
+
+    if published_text(dataset, plain) is some(text) {
+      is_whole = plain[plain.size - 1].files.get(dataset.path) == text
+      expect digested.unsettled.count(event => event.path == dataset.path) == Int(not is_whole)
     }
   }
 }
