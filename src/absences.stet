@@ -1,6 +1,6 @@
 // Decides when a dataset that has gone is called removed, and what it's called until then.
 import ./history { Event, Happening }
-import ./snapshots { Position, Snapshot }
+import ./snapshots { Position, Snapshot, absences_before, shows_absence }
 
 // How many complete snapshots in a row have to lack a dataset for it to be removed.
 pub type Patience = Int where it >= 1
@@ -16,8 +16,20 @@ pub fn follow(
   snapshots: [Snapshot],
   removed_after: Patience,
 ) -> Absence {
+  proved require every at in gone_at..end {
+    at < snapshots.size and snapshots[at].has_no_copy(path)
+  }
+
+  claim every doubt in result.doubts { doubt.what is :absent | :missing | :unreadable }
+  claim if result.removed_at is some(at) {
+    shows_absence(snapshots, at, path) and absences_before(snapshots, at + 1, path) >= removed_after
+  }
+
   var absence = Absence {}, in_a_row = 0
   for at in gone_at..end {
+    invariant absence.removed_at is none and in_a_row <= absences_before(snapshots, at, path)
+    invariant every doubt in absence.doubts { doubt.what is :absent | :missing | :unreadable }
+
     if snapshots[at].is_complete() {
       in_a_row += 1
       if in_a_row == removed_after {

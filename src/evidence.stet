@@ -3,11 +3,13 @@
 import ./archive { Archive }
 import ./changes { Version }
 import ./history { Event, Revision }
-import ./snapshots { Snapshot, shows_absence, shows_content }
+import ./snapshots { Snapshot, absences_before, shows_absence, shows_content }
 
-pub spec fn removals_are_shown(events: [Event], snapshots: [Snapshot]) -> Bool {
+pub spec fn removals_are_shown(events: [Event], snapshots: [Snapshot], removed_after: Int) -> Bool {
   every event in events {
-    event.what is not :removed(_) or shows_absence(snapshots, event.at, event.path)
+    event.what is not :removed(_)
+      or (shows_absence(snapshots, event.at, event.path)
+        and absences_before(snapshots, event.at + 1, event.path) >= removed_after)
   }
 }
 

@@ -66,20 +66,20 @@ pub fn tell(
     stint.ends_on_evidence(snapshots) and stint.is_faithful(snapshots)
   }
 
-  claim if succeeds { removals_are_shown(result.events, snapshots) }
+  claim if succeeds { removals_are_shown(result.events, snapshots, removed_after) }
   claim if succeeds { changes_are_shown(result.events, snapshots) }
   claim if succeeds { changes_are_true(result.events, archive) }
 
-  var teller = Teller.new(stints[0].first_sighting())
+  var teller = Teller.new(stints[0].first_sighting(), removed_after)
   for index, stint in stints {
-    invariant teller.is_sound(snapshots)
+    invariant teller.is_sound(snapshots) and teller.removed_after == removed_after
     invariant changes_are_true(teller.events, archive)
     invariant index == stints.size or teller.is_before(stints[index].spans[0])
 
     // From the next stint's start, the dataset isn't missing or removed. It's under its new name.
     end = stints.get(index + 1)?.start() else snapshots.size
     for number, span in stint.spans {
-      invariant teller.is_sound(snapshots)
+      invariant teller.is_sound(snapshots) and teller.removed_after == removed_after
       invariant changes_are_true(teller.events, archive)
       invariant teller.latest.at < end
       invariant number == stint.spans.size or teller.is_before(stint.spans[number])
@@ -89,7 +89,7 @@ pub fn tell(
       teller.add_span(clipped, stint.path, snapshots, archive)
     }
 
-    is_removed = teller.add_absence(stint, end, snapshots, removed_after)
+    is_removed = teller.add_absence(stint, end, snapshots)
     next = stints.get(index + 1) else break
     if is_removed { teller.note(end, next.path, :reappeared) }
     if next.path != stint.path { teller.note(end, next.path, :renamed(stint.path)) }
@@ -99,13 +99,18 @@ pub fn tell(
 }
 
 // `latest` is the newest copy of the current version.
-type Teller { versions: Versions, latest: Sighting, events: List<Event> = [] }
+type Teller {
+  removed_after: Patience,
+  versions: Versions,
+  latest: Sighting,
+  events: List<Event> = [],
+}
 
 spec fn Teller.is_sound(self, snapshots: [Snapshot]) -> Bool {
   evidence.version_after(@events) == @versions.current
     and shows_content(snapshots, @latest.at, @latest.path, @versions.current.content)
     and changes_are_shown(@events, snapshots)
-    and removals_are_shown(@events, snapshots)
+    and removals_are_shown(@events, snapshots, @removed_after)
 }
 
 // Whether a span comes after the latest copy, or else is the first span, which that copy is from.
@@ -116,8 +121,13 @@ spec fn Teller.is_before(self, span: Span) -> Bool {
       and held.content == @versions.current.content)
 }
 
-fn Teller.new(first: Sighting) -> Teller {
-  var teller = Teller { versions: Versions.new(first.content, first.at), latest: first }
+fn Teller.new(first: Sighting, removed_after: Patience) -> Teller {
+  var teller = Teller {
+    removed_after,
+    versions: Versions.new(first.content, first.at),
+    latest: first,
+  }
+
   teller.note(first.at, first.path, :first_seen(teller.versions.current))
   teller
 }
@@ -132,15 +142,18 @@ fn Teller.note_span(edit self, span: Span, path: Str, take what: Happening) {
 
 // Tells what became of a stint's dataset between its going and `end`. Returns whether it was
 // removed.
-fn Teller.add_absence(
-  edit self,
-  stint: Stint,
-  end: Position,
-  snapshots: [Snapshot],
-  removed_after: Patience,
-) -> Bool {
+fn Teller.add_absence(edit self, stint: Stint, end: Position, snapshots: [Snapshot]) -> Bool {
+  // A path that's back takes up its dataset, unless another name already has.
+  require end <= (stint.back_at else snapshots.size)
+  proved require @is_sound(snapshots) and stint.ends_on_evidence(snapshots)
+  claim @is_sound(snapshots)
+    and @latest == old @latest
+    and @versions.current == old @versions.current
+  claim (old @events).is_prefix_of(@events)
+    and every event in @events[(old @events.size)..] { event.what is not :changed(_) }
+
   gone_at = stint.gone_at else return false
-  absence = absences.follow(stint.path, gone_at, end, snapshots, removed_after)
+  absence = absences.follow(stint.path, gone_at, end, snapshots, @removed_after)
   for doubt in absence.doubts { @events.push(doubt) }
   at = absence.removed_at else return false
   @note(at, stint.path, :removed(@latest.location(snapshots).path))

@@ -50,6 +50,20 @@ pub spec fn shows_absence(snapshots: [Snapshot], at: Position, path: Str) -> Boo
     and not snapshots[at].listed_paths.has(path)
 }
 
+// Whether no copy was read at this path, and none was listed unless something couldn't be read.
+pub spec fn Snapshot.has_no_copy(self, path: Str) -> Bool {
+  not @captures.has(path) and (@problems.size > 0 or not @listed_paths.has(path))
+}
+
+// How many of the snapshots before `end` show a path's absence, since the last that had a copy of
+// it.
+pub spec fn absences_before(snapshots: [Snapshot], end: Int, path: Str) -> Int {
+  claim result >= 0
+
+  if end <= 0 or end > snapshots.size or snapshots[end - 1].captures.has(path) { return 0 }
+  absences_before(snapshots, end - 1, path) + Int(shows_absence(snapshots, end - 1, path))
+}
+
 // Whether the scan found these contents at this path.
 pub spec fn shows_content(snapshots: [Snapshot], at: Int, path: Str, content: Content) -> Bool {
   0 <= at < snapshots.size

@@ -17,13 +17,24 @@ pub type State =
 pub data Span { from: Position, through: Position, state: State }
 
 // A path's life from the snapshot in which it's first read, until a complete one lacks it. Its
-// first span is always held.
-pub data Stint { path: Text, spans: List<Span>, gone_at: Position? = none }
+// first span is always held. `back_at` is where the path's next stint starts.
+pub data Stint {
+  path: Text,
+  spans: List<Span>,
+  gone_at: Position? = none,
+  back_at: Position? = none,
+}
 
 pub fn Stint.start(self) -> Position { @spans[0].from }
 
 pub spec fn Stint.ends_on_evidence(self, snapshots: [Snapshot]) -> Bool {
-  if @gone_at is some(at) { shows_absence(snapshots, at, @path) } else { true }
+  if @gone_at is some(gone_at) {
+    shows_absence(snapshots, gone_at, @path)
+      and (@back_at else snapshots.size) <= snapshots.size
+      and every at in gone_at..(@back_at else snapshots.size) { snapshots[at].has_no_copy(@path) }
+  } else {
+    @back_at is none
+  }
 }
 
 // Whether the spans are in order, and each snapshot of a held one has just those contents. Those
@@ -48,6 +59,10 @@ pub spec fn Span.is_faithful(self, path: Str, snapshots: [Snapshot]) -> Bool {
 
 spec fn Stint.reaches(self, position: Int) -> Bool {
   @gone_at is none and @spans.last() is some(last) and last.through == position
+}
+
+spec fn Stint.is_away(self, path: Str) -> Bool {
+  @path == path and @gone_at is not none and @back_at is none
 }
 
 // A path's copy in one snapshot.
@@ -75,6 +90,7 @@ pub type Tracker {
   pub readonly snapshots: List<Snapshot> = [],
   pub readonly stints: List<Stint> = [],  // These are in order of first snapshot, and then of path.
   ongoing: Map<Text, Size> = Map(),       // This finds the stint of each path that isn't gone.
+  gone: Map<Text, Size> = Map(),          // This finds the last stint of each other path.
 
   // The newest snapshot's unreadable files that are in no stint, and since when each has been so.
   pub readonly unread_since: Map<Text, Position> = Map(),
@@ -86,16 +102,33 @@ pub type Tracker {
       and @stints[index].path == path
       and @stints[index].reaches(@snapshots.size - 1)
   }
+  claim every path, index in @gone {
+    index < @stints.size and @stints[index].is_away(path) and not @ongoing.has(path)
+  }
+  claim every index, stint in @stints {
+    if stint.is_away(stint.path) { @gone.get(stint.path) == index }
+  }
 
 pub fn Tracker.new() -> Tracker { Tracker {} }
 
 // Snapshots have to be added oldest first.
 pub fn Tracker.add(edit self, scan: Scan) {
   now = @snapshots.size
+  new_paths = @paths_new_in(scan)
+  @note_comebacks(new_paths)
+  prove every path, _ in @gone { scan.snapshot.has_no_copy(path) }
   @snapshots.push(scan.snapshot)
+  prove every stint in @stints { stint.ends_on_evidence(@snapshots) }
   unreadable = Set.of(scan.snapshot.problems.map(problem => problem.path))
   for path, index in @ongoing {
+    invariant every stint in @stints { stint.ends_on_evidence(@snapshots) }
     invariant every stint in @stints { stint.is_faithful(@snapshots) }
+    invariant every new_path in new_paths { not @gone.has(new_path) }
+    invariant every other, at in @gone {
+      if @ongoing.has(other) { @ongoing.get(other) == at }
+    }
+
+    invariant every other, at in @gone { at < @stints.size and @stints[at].is_away(other) }
     invariant every other, at in @ongoing {
       at < @stints.size
         and @stints[at].path == other
@@ -109,26 +142,53 @@ pub fn Tracker.add(edit self, scan: Scan) {
     state = state_in(scan, path, unreadable)
     if state is :missing and scan.snapshot.is_complete() {
       @stints[index].gone_at = now
+      @gone[path] = index
     } else {
       @stints[index].extend(state, @snapshots)
     }
   }
 
   @ongoing.retain((_, index) => @stints[index].gone_at is none)
+  prove every path, _ in @gone { not @ongoing.has(path) }
 
   @unread_since = @unread_outside_stints(scan.snapshot, now)
+
+  for path in new_paths {
+    invariant every stint in @stints { stint.ends_on_evidence(@snapshots) }
+    invariant every stint in @stints { stint.is_faithful(@snapshots) }
+    invariant every other, at in @gone {
+      at < @stints.size and @stints[at].is_away(other) and not @ongoing.has(other)
+    }
+
+    @ongoing[path] = @stints.size
+    span = Span { from: now, through: now, state: state_in(scan, path, unreadable) }
+    @stints.push(Stint { path, spans: [span] })
+  }
+}
+
+fn Tracker.paths_new_in(self, scan: Scan) -> List<Text> {
+  claim every path: Text {
+    result.has(path) == (scan.captures.has(path) and not @ongoing.has(path))
+  }
 
   var new_paths = List<Text>()
   for path, _ in scan.captures {
     if not @ongoing.has(path) { new_paths.push(path) }
   }
 
-  for path in new_paths.sorted() {
-    invariant every stint in @stints { stint.is_faithful(@snapshots) }
+  new_paths.sorted()
+}
 
-    @ongoing[path] = @stints.size
-    span = Span { from: now, through: now, state: state_in(scan, path, unreadable) }
-    @stints.push(Stint { path, spans: [span] })
+// Takes the new paths of the snapshot that's about to be added.
+fn Tracker.note_comebacks(edit self, new_paths: [Text]) {
+  claim every path in new_paths { not @gone.has(path) }
+  claim identical(@ongoing, old @ongoing) and identical(@snapshots, old @snapshots)
+
+  for done, path in new_paths {
+    invariant every earlier in new_paths[..done] { not @gone.has(earlier) }
+
+    index = @gone.swap_remove(path) else continue
+    @stints[index].back_at = @snapshots.size
   }
 }
 

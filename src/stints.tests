@@ -29,6 +29,11 @@ test "a complete snapshot that lacks a path ends its stint" {
     == ["a: held 0-0, gone 1", "b: held 0-2", "a: held 2-2"]
 }
 
+test "a stint that has ended knows when a copy was next read at its path" {
+  tracker = sketches.track(["a=1 b=", "b<b", "a! b<b", "? a=2", "b=", "a=3"])
+  expect tracker.stints.map(stint => stint.back_at) == [3, none, 5, none]
+}
+
 test "an unmarked, partly unreadable or empty snapshot ends no stint" {
   expect outlines(["a=1", "? b=2", "b=2 c!", "", "a! b=2", "a=1 b=2"])[0]
     == "a: held 0-0, missing 1-3, unreadable 4-4, held 5-5"

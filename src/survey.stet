@@ -33,9 +33,11 @@ pub fn run(
   claim never uses files except [files.read]
 
   // Absence from an incomplete or unreadable snapshot is never called a removal, and nor is a file
-  // that the snapshot has.
+  // that the snapshot has. Enough complete snapshots have lacked it since its last copy.
   claim if succeeds {
-    every dataset in result.datasets { removals_are_shown(dataset.events, result.snapshots) }
+    every dataset in result.datasets {
+      removals_are_shown(dataset.events, result.snapshots, removed_after)
+    }
   }
 
   // A change is judged by the event's own file and an earlier copy of the version before it.
@@ -107,7 +109,9 @@ fn tell_all(
   removed_after: Patience,
 ) -> List<History> {
   claim if succeeds {
-    every dataset in result { removals_are_shown(dataset.events, tracker.snapshots) }
+    every dataset in result {
+      removals_are_shown(dataset.events, tracker.snapshots, removed_after)
+    }
   }
 
   claim if succeeds {
