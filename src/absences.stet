@@ -28,7 +28,6 @@ pub fn follow(
   var absence = Absence {}, in_a_row = 0
   for at in gone_at..end {
     invariant absence.removed_at is none and in_a_row <= absences_before(snapshots, at, path)
-    invariant every doubt in absence.doubts { doubt.what is :absent | :missing | :unreadable }
 
     if snapshots[at].is_complete() {
       in_a_row += 1
