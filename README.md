@@ -14,6 +14,7 @@ and absences. It runs on Linux, and only reads.
 | `--since DATE` | Leave out what happened before this day. Earlier versions are still recognized, and a dataset that's still in doubt is still listed in the digest |
 | `--marker NAME` | The file that marks a finished snapshot, in place of `.complete` |
 | `--assume-complete` | Trust snapshots that have no marker |
+| `--removed-after N` | Call a dataset removed only when N complete snapshots in a row lack it, and absent until then. N is a whole number, 1 or more, and 1 by default |
 | `--json` | Print JSON, with each version's SHA-256, or for `rows` every item uncut. src/export.stet has the fields |
 | `--ignore TEXT` | For `rows` only: lines that start with this aren't rows. It can be repeated, but can't be empty |
 
@@ -107,17 +108,37 @@ least one dataset.
 | rewritten | The contents are new, and don't start with the old bytes |
 | returned | The contents are those of an earlier version |
 | renamed | The path is gone, and a new one has its contents, perhaps with rows added |
-| removed, reappeared | A complete snapshot lacks the dataset, or a later one has it again |
+| absent | A complete snapshot lacks the dataset, but fewer in a row have than `--removed-after` asks |
+| removed, reappeared | That many complete snapshots in a row lack the dataset, or a later one has it again |
 | missing, unreadable | The collection failed, so nothing is known about that day |
 | cut short | An unfinished snapshot has only the start of the file, as after a broken download |
 
-The digest lists a dataset as "not yet accounted for" exactly when it's missing, unreadable or cut
-short in the newest snapshot, and shows the latest such event. A readable copy there that isn't cut
+The digest lists a dataset as "not yet accounted for" exactly when it's absent, missing, unreadable or
+cut short in the newest snapshot, and shows the latest such event. A readable copy there that isn't cut
 short accounts for it, changed or not, even if that snapshot is unfinished. So does a removal. Coming
-back unchanged isn't an event, so a timeline can end in "missing" though the dataset is back.
+back unchanged isn't an event, so a timeline can end in "absent" or "missing" though the dataset is back.
 
-A path whose dataset was removed, and hasn't reappeared since, continues that dataset when it comes
-back, ahead of any rename. NOTES.md has the finer rules.
+A path whose dataset is absent or removed continues that dataset when it comes back, ahead of any
+rename. NOTES.md has the finer rules.
+
+## Waiting before a removal
+
+Portals drop tables for a day or two during maintenance. With `--removed-after 3`, a table that goes
+has this timeline:
+
+```text
+gifts.csv
+  2027-01-01  first seen  v1: 1 line, 10 bytes
+  2027-01-02  absent      not yet a removal (through 2027-01-03)
+  2027-01-04  removed     the last copy is 2027-01-01/gifts.csv
+```
+
+The removal is dated to the third snapshot, also for `--since`. A table that's back sooner was neither
+removed nor has it reappeared, but any rename, change or lost row that it comes back with is reported.
+Absences aren't altered history, lost rows or failed collections.
+
+It counts complete snapshots, and not days. An incomplete one that lacks the table shows it as missing,
+and leaves the count as it was. Any snapshot that has the table starts the count afresh.
 
 ## Lost rows
 
@@ -168,8 +189,10 @@ Proved:
   don't change while they're compared. Among files with that version's contents, choosing the
   dataset's own latest copy is only tested.
 - **Removals.** A survey dates a removal only to a snapshot that it found finished, wholly readable
-  and not empty, and whose listing has no file at that path. Walking the folder and noticing its
-  faults are only tested, and so are telling a removal from a rename, and reporting every one.
+  and not empty, and whose listing has no file at that path. At least N such snapshots, counting that
+  one, have lacked the path since a copy was last read there. Reading N from the command line, walking
+  the folder and noticing its faults are only tested. So are telling a removal from a rename, starting
+  the count afresh at an unreadable file, and reporting every removal, no later than it's due.
 - **Fresh copies.** A copy with the size, line count and hashes of the current version isn't recorded
   as a change. Working those out, or taking them from a hard link, is only tested.
 - **Broken downloads.** A copy is called cut short only in a snapshot that wasn't found finished.
@@ -192,11 +215,14 @@ Checked at run time:
   on the first reading, it's unreadable. If it doesn't when it's read again to class a change, trace
   a rename or compare rows, the survey stops and says so.
 - Each of a dataset's names starts later than the one before. The proof about additions relies on it.
+- A dataset isn't still told as absent or removed once a copy has been read at its path again. The
+  proof about removals relies on it.
 
 Only tested: following renames, absences and reappearances, recognizing returns and lengthened lines,
 the digest's other two sections, the warning about markers, and not rereading hard links. The tests:
 - compare all three reports on generated archives with a plain model (src/model.tests), with and without
-  `--since`, and do the same for the lost rows of generated files
+  `--since` and `--removed-after`, and do the same for the lost rows of generated files
+- expect the same changes, lost rows and files for each dataset, whatever `--removed-after` is
 - play a publisher who edits, moves and withdraws tables while downloads break, and expect each one's
   true history back (src/stories.tests)
 - survey generated archives day by day, and expect the digest to say when a removed table's path is
