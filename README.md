@@ -181,45 +181,43 @@ one, and cuts a row after 1,000 characters.
 ## What's proved, and what's tested
 
 Proved:
-- **Additions and rewrites.** Each change in a survey is judged by two files. One is at the event's
-  own snapshot and path. The other is the copy that the event names, which is in an earlier snapshot,
-  and which the scan found to hold the version that the timeline had got to. The change is an
-  addition only if that copy's bytes are an exact prefix of the new file's, and a rewrite only if
-  they aren't. This supposes that the two files still differ, have the sizes that the scan found, and
-  don't change while they're compared. Among files with that version's contents, choosing the
-  dataset's own latest copy is only tested.
-- **Removals.** A survey dates a removal only to a snapshot that it found finished, wholly readable
-  and not empty, and whose listing has no file at that path. At least N such snapshots, counting that
-  one, have lacked the path since a copy was last read there. Reading N from the command line, walking
-  the folder and noticing its faults are only tested. So are telling a removal from a rename, starting
-  the count afresh at an unreadable file, and reporting every removal, no later than it's due.
-- **Fresh copies.** A copy with the size, line count and hashes of the current version isn't recorded
-  as a change. Working those out, or taking them from a hard link, is only tested.
-- **Broken downloads.** A copy is called cut short only in a snapshot that wasn't found finished.
-- **Altered history.** That section of the digest has each rewrite, return, removal, reappearance and
-  lengthened last line that's in the timelines and isn't from before `--since`. It has each once,
-  oldest first, and has nothing else. Printing it is only tested, and so is that the timelines leave
-  out no change.
-- **Lost rows.** Given the rows of two copies, the comparison finds each one lost exactly as many
-  times as the later copy is short of it, so never for having moved. A change is found to have lost no
-  row only if the later copy has every row at least as often. Reading the files, splitting them into
-  rows, choosing which occurrences are lost, finding new and changed rows, and counting and printing
-  them are only tested.
-- **Error pages.** The two copies that a survey picks for `rows` to compare were both found in finished
-  snapshots, with different contents. That they're one dataset's consecutive finished copies, and that
-  no change is left out, are only tested.
+- **Additions and rewrites.** A change is an addition only if the new file starts with the exact bytes
+  of the earlier copy, and a rewrite only if it doesn't. That copy is from an earlier snapshot, and
+  holds the timeline's previous version. The proof supposes that neither file changes during the survey.
+- **Removals.** A removal is dated only to a complete snapshot that lacks the path. With
+  `--removed-after N`, at least N complete snapshots, counting that one, have lacked the path since a
+  copy was last read there.
+- **Fresh copies.** A copy with the same size, line count and hashes as the current version is no change.
+- **Cut short.** A copy is called cut short only in an unfinished snapshot. Not every bad download is
+  called that: an error page is a rewrite or a return in the timeline and the digest.
+- **Altered history.** That section of the digest has exactly the timelines' rewrites, returns,
+  removals, reappearances and lengthened last lines from `--since` on, each once, oldest first.
+- **Lost rows.** When two copies' rows are compared, a row is lost exactly as many times as the later
+  copy is short of it, so never for having moved. A change is said to lose no row only if the later
+  copy has every row at least as often.
+- **The copies that `rows` compares.** Both are in finished snapshots, and their contents differ.
 - The program never writes to a file.
 
 Checked at run time:
-- A file that has been read still has the inode, size and time that it was listed with. If it doesn't
-  on the first reading, it's unreadable. If it doesn't when it's read again to class a change, trace
-  a rename or compare rows, the survey stops and says so.
-- Each of a dataset's names starts later than the one before. The proof about additions relies on it.
-- A dataset isn't still told as absent or removed once a copy has been read at its path again. The
-  proof about removals relies on it.
+- A file that has been read still has the inode, size and time that it was listed with. If that fails
+  on the first reading, the file is unreadable. On a later reading, the survey stops and says so.
+- A dataset's names follow one another in time, and it isn't still called absent or removed once a copy
+  has been read at its path again. The proofs about additions and removals rely on these checks.
 
-Only tested: following renames, absences and reappearances, recognizing returns and lengthened lines,
-the digest's other two sections, the warning about markers, and not rereading hard links. The tests:
+Only tested:
+- **Which files belong to one dataset,** through renames, absences and reappearances. A wrong match can
+  hide a removal, invent one, or have `rows` compare unrelated tables. One such bug is known: the same
+  error page in two unfinished snapshots can join two tables. See REVIEWS.md.
+- **That nothing is left out:** that every change and removal is reported, and no later than it's due.
+- **Reading the archive:** listing files, finding markers, noticing what can't be read, hashing, not
+  rereading hard links, and splitting files into rows. The proofs take what was read as given.
+- **Which earlier copy is used:** that it's the dataset's own latest, or for `rows` its latest finished.
+- **The finer points:** recognizing returns and lengthened lines, the `absent` events, starting their
+  count afresh at an unreadable file, which occurrences of a row are lost, and new and changed rows.
+- **Options and output:** reading the command line, choosing by `PATH`, the digest's other two sections,
+  the warning about markers, and counting and printing, in text and JSON.
+
+The tests:
 - compare all three reports on generated archives with a plain model (src/model.tests), with and without
   `--since` and `--removed-after`, and do the same for the lost rows of generated files
 - expect the same changes, lost rows and files for each dataset, whatever `--removed-after` is
