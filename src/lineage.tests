@@ -232,6 +232,14 @@ test "sharing a heading, or the rows of a table that was removed earlier, isn't 
   expect datasets(["a=h;1;", "z=", "b=h;1;2;"]) == ["a", "z", "b"]
 }
 
+test "an error page in unfinished snapshots makes no rename or reappearance, even by a link" {
+  expect datasets(["a=1", "? a=error", each("? b=error", "? b<a"), "b=2"]) == ["a", "b"]
+  expect datasets(["a=1", "? a=error", "? b=error", "b=2 c=1"]) == ["a c", "b"]
+  expect datasets(["a=1 b=2", "? a=error b=error", "? c=error d=error", "c<<<b d<<<a"])
+    == ["a d", "b c"]
+  expect datasets(["a=1", "? a=error", "z=", "? b=error", "b=2"]) == ["a", "z", "b"]
+}
+
 fn expect_as_modeled(plain: [PlainDay]) {
   tracker = sketches.track(plain.map(day => day.sketch))
   stints = tracker.stints

@@ -924,6 +924,66 @@ test "--removed-after takes only a whole number, 1 or more" with scenarios {
   })
 }
 
+const gift_rows = "who,gift;mayor,310;"
+const hole_rows = "ward,holes;north,4;"
+const error_page = "<html>503</html>;"
+
+test "an error page at two paths doesn't hide a removal" with scenarios {
+  days: List<Text> = [
+    "gifts.csv={gift_rows}",
+    "? gifts.csv={error_page}",
+    "? potholes.csv={error_page}",
+    "potholes.csv={hole_rows}",
+  ]
+
+  with_archive(days, () => {
+    expected = """
+      2 datasets in 4 snapshots, 2027-01-01 to 2027-01-04
+
+      Altered history
+        2027-01-02  rewritten   gifts.csv  v2: 1 line, 17 bytes; differs from 2027-01-01/gifts.csv at line 1
+        2027-01-04  removed     gifts.csv  the last copy is 2027-01-02/gifts.csv
+        2027-01-04  rewritten   potholes.csv  v2: 2 lines, 19 bytes; differs from 2027-01-03/potholes.csv at line 1
+
+      Failed collections
+        2027-01-02 to 2027-01-03  the snapshot has no marker
+
+      Not yet accounted for
+        none
+      """
+    expect run_command("digest archive") == printed(expected)
+  })
+}
+
+test "tables that are renamed behind an error page keep their own rows" with scenarios {
+  days: List<Text> = [
+    "gifts.csv={gift_rows} potholes.csv={hole_rows} {pay}",
+    "? gifts.csv={error_page} potholes.csv={error_page} pay.csv={spent_100}",
+    "? register.csv={error_page} highways.csv={error_page} wages.csv={spent_100}",
+    "register.csv={gift_rows} highways.csv={hole_rows} wages.csv={spent_100}",
+  ]
+
+  with_archive(days, () => {
+    expected = """
+      3 datasets in 4 snapshots, 2027-01-01 to 2027-01-04
+
+      Lost rows
+        2027-01-04  lost rows   wages.csv  1 changed, 0 gone, 0 new; compared with 2027-01-01/pay.csv
+          was 2: north,900
+          now 2: north,100
+
+      Changes that lost no row: 0
+
+      Failed collections
+        2027-01-02 to 2027-01-03  the snapshot has no marker
+
+      Not yet accounted for
+        none
+      """
+    expect run_command("rows archive") == printed(expected)
+  })
+}
+
 // Counts days from the first snapshot, so it can be before, inside or after the archive.
 type Offset = Int where -1 <= it <= 14
 
