@@ -1,0 +1,66 @@
+// Draws archives in which it's known which table each file is, and checks the survey's datasets
+// against that. These tests know nothing of the rules for matching files.
+import system { FakeDisk }
+import ./archive
+import ./history { History }
+import ./sketches
+import ./survey
+
+with Fs, Disk, FileInfo, FileControl = FakeDisk.new()
+
+// An index is added, to keep every snapshot from being empty.
+fn histories(days: [Text]) -> List<History> {
+  sketches.build(days.map(day => "{day} index="))
+  surveyed = survey.run(archive.open("archive"), sketches.by_marker, [])
+  surveyed.datasets.filter(dataset => dataset.path != "index")
+}
+
+// What the collector gets for a table. Only a day that fails has junk, which is the same for all.
+type Answer = nothing | rows | junk | linked_junk
+type Junk = error_page | heading
+data Fetch { answer: Answer, moves: Bool }
+data PortalDay { fetches: [Fetch; 3], has_failed: Bool }
+data Portal { junk: Junk, is_there_at_first: [Bool; 3], days: [PortalDay; 5] }
+
+// The tables are a, b and c, and each may move once, to a name with the same initial. A name goes
+// only after a finished snapshot has held it, since until then nothing shows what's junk.
+fn Portal.sketches(self) -> List<Text> {
+  junk = if @junk == :error_page { "error;503;" } else { "h;" }
+  var days: List<Text> = [""], last_junk: (Int, Text)? = none
+  var paths: List<Text> = ["a", "b", "c"], known = Set<Text>(), seen = Set<Text>()
+  for at, path in paths {
+    if not @is_there_at_first[at] { continue }
+    days[0].add(" {path}=h;{path};")
+    known.add(path)
+  }
+
+  for day in @days {
+    var sketch = if day.has_failed { "?" } else { "" }, todays_junk = last_junk
+    for at, fetch in day.fetches {
+      if fetch.moves and known.has(paths[at]) { paths[at] = "{paths[at][..1]}2" }
+      path = paths[at]
+      if fetch.answer == :nothing and (known.has(path) or not seen.has(path)) { continue }
+      seen.add(path)
+      if not day.has_failed { known.add(path) }
+      if not day.has_failed or fetch.answer == :rows {
+        sketch.add(" {path}=h;{path[..1]};")
+      } else if fetch.answer == :linked_junk and last_junk is some((then, original)) {
+        sketch.add(" {path}{"<".repeat(days.size - then)}{original}")
+      } else {
+        sketch.add(" {path}={junk}")
+        todays_junk = (days.size, path)
+      }
+    }
+
+    last_junk = todays_junk
+    days.push(sketch)
+  }
+
+  days
+}
+
+test "what a failing portal serves for every table never joins two of them" (portal: Portal) {
+  for dataset in histories(portal.sketches()) {
+    for event in dataset.events { expect event.path[..1] == dataset.path[..1] }
+  }
+}
