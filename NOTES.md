@@ -12,7 +12,7 @@
 3. A fresh copy with identical contents is no change.
 4. No rewrite, return or removal is left out of the digest.
 5. A dataset keeps its history through a rename or an absence, unless it's renamed onto a path that
-   rule 10 gives to another.
+   rule 10 gives to another, or the rename rests only on copies that rule 16 won't match.
 6. A file isn't read again for the days that only hard link to it.
 7. The survey never changes the archive.
 8. A dataset that the newest snapshot holds whole is never called unaccounted for.
@@ -29,6 +29,8 @@
     `--removed-after` is.
 15. `--removed-after` has no effect on which files belong to which dataset, and leaving it out is the
     same as giving 1.
+16. If a departed path's copy doesn't start with that path's last finished copy, it matches only a copy
+    in a finished snapshot, even by a hard link. That goes for renames and reappearances.
 
 ## Other rules
 - A marker shows that a snapshot is finished, since a collector that died halfway leaves a folder
@@ -67,6 +69,8 @@
   renames, or all reappearances, have been tried without it.
 - A path that has gone is recognized by its latest version. A last copy that's cut short is a last
   resort too.
+- For README.md's limit on copies that may be error pages, a path's last finished copy may be from before
+  a removal, and the finished copy that's matched has to be the new path's first.
 - After a removal, a dataset reappears by its last path, or else by its last contents. A name that it
   had left before its removal is free for any rename.
 - A path that's back can be a rename only if its dataset had reappeared under another name in an

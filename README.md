@@ -175,6 +175,10 @@ one, and cuts a row after 1,000 characters.
   symbolic links out of its snapshots, or give them names that start with a dot.
 - A rename seen only in incomplete snapshots is withdrawn if the old path comes back before a
   complete snapshot has lacked it.
+- A departed path's copy that doesn't start with that path's last finished copy may be an error page. So
+  it matches only a copy in a finished snapshot, even by a hard link, and a real rename or reappearance
+  that rests only on such copies in unfinished snapshots isn't followed. A path that has no finished
+  copy can still be joined to another table by an error page.
 - A download under a new name that breaks exactly at the contents of another departed table is
   matched with that table.
 
@@ -206,8 +210,7 @@ Checked at run time:
 
 Only tested:
 - **Which files belong to one dataset,** through renames, absences and reappearances. A wrong match can
-  hide a removal, invent one, or have `rows` compare unrelated tables. One such bug is known: the same
-  error page in two unfinished snapshots can join two tables. See REVIEWS.md.
+  hide a removal, invent one, or have `rows` compare unrelated tables.
 - **That nothing is left out:** that every change and removal is reported, and no later than it's due.
 - **Reading the archive:** listing files, finding markers, noticing what can't be read, hashing, not
   rereading hard links, and splitting files into rows. The proofs take what was read as given.

@@ -31,6 +31,13 @@ fn Rule.clue(self, sighting: Sighting) -> Clue? {
   }
 }
 
+// A clue, and whether the arrival's copy that gives it is in a finished snapshot.
+data Lead { clue: Clue, is_finished: Bool }
+
+fn Clue.in_copy(take self, sighting: Sighting, snapshots: [Snapshot]) -> Lead {
+  Lead { clue: self, is_finished: snapshots[sighting.at].is_finished() }
+}
+
 fn file_name(path: Str) -> Str { path.cut_last('/').1 else path }
 
 // Where a stint's path arrives or departs, and the copies to recognize it by. There can be several,
@@ -44,6 +51,10 @@ data End {
   // replaced the others and didn't just complete them, or a departure's last copy if it's cut
   // short.
   has_last_resort: Bool = false,
+
+  // Those of a departure's sightings that don't start with its path's last finished copy. They may
+  // be an error page, which a portal serves for every table alike.
+  suspect: List<Sighting> = [],
 }
 
 fn is_whole(span: Span, snapshots: [Snapshot]) -> Bool {
@@ -77,8 +88,27 @@ fn is_start_of(part: Sighting, whole: Sighting, snapshots: [Snapshot], archive: 
   comparison.overlap.size == part.content.size
 }
 
+// For each stint whose path was in a finished snapshot before it started, finds the last such copy.
+fn earlier_finished_copies(stints: [Stint], snapshots: [Snapshot]) -> Map<Size, Sighting> {
+  var by_path = Map<Text, Sighting>(), found = Map<Size, Sighting>()
+  for index, stint in stints {
+    if by_path.get(stint.path) is some(earlier) { found[index] = earlier }
+    if stint.back_at is none { continue }
+    span = stint.spans.last_where(span => is_whole(span, snapshots)) else continue
+    by_path[stint.path] = span.last_sighting(stint.path) else panic("a whole span is held")
+  }
+
+  found
+}
+
 // Returns none if the path is still there in the newest snapshot.
-fn departure_of(index: Size, stint: Stint, snapshots: [Snapshot], archive: Archive) -> End? {
+fn departure_of(
+  index: Size,
+  stint: Stint,
+  earlier_finished: read Sighting?,
+  snapshots: [Snapshot],
+  archive: Archive,
+) -> End? {
   present = stint.spans.last_where(span => span.state is not :missing)
     else panic("a stint's first span is held")
   if present.through == snapshots.size - 1 { return none }
@@ -96,7 +126,19 @@ fn departure_of(index: Size, stint: Stint, snapshots: [Snapshot], archive: Archi
   var sightings: List<Sighting> = [latest_version]
   if whole is not none { sightings.push_unique(copies[0]) }
   sightings.push_unique(last)
-  End { stint: index, at: present.through, sightings, has_last_resort: last != latest_version }
+
+  last_finished: Sighting? = if whole is none { earlier_finished } else { copies[0] }
+  suspect = sightings.filter(sighting => {
+    last_finished is some(finished) and not is_start_of(finished, sighting, snapshots, archive)
+  })
+
+  End {
+    stint: index,
+    at: present.through,
+    sightings,
+    has_last_resort: last != latest_version,
+    suspect,
+  }
 }
 
 // Returns each dataset as the indexes of its stints, oldest first.
@@ -106,10 +148,14 @@ pub fn trace_datasets(
   archive: Archive,
 ) -> List<List<Size>> {
   indexes = List.filled_by(stints.size, index => index)
+  finished = earlier_finished_copies(stints, snapshots)
   var tracer = Tracer {
     arrivals: cores.map(indexes, index => arrival_of(index, stints[index], snapshots, archive)),
     departures: cores
-      .map(indexes, index => departure_of(index, stints[index], snapshots, archive))
+      .map(
+        indexes,
+        index => departure_of(index, stints[index], finished.get(index), snapshots, archive),
+      )
       .filter_map(end => end),
   }
 
@@ -314,15 +360,16 @@ fn InTransit.beginnings_of(
   snapshots: [Snapshot],
   archive: Archive,
   is_last_resort: Bool,
-) -> List<List<Content>> {
+) -> List<List<Lead>> {
   if @contents.is_empty() { return List.filled(arrivals.size, []) }
 
   // The longest comes first. An arrival's fullest copy starts with all that its earlier ones do.
   cores.map(arrivals, end => {
     copies = end.copies(is_last_resort).last_items(1 + Int(end.has_last_resort and is_last_resort))
-    var found = List<Content>()
+    var found = List<Lead>()
     for sighting in copies {
-      found.append(archive.beginnings_among(sighting.location(snapshots), @contents).reversed())
+      starts = archive.beginnings_among(sighting.location(snapshots), @contents)
+      for start in reverse starts { found.push(Clue.content(start).in_copy(sighting, snapshots)) }
     }
 
     found
@@ -351,7 +398,7 @@ fn Joiner.has_last_resorts(self) -> Bool {
   @arrivals.any(end => end.has_last_resort) or @departures.any(end => end.has_last_resort)
 }
 
-// Joins each arrival to the latest departure before it that gives the same clue.
+// Joins each arrival to the latest departure before it that accepts one of its leads.
 fn Joiner.apply(
   edit self,
   rule: Rule,
@@ -359,13 +406,13 @@ fn Joiner.apply(
   archive: Archive,
   is_last_resort: Bool,
 ) {
-  var waiting = Map<Clue, List<Size>>(), in_transit = InTransit {}, departed = 0
+  var waiting = Map<Lead, List<Size>>(), in_transit = InTransit {}, departed = 0
   unjoined = replace(edit @arrivals, [])
   for arrivals in unjoined.chunks_by(end => end.at) {
     now = arrivals[0].at
     while @departures.get(departed) is some(departure) and departure.at < now {
-      for clue in departure.clues(rule, is_last_resort) {
-        waiting.get_or_insert(clue, []).push(departure.stint)
+      for lead in departure.leads_accepted(rule, is_last_resort) {
+        waiting.get_or_insert(lead, []).push(departure.stint)
       }
 
       if rule == :grown_copy { in_transit.add(departure) }
@@ -374,9 +421,8 @@ fn Joiner.apply(
 
     beginnings = in_transit.beginnings_of(arrivals, snapshots, archive, is_last_resort)
     for index, arrival in arrivals {
-      clues =
-        arrival.clues(rule, is_last_resort) + beginnings[index].map(start => Clue.content(start))
-      found = pop_match(edit waiting, clues, earlier => {
+      leads = arrival.leads_given(rule, snapshots, is_last_resort) + beginnings[index]
+      found = pop_match(edit waiting, leads, earlier => {
         not @successors.has(earlier) and now < (@deadlines.get(earlier) else snapshots.size)
       })
 
@@ -395,21 +441,36 @@ fn End.copies(self, is_last_resort: Bool) -> [Sighting] {
   @sightings[..@sightings.size - Int(@has_last_resort and not is_last_resort)]
 }
 
-fn End.clues(self, rule: Rule, is_last_resort: Bool) -> List<Clue> {
-  @copies(is_last_resort).filter_map(sighting => rule.clue(sighting))
+// This is for an arrival.
+fn End.leads_given(self, rule: Rule, snapshots: [Snapshot], is_last_resort: Bool) -> List<Lead> {
+  @copies(is_last_resort).filter_map(sighting => rule.clue(sighting)?.in_copy(sighting, snapshots))
 }
 
-fn End.contents(self) -> List<Clue> { @clues(:restored_copy, is_last_resort: true) }
+// This is for a departure. A suspect copy can match only one in a finished snapshot.
+fn End.leads_accepted(self, rule: Rule, is_last_resort: Bool) -> List<Lead> {
+  var leads = List<Lead>()
+  for sighting in @copies(is_last_resort) {
+    clue = rule.clue(sighting) else continue
+    if not @suspect.has(sighting) { leads.push(Lead { clue, is_finished: false }) }
+    leads.push(Lead { clue, is_finished: true })
+  }
+
+  leads
+}
+
+fn End.contents(self) -> List<Clue> {
+  @sightings.filter_map(sighting => Rule.restored_copy.clue(sighting))
+}
 
 // A stint that isn't eligible now never will be, so it's dropped. That keeps the work linear, even
 // if thousands of files have the same contents.
 fn pop_match(
-  edit waiting: Map<Clue, List<Size>>,
-  clues: [Clue],
+  edit waiting: Map<Lead, List<Size>>,
+  leads: [Lead],
   is_eligible: fn(Size) -> Bool,
 ) -> Size? {
-  for clue in clues {
-    edit candidates = waiting.get(clue) else continue
+  for lead in leads {
+    edit candidates = waiting.get(lead) else continue
     while candidates.pop() is some(stint) {
       if is_eligible(stint) { return stint }
     }

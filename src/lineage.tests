@@ -140,7 +140,8 @@ test "but a path that arrived with the old rows comes before one that got them l
 }
 
 test "a copy that was later replaced can still match the old path's last resort" {
-  expect datasets(["a=h;1;2;", "? a=h;1;", "? b=h;1;9;", "b=x"]) == ["a b"]
+  expect datasets(["a=h;", "? a=h;1;2;", "? a=h;1;", "? b=h;1;9;", "b=x"]) == ["a b"]
+  expect datasets(["a=h;1;2;", "? a=h;1;", "? b=h;1;9;", "b=x"]) == ["a", "b"]
 }
 
 test "what a path holds after its first finished copy says nothing of where it came from" {
@@ -238,6 +239,21 @@ test "an error page in unfinished snapshots makes no rename or reappearance, eve
   expect datasets(["a=1 b=2", "? a=error b=error", "? c=error d=error", "c<<<b d<<<a"])
     == ["a d", "b c"]
   expect datasets(["a=1", "? a=error", "z=", "? b=error", "b=2"]) == ["a", "z", "b"]
+}
+
+test "nor does one that a removed path comes back with" {
+  expect datasets(["a=1", "z=", "? a=error", "? b=error", "b=2"]) == ["a a", "z", "b"]
+}
+
+test "a copy that doesn't start with its path's last finished one matches only a finished copy" {
+  (changed, renamed) = each(("a=h;9;", "b=h;9;"), ("a=h;9;", "b=h;9;8;"), ("a=h;1;", "b=h;1;"))
+  expect datasets(["a=h;1;2;", "? {changed}", "? {renamed}"]) == ["a", "b"]
+  expect datasets(["a=h;1;2;", "? {changed}", "? {renamed}", "b=x"]) == ["a", "b"]
+  expect datasets(["a=h;1;2;", "? {changed}", "? {renamed}", renamed]) == ["a b"]
+}
+
+test "one that does start with it, or whose path has none, matches an unfinished copy too" {
+  expect datasets([each("a=1", "? a=9"), "? a=12", "? b=12"]) == ["a b"]
 }
 
 fn expect_as_modeled(plain: [PlainDay]) {

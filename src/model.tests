@@ -34,10 +34,15 @@ fn Life.last_seen(self, days: [PlainDay]) -> Int {
     else panic("it was seen on its first day")
 }
 
-data File { path: Text, text: Text, inode: Text }
+data File { path: Text, text: Text, inode: Text, is_finished: Bool }
 
 fn Life.file_on(self, day: PlainDay) -> File {
-  File { path: @path, text: day.files[@path], inode: day.inodes[@path] }
+  File {
+    path: @path,
+    text: day.files[@path],
+    inode: day.inodes[@path],
+    is_finished: day.is_finished,
+  }
 }
 
 // The first copy, and each that starts with all those before it, until a finished snapshot holds
@@ -68,6 +73,12 @@ fn Life.last_files(self, days: [PlainDay], last_resort: Bool) -> List<File> {
   ([current] + whole.last_items(1) + held.last_items(Int(last_resort))).map(
     at => @file_on(days[at])
   )
+}
+
+// A copy that doesn't start with its path's last finished one can match only a finished copy.
+fn Life.may_match(self, before: File, after: File, days: [PlainDay]) -> Bool {
+  day = days[..@end].last_where(day => day.is_finished and day.files.has(@path)) else return true
+  after.is_finished or before.text.starts_with(day.files[@path])
 }
 
 // NOTES.md lists these in this order. Only the last applies after a removal.
@@ -102,6 +113,7 @@ fn Evidence.choose(
     var matches = List<(Int, Life)>()
     for life in departed {
       for before in life.last_files(days, last_resort).filter(before => @relates(before, after)) {
+        if not life.may_match(before, after, days) { continue }
         matches.push((if self == :beginning { before.text.size } else { 0 }, life))
       }
     }

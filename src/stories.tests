@@ -28,18 +28,23 @@ type Fetch = missed | whole | cut_short
 data Day { edits: [Edit; 3], fetched_before_failing: [Fetch; 3]? }
 type Story = List<Day> where it.size <= 12
 
-// This ends a story in which a table still awaits a whole copy.
-const last_day = Day { edits: [:leave; 3], fetched_before_failing: [:whole; 3] }
+// These end a story in which a table still awaits a whole copy, or a finished one.
+const last_days: List<Day> = [
+  Day { edits: [:leave; 3], fetched_before_failing: [:whole; 3] },
+  Day { edits: [:leave; 3], fetched_before_failing: none },
+]
 
 // Stubs aside, no two tables share a heading or a name.
 type Table {
   heading: Text,
   path: Text,
   rows: Text = "0;",
+  finished_rows: Text? = "0;",  // These are in the last finished copy at its path.
   last_collected: Int = 0,
   is_withdrawn: Bool = false,
   is_known_gone: Bool = false,
-  awaits_whole_copy: Bool = false,  // It has moved, and every download since has broken.
+  awaits_whole_copy: Bool = false,     // It has moved, and every download since has broken.
+  awaits_finished_copy: Bool = false,  // It has moved with rows that could be an error page.
   events: List<Text>,
   stubs: List<Text> = [],
 }
@@ -55,11 +60,15 @@ fn Table.fresh_copy(self) -> Text { "{@path}={@heading}{@rows}" }
 fn Table.move_to(edit self, destination: Destination, day: Int) {
   file_name = @path.cut_last('/').1 else @path
   @path = if destination == :new_name { "{file_name}{day}" } else { "{day}/{file_name}" }
+  @awaits_finished_copy = @finished_rows.take() is some(rows) and not @rows.starts_with(rows)
 }
+
+fn Table.note_finished_copy(edit self) { (@finished_rows, @awaits_finished_copy) = (@rows, false) }
 
 // Makes the edit, and returns the sketch of the table's file, which is empty if there's none.
 fn Table.publish(edit self, change: Edit, day: Int, is_complete: Bool) -> Text {
-  if replace(edit @awaits_whole_copy, false) and change != :append {
+  is_waiting = replace(edit @awaits_whole_copy, false) or @awaits_finished_copy
+  if is_waiting and change is not :append | :copy_afresh {
     return @publish(:copy_afresh, day, is_complete)
   }
 
@@ -103,7 +112,7 @@ fn Table.publish(edit self, change: Edit, day: Int, is_complete: Bool) -> Text {
 // The download breaks just after the heading, so the only edit that shows is a move.
 fn Table.cut_short(edit self, change: Edit, day: Int) -> Text {
   if @is_withdrawn { return "" }
-  if change is :move(destination, _) and not @awaits_whole_copy {
+  if change is :move(destination, _) and not @awaits_whole_copy and not @awaits_finished_copy {
     @move_to(destination, day)
     @tell(day, "renamed")
     @awaits_whole_copy = true
@@ -117,8 +126,9 @@ test "each table keeps its whole history, however it's moved, missed or withdraw
 
   // The index keeps every snapshot from being empty.
   var days: List<Text> = ["index= " + tables.map(one => one.fresh_copy()).join(" ")]
-  for number, day in story + [last_day] {
-    if number == story.size and not tables.any(one => one.awaits_whole_copy) { break }
+  for number, day in story + last_days {
+    is_waiting = tables.any(one => one.awaits_whole_copy or one.awaits_finished_copy)
+    if number >= story.size and not is_waiting { break }
     is_complete = day.fetched_before_failing is none
     var sketch = if is_complete { "index=" } else { "? index=" }
     for at, change in day.edits {
@@ -129,6 +139,7 @@ test "each table keeps its whole history, however it's moved, missed or withdraw
         :cut_short => tables[at].cut_short(change, days.size)
       }
 
+      if is_complete and file != "" { tables[at].note_finished_copy() }
       sketch.add(" {file} {tables[at].stubs.join(" ")}")
     }
 
