@@ -256,6 +256,12 @@ test "one that does start with it, or whose path has none, matches an unfinished
   expect datasets([each("a=1", "? a=9"), "? a=12", "? b=12"]) == ["a b"]
 }
 
+test "a link or a file's name doesn't make a rename skip the names in between" {
+  expect datasets(["a=1", "? b=1", "c<<a"]) == ["a b c"]
+  expect datasets(["a=1", "? b=1", "new/a=1"]) == ["a b new/a"]
+  expect datasets(["a=1", "? b=1", "? c<<a", "d<<b"]) == ["a b c d"]
+}
+
 fn expect_as_modeled(plain: [PlainDay]) {
   tracker = sketches.track(plain.map(day => day.sketch))
   stints = tracker.stints

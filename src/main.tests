@@ -984,6 +984,26 @@ test "tables that are renamed behind an error page keep their own rows" with sce
   })
 }
 
+test "a table that's renamed twice has one history, with or without markers" with scenarios {
+  mark = each("", "? ")
+  days: List<Text> = [
+    "{mark}gifts.csv={gift_rows}",
+    "? register.csv={gift_rows}",
+    mark + each("new/gifts.csv={gift_rows}", "new/gifts.csv<<gifts.csv"),
+  ]
+
+  with_archive(days, () => {
+    expected = """
+      new/gifts.csv
+        2027-01-01  first seen  v1: 2 lines, 19 bytes
+        2027-01-02  renamed     from gifts.csv to register.csv
+        2027-01-03  renamed     from register.csv to new/gifts.csv
+      """
+    expect run_command("timeline archive").stdout == "{expected}\n"
+    expect unaccounted_for() == "  none\n"
+  })
+}
+
 // Counts days from the first snapshot, so it can be before, inside or after the archive.
 type Offset = Int where -1 <= it <= 14
 
