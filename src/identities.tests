@@ -64,3 +64,59 @@ test "what a failing portal serves for every table never joins two of them" (por
     for event in dataset.events { expect event.path[..1] == dataset.path[..1] }
   }
 }
+
+// This chooses among a table's earlier copies, counting back from the last and starting over.
+type Pick = Int where 0 <= it <= 3
+type Place = away | same_name | new_name | new_folder(file_name_of: Pick)
+data Step { place: Place, link_to: Pick? }
+data RoamingDay { steps: [Step; 6], is_finished: Bool }
+data Visit { day: Int, path: Text }
+
+fn picked(visits: [Visit], pick: Pick) -> Visit { visits[visits.size - 1 - pick % visits.size] }
+
+// Adds a table that never changes to the days' sketches, and returns where it was.
+fn roam(number: Int, plan: [RoamingDay], edit days: List<Text>) -> List<Visit> {
+  var visits: List<Visit> = [Visit { day: 0, path: "{number}-0" }]
+  days[0].add(" {number}-0={number}")
+  for day in 1..plan.size {
+    step = plan[day].steps[number]
+    path: Text = match step.place {
+      :away => continue
+      :same_name => picked(visits, 0).path
+      :new_name => "{number}-{day}"
+      :new_folder(pick) => "{number}.{day}/{picked(visits, pick).path}"
+    }
+
+    if step.link_to is some(pick) {
+      original = picked(visits, pick)
+      days[day].add(" {path}{"<".repeat(day - original.day)}{original.path}")
+    } else {
+      days[day].add(" {path}={number}")
+    }
+
+    visits.push(Visit { day, path })
+  }
+
+  visits
+}
+
+test "an unchanged table has one history, however it's renamed, linked or absent" (
+  plan: [RoamingDay; 8],
+) {
+  var days: List<Text> = plan.map(day => if day.is_finished { "" } else { "?" })
+  var expected = List<List<Visit>>()
+  for number in 0..plan[0].steps.size {
+    var visits = roam(number, plan, edit days)
+    visits.dedup_by(visit => visit.path)
+    expected.push(visits)
+  }
+
+  told = histories(days).map(dataset => {
+    dataset.events
+      .filter(event => event.what is :first_seen(_) | :renamed(_))
+      .map(event => Visit { day: event.at, path: event.path })
+  })
+
+  expect told.size == expected.size
+  expect told == expected
+}
