@@ -63,6 +63,9 @@
   lines, the longest first. Empty files match only by a link. A tie goes to the one that was seen
   last, and then by path. Among new paths with the same kind of match, the oldest chooses first, and
   then they go by path.
+- If a rename skips a new path that came and went with the same contents, that path is one of the
+  table's names, and so are its own later ones, unless the table would then be under two at once. Of
+  several such renames, only the one whose old path was seen last is tried.
 - Since a copy in an unfinished snapshot may be broken, a path is also recognized by its nearest copy
   that a finished snapshot holds. Until then, a new path is recognized by each copy that starts with
   its fullest one so far. If its finished copy doesn't, that counts only as a last resort, after all

@@ -163,6 +163,7 @@ pub fn trace_datasets(
   tracer.departures.sort_by(end => stints[end.stint].path[..])
   tracer.departures.reverse()
   tracer.departures.sort_by_int(end => end.at)
+  for index, end in tracer.departures { tracer.departure_indexes[end.stint] = index }
 
   // A period runs through the next complete snapshot. No rename crosses into another period, but
   // what's removed in one decides which paths can be renames in the later ones.
@@ -202,10 +203,11 @@ data Progress { arrived: Size = 0, departed: Size = 0 }
 // Indexes into a Tracer's arrivals and departures.
 data EndIndexes { arrivals: List<Size> = [], departures: List<Size> = [] }
 
-// Both lists have all of the archive's ends, oldest first.
+// Both lists have all of the archive's ends, oldest first. An arrival's index is its stint's.
 type Tracer {
   arrivals: List<End>,
   departures: List<End>,
+  departure_indexes: Map<Size, Size> = Map(),  // This finds each stint's departure, if it has one.
   traced: Progress = Progress {},
   links: Links = Links {},
   removed: Map<Text, Size> = Map(),  // This finds the departure of each path that isn't back yet.
@@ -255,6 +257,8 @@ fn Tracer.trace_period(
     @links.add(departure.stint, if is_rename { reappeared[departure.stint] } else { comeback })
   }
 
+  @join_skipped(renames.arrivals.filter(end => end.at < through), snapshots)
+
   for index in @traced.departed..until.departed {
     stint = @departures[index].stint
     if stints[stint].gone_at is not none and not @links.successors.has(stint) {
@@ -280,6 +284,49 @@ fn Tracer.renames(
 
   joiner.join(snapshots, archive, across_removals: false)
   joiner
+}
+
+// A link or a file's name can make a rename skip paths that had the same contents in between. This
+// puts them back, trying for each unjoined arrival the rename that left last.
+fn Tracer.join_skipped(edit self, arrivals: [End], snapshots: [Snapshot]) {
+  var waiting = Waiting {}, departed = @traced.departed
+  for arrival in arrivals {
+    if @links.continuations.has(arrival.stint) { continue }
+    while @departures.get(departed) is some(departure) and departure.at < arrival.at {
+      waiting.add(departure, :renamed_copy)
+      departed += 1
+    }
+
+    found = waiting.find(arrival.leads_given(:renamed_copy, snapshots), earlier => {
+      @links.successors.get(earlier) is some(next) and @arrivals[next].at > arrival.at
+    })
+
+    if found is some(earlier) { _ = @merge(earlier, arrival.stint, snapshots) }
+  }
+}
+
+// Makes `newcomer` continue `earlier`, and puts what followed either of them in order of time.
+// Returns false and changes nothing if two of those stints overlap, or if any further link would be
+// between different contents.
+fn Tracer.merge(edit self, earlier: Size, newcomer: Size, snapshots: [Snapshot]) -> Bool {
+  var new_links = Map<Size, Size>(), from = earlier, to = newcomer
+  loop {
+    index = @departure_indexes.get(from) else return false
+    departure = @departures[index]
+    arrival = @arrivals[to]
+    if departure.at >= arrival.at { return false }
+    if to != newcomer and not departure.has_contents_of(arrival, snapshots) { return false }
+    new_links[from] = to
+
+    displaced = @links.successors.get(from) else break
+    (from, to) = (to, displaced)
+    while @links.successors.get(from) is some(next) and @arrivals[next].at <= @arrivals[to].at {
+      from = next
+    }
+  }
+
+  for before, after in new_links { @links.add(before, after) }
+  true
 }
 
 // Returns successors for those of the comebacks' departures whose contents were back before their
@@ -406,15 +453,12 @@ fn Joiner.apply(
   archive: Archive,
   is_last_resort: Bool,
 ) {
-  var waiting = Map<Lead, List<Size>>(), in_transit = InTransit {}, departed = 0
+  var waiting = Waiting {}, in_transit = InTransit {}, departed = 0
   unjoined = replace(edit @arrivals, [])
   for arrivals in unjoined.chunks_by(end => end.at) {
     now = arrivals[0].at
     while @departures.get(departed) is some(departure) and departure.at < now {
-      for lead in departure.leads_accepted(rule, is_last_resort) {
-        waiting.get_or_insert(lead, []).push(departure.stint)
-      }
-
+      waiting.add(departure, rule, is_last_resort)
       if rule == :grown_copy { in_transit.add(departure) }
       departed += 1
     }
@@ -422,7 +466,7 @@ fn Joiner.apply(
     beginnings = in_transit.beginnings_of(arrivals, snapshots, archive, is_last_resort)
     for index, arrival in arrivals {
       leads = arrival.leads_given(rule, snapshots, is_last_resort) + beginnings[index]
-      found = pop_match(edit waiting, leads, earlier => {
+      found = waiting.find(leads, earlier => {
         not @successors.has(earlier) and now < (@deadlines.get(earlier) else snapshots.size)
       })
 
@@ -442,12 +486,17 @@ fn End.copies(self, is_last_resort: Bool) -> [Sighting] {
 }
 
 // This is for an arrival.
-fn End.leads_given(self, rule: Rule, snapshots: [Snapshot], is_last_resort: Bool) -> List<Lead> {
+fn End.leads_given(
+  self,
+  rule: Rule,
+  snapshots: [Snapshot],
+  is_last_resort: Bool = false,
+) -> List<Lead> {
   @copies(is_last_resort).filter_map(sighting => rule.clue(sighting)?.in_copy(sighting, snapshots))
 }
 
 // This is for a departure. A suspect copy can match only one in a finished snapshot.
-fn End.leads_accepted(self, rule: Rule, is_last_resort: Bool) -> List<Lead> {
+fn End.leads_accepted(self, rule: Rule, is_last_resort: Bool = false) -> List<Lead> {
   var leads = List<Lead>()
   for sighting in @copies(is_last_resort) {
     clue = rule.clue(sighting) else continue
@@ -458,21 +507,32 @@ fn End.leads_accepted(self, rule: Rule, is_last_resort: Bool) -> List<Lead> {
   leads
 }
 
+fn End.has_contents_of(self, arrival: End, snapshots: [Snapshot]) -> Bool {
+  accepted = @leads_accepted(:renamed_copy)
+  arrival.leads_given(:renamed_copy, snapshots).any(lead => accepted.has(lead))
+}
+
 fn End.contents(self) -> List<Clue> {
   @sightings.filter_map(sighting => Rule.restored_copy.clue(sighting))
 }
 
+// The stints that have departed and accept each lead, oldest first.
+type Waiting { by_lead: Map<Lead, List<Size>> = Map() }
+
+fn Waiting.add(edit self, departure: End, rule: Rule, is_last_resort: Bool = false) {
+  for lead in departure.leads_accepted(rule, is_last_resort) {
+    @by_lead.get_or_insert(lead, []).push(departure.stint)
+  }
+}
+
 // A stint that isn't eligible now never will be, so it's dropped. That keeps the work linear, even
 // if thousands of files have the same contents.
-fn pop_match(
-  edit waiting: Map<Lead, List<Size>>,
-  leads: [Lead],
-  is_eligible: fn(Size) -> Bool,
-) -> Size? {
+fn Waiting.find(edit self, leads: [Lead], is_eligible: fn(Size) -> Bool) -> Size? {
   for lead in leads {
-    edit candidates = waiting.get(lead) else continue
-    while candidates.pop() is some(stint) {
+    edit candidates = @by_lead.get(lead) else continue
+    while candidates.last() is some(stint) {
       if is_eligible(stint) { return stint }
+      _ = candidates.pop()
     }
   }
 

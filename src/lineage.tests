@@ -262,6 +262,17 @@ test "a link or a file's name doesn't make a rename skip the names in between" {
   expect datasets(["a=1", "? b=1", "? c<<a", "d<<b"]) == ["a b c d"]
 }
 
+test "identical tables that are each renamed twice still go by their links" {
+  expect datasets(["a=1 b=1", "? c=1 d=1", "e<<b f<<a"]) == ["a c f", "b d e"]
+}
+
+test "a name in between is another table if it overlaps, or has other contents" {
+  expect datasets(["a=1", "? b=1", "b<b c<<a"]) == ["a c", "b"]
+  expect datasets(["a=1", "? b=1", "c<<a d<b"]) == ["a c", "b d"]
+  expect datasets(["a=1", "? b=1", "? b=2", "c<<<a"]) == ["a c", "b"]
+  expect datasets(["a=h;1;2;", "? b=h;1;", "c<<a"]) == ["a c", "b"]
+}
+
 fn expect_as_modeled(plain: [PlainDay]) {
   tracker = sketches.track(plain.map(day => day.sketch))
   stints = tracker.stints

@@ -153,6 +153,44 @@ fn joined(
   next
 }
 
+fn chain_from(first: Life, next: Map<Life, Life>) -> List<Life> {
+  var chain: List<Life> = [first]
+  while next.get(chain[chain.size - 1]) is some(life) { chain.push(life) }
+  chain
+}
+
+// Returns `next` with one chain in place of the two from these lives on. They must never overlap,
+// and apart from `later`, a life can follow a new one only if it has its contents.
+fn merged(
+  take next: Map<Life, Life>,
+  earlier: Life,
+  later: Life,
+  days: [PlainDay],
+) -> Map<Life, Life>? {
+  chain = (chain_from(earlier, next) + chain_from(later, next)).sorted_by(life => life.first)
+  for at in 1..chain.size {
+    (before, after) = (chain[at - 1], chain[at])
+    if before.last_seen(days) >= after.first { return none }
+    is_same = Evidence.contents.choose(after, [before], days, last_resort: false) is not none
+    if not (is_same or after == later or next.get(before) == after) { return none }
+    next[before] = after
+  }
+
+  next
+}
+
+// Returns `next` with these lives put inside the renames that skipped them.
+fn with_skipped(take next: Map<Life, Life>, new: [Life], days: [PlainDay]) -> Map<Life, Life> {
+  for later in new {
+    if next.values().has(later) { continue }
+    skipping = next.keys().filter(life => next[life].first > later.first)
+    earlier = Evidence.contents.choose(later, skipping, days, last_resort: false) else continue
+    next = merged(next, earlier, later, days) else next
+  }
+
+  next
+}
+
 // Returns each dataset as its lives, oldest first.
 pub fn datasets(days: [PlainDay]) -> List<List<Life>> {
   all = lives(days)
@@ -182,14 +220,12 @@ pub fn datasets(days: [PlainDay]) -> List<List<Life>> {
       if next.has(removed) { continue }
       next[removed] = if next.values().has(later) { without_comebacks[removed] } else { later }
     }
+
+    next = with_skipped(next, new, days)
   }
 
   next = joined(next, all, [:last_contents], days)
-  all.filter(life => not next.values().has(life)).map(first => {
-    var chain: List<Life> = [first]
-    while next.get(chain[chain.size - 1]) is some(life) { chain.push(life) }
-    chain
-  })
+  all.filter(life => not next.values().has(life)).map(first => chain_from(first, next))
 }
 
 // `details` is what the reports print after the label and the path.
