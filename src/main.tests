@@ -1004,6 +1004,51 @@ test "a table that's renamed twice has one history, with or without markers" wit
   })
 }
 
+test "a table that's away before it takes its old name again is never removed" with scenarios {
+  at_home = "gifts.csv={gift_rows}"
+  days: List<Text> = [at_home, "", "register.csv={gift_rows}", "", at_home, at_home]
+  with_archive(days.map(day => "{day} {stops}"), () => {
+    expected = """
+      gifts.csv
+        2027-01-01  first seen  v1: 2 lines, 19 bytes
+        2027-01-02  absent      not yet a removal
+        2027-01-03  renamed     from gifts.csv to register.csv
+        2027-01-04  absent      not yet a removal
+        2027-01-05  renamed     from register.csv to gifts.csv
+
+      stops.csv
+        2027-01-01  first seen  v1: 2 lines, 5 bytes
+      """
+    expect run_command("timeline archive --removed-after 2") == printed(expected)
+  })
+}
+
+test "back at its old name, a table is compared with its latest version" with scenarios {
+  days: List<Text> = [
+    "gifts.csv={gift_rows}",
+    "",
+    "register.csv={gift_rows}",
+    "register.csv={gift_rows}clerk,900;",
+    "",
+    "gifts.csv=who,gift;mayor,10;",
+  ]
+
+  with_archive(days.map(day => "{day} {stops}"), () => {
+    entries = """
+      2027-01-02  removed     gifts.csv  the last copy is 2027-01-01/gifts.csv
+      2027-01-03  reappeared  register.csv  at register.csv
+      2027-01-05  removed     register.csv  the last copy is 2027-01-04/register.csv
+      2027-01-06  reappeared  gifts.csv  at gifts.csv
+      2027-01-06  lost rows   gifts.csv  1 changed, 1 gone, 0 new; compared with 2027-01-04/register.csv
+        was 2: mayor,310
+        now 2: mayor,10
+        gone 3: clerk,900
+      """
+    expect run_command("rows archive")
+      == rows_printed("2 datasets in 6 snapshots, 2027-01-01 to 2027-01-06", entries, "1")
+  })
+}
+
 // Counts days from the first snapshot, so it can be before, inside or after the archive.
 type Offset = Int where -1 <= it <= 14
 
