@@ -67,7 +67,7 @@ test "what a failing portal serves for every table never joins two of them" (por
 
 // This chooses among a table's earlier copies, counting back from the last and starting over.
 type Pick = Int where 0 <= it <= 3
-type Place = away | same_name | new_name | new_folder(file_name_of: Pick)
+type Place = away | same_name | new_name | new_folder(file_name_of: Pick) | old_name(Pick)
 data Step { place: Place, link_to: Pick? }
 data RoamingDay { steps: [Step; 6], is_finished: Bool }
 data Visit { day: Int, path: Text }
@@ -85,6 +85,13 @@ fn roam(number: Int, plan: [RoamingDay], edit days: List<Text>) -> List<Visit> {
       :same_name => picked(visits, 0).path
       :new_name => "{number}-{day}"
       :new_folder(pick) => "{number}.{day}/{picked(visits, pick).path}"
+      :old_name(pick) => {
+        // README.md's limit: until a complete snapshot has lacked a path, it may just be missing.
+        earlier = picked(visits, pick).path
+        last = visits.last_where(visit => visit.path == earlier) else panic("it was there")
+        if not plan[last.day + 1..day].any(since => since.is_finished) { continue }
+        earlier
+      }
     }
 
     if step.link_to is some(pick) {
@@ -119,4 +126,35 @@ test "an unchanged table has one history, however it's renamed, linked or absent
 
   expect told.size == expected.size
   expect told == expected
+}
+
+// A table is there for two days, and then away for one. Its versions are digits.
+data Stay { name: Pick, versions: [Pick; 2] }
+
+test "a table that goes between its names has each change classed against its latest version" (
+  stays: [Stay; 6],
+) {
+  var days = List<Text>(), names = Set<Int>(), held = List<Int>(), expected = List<Text>()
+  for stay in stays {
+    for wanted in stay.versions {
+      // Under a new name, only its contents can show which table it is.
+      version = if names.add(stay.name) { held.last() else wanted } else { wanted }
+      if held.last() is some(latest) and latest != version {
+        expected.push("{days.size} {if held.has(version) { "returned" } else { "rewritten" }}")
+      }
+
+      held.push(version)
+      days.push("{stay.name}={version}")
+    }
+
+    days.push("")
+  }
+
+  told = histories(days).map(dataset => {
+    dataset.events
+      .filter(event => event.what is :changed(_))
+      .map(event => "{event.at} {event.what.label()}")
+  })
+
+  expect told == [expected]
 }
