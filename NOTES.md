@@ -75,11 +75,15 @@
 - For README.md's limit on copies that may be error pages, a path's last finished copy may be from before
   a removal, and the finished copy that's matched has to be the new path's first.
 - After a removal, a dataset reappears by its last path, or else by its last contents. A name that it
-  had left before its removal is free for any rename.
+  left by a plain rename, with no absence between, is free for any table.
 - A path that's back can be a rename only if its dataset had reappeared under another name in an
   earlier snapshot, even an incomplete one. If it is a rename, that reappearance stands. If it isn't,
-  the path takes its dataset back, and the other name was a copy.
-- A file that's renamed and rewritten at once can't be recognized. It's a removal and a new dataset.
+  and the dataset has left its other names by then, the path continues it from the last of them. A name
+  that's only missing counts as left, unless the table is then found there or renamed from there.
+- If the dataset is still there under another name, the path takes it back, and the other name was a
+  copy. But the moves that led a dataset back to an old name stand, so then the path is a new dataset.
+  Of a dataset's paths that are back on one day, the one that it had last continues it.
+- Otherwise, a file that's renamed and rewritten at once is a removal and a new dataset.
 - A copy that's cut short becomes a rewrite or a return once a finished snapshot holds it.
 - An addition is said to lengthen the last line only if a finished snapshot held the shorter line.
 - Reports escape control characters in names, other than tabs, and show a byte that isn't UTF-8 as

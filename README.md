@@ -119,7 +119,10 @@ short accounts for it, changed or not, even if that snapshot is unfinished. So d
 back unchanged isn't an event, so a timeline can end in "absent" or "missing" though the dataset is back.
 
 A path whose dataset is absent or removed continues that dataset when it comes back, ahead of any
-rename. NOTES.md has the finer rules.
+rename. If the dataset has turned up under another name meanwhile, and has left that too, there's still
+one history, and any change is classed against its latest version. But once it has turned up, another
+table's rename can take the path. A name that a table left by a plain rename has no hold on it. NOTES.md has the
+finer rules.
 
 ## Waiting before a removal
 

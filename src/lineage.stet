@@ -212,7 +212,7 @@ type Tracer {
   links: Links = Links {},
   removed: Map<Text, Size> = Map(),  // This finds the departure of each path that isn't back yet.
 
-  // Few archives need this, so it's only brought up to date when it's used.
+  // Only comebacks need this, so it's brought up to date when it's used.
   by_content: Map<Clue, EndIndexes> = Map(),
   indexed: Progress = Progress {},
 }
@@ -237,15 +237,12 @@ fn Tracer.trace_period(
   }
 
   // A comeback can be a rename only if its dataset had already reappeared under another name.
-  var renames = @renames(until, Map(), snapshots, archive), reappeared = Map<Size, Size>()
-  if renames.successors.any((_, later) => comebacks.has(later)) {
-    renames = @renames(until, comebacks, snapshots, archive)
-    reappeared = @reappearances_before(comebacks, renames.arrivals, stints, snapshots, archive)
-    var still_removed = copy comebacks
-    still_removed.retain((_, departure) => not reappeared.has(departure.stint))
-    if still_removed.size < comebacks.size {
-      renames = @renames(until, still_removed, snapshots, archive)
-    }
+  var renames = @renames(until, comebacks, snapshots, archive)
+  reappeared = @reappearances_before(comebacks, renames.arrivals, until, snapshots, archive)
+  var still_removed = copy comebacks
+  still_removed.retain((_, departure) => @next_stint(departure.stint, reappeared) is none)
+  if still_removed.size < comebacks.size {
+    renames = @renames(until, still_removed, snapshots, archive)
   }
 
   for earlier, later in renames.successors { @links.add(earlier, later) }
@@ -253,17 +250,28 @@ fn Tracer.trace_period(
   // A reappearance that freed a path for a rename has to stand. Its arrival is still unjoined,
   // since letting comebacks compete can only take renames away from the other arrivals.
   for comeback, departure in comebacks {
-    is_rename = @links.continuations.has(comeback)
-    @links.add(departure.stint, if is_rename { reappeared[departure.stint] } else { comeback })
+    if @links.continuations.has(comeback) and reappeared.get(departure.stint) is some(later) {
+      @links.add(departure.stint, later)
+    }
   }
 
-  @join_skipped(renames.arrivals.filter(end => end.at < through), snapshots)
+  @join_skipped(
+    renames.arrivals.filter(end => end.at < through and not comebacks.has(end.stint)),
+    snapshots,
+  )
 
+  // This comes before the comebacks, so that a path can still return to a dataset that one takes.
   for index in @traced.departed..until.departed {
     stint = @departures[index].stint
     if stints[stint].gone_at is not none and not @links.successors.has(stint) {
       @removed[stints[stint].path] = index
     }
+  }
+
+  // Of the paths that are back on one day, the one that a dataset had last goes first.
+  unjoined = comebacks.keys().filter(stint => not @links.continuations.has(stint))
+  for stint in unjoined.sorted_by(stint => (@arrivals[stint].at, -comebacks[stint].at)) {
+    @join_comeback(comebacks[stint].stint, stint, reappeared, snapshots)
   }
 
   @traced = until
@@ -329,63 +337,134 @@ fn Tracer.merge(edit self, earlier: Size, newcomer: Size, snapshots: [Snapshot])
   true
 }
 
-// Returns successors for those of the comebacks' departures whose contents were back before their
-// paths. `newcomers` are the period's arrivals that are neither comebacks nor renames.
+// Continues a removed path's dataset from the last name that it has had since. If it's still there
+// under another name, the path takes it back, unless an earlier comeback has settled that move.
+fn Tracer.join_comeback(
+  edit self,
+  removed: Size,
+  comeback: Size,
+  reappeared: Map<Size, Size>,
+  snapshots: [Snapshot],
+) {
+  var moves = Map<Size, Size>(), latest = removed
+  while @next_stint(latest, reappeared) is some(next)
+      and @arrivals[next].at < @arrivals[comeback].at {
+    moves[latest] = next
+    latest = next
+  }
+
+  if @merge(latest, comeback, snapshots) {
+    for earlier, later in moves { @links.add(earlier, later) }
+  } else if not @links.successors.has(removed) {
+    @links.add(removed, comeback)
+  }
+}
+
+// Returns a stint's successor, or else where it has reappeared, unless that's been joined since.
+fn Tracer.next_stint(self, stint: Size, reappeared: Map<Size, Size>) -> Size? {
+  if @links.successors.get(stint) is some(next) { return next }
+  later = try reappeared.get(stint)
+  if @links.continuations.has(later) { none } else { later }
+}
+
+// Returns the reappearances of the comebacks' datasets so far, as successors that aren't linked
+// yet. `newcomers` are the period's arrivals that are neither comebacks nor renames.
 fn Tracer.reappearances_before(
   edit self,
   comebacks: Map<Size, End>,
   newcomers: [End],
-  stints: [Stint],
+  until: Progress,
   snapshots: [Snapshot],
   archive: Archive,
 ) -> Map<Size, Size> {
-  var joiner = @loose_ends_like(comebacks.values() + newcomers)
+  if comebacks.is_empty() { return Map() }
+  @index_contents(until)
+  var joiner = @loose_ends_like(comebacks.keys().flat_map(comeback => {
+    @contents_seen_again(comebacks[comeback].stint, before: @arrivals[comeback].at)
+  }))
+
   joiner.arrivals.extend(newcomers)
   for comeback, departure in comebacks {
-    joiner.deadlines[departure.stint] = stints[comeback].start()
+    joiner.deadlines[departure.stint] = @arrivals[comeback].at
   }
 
   joiner.join(snapshots, archive, across_removals: true)
   joiner.successors
 }
 
-// Returns the earlier periods' unjoined ends that share contents with these, directly or through
-// one another. The others can't affect how they're joined, and would take quadratic time to try.
-fn Tracer.loose_ends_like(edit self, ends: [End]) -> Joiner {
-  @index_contents()
-  var found = EndIndexes {}, searched = Set<Clue>()
-  var pending = ends.flat_map(end => end.contents())
+// Returns the earlier periods' unjoined ends that have these contents, or that they lead to through
+// other contents of the same datasets. The rest can't affect how those are joined, and would take
+// quadratic time to try.
+fn Tracer.loose_ends_like(edit self, take pending: List<Clue>) -> Joiner {
+  var arrivals = Set<Size>(), departures = Set<Size>(), searched = Set<Clue>()
   while pending.pop() is some(content) {
     if not searched.add(content) { continue }
-    edit alike = @by_content.get(content) else continue
-    alike.arrivals.retain(index => not @links.continuations.has(@arrivals[index].stint))
-    alike.departures.retain(index => not @links.successors.has(@departures[index].stint))
-    for index in alike.arrivals { pending.append(@arrivals[index].contents()) }
-    for index in alike.departures { pending.append(@departures[index].contents()) }
-    found.arrivals.extend(alike.arrivals)
-    found.departures.extend(alike.departures)
+    alike = @loose_ends_with(content)
+    for index in alike.arrivals {
+      if not arrivals.add(index) { continue }
+      pending.append(@arrivals[index].contents())
+      if @last_departure(index) is some(departure) { pending.append(departure.contents()) }
+    }
+
+    for index in alike.departures {
+      if departures.add(index) { pending.append(@departures[index].contents()) }
+    }
   }
 
+  arrivals.retain(index => index < @traced.arrived)
+  departures.retain(index => index < @traced.departed)
   Joiner {
-    arrivals: Set.of(found.arrivals).keys().sorted().map(index => @arrivals[index]),
-    departures: Set.of(found.departures).keys().sorted().map(index => @departures[index]),
+    arrivals: arrivals.keys().sorted().map(index => @arrivals[index]),
+    departures: departures.keys().sorted().map(index => @departures[index]),
   }
 }
 
-fn Tracer.index_contents(edit self) {
-  for index in @indexed.arrived..@traced.arrived {
+// Forgets the ends that these contents can no longer join, and returns the others.
+fn Tracer.loose_ends_with(edit self, content: Clue) -> EndIndexes {
+  edit alike = @by_content.get(content) else return EndIndexes {}
+  alike.departures.retain(index => not @links.successors.has(@departures[index].stint))
+  alike.arrivals.retain(index => {
+    not @links.continuations.has(index)
+      and alike.departures.first() is some(first)
+      and @departures[first].at < @arrivals[index].at
+  })
+
+  alike
+}
+
+// Returns none if the last stint that's linked after this one is still there.
+fn Tracer.last_departure(self, stint: Size) -> read End? {
+  chain = @links.chain_from(stint)
+  @departures[try @departure_indexes.get(chain[chain.size - 1])]
+}
+
+// Returns those of the contents that a stint's dataset left with that some path has arrived with
+// since. A table that was simply away has none, which saves a search.
+fn Tracer.contents_seen_again(self, stint: Size, before: Position) -> List<Clue> {
+  departure = @last_departure(stint) else return []
+  departure.contents().filter(content => {
+    alike = (@by_content.get(content) else return false).arrivals
+    next = alike.get(alike.partition_point(index => @arrivals[index].at <= departure.at))
+    next is some(index) and @arrivals[index].at < before
+  })
+}
+
+fn Tracer.index_contents(edit self, until: Progress) {
+  for index in @indexed.arrived..until.arrived {
+    if @links.continuations.has(index) { continue }
     for content in @arrivals[index].contents() {
       @by_content.get_or_insert(content, EndIndexes {}).arrivals.push(index)
     }
   }
 
-  for index in @indexed.departed..@traced.departed {
+  for index in @indexed.departed..until.departed {
+    if @links.successors.has(@departures[index].stint) { continue }
     for content in @departures[index].contents() {
       @by_content.get_or_insert(content, EndIndexes {}).departures.push(index)
     }
   }
 
-  @indexed = @traced
+  @indexed = until
 }
 
 // A heading alone is shared by unrelated tables, so it takes a row too to recognize one.

@@ -1,6 +1,6 @@
 import system { FakeDisk }
 import ./model
-import ./samples { Churn, Days, PlainDay }
+import ./samples { Churn, Days, PlainDay, Sparse }
 import ./sketches
 
 with Fs, Disk, FileInfo, FileControl = FakeDisk.new()
@@ -273,6 +273,35 @@ test "a name in between is another table if it overlaps, or has other contents" 
   expect datasets(["a=h;1;2;", "? b=h;1;", "c<<a"]) == ["a c", "b"]
 }
 
+test "a table that has left its other names continues at its old one, whatever it holds" {
+  back = each("", "? ") + each("a=1", "a=9")
+  expect datasets(["a=1", "z=", "b=1", back]) == ["a b a", "z"]
+  expect datasets(["a=1", "z=", "b=1", "b=2", "c=2", "z=", "d=2", "d=3", "z=", back])
+    == ["a b c d a", "z z z"]
+}
+
+test "but not if it's there under another name, or the path is another table's rename" {
+  expect datasets(["a=1", "z=", "b=1", "a=2 c=1"]) == ["a a", "z", "b c"]
+  expect datasets(["a=1", "z=", "b=1", "z=", "c=1", "a=2 c<c"]) == ["a a", "z z", "b c"]
+  expect datasets(["a=1", "z=", "b=1", "z=", "a=1 b=2"]) == ["a a", "z z", "b b"]
+  expect datasets(["a=1", "x=2", "b=1 x<x", "x<x", "a<x"]) == ["a b", "x a"]
+}
+
+test "once it's back at its old name, a file beside it at the other one is a new table" {
+  expect datasets(["a=1", "z=", "b=1", "z=", each("", "? ") + "a=1", "a<a b=2"])
+    == ["a b a", "z z", "b"]
+}
+
+test "an error page at a table's old name doesn't keep it from coming back at its other one" {
+  expect datasets(["a=1", "z=", "b=1", "? a=error", "z=", "b=2"]) == ["a b a b", "z z"]
+}
+
+test "old names that are taken between two complete snapshots are all one table's" {
+  expect datasets(["a=1", "z=", "b=1", "? a=1", "c<<b"]) == ["a b a c", "z"]
+  expect datasets(["a=1", "z=", "b=1", "z=", "? a=1", "? b=1", "? c<<a", "d<<b"])
+    == ["a b a b c d", "z z"]
+}
+
 fn expect_as_modeled(plain: [PlainDay]) {
   tracker = sketches.track(plain.map(day => day.sketch))
   stints = tracker.stints
@@ -287,4 +316,8 @@ test "each new path continues the one that a plain model chooses" (days: Days) {
 
 test "so does each path that comes back" (churn: Churn) {
   expect_as_modeled(samples.churning_days(churn))
+}
+
+test "so does each old name that a table takes again" (sparse: Sparse) {
+  expect_as_modeled(samples.sparse_days(sparse))
 }

@@ -191,17 +191,39 @@ fn with_skipped(take next: Map<Life, Life>, new: [Life], days: [PlainDay]) -> Ma
   next
 }
 
+// If the table has left every other name by the time its old path is back, there's one history.
+// Otherwise the path takes it back, if it's still free to.
+fn with_comeback(
+  take next: Map<Life, Life>,
+  removed: Life,
+  later: Life,
+  reappeared: Map<Life, Life>,
+  days: [PlainDay],
+) -> Map<Life, Life> {
+  var supposed = copy next
+  for before, after in reappeared {
+    if not next.has(before) and not next.values().has(after) { supposed[before] = after }
+  }
+
+  names = chain_from(removed, supposed).filter(life => life.first < later.first)
+  var followed = copy next
+  for at in 1..names.size { followed[names[at - 1]] = names[at] }
+  if merged(followed, removed, later, days) is some(as_one) { return as_one }
+  if not next.has(removed) { next[removed] = later }
+  next
+}
+
 // Returns each dataset as its lives, oldest first.
 pub fn datasets(days: [PlainDay]) -> List<List<Life>> {
   all = lives(days)
-  var next = Map<Life, Life>(), other_paths = List<Life>()
+  var next = Map<Life, Life>(), other_paths = List<Life>(), renamed = List<Life>()
 
   // The paths that arrive up to each complete day are judged together.
   for new in all.chunks_by(life => days[..life.first].count(day => day.shows_absence())) {
     var comebacks = List<(Life, Life)>()
     for later in new {
       before = all.last_where(life => life.path == later.path and life.first < later.first)
-      if before is some(removed) and not next.has(removed) {
+      if before is some(removed) and not renamed.has(removed) {
         comebacks.push((removed, later))
       } else {
         other_paths.push(later)
@@ -209,19 +231,27 @@ pub fn datasets(days: [PlainDay]) -> List<List<Life>> {
     }
 
     // A dataset that hasn't reappeared under another name takes its path ahead of any rename.
-    without_comebacks =
-      joined(joined(next, other_paths, of_renames, days), other_paths, [:last_contents], days)
+    renames = joined(next, new.filter(life => other_paths.has(life)), of_renames, days)
+    var reappeared = joined(renames, other_paths, [:last_contents], days)
+    reappeared.retain((life, _) => not renames.has(life))
+    reserved = comebacks
+      .filter(((removed, _)) => not next.has(removed) and not reappeared.has(removed))
+      .map(comeback => comeback.1)
+    next = joined(next, new.filter(life => not reserved.has(life)), of_renames, days)
     for (removed, later) in comebacks {
-      if not without_comebacks.has(removed) { next[removed] = later }
+      if next.values().has(later) and not next.has(removed) { next[removed] = reappeared[removed] }
     }
 
-    next = joined(next, new, of_renames, days)
+    next = with_skipped(next, new.filter(life => other_paths.has(life)), days)
+    renamed.append(next.keys().filter(life => new.has(next[life]) and next[life].first <= life.end))
+    comebacks.sort_by(((removed, later)) => (later.first, -removed.last_seen(days)))
     for (removed, later) in comebacks {
-      if next.has(removed) { continue }
-      next[removed] = if next.values().has(later) { without_comebacks[removed] } else { later }
+      if next.values().has(later) { continue }
+      next = with_comeback(next, removed, later, reappeared, days)
+      if not next.values().has(later) { other_paths.push(later) }
     }
 
-    next = with_skipped(next, new, days)
+    other_paths.sort_by(life => (life.first, life.path[..]))
   }
 
   next = joined(next, all, [:last_contents], days)

@@ -53,6 +53,27 @@ pub fn churning_days(churn: Churn) -> List<PlainDay> {
   plain_days(days, may_rename: true)
 }
 
+// These have few files and only two contents, so a table often goes away and between its names.
+pub type Sparse = [SparseDay; 10]
+pub data SparseDay { first: Spot, second: Spot?, is_bare: Bool, is_unmarked: Bool }
+pub data Spot { place: Place, is_altered: Bool }
+pub type Place = Int where 1 <= it <= 3
+
+pub fn sparse_days(sparse: Sparse) -> List<PlainDay> {
+  days = sparse.map(day => {
+    // The empty file keeps a bare day complete.
+    var slots: [Slot; 4] = [:fresh(:empty), :absent, :absent, :absent]
+    if day.is_bare { return Day { slots, mishap: none } }
+    for spot in [day.first, day.second else day.first] {
+      slots[spot.place] = :fresh(if spot.is_altered { :altered } else { :one_row })
+    }
+
+    Day { slots, mishap: Mishap { is_unmarked: day.is_unmarked } }
+  })
+
+  plain_days(days, may_rename: true)
+}
+
 pub data PlainDay {
   name: Text,
   date: Date,

@@ -3,7 +3,7 @@ import io
 import system { FakeDisk }
 import ./digest
 import ./model
-import ./samples { Churn, Days, Name, PlainDay, Wait, churning_days, plain_days }
+import ./samples { Churn, Days, Name, PlainDay, Sparse, Wait, churning_days, plain_days }
 import ./sketches
 
 with Fs, Disk, FileInfo, FileControl = FakeDisk.new()
@@ -185,11 +185,8 @@ test "an absent table that's back but can't be read is unaccounted for, once" {
   expect digest.of(surveyed, none).unsettled.map(event => event.path) == ["a", "c"]
 }
 
-// This looks only at the files, and asks nothing about versions or which dataset is which.
-test "published bytes never vanish between two complete snapshots without the digest saying so" (
-  days: Days,
-) {
-  plain = plain_days(days, may_rename: true)
+// This looks at the files, and asks nothing about versions.
+fn expect_no_bytes_to_vanish(plain: [PlainDay]) {
   sketches.build(plain.map(day => day.sketch))
   surveyed = survey_archive()
   for at in 1..plain.size {
@@ -205,9 +202,24 @@ test "published bytes never vanish between two complete snapshots without the di
         )
       }
 
-      expect is_kept or listed.any(event => event.path == path)
+      // A table that takes an old name again may be rewritten as it does.
+      renames = surveyed.datasets.flat_map(dataset => {
+        dataset.events.filter(
+          event => event.at == at and event.what is :renamed(from) and from == path
+        )
+      })
+
+      expect is_kept or listed.any(event => event.path == (renames.first()?.path else path))
     }
   }
+}
+
+test "published bytes never vanish between two complete snapshots without the digest saying so" (
+  days: Days,
+  sparse: Sparse,
+) {
+  expect_no_bytes_to_vanish(plain_days(days, may_rename: true))
+  expect_no_bytes_to_vanish(samples.sparse_days(sparse))
 }
 
 test "no dataset stays removed once its path is back" (churn: Churn) {

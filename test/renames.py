@@ -21,7 +21,9 @@ def survey(days, tables, name_of, text_of, is_marked):
             if is_marked or day == 0:
                 (today / ".complete").touch()
             for table in range(tables):
-                (today / name_of(day, table)).write_text(text_of(day, table))
+                file = today / name_of(day, table)
+                file.parent.mkdir(exist_ok=True)
+                file.write_text(text_of(day, table))
 
         at_start = cpu_seconds()
         output = subprocess.check_output([os.environ["PROGRAM"], "timeline", archive, "--json"])
@@ -69,6 +71,19 @@ def dated_every_other_day(day, table):
     return dated(day, table) if day % 2 else f"{table}.csv"
 
 
+def unchanged(day, table):
+    return rewritten(0, table)
+
+
+def in_turn(prefixes):
+    """A table is away on the days when its name starts with a dot."""
+    return lambda day, table: f"{prefixes[(day + table) % len(prefixes)]}{table}.csv"
+
+
+def in_dated_folders(day, table):
+    return f"{day}/{day % 2}-{table}.csv"
+
+
 check(2, 20_000, grown, datasets=20_000)
 check(2, 10_000, of_every_size, datasets=10_000)
 check(2, 10_000, identical, datasets=10_000)
@@ -81,3 +96,11 @@ check(2_000, 10, rewritten, datasets=20_000, is_marked=False)
 # Each table is removed, and comes back with the rows of a draft that leaves that day.
 check(3, 10_000, drafted, datasets=20_000, name_of=dated_every_other_day)
 check(2_000, 10, drafted, datasets=10_010, name_of=dated_every_other_day)
+
+# Each table is away every other day, and comes back to its last name or to the one before.
+check(2_000, 2, unchanged, datasets=2, name_of=in_turn("a."))
+check(2_000, 2, unchanged, datasets=2, name_of=in_turn("a.b."))
+check(6, 2_000, unchanged, datasets=2_000, name_of=in_turn("a.b."))
+
+# Each file's name is that of two days before, so every rename skips a path.
+check(2_000, 2, unchanged, datasets=2, is_marked=False, name_of=in_dated_folders)
