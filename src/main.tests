@@ -941,9 +941,9 @@ test "an error page at two paths doesn't hide a removal" with scenarios {
       2 datasets in 4 snapshots, 2027-01-01 to 2027-01-04
 
       Altered history
-        2027-01-02  rewritten   gifts.csv  v2: 1 line, 17 bytes; differs from 2027-01-01/gifts.csv at line 1
+        2027-01-02  rewritten   gifts.csv  v2: 1 line, 17 bytes; differs from 2027-01-01/gifts.csv at line 1 (unconfirmed)
         2027-01-04  removed     gifts.csv  the last copy is 2027-01-02/gifts.csv
-        2027-01-04  rewritten   potholes.csv  v2: 2 lines, 19 bytes; differs from 2027-01-03/potholes.csv at line 1
+        2027-01-04  rewritten   potholes.csv  v2: 2 lines, 19 bytes; differs from 2027-01-03/potholes.csv at line 1 (unconfirmed)
 
       Failed collections
         2027-01-02 to 2027-01-03  the snapshot has no marker
@@ -1046,6 +1046,47 @@ test "back at its old name, a table is compared with its latest version" with sc
       """
     expect run_command("rows archive")
       == rows_printed("2 datasets in 6 snapshots, 2027-01-01 to 2027-01-06", entries, "1")
+  })
+}
+
+const behind_an_outage: List<Text> = [
+  "gifts.csv={gift_rows} {pay} potholes.csv={hole_rows} {stops}",
+  "? gifts.csv={error_page} pay.csv={spent_100} potholes.csv={hole_rows} stops.csv={error_page}",
+  "gifts.csv={gift_rows}clerk,900; pay.csv={spent_100} potholes.csv=ward,holes;north,2; {stops}",
+]
+
+test "a rewrite or a return is unconfirmed unless finished snapshots hold both versions"
+    with scenarios {
+  with_archive(behind_an_outage, () => {
+    expected = """
+      gifts.csv
+        2027-01-01  first seen  v1: 2 lines, 19 bytes
+        2027-01-02  rewritten   v2: 1 line, 17 bytes; differs from 2027-01-01/gifts.csv at line 1 (unconfirmed)
+        2027-01-03  rewritten   v3: 3 lines, 29 bytes; differs from 2027-01-02/gifts.csv at line 1 (unconfirmed)
+
+      pay.csv
+        2027-01-01  first seen  v1: 2 lines, 19 bytes
+        2027-01-02  rewritten   v2: 2 lines, 19 bytes; differs from 2027-01-01/pay.csv at line 2
+
+      potholes.csv
+        2027-01-01  first seen  v1: 2 lines, 19 bytes
+        2027-01-03  rewritten   v2: 2 lines, 19 bytes; differs from 2027-01-02/potholes.csv at line 2
+
+      stops.csv
+        2027-01-01  first seen  v1: 2 lines, 5 bytes
+        2027-01-02  rewritten   v2: 1 line, 17 bytes; differs from 2027-01-01/stops.csv at line 1 (unconfirmed)
+        2027-01-03  returned    to v1 of 2027-01-01, in place of 2027-01-02/stops.csv (unconfirmed)
+      """
+    expect run_command("timeline archive") == printed(expected)
+  })
+}
+
+test "in JSON, only an unconfirmed change has that field, and has it last" with scenarios {
+  with_archive(behind_an_outage, () => {
+    exported = run_command("{each("timeline", "digest")} archive --json --since 2027-01-03").stdout
+    expect exported.contains(`"2027-01-02/gifts.csv","first_changed_line":1,"unconfirmed":true}`)
+    expect exported.contains(`"2027-01-02/stops.csv","unconfirmed":true}`)
+    expect exported.count("unconfirmed") == 2
   })
 }
 
