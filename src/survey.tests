@@ -5,6 +5,7 @@ import ./digest
 import ./model
 import ./samples { Churn, Days, Name, PlainDay, Sparse, Wait, churning_days, plain_days }
 import ./sketches
+import ./timeline
 
 with Fs, Disk, FileInfo, FileControl = FakeDisk.new()
 
@@ -116,6 +117,39 @@ test "with renames, the histories account for every file exactly once" (days: Da
 
   expect survey_archive().datasets.flat_map(dataset => replay(dataset, plain)).sorted()
     == files.sorted()
+}
+
+// What finished snapshots hold of a dataset, under any of its names.
+fn finished_texts(dataset: History, days: [PlainDay]) -> List<Text> {
+  own_files = replay(dataset, days)
+  var texts = List<Text>()
+  for at, day in days {
+    for path, text in day.files {
+      if day.is_finished and own_files.has("{at} {path}") { texts.push(text) }
+    }
+  }
+
+  texts
+}
+
+test "an event is labeled exactly when it rests on what no finished snapshot holds" (days: Days) {
+  plain = plain_days(days, may_rename: true)
+  sketches.build(plain.map(day => day.sketch))
+  surveyed = survey_archive()
+  for dataset in surveyed.datasets {
+    published = finished_texts(dataset, plain)
+    for event in dataset.events {
+      var is_in_doubt = false
+      if event.what is :changed(revision) and revision.change is :rewritten(_) | :returned {
+        (name, some(path)) = revision.earlier_copy.cut('/') else panic("it's inside a snapshot")
+        before = plain.last_where(day => day.name == name) else panic("{name} is a snapshot")
+        sides = [before.files[path], plain[event.at].files[event.path]]
+        is_in_doubt = not sides.all(text => published.has(text))
+      }
+
+      expect timeline.details(event, surveyed.snapshots).ends_with(" (unconfirmed)") == is_in_doubt
+    }
+  }
 }
 
 // The text of a dataset's latest version, or none if it has been removed since. This takes nothing
