@@ -124,6 +124,18 @@ one history, and any change is classed against its latest version. But once it h
 table's rename can take the path. A name that a table left by a plain rename has no hold on it. NOTES.md has the
 finer rules.
 
+## Unconfirmed events
+
+A copy in an unfinished snapshot may be an error page or a broken download, and the snapshots can't show
+whether it was really published. So its events are kept, and labeled:
+
+- A rewrite or a return is *unconfirmed* if its old or its new version is one that no finished snapshot,
+  earlier or later, holds for that dataset.
+
+In every report, such an event's line ends with ` (unconfirmed)`. In JSON its last field is
+`"unconfirmed":true`, which other events lack. `--since` doesn't affect the label, but a later finished
+snapshot can lift it. Look at the copies before you take such an event for the publisher's doing.
+
 ## Waiting before a removal
 
 Portals drop tables for a day or two during maintenance. With `--removed-after 3`, a table that goes

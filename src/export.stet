@@ -20,6 +20,7 @@ data EventRecord {
   previous_path: Text? = none,
   first_changed_line: Int? = none,
   lengthens_last_line: Bool? = none,
+  unconfirmed: Bool? = none,  // This is true or else left out, and has to be last.
 }
 
 data DatasetRecord { path: Text, events: List<EventRecord> }
@@ -118,6 +119,7 @@ fn event_record(event: Event, snapshots: [Snapshot]) -> EventRecord {
     through: snapshots[event.through].name,
     path: event.path,
     event: event.what.label().replace(" ", "_"),
+    unconfirmed: if event.is_unconfirmed { true } else { none },
   }
 
   match event.what {

@@ -2,6 +2,7 @@
 import ./absences { Patience }
 import ./archive { Archive }
 import ./changes { Change, Version, Versions }
+import ./contents { Content }
 import ./evidence { changes_are_shown, changes_are_true, removals_are_shown }
 import ./snapshots { Position, Snapshot, shows_content }
 import ./stints { Sighting, Span, Stint }
@@ -46,9 +47,25 @@ pub fn Happening.label(self) -> Str {
   }
 }
 
+// `finished` has all the contents that finished snapshots hold for the dataset.
+fn Happening.is_unconfirmed(self, finished: Set<Content>) -> Bool {
+  match self {
+    :changed(revision) if revision.change is :rewritten(_) | :returned =>
+      not finished.has(revision.earlier.content) or not finished.has(revision.later.content)
+    else => false
+  }
+}
+
 // Only an absence, or what a failed collection leaves, can last for several snapshots. Otherwise
 // `through` is `at`.
-pub data Event { at: Position, through: Position, path: Text, what: Happening }
+pub data Event {
+  at: Position,
+  through: Position,
+  path: Text,
+  what: Happening,
+  // It may be the work of a failed download, and not the publisher's.
+  is_unconfirmed: Bool = false,
+}
 
 // `path` is the dataset's latest name.
 pub data History { path: Text, events: List<Event> }
@@ -70,7 +87,8 @@ pub fn tell(
   claim if succeeds { changes_are_shown(result.events, snapshots) }
   claim if succeeds { changes_are_true(result.events, archive) }
 
-  var teller = Teller.new(stints[0].first_sighting(), removed_after)
+  var teller =
+    Teller.new(stints[0].first_sighting(), finished_contents(stints, snapshots), removed_after)
   for index, stint in stints {
     invariant teller.is_sound(snapshots) and teller.removed_after == removed_after
     invariant changes_are_true(teller.events, archive)
@@ -98,9 +116,23 @@ pub fn tell(
   History { path: stints[stints.size - 1].path, events: teller.events }
 }
 
+fn finished_contents(stints: [Stint], snapshots: [Snapshot]) -> Set<Content> {
+  var found = Set<Content>()
+  for stint in stints {
+    for span in stint.spans {
+      if span.state is :held(held) and snapshots[span.from].is_finished() {
+        found.add(held.content)
+      }
+    }
+  }
+
+  found
+}
+
 // `latest` is the newest copy of the current version.
 type Teller {
   removed_after: Patience,
+  finished: Set<Content>,
   versions: Versions,
   latest: Sighting,
   events: List<Event> = [],
@@ -121,9 +153,10 @@ spec fn Teller.is_before(self, span: Span) -> Bool {
       and held.content == @versions.current.content)
 }
 
-fn Teller.new(first: Sighting, removed_after: Patience) -> Teller {
+fn Teller.new(first: Sighting, take finished: Set<Content>, removed_after: Patience) -> Teller {
   var teller = Teller {
     removed_after,
+    finished,
     versions: Versions.new(first.content, first.at),
     latest: first,
   }
@@ -133,7 +166,8 @@ fn Teller.new(first: Sighting, removed_after: Patience) -> Teller {
 }
 
 fn Teller.note(edit self, at: Position, path: Str, take what: Happening) {
-  @events.push(Event { at, through: at, path, what })
+  is_unconfirmed = what.is_unconfirmed(@finished)
+  @events.push(Event { at, through: at, path, what, is_unconfirmed })
 }
 
 fn Teller.note_span(edit self, span: Span, path: Str, take what: Happening) {

@@ -1120,6 +1120,9 @@ fn expect_events(exported: json.Doc, section: Str, lines: [model.Line], days: [s
     == lines.map(line => {
       "{days[line.at].name} {days[line.through].name} {line.path} {line.label.replace(" ", "_")}"
     })
+
+  expect exported.at(section).items().map(record => record.at("unconfirmed").as_bool())
+    == lines.map(line => if line.details.ends_with(" (unconfirmed)") { true } else { none })
 }
 
 test "the digest of a generated archive is what a plain model prints" (days: Days, offset: Offset)

@@ -275,8 +275,9 @@ fn Line.text(self, days: [PlainDay], shows_path: Bool) -> Text {
 }
 
 // `versions` has each text with the name of the day that first held it, and `whole` has the texts
-// that a finished snapshot has held.
+// that a finished snapshot has held. `published` also has those that a later one will.
 type Teller {
+  published: List<Text>,
   lines: List<Line> = [],
   versions: List<(Text, Text)> = [],
   whole: List<Text> = [],
@@ -286,7 +287,8 @@ type Teller {
 
 // Goes through a dataset's days one at a time.
 fn timeline(dataset: [Life], days: [PlainDay], removed_after: Int) -> List<Line> {
-  var teller = Teller {}, life = dataset[0], is_removed = false
+  published = finished_copies(dataset, days).map(((at, path)) => days[at].files[path])
+  var teller = Teller { published }, life = dataset[0], is_removed = false
   for at in life.first..days.size {
     if dataset[1..].first_where(next => next.first == at) is some(next) {
       if is_removed { teller.say(at, next.path, "reappeared", "at {next.path}") }
@@ -365,8 +367,9 @@ fn Teller.number_of(self, text: Str) -> Int {
 
 fn Teller.say_change(edit self, at: Int, path: Str, text: Str) {
   number = @number_of(text)
+  mark = if @published.has(@current) and @published.has(text) { "" } else { " (unconfirmed)" }
   if @versions.get(number - 1) is some((_, day)) {
-    @say(at, path, "returned", "to v{number} of {day}, in place of {@last_copy}")
+    @say(at, path, "returned", "to v{number} of {day}, in place of {@last_copy}{mark}")
   } else if text.strip_prefix(@current) is some(rest) {
     new_lines = text.lines().size - @current.lines().size
     var details = "v{number}: +{counted(new_lines, "line")}, +{counted(rest.size, "byte")}"
@@ -378,7 +381,7 @@ fn Teller.say_change(edit self, at: Int, path: Str, text: Str) {
     var shared = 0
     while text.get(shared) == @current.get(shared) { shared += 1 }
     line = 1 + text[..shared].count("\n")
-    details = "v{number}: {size_of(text)}; differs from {@last_copy} at line {line}"
+    details = "v{number}: {size_of(text)}; differs from {@last_copy} at line {line}{mark}"
     @say(at, path, "rewritten", details)
   }
 }

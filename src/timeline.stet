@@ -38,7 +38,12 @@ pub fn heading_of(snapshot: Snapshot, label: Str) -> Text {
   "{snapshot.name}  {label.pad_end(label_width)}"
 }
 
+// This ends an event's line in every report.
 pub fn details(event: Event, snapshots: [Snapshot]) -> Text {
+  description(event, snapshots) + if event.is_unconfirmed { " (unconfirmed)" } else { "" }
+}
+
+fn description(event: Event, snapshots: [Snapshot]) -> Text {
   match event.what {
     :first_seen(version) => "v{version.number}: {size_of(version.content)}"
     :changed(revision) => revision_details(revision, snapshots) + extent(event, snapshots)
