@@ -1090,6 +1090,57 @@ test "in JSON, only an unconfirmed change has that field, and has it last" with 
   })
 }
 
+const with_a_broken_download: List<Text> = [
+  "gifts-0101.csv={gift_rows} {pay}",
+  "? gifts-0102.csv=who,gift;may {pay}",
+  "gifts-0103.csv={gift_rows}",
+]
+
+test "a removal is unconfirmed if no finished snapshot holds its dataset" with scenarios {
+  with_archive(with_a_broken_download, () => {
+    expected = """
+      3 datasets in 3 snapshots, 2027-01-01 to 2027-01-03
+
+      Lost rows
+        2027-01-03  removed     gifts-0102.csv  the last copy is 2027-01-02/gifts-0102.csv (unconfirmed)
+        2027-01-03  removed     pay.csv  the last copy is 2027-01-02/pay.csv
+
+      Changes that lost no row: 0
+
+      Failed collections
+        2027-01-02  the snapshot has no marker
+
+      Not yet accounted for
+        none
+      """
+    expect run_command("rows archive") == printed(expected)
+  })
+}
+
+test "the JSON says so too, whatever --since leaves out" with scenarios {
+  with_archive(with_a_broken_download, () => {
+    start = `{"snapshot":"2027-01-03","through":"2027-01-03","path":`
+    removals = start
+      + `"gifts-0102.csv","event":"removed","previous_copy":"2027-01-02/gifts-0102.csv",`
+      + `"unconfirmed":true},`
+      + start
+      + `"pay.csv","event":"removed","previous_copy":"2027-01-02/pay.csv"}],`
+    rest = `"failed_collections":[],"not_accounted_for":[]}`
+    expect run_command("digest archive --since 2027-01-03 --json")
+      == printed(`{"altered_history":[` + removals + rest)
+    expect run_command("rows archive --since 2027-01-03 --json")
+      == printed(`{"lost_rows":[` + removals + `"changes_without_loss":0,` + rest)
+  })
+}
+
+test "a later finished snapshot confirms a removal, even one that can't all be read"
+    with scenarios {
+  (last_day, label) = each(("? a=2", " (unconfirmed)"), ("a=2 b!", ""))
+  with_archive(["? a=1", stops, last_day], () => {
+    expect run_command("digest archive").stdout.contains("the last copy is 2027-01-01/a{label}\n")
+  })
+}
+
 // Counts days from the first snapshot, so it can be before, inside or after the archive.
 type Offset = Int where -1 <= it <= 14
 
