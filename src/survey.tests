@@ -139,7 +139,7 @@ test "an event is labeled exactly when it rests on what no finished snapshot hol
   for dataset in surveyed.datasets {
     published = finished_texts(dataset, plain)
     for event in dataset.events {
-      var is_in_doubt = false
+      var is_in_doubt = event.what is :removed(_) and published.is_empty()
       if event.what is :changed(revision) and revision.change is :rewritten(_) | :returned {
         (name, some(path)) = revision.earlier_copy.cut('/') else panic("it's inside a snapshot")
         before = plain.last_where(day => day.name == name) else panic("{name} is a snapshot")
