@@ -11,7 +11,8 @@
 2. Absence from an incomplete or unreadable snapshot is never called a removal.
 3. A fresh copy with identical contents is no change.
 4. No rewrite, return or removal is left out of the digest. A rewrite or return goes unlabeled exactly
-   when finished snapshots hold both of its versions for that dataset.
+   when finished snapshots hold both of its versions for that dataset, and a removal exactly when one
+   holds the dataset.
 5. A dataset keeps its history through a rename or an absence, unless it's renamed onto a path that
    rule 10 gives to another, or the rename rests only on copies that rule 16 won't match.
 6. A file isn't read again for the days that only hard link to it.

@@ -131,6 +131,8 @@ whether it was really published. So its events are kept, and labeled:
 
 - A rewrite or a return is *unconfirmed* if its old or its new version is one that no finished snapshot,
   earlier or later, holds for that dataset.
+- A removal is *unconfirmed* if no finished snapshot, earlier or later, holds its dataset. That's what
+  becomes of half a table that was downloaded under a dated name.
 
 In every report, such an event's line ends with ` (unconfirmed)`. In JSON its last field is
 `"unconfirmed":true`, which other events lack. `--since` doesn't affect the label, but a later finished

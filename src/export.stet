@@ -43,6 +43,7 @@ data LossRecord {
   event: Text,
   previous_copy: Text?,
   rows: List<ItemRecord>? = none,
+  unconfirmed: Bool? = none,
 }
 
 data RowsRecord is Json {
@@ -88,9 +89,9 @@ fn outage_record(outage: Outage) -> OutageRecord {
 fn loss_record(entry: Entry, snapshots: [Snapshot]) -> LossRecord {
   match entry {
     :event(happened) => {
-      EventRecord { snapshot, through, path, event, previous_copy, .. } =
+      EventRecord { snapshot, through, path, event, previous_copy, unconfirmed, .. } =
         event_record(happened, snapshots)
-      LossRecord { snapshot, through, path, event, previous_copy }
+      LossRecord { snapshot, through, path, event, previous_copy, unconfirmed }
     }
     :change(change) => LossRecord {
       snapshot: snapshots[change.at].name,

@@ -52,6 +52,7 @@ fn Happening.is_unconfirmed(self, finished: Set<Content>) -> Bool {
   match self {
     :changed(revision) if revision.change is :rewritten(_) | :returned =>
       not finished.has(revision.earlier.content) or not finished.has(revision.later.content)
+    :removed(_) => finished.is_empty()
     else => false
   }
 }

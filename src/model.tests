@@ -305,7 +305,8 @@ fn timeline(dataset: [Life], days: [PlainDay], removed_after: Int) -> List<Line>
     } else if absences_ending(days[..at + 1], life.path) < removed_after {
       teller.doubt(days, at, life.path, "absent", "not yet a removal")
     } else {
-      teller.say(at, life.path, "removed", "the last copy is {teller.last_copy}")
+      mark = if published.is_empty() { " (unconfirmed)" } else { "" }
+      teller.say(at, life.path, "removed", "the last copy is {teller.last_copy}{mark}")
       is_removed = true
     }
   }
