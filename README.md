@@ -210,7 +210,10 @@ Proved:
   copy was last read there.
 - **Fresh copies.** A copy with the same size, line count and hashes as the current version is no change.
 - **Cut short.** A copy is called cut short only in an unfinished snapshot. Not every bad download is
-  called that: an error page is a rewrite or a return in the timeline and the digest.
+  called that: an error page is an unconfirmed rewrite or return in the timeline and the digest.
+- **Unconfirmed events.** Given a dataset's files, a rewrite or a return is unconfirmed exactly when
+  one of its versions isn't among the finished copies, and a removal exactly when there are no such
+  copies. No other event is. Printing the label is only tested.
 - **Altered history.** That section of the digest has exactly the timelines' rewrites, returns,
   removals, reappearances and lengthened last lines from `--since` on, each once, oldest first.
 - **Lost rows.** When two copies' rows are compared, a row is lost exactly as many times as the later

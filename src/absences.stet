@@ -20,7 +20,10 @@ pub fn follow(
     at < snapshots.size and snapshots[at].has_no_copy(path)
   }
 
-  claim every doubt in result.doubts { doubt.what is :absent | :missing | :unreadable }
+  claim every doubt in result.doubts {
+    doubt.what is :absent | :missing | :unreadable and not doubt.is_unconfirmed
+  }
+
   claim if result.removed_at is some(at) {
     shows_absence(snapshots, at, path) and absences_before(snapshots, at + 1, path) >= removed_after
   }

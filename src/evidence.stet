@@ -2,8 +2,10 @@
 // claims.
 import ./archive { Archive }
 import ./changes { Version }
+import ./contents { Content }
 import ./history { Event, Revision }
 import ./snapshots { Snapshot, absences_before, shows_absence, shows_content }
+import ./stints { Stint }
 
 pub spec fn removals_are_shown(events: [Event], snapshots: [Snapshot], removed_after: Int) -> Bool {
   every event in events {
@@ -69,6 +71,29 @@ spec fn is_true_of_files(revision: Revision, archive: Archive) -> Bool {
           and old_bytes != new_bytes {
         changes.is_true_of(revision.change, old_bytes, new_bytes)
       }
+    }
+  }
+}
+
+// Whether just the right events of the dataset with these stints are called unconfirmed.
+pub spec fn labels_are_right(events: [Event], stints: [Stint], snapshots: [Snapshot]) -> Bool {
+  every event in events {
+    event.is_unconfirmed == match event.what {
+      :changed(revision) => revision.change is :rewritten(_) | :returned
+        and not (has_finished_copy(stints, revision.earlier.content, snapshots)
+          and has_finished_copy(stints, revision.later.content, snapshots))
+      :removed(_) => every content: Content { not has_finished_copy(stints, content, snapshots) }
+      else => false
+    }
+  }
+}
+
+pub spec fn has_finished_copy(stints: [Stint], content: Content, snapshots: [Snapshot]) -> Bool {
+  any stint in stints {
+    any span in stint.spans {
+      span.state is :held(held)
+        and held.content == content
+        and snapshots.get(span.from)?.collection == :finished
     }
   }
 }

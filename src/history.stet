@@ -3,7 +3,7 @@ import ./absences { Patience }
 import ./archive { Archive }
 import ./changes { Change, Version, Versions }
 import ./contents { Content }
-import ./evidence { changes_are_shown, changes_are_true, removals_are_shown }
+import ./evidence { changes_are_shown, changes_are_true, labels_are_right, removals_are_shown }
 import ./snapshots { Position, Snapshot, shows_content }
 import ./stints { Sighting, Span, Stint }
 
@@ -87,6 +87,7 @@ pub fn tell(
   claim if succeeds { removals_are_shown(result.events, snapshots, removed_after) }
   claim if succeeds { changes_are_shown(result.events, snapshots) }
   claim if succeeds { changes_are_true(result.events, archive) }
+  claim if succeeds { labels_are_right(result.events, stints, snapshots) }
 
   var teller =
     Teller.new(stints[0].first_sighting(), finished_contents(stints, snapshots), removed_after)
@@ -118,6 +119,10 @@ pub fn tell(
 }
 
 fn finished_contents(stints: [Stint], snapshots: [Snapshot]) -> Set<Content> {
+  claim every content: Content {
+    result.has(content) == evidence.has_finished_copy(stints, content, snapshots)
+  }
+
   var found = Set<Content>()
   for stint in stints {
     for span in stint.spans {
@@ -144,6 +149,7 @@ spec fn Teller.is_sound(self, snapshots: [Snapshot]) -> Bool {
     and shows_content(snapshots, @latest.at, @latest.path, @versions.current.content)
     and changes_are_shown(@events, snapshots)
     and removals_are_shown(@events, snapshots, @removed_after)
+    and every event in @events { event.is_unconfirmed == event.what.is_unconfirmed(@finished) }
 }
 
 // Whether a span comes after the latest copy, or else is the first span, which that copy is from.
