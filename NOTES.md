@@ -1,10 +1,7 @@
 # Notes
 
 ## Open questions
-- Should an incomplete snapshot count toward `--removed-after N`? The ticket says "the Nth snapshot in
-  a row that lacks it", but counting one would rest a removal on a failed collection, against rule 2.
-  So only complete snapshots count. An incomplete one that lacks the dataset shows it as missing, and
-  doesn't restart the count either, or a collector that often fails could hide a removal for good.
+None.
 
 ## Rules that must always hold
 1. A change is called an addition only when the old bytes are an exact prefix of the new.

@@ -182,14 +182,34 @@ one, and cuts a row after 1,000 characters.
 
 - Keys are a guess. A changed row may pair two that are unrelated, and an edit to a key, or to several
   rows that share one, shows as gone and new. Either way the old row counts as lost.
-- Quotes aren't parsed. A quoted comma ends a key, and a quoted line break ends a row.
+- Quotes aren't parsed. A quoted comma ends a key, and a quoted line break ends a row. That can hide an
+  edit: if two such rows swap what follows their breaks, no row is lost.
 - A row seen only in unfinished snapshots is never reported, since those copies may be error pages.
 - `rows` holds both copies in memory, for one table on each core. A million rows of 40 bytes take
   under a second and 170 to 330 MB. With `--json`, every item of the report is in memory too.
-- A real rename onto a removed table's path reads as that table's reappearance and the other's
-  removal, even if the file is a hard link to the one that left.
+- Without markers, tables that are renamed daily are slow to follow. Fifty that grow for ten years take
+  about a minute, against 8 seconds with `--assume-complete`.
 - One unreadable name stops its whole snapshot from showing removals. So a collector must keep
   symbolic links out of its snapshots, or give them names that start with a dot.
+- A misnamed snapshot, such as `2027-1-2`, is passed over with no warning. Any folder that does start
+  with a date is a snapshot, even `2027-01-02-logs`.
+- `2027-01-02.partial` always comes before `2027-01-02`. If it was the later run, it can show false returns.
+- An empty snapshot shows no removal, so an archive's last table is only ever missing.
+- Even a failed download restarts the count for `--removed-after`, so frequent ones can put off a removal.
+
+On which files are one dataset:
+- If a table is renamed, say to gifts.bak, and an edited copy later takes its old name, that copy is a new
+  dataset, and the edit isn't shown.
+- If a table was away and is back under a new name, a file that later appears beside it at the old name
+  takes its history, even an unrelated one. That can backdate a removal, and call published rows lost.
+- A real rename onto a removed table's path reads as that table's reappearance and the other's
+  removal, even if the file is a hard link to the one that left.
+- A snapshot that has both names breaks a rename, even if it's unfinished, as after `cp -al` and a crash.
+  The new name is a new dataset, and the old one is removed when it goes.
+- A table isn't followed to a new name if it's rewritten at the same time, or if it's back from an
+  absence with more rows.
+- Of two identical tables, the wrong one can be called removed when the other moves. Two tables that
+  each hold just the same heading can be taken for one.
 - A rename seen only in incomplete snapshots is withdrawn if the old path comes back before a
   complete snapshot has lacked it.
 - A departed path's copy that doesn't start with that path's last finished copy may be an error page. So
@@ -246,6 +266,8 @@ The tests:
 - expect the same changes, lost rows and files for each dataset, whatever `--removed-after` is
 - play a publisher who edits, moves and withdraws tables while downloads break, and expect each one's
   true history back (src/stories.tests)
+- expect one history for an unchanged table however it's renamed, linked or absent, and that an error
+  page doesn't join a path that has a finished copy to another table (src/identities.tests)
 - survey generated archives day by day, and expect the digest to say when a removed table's path is
   back, and to show any rewrite
 - fail each disk call in turn, and change a snapshot while it's being listed

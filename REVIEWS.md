@@ -1,5 +1,8 @@
 # Reviews
 
+Bugs 1 to 3 have since been fixed. Questions 2 and 9 led to the `unconfirmed` label, and the owner has
+settled the others as built. README.md gives their limits.
+
 ## 2027-01-08, at 2424e3b
 
 One bug was found.
