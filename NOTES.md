@@ -30,6 +30,9 @@ None.
     same as giving 1.
 16. If a departed path's copy doesn't start with that path's last finished copy, it matches only a copy
     in a finished snapshot, even by a hard link. That goes for renames and reappearances.
+17. A table whose copies are identical and not empty, and that's never under two names at once, has one
+    history, however it's renamed, linked or absent, if no other table shares its contents or paths. The
+    one exception is README.md's limit on renames seen only in incomplete snapshots.
 
 ## Other rules
 - A marker shows that a snapshot is finished, since a collector that died halfway leaves a folder
@@ -71,8 +74,8 @@ None.
   renames, or all reappearances, have been tried without it.
 - A path that has gone is recognized by its latest version. A last copy that's cut short is a last
   resort too.
-- For README.md's limit on copies that may be error pages, a path's last finished copy may be from before
-  a removal, and the finished copy that's matched has to be the new path's first.
+- In rule 16, a path's last finished copy may be from before a removal, and the finished copy that's
+  matched has to be the new path's first.
 - After a removal, a dataset reappears by its last path, or else by its last contents. A name that it
   left by a plain rename, with no absence between, is free for any table.
 - A path that's back can be a rename only if its dataset had reappeared under another name in an

@@ -121,8 +121,8 @@ back unchanged isn't an event, so a timeline can end in "absent" or "missing" th
 A path whose dataset is absent or removed continues that dataset when it comes back, ahead of any
 rename. If the dataset has turned up under another name meanwhile, and has left that too, there's still
 one history, and any change is classed against its latest version. But once it has turned up, another
-table's rename can take the path. A name that a table left by a plain rename has no hold on it. NOTES.md has the
-finer rules.
+table's rename can take the path. A name that a table left by a plain rename has no hold on it.
+NOTES.md has the finer rules.
 
 ## Unconfirmed events
 
