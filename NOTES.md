@@ -1,7 +1,6 @@
 # Notes
 
-## Open questions
-None.
+README.md defines *finished* and *complete*. A *finished copy* is one that a finished snapshot holds.
 
 ## Rules that must always hold
 1. A change is called an addition only when the old bytes are an exact prefix of the new.
@@ -10,54 +9,55 @@ None.
 4. No rewrite, return or removal is left out of the digest. A rewrite or return goes unlabeled exactly
    when finished snapshots hold both of its versions for that dataset, and a removal exactly when one
    holds the dataset.
-5. A dataset keeps its history through a rename or an absence, unless it's renamed onto a path that
-   rule 10 gives to another, or the rename rests only on copies that rule 16 won't match.
+5. A dataset keeps its history through a rename or an absence, with two exceptions. It can't take a path
+   that rule 9 gives to another. And if a departed path's copy doesn't start with that path's last
+   finished copy, it matches only a finished copy, even by a hard link, in a rename or a reappearance.
+   So a table whose copies are identical and not empty has one history, however it's renamed, linked or
+   absent, if it's never under two names at once and no other table shares its contents or paths. Only
+   README.md's limit on renames seen only in incomplete snapshots can split such a table.
 6. A file isn't read again for the days that only hard link to it.
 7. The survey never changes the archive.
-8. A dataset that the newest snapshot holds whole is never called unaccounted for.
-9. A dataset whose fate is still unknown is never left out of "Not yet accounted for", even by
-   `--since`.
-10. When a removed table's path comes back while that table is still removed, the digest says that it
-    reappeared, and shows any rewrite, whatever else left that day.
-11. In `rows`, a row that one finished copy holds more times than its dataset's next is always shown
-    or counted as lost, unless the change is listed as not text.
-12. A row that only moved is never called lost.
-13. A broken download or an error page in an unfinished snapshot is never one of the copies whose
+8. A dataset whose fate is still unknown is always in "Not yet accounted for", even with `--since`. It's
+   never there if the newest snapshot has a readable copy of it that isn't cut short.
+9. When a removed table's path comes back while that table is still removed, the digest says that it
+   reappeared, and shows any rewrite, whatever else left that day.
+10. In `rows`, a row is shown or counted as lost exactly when one finished copy holds it more times than
+    its dataset's next, so never for having moved. A change that's listed as not text is the exception.
+11. A broken download or an error page in an unfinished snapshot is never one of the copies whose
     rows are compared.
-14. A table that slips away and comes back altered has its rewrite and its lost rows reported, whatever
-    `--removed-after` is.
-15. `--removed-after` has no effect on which files belong to which dataset, and leaving it out is the
-    same as giving 1.
-16. If a departed path's copy doesn't start with that path's last finished copy, it matches only a copy
-    in a finished snapshot, even by a hard link. That goes for renames and reappearances.
-17. A table whose copies are identical and not empty, and that's never under two names at once, has one
-    history, however it's renamed, linked or absent, if no other table shares its contents or paths. The
-    one exception is README.md's limit on renames seen only in incomplete snapshots.
+12. `--removed-after` has no effect on which files belong to which dataset. So whatever it is, a table
+    that slips away and comes back altered has its rewrite and its lost rows reported.
 
 ## Other rules
-- A marker shows that a snapshot is finished, since a collector that died halfway leaves a folder
-  that looks just like a day of removals.
-- Rows that were withdrawn and then put back are a return, and not an addition.
-- Lengthening the last row, as from `a,1` to `a,10`, is an addition. It changes a published figure,
-  so the digest lists it.
+
+### Snapshots and files
 - Anything in the archive whose name doesn't start with a date is ignored, and so is a dated file.
 - A snapshot whose name ends in `.partial`, `.incomplete`, `.failed` or `.tmp` is never finished, even
-  with a marker or `--assume-complete`. It comes before the one that has the plain name.
+  with a marker or `--assume-complete`. The last three are ordered as `.partial` is.
 - Days with no snapshot, between the first and the last, are failed collections.
 - Every regular file in a snapshot is a dataset, except the marker and whatever is hidden by a
   leading dot, so that's where a collector should keep its logs and temporary files.
 - Symbolic links below the archive aren't followed. Like pipes and devices, they count as unreadable.
 - A regular file that can't be read in the newest snapshot is "not yet accounted for", even if its
   path is new or was removed. It's in no timeline, and isn't counted, until a copy has been read.
-- The count for `--removed-after` starts afresh at any snapshot that has the dataset, even an unfinished
-  one, and even if the copy is cut short or its path can't be read. So a dataset that's only absent can
-  become unreadable, which is in its timeline.
+
+### Changes
+- Contents are taken to be identical if their size and SHA-256 are. The sizes in `timeline` and `digest`
+  count lines and not rows.
+- Rows that were withdrawn and then put back are a return, and not an addition.
+- A copy that's cut short becomes a rewrite or a return once a finished snapshot holds it.
+- An addition is said to lengthen the last line only if a finished snapshot had held the shorter
+  version by then. One that holds it later doesn't count, though it would lift the label in rule 4.
+
+### Absences
+- A dataset that's only absent becomes unreadable, in its timeline, if its path is back but can't be read.
 - A missing or unreadable day splits a run of absences into two events. A day with no snapshot doesn't.
 - The N of `--removed-after` is written in digits alone, and may be of any size.
-- In the rules on which files belong together, a dataset counts as removed from the first complete
-  snapshot that lacks it, even while it's reported as only absent.
-- Contents are taken to be identical if their size and SHA-256 are. `timeline` and `digest` never
-  parse a file, so they count lines and not rows.
+
+### Which files are one dataset
+In these rules, a dataset counts as removed from the first complete snapshot that lacks it, even while
+it's reported as only absent.
+
 - A path that stays is the same dataset, even if its old contents turn up under another name. So two
   files that swap names are two rewrites, and a copy that appears beside its original is a new dataset.
 - A new path continues one that has gone by the first of these that applies: a hard link to it; the
@@ -68,31 +68,27 @@ None.
 - If a rename skips a new path that came and went with the same contents, that path is one of the
   table's names, and so are its own later ones, unless the table would then be under two at once. Of
   several such renames, only the one whose old path was seen last is tried.
-- Since a copy in an unfinished snapshot may be broken, a path is also recognized by its nearest copy
-  that a finished snapshot holds. Until then, a new path is recognized by each copy that starts with
-  its fullest one so far. If its finished copy doesn't, that counts only as a last resort, after all
-  renames, or all reappearances, have been tried without it.
+- Since a copy in an unfinished snapshot may be broken, a path is also recognized by its nearest finished
+  copy. Until then, a new path is recognized by each copy that starts with its fullest one so far. If
+  its finished copy doesn't, that counts only as a last resort, after all renames, or all
+  reappearances, have been tried without it.
 - A path that has gone is recognized by its latest version. A last copy that's cut short is a last
   resort too.
-- In rule 16, a path's last finished copy may be from before a removal, and the finished copy that's
+- In rule 5, a path's last finished copy may be from before a removal, and the finished copy that's
   matched has to be the new path's first.
-- After a removal, a dataset reappears by its last path, or else by its last contents. A name that it
-  left by a plain rename, with no absence between, is free for any table.
-- A path that's back can be a rename only if its dataset had reappeared under another name in an
-  earlier snapshot, even an incomplete one. If it is a rename, that reappearance stands. If it isn't,
-  and the dataset has left its other names by then, the path continues it from the last of them. A name
-  that's only missing counts as left, unless the table is then found there or renamed from there.
+- A removed dataset that doesn't come back by its path reappears by its last contents.
+- To free its old path for another table's rename, a dataset has to have reappeared under another name
+  in a snapshot before the path is back, even an incomplete one. If the path is then a rename, that
+  reappearance stands.
+- When an old path continues a dataset that has had other names since, a name that's only missing counts
+  as left, unless the table is then found there or renamed from there.
 - If the dataset is still there under another name, the path takes it back, and the other name was a
   copy. But the moves that led a dataset back to an old name stand, so then the path is a new dataset.
   Of a dataset's paths that are back on one day, the one that it had last continues it.
-- Otherwise, a file that's renamed and rewritten at once is a removal and a new dataset.
-- A copy that's cut short becomes a rewrite or a return once a finished snapshot holds it.
-- An addition is said to lengthen the last line only if a finished snapshot held the shorter line.
-- Reports escape control characters in names, other than tabs, and show a byte that isn't UTF-8 as
-  `\x{e9}`. In JSON such a byte is the character U+10FE00 plus its value.
-- In a timeline's heading, a space or a tab that starts the name is escaped, as in `\x20`.
-- `rows` compares the copies in a finished snapshot even if other files there can't be read. A removal
-  names the same last copy as in the digest, though that one may be in an unfinished snapshot.
+
+### Rows
+- `rows` compares the copies in a finished snapshot even if other files there can't be read. The last
+  copy that it names for a removal may be in an unfinished snapshot.
 - If the later copy has a row fewer times, its last occurrences in the earlier copy are the lost ones.
   If more times, its last occurrences in the later copy are the new ones.
 - A carriage return is part of its row unless a line feed follows it. Line numbers count empty and
@@ -100,7 +96,12 @@ None.
 - `--ignore` takes the next argument even if it starts with a dash, and matches it byte for byte,
   after any byte-order mark.
 - Changed and gone rows come in the earlier copy's order, and then the other new rows in the later's.
+- An archive with no snapshots, or a PATH that no snapshot has, is refused before `rows` asks for a
+  finished snapshot.
+
+### Printing
+- Reports escape control characters in names, other than tabs, and show a byte that isn't UTF-8 as
+  `\x{e9}`. In JSON such a byte is the character U+10FE00 plus its value.
+- In a timeline's heading, a space or a tab that starts the name is escaped, as in `\x20`.
 - A row is cut before it's escaped as names are. A character is a Unicode code point, or a byte that
   isn't UTF-8.
-- An archive with no snapshots, or a PATH that no snapshot has, is refused as in the digest before
-  `rows` asks for a finished snapshot.
