@@ -1,6 +1,10 @@
 // These tests run the real main on a simulated machine. sketches.tests explains the archives.
 import json
 import server/scenarios { CommandResult, main_host, run_command, write_file }
+import ./commands/tables {
+  altered_pay, altered_pay_rows, error_page, eventful, gift_rows, gifts, hole_rows, longer_pay, pay,
+  pay_rows, potholes, stops,
+}
 import ./model
 import ./samples { Body, Churn, Days, Wait }
 import ./sketches
@@ -13,15 +17,6 @@ fn with_archive(days: [Text], scene: fn()) {
 }
 
 fn printed(lines: Str) -> CommandResult { CommandResult { stdout: "{lines}\n" } }
-
-const eventful: List<Text> = [
-  "a=x,1;y,2; b=p;",
-  "a=x,1;y,2;z,3; b<b",
-  "? a=x,1;y",
-  "?",
-  "a=x,1;y,9;z,3; b=p;",
-  "a=x,1;y,2;",
-]
 
 test "the timeline tells additions from rewrites, returns, removals and failed collections"
     with scenarios {
@@ -72,7 +67,7 @@ fn unaccounted_for() -> Text {
   ran.stdout.cut_text("\nNot yet accounted for\n").1 else panic("the section is always printed")
 }
 
-const wards = "a.csv=ward,count;north,4;"
+const wards = "a.csv={hole_rows}"
 const both_tables = "{wards} b.csv=name;mayor;"
 
 test "a table that comes back unchanged is accounted for, with no event" with scenarios {
@@ -102,14 +97,14 @@ test "a table that comes back unchanged is accounted for, with no event" with sc
 }
 
 test "a whole copy makes up for one that was cut short or unreadable" with scenarios {
-  with_archive([wards, each("? a.csv=ward,co", "a.csv!"), each("", "? ") + wards], () => {
+  with_archive([wards, each("? a.csv=ward,ho", "a.csv!"), each("", "? ") + wards], () => {
     expect unaccounted_for() == "  none\n"
   })
 }
 
 test "a retry on the same day accounts for what the first attempt lacked" with scenarios {
   with_archive([both_tables, both_tables], () => {
-    write_file("archive/2027-01-02.partial/a.csv", "ward,co")
+    write_file("archive/2027-01-02.partial/a.csv", "ward,ho")
     expected = """
       2 datasets in 3 snapshots, 2027-01-01 to 2027-01-02
 
@@ -208,20 +203,17 @@ test "a dataset keeps its versions through renames and a removal" with scenarios
   })
 }
 
-const spent_900 = "ward,sum;north,900;"
-const spent_100 = "ward,sum;north,100;"
-
 test "a table that comes back with a draft's figure has reappeared, rewritten" with scenarios {
-  back = each("spending.csv={spent_100}", "spending.csv<draft.csv")
-  with_archive(["spending.csv={spent_900}", "draft.csv={spent_100}", back], () => {
+  back = each(altered_pay, "pay.csv<draft.csv")
+  with_archive([pay, "draft.csv={altered_pay_rows}", back], () => {
     expected = """
       2 datasets in 3 snapshots, 2027-01-01 to 2027-01-03
 
       Altered history
-        2027-01-02  removed     spending.csv  the last copy is 2027-01-01/spending.csv
+        2027-01-02  removed     pay.csv  the last copy is 2027-01-01/pay.csv
         2027-01-03  removed     draft.csv  the last copy is 2027-01-02/draft.csv
-        2027-01-03  reappeared  spending.csv  at spending.csv
-        2027-01-03  rewritten   spending.csv  v2: 2 lines, 19 bytes; differs from 2027-01-01/spending.csv at line 2
+        2027-01-03  reappeared  pay.csv  at pay.csv
+        2027-01-03  rewritten   pay.csv  v2: 2 lines, 19 bytes; differs from 2027-01-01/pay.csv at line 2
 
       Failed collections
         none
@@ -234,14 +226,14 @@ test "a table that comes back with a draft's figure has reappeared, rewritten" w
 }
 
 test "the draft that leaves as a table comes back can still be renamed" with scenarios {
-  back = "spending.csv={spent_100} wards.csv={spent_100}"
-  with_archive(["spending.csv={spent_900}", "draft.csv={spent_100}", back], () => {
+  back = "{altered_pay} wards.csv={altered_pay_rows}"
+  with_archive([pay, "draft.csv={altered_pay_rows}", back], () => {
     expected = """
-      spending.csv
+      pay.csv
         2027-01-01  first seen  v1: 2 lines, 19 bytes
-        2027-01-02  removed     the last copy is 2027-01-01/spending.csv
-        2027-01-03  reappeared  at spending.csv
-        2027-01-03  rewritten   v2: 2 lines, 19 bytes; differs from 2027-01-01/spending.csv at line 2
+        2027-01-02  removed     the last copy is 2027-01-01/pay.csv
+        2027-01-03  reappeared  at pay.csv
+        2027-01-03  rewritten   v2: 2 lines, 19 bytes; differs from 2027-01-01/pay.csv at line 2
 
       wards.csv
         2027-01-02  first seen  v1: 2 lines, 19 bytes
@@ -251,33 +243,32 @@ test "the draft that leaves as a table comes back can still be renamed" with sce
   })
 }
 
-const north_only = "north.csv={spent_900}"
-const north_and_south = "spending.csv={spent_900}south,40;"
+const north_only = "north.csv={pay_rows}"
 
 test "a shorter table that leaves as another comes back is removed" with scenarios {
-  with_archive(["{north_and_south} {north_only}", north_only, north_and_south], () => {
+  with_archive(["{longer_pay} {north_only}", north_only, longer_pay], () => {
     expected = """
       north.csv
         2027-01-01  first seen  v1: 2 lines, 19 bytes
         2027-01-03  removed     the last copy is 2027-01-02/north.csv
 
-      spending.csv
+      pay.csv
         2027-01-01  first seen  v1: 3 lines, 28 bytes
-        2027-01-02  removed     the last copy is 2027-01-01/spending.csv
-        2027-01-03  reappeared  at spending.csv
+        2027-01-02  removed     the last copy is 2027-01-01/pay.csv
+        2027-01-03  reappeared  at pay.csv
       """
     expect run_command("timeline archive") == printed(expected)
   })
 }
 
 test "or it's only missing, if that snapshot is incomplete" with scenarios {
-  with_archive(["{north_and_south} {north_only}", north_only, "? {north_and_south}"], () => {
+  with_archive(["{longer_pay} {north_only}", north_only, "? {longer_pay}"], () => {
     expected = """
       2 datasets in 3 snapshots, 2027-01-01 to 2027-01-03
 
       Altered history
-        2027-01-02  removed     spending.csv  the last copy is 2027-01-01/spending.csv
-        2027-01-03  reappeared  spending.csv  at spending.csv
+        2027-01-02  removed     pay.csv  the last copy is 2027-01-01/pay.csv
+        2027-01-03  reappeared  pay.csv  at pay.csv
 
       Failed collections
         2027-01-03  the snapshot has no marker
@@ -290,13 +281,13 @@ test "or it's only missing, if that snapshot is incomplete" with scenarios {
 }
 
 test "a table that's renamed and then renamed back has one history" with scenarios {
-  away = "wards.csv={spent_900}"
-  with_archive(["spending.csv={spent_900}", away, away, north_and_south], () => {
+  away = "wards.csv={pay_rows}"
+  with_archive([pay, away, away, longer_pay], () => {
     expected = """
-      spending.csv
+      pay.csv
         2027-01-01  first seen  v1: 2 lines, 19 bytes
-        2027-01-02  renamed     from spending.csv to wards.csv
-        2027-01-04  renamed     from wards.csv to spending.csv
+        2027-01-02  renamed     from pay.csv to wards.csv
+        2027-01-04  renamed     from wards.csv to pay.csv
         2027-01-04  added       v2: +1 line, +9 bytes
       """
     expect run_command("timeline archive") == printed(expected)
@@ -304,22 +295,17 @@ test "a table that's renamed and then renamed back has one history" with scenari
 }
 
 test "so has one that reappears under another name, and then takes its old one" with scenarios {
-  days: List<Text> = [
-    "spending.csv={spent_900}",
-    "",
-    "wards.csv={spent_900}",
-    "spending.csv={spent_900}",
-  ]
+  days: List<Text> = [pay, "", "wards.csv={pay_rows}", pay]
   with_archive(days.map(day => "{day} roads.csv=road;A1;"), () => {
     expected = """
-      spending.csv
+      pay.csv
         2027-01-01  first seen  v1: 2 lines, 19 bytes
-        2027-01-02  removed     the last copy is 2027-01-01/spending.csv
+        2027-01-02  removed     the last copy is 2027-01-01/pay.csv
         2027-01-03  reappeared  at wards.csv
-        2027-01-03  renamed     from spending.csv to wards.csv
-        2027-01-04  renamed     from wards.csv to spending.csv
+        2027-01-03  renamed     from pay.csv to wards.csv
+        2027-01-04  renamed     from wards.csv to pay.csv
       """
-    expect run_command("timeline archive spending.csv") == printed(expected)
+    expect run_command("timeline archive pay.csv") == printed(expected)
   })
 }
 
@@ -404,9 +390,9 @@ test "an archive with no markers has no removals, unless the user vouches for it
 
 test "the warning about markers says what altered history leaves out" with scenarios {
   days: List<Text> = [
-    "? {north_and_south} count.csv=a,1",
-    "? spending.csv={spent_900} count.csv=a,10",
-    "? {north_and_south} count.csv=a,10",
+    "? {longer_pay} count.csv=a,1",
+    "? {pay} count.csv=a,10",
+    "? {longer_pay} count.csv=a,10",
   ]
 
   (option, marker) = each(("", ".complete"), (" --marker DONE", "DONE"))
@@ -515,14 +501,11 @@ fn rows_printed(heading: Str, entries: Str, without_loss: Str) -> CommandResult 
   )
 }
 
-const pay_before = "pay.csv=ward,sum;north,900;south,40;east,7;"
-const pay_after = "pay.csv=ward,sum;west,5;north,100;south,40;"
-
 test "rows shows what was lost, and only counts additions, reshuffles and new line endings"
     with scenarios {
   days: List<Text> = [
-    "{pay_before} top.csv=id,n;2,b;1,a; log.csv=day;mon; dos.csv=id;1;2 count.csv=a,1",
-    "{pay_after} top.csv=id,n;3,c;1,a;2,b; log.csv=day;mon;tue; count.csv=a,10",
+    "{longer_pay}east,7; top.csv=id,n;2,b;1,a; log.csv=day;mon; dos.csv=id;1;2 count.csv=a,1",
+    "pay.csv=ward,sum;west,5;north,100;south,40; top.csv=id,n;3,c;1,a;2,b; log.csv=day;mon;tue; count.csv=a,10",
   ]
 
   with_archive(days, () => {
@@ -545,9 +528,9 @@ test "rows shows what was lost, and only counts additions, reshuffles and new li
 test "rows passes over unfinished snapshots, and dates a change to the finished copy"
     with scenarios {
   days: List<Text> = [
-    "a.csv={spent_900} b.csv=id,n;1,a; c.csv=stop,n;x,1;",
+    "a.csv={pay_rows} b.csv=id,n;1,a; c.csv=stop,n;x,1;",
     "? a.csv=<h1>503</h1>; b.csv=id,n;1,a;2, c.csv=stop,n;x,2;",
-    "a.csv={spent_900}south,40; b.csv=id,n;3,c;1,a;2,b; c.csv=stop,n;x,2;",
+    "a.csv={pay_rows}south,40; b.csv=id,n;3,c;1,a;2,b; c.csv=stop,n;x,2;",
     "? a.csv=ward,sum;nor b.csv=<h1>503</h1>; c.csv=stop,n;x,2;",
   ]
 
@@ -574,10 +557,10 @@ test "rows passes over unfinished snapshots, and dates a change to the finished 
 
 test "rows follows a table through a rename and a removal" with scenarios {
   days: List<Text> = [
-    "old.csv={spent_900} z.csv=n;1;",
-    "pay.csv={spent_900}south,40; z.csv=n;2;",
+    "old.csv={pay_rows} z.csv=n;1;",
+    "{longer_pay} z.csv=n;2;",
     "z.csv=n;3;",
-    "pay.csv={spent_900} z.csv=n;3;4;",
+    "{pay} z.csv=n;3;4;",
   ]
 
   with_archive(days, () => {
@@ -694,8 +677,8 @@ test "ignored text may start with a dash, but can't be empty, and only rows take
 
 test "lost rows come as JSON" with scenarios {
   days: List<Text> = [
-    "book.xlsx=PK\0a gifts.csv=mayor,310; {pay_before} top.csv=id;1;",
-    "book.xlsx=PK\0b {pay_after} top.csv=id;2;1;",
+    "book.xlsx=PK\0a {gifts} {longer_pay}east,7; top.csv=id;1;",
+    "book.xlsx=PK\0b pay.csv=ward,sum;west,5;north,100;south,40; top.csv=id;2;1;",
   ]
 
   with_archive(days, () => {
@@ -742,17 +725,13 @@ test "if none is finished, rows still names what it couldn't read" with scenario
   })
 }
 
-const stops = "stops.csv=id;1;"
-const gifts = "gifts.csv=mayor,310;"
-const pay = "pay.csv={spent_900}"
-
 test "a table is absent until it's removed, and one that's back sooner is counted afresh"
     with scenarios {
   all_three = "{stops} {gifts} {pay}"
   with_archive([all_three, stops, stops, "{stops} {pay}", stops, all_three], () => {
     expected = """
       gifts.csv
-        2027-01-01  first seen  v1: 1 line, 10 bytes
+        2027-01-01  first seen  v1: 2 lines, 19 bytes
         2027-01-02  absent      not yet a removal (through 2027-01-03)
         2027-01-04  removed     the last copy is 2027-01-01/gifts.csv
         2027-01-06  reappeared  at gifts.csv
@@ -772,7 +751,7 @@ test "a table is absent until it's removed, and one that's back sooner is counte
 const slipping_away: List<Text> = [
   "{stops} {gifts} {pay} trees.csv=name;ash; fines.csv=mon,50;",
   "{stops} fines.csv=mon,50;",
-  "{stops} pay.csv={spent_100} trees.csv=name;ash;",
+  "{stops} {altered_pay} trees.csv=name;ash;",
 ]
 
 test "an absence isn't altered history, but the rewrite that it ends in is" with scenarios {
@@ -828,11 +807,11 @@ test "a table that slips away and comes back altered is reported, whatever the w
 }
 
 test "an absent table that's back under another name was only renamed" with scenarios {
-  wages = "{stops} wages.csv={spent_900}"
-  with_archive(["{stops} {gifts} {pay}", wages, "{wages} hospitality.csv=mayor,310;"], () => {
+  wages = "{stops} wages.csv={pay_rows}"
+  with_archive(["{stops} {gifts} {pay}", wages, "{wages} hospitality.csv={gift_rows}"], () => {
     expected = """
       hospitality.csv
-        2027-01-01  first seen  v1: 1 line, 10 bytes
+        2027-01-01  first seen  v1: 2 lines, 19 bytes
         2027-01-02  absent      not yet a removal
         2027-01-03  renamed     from gifts.csv to hospitality.csv
 
@@ -902,7 +881,7 @@ test "a failed collection doesn't bring a removal any nearer" with scenarios {
   with_archive(["{stops} {gifts}", "? {stops}", stops, "? {stops}", stops], () => {
     expected = """
       gifts.csv
-        2027-01-01  first seen  v1: 1 line, 10 bytes
+        2027-01-01  first seen  v1: 2 lines, 19 bytes
         2027-01-02  missing     the snapshot is incomplete
         2027-01-03  absent      not yet a removal
         2027-01-04  missing     the snapshot is incomplete
@@ -924,17 +903,8 @@ test "--removed-after takes only a whole number, 1 or more" with scenarios {
   })
 }
 
-const gift_rows = "who,gift;mayor,310;"
-const hole_rows = "ward,holes;north,4;"
-const error_page = "<html>503</html>;"
-
 test "an error page at two paths doesn't hide a removal" with scenarios {
-  days: List<Text> = [
-    "gifts.csv={gift_rows}",
-    "? gifts.csv={error_page}",
-    "? potholes.csv={error_page}",
-    "potholes.csv={hole_rows}",
-  ]
+  days: List<Text> = [gifts, "? gifts.csv={error_page}", "? potholes.csv={error_page}", potholes]
 
   with_archive(days, () => {
     expected = """
@@ -957,10 +927,10 @@ test "an error page at two paths doesn't hide a removal" with scenarios {
 
 test "tables that are renamed behind an error page keep their own rows" with scenarios {
   days: List<Text> = [
-    "gifts.csv={gift_rows} potholes.csv={hole_rows} {pay}",
-    "? gifts.csv={error_page} potholes.csv={error_page} pay.csv={spent_100}",
-    "? register.csv={error_page} highways.csv={error_page} wages.csv={spent_100}",
-    "register.csv={gift_rows} highways.csv={hole_rows} wages.csv={spent_100}",
+    "{gifts} {potholes} {pay}",
+    "? gifts.csv={error_page} potholes.csv={error_page} {altered_pay}",
+    "? register.csv={error_page} highways.csv={error_page} wages.csv={altered_pay_rows}",
+    "register.csv={gift_rows} highways.csv={hole_rows} wages.csv={altered_pay_rows}",
   ]
 
   with_archive(days, () => {
@@ -987,7 +957,7 @@ test "tables that are renamed behind an error page keep their own rows" with sce
 test "a table that's renamed twice has one history, with or without markers" with scenarios {
   mark = each("", "? ")
   days: List<Text> = [
-    "{mark}gifts.csv={gift_rows}",
+    "{mark}{gifts}",
     "? register.csv={gift_rows}",
     mark + each("new/gifts.csv={gift_rows}", "new/gifts.csv<<gifts.csv"),
   ]
@@ -1005,8 +975,7 @@ test "a table that's renamed twice has one history, with or without markers" wit
 }
 
 test "a table that's away before it takes its old name again is never removed" with scenarios {
-  at_home = "gifts.csv={gift_rows}"
-  days: List<Text> = [at_home, "", "register.csv={gift_rows}", "", at_home, at_home]
+  days: List<Text> = [gifts, "", "register.csv={gift_rows}", "", gifts, gifts]
   with_archive(days.map(day => "{day} {stops}"), () => {
     expected = """
       gifts.csv
@@ -1025,7 +994,7 @@ test "a table that's away before it takes its old name again is never removed" w
 
 test "back at its old name, a table is compared with its latest version" with scenarios {
   days: List<Text> = [
-    "gifts.csv={gift_rows}",
+    gifts,
     "",
     "register.csv={gift_rows}",
     "register.csv={gift_rows}clerk,900;",
@@ -1050,9 +1019,9 @@ test "back at its old name, a table is compared with its latest version" with sc
 }
 
 const behind_an_outage: List<Text> = [
-  "gifts.csv={gift_rows} {pay} potholes.csv={hole_rows} {stops}",
-  "? gifts.csv={error_page} pay.csv={spent_100} potholes.csv={hole_rows} stops.csv={error_page}",
-  "gifts.csv={gift_rows}clerk,900; pay.csv={spent_100} potholes.csv=ward,holes;north,2; {stops}",
+  "{gifts} {pay} {potholes} {stops}",
+  "? gifts.csv={error_page} {altered_pay} {potholes} stops.csv={error_page}",
+  "{gifts}clerk,900; {altered_pay} potholes.csv=ward,holes;north,2; {stops}",
 ]
 
 test "a rewrite or a return is unconfirmed unless finished snapshots hold both versions"
