@@ -63,7 +63,7 @@ test "a link to the last copy or the last finished one is traced, whatever has c
   }
 }
 
-test "a path is continued once, though its whole copy and its broken one both turn up" {
+test "a path is continued once, though its finished copy and its broken one both turn up" {
   expect datasets(["a=12", "? a=1", "b=12 c=1"]) == ["a b", "c"]
 }
 
@@ -118,11 +118,11 @@ test "a later return to old contents doesn't outweigh the contents that a path a
     == ["a b c"]
 }
 
-test "a whole copy that completes the first one counts as much as it does" {
+test "a new path's finished copy counts as much as the broken first copy that it completes" {
   expect datasets(["a=h;1;2;3; b=h;1;", "? c=h;1;2", "c=h;1;2;3;"]) == ["a c", "b"]
 }
 
-test "a whole copy replaces the first one only if it doesn't start with it" {
+test "a new path's finished copy is a last resort only if it doesn't start with the first" {
   for (whole, is_replaced) in [("12", false), ("123", false), ("1", true), ("134", true)] {
     tracker = sketches.track(["", "? a=12", "a={whole}"])
     arrival = arrival_of(0, tracker.stints[0], tracker.snapshots, archive.open("archive"))
@@ -135,7 +135,7 @@ test "a rename is followed past a first copy that matches nothing" {
   expect datasets(["a=h;1;", "? b=error", "b=h;1;2;"]) == ["a b"]
 }
 
-test "but a path that arrived with the old rows comes before one that got them later" {
+test "a new path that arrived with a table's rows comes before one that got them later" {
   expect datasets(["a=h;1;", "? b=error c=h;1;2;", "b=h;1;3; c<c"]) == ["a c", "b"]
 }
 
@@ -173,17 +173,17 @@ test "a dataset that has reappeared leaves its path free for another's rename" {
   expect datasets(["a=1", "x=2", each("", "? ") + "b=1 x<x", "a<x b<b"]) == ["a b", "x a"]
 }
 
-test "but without a rename, the path takes its dataset back from an earlier copy" {
+test "a path that's back, and isn't a rename, takes its dataset back from an earlier copy" {
   expect datasets(["a=1", "z=", "b=1", "a=2 b<b"]) == ["a a", "z", "b"]
 }
 
-test "old contents that turn up with the path, or after it, don't free it for a rename" {
+test "old contents that turn up with a removed path, or after it, don't free it for a rename" {
   mark = each("", "? ")
   expect datasets(["a=1", "x=2", "{mark}a<x b=1"]) == ["a a", "x", "b"]
   expect datasets(["a=1", "x=2", "{mark}a<x", "a<a b=1"]) == ["a a", "x", "b"]
 }
 
-test "nor does a copy that's older than the removal, or that continues another table" {
+test "a copy that's older than a removal, or continues another table, doesn't free the path" {
   mark = each("", "? ")
   expect datasets(["a=1", "a<a b=1", "b<b x=2", "a<x b<b"]) == ["a a", "b", "x"]
   expect datasets(["a=1 b=1", "b<b x=2", "{mark}c=1 x<x", "a<x c<c"]) == ["a a", "b c", "x"]
@@ -202,7 +202,7 @@ test "whether a dataset has reappeared can depend on contents that it never had"
     == ["a c", "b d", "x b"]
 }
 
-test "once one of two identical tables is back, a copy is the other's" {
+test "once one of two identical removed tables is back, a new copy continues the other" {
   mark = each("", "? ")
   expect datasets(["a=1 b=1", "z=", "{mark}a=2", "{mark}a<a c=1", "a<a b<c"])
     == ["a a", "b c b", "z"]
@@ -214,7 +214,7 @@ test "a reappearance that freed a path stands, though a better match turns up la
     == ["a b", "x a", "c"]
 }
 
-test "a name that a dataset has left can start another" {
+test "a name that a dataset has left by a rename is free for another dataset" {
   expect datasets(["a=1", "b<a", "a=2 b<b"]) == ["a b", "a"]
   expect datasets(["a=1", "b<a", "x=2", "a<x"]) == ["a b", "x a"]
 }
@@ -241,7 +241,7 @@ test "an error page in unfinished snapshots makes no rename or reappearance, eve
   expect datasets(["a=1", "? a=error", "z=", "? b=error", "b=2"]) == ["a", "z", "b"]
 }
 
-test "nor does one that a removed path comes back with" {
+test "an error page that a removed path comes back with makes no rename" {
   expect datasets(["a=1", "z=", "? a=error", "? b=error", "b=2"]) == ["a a", "z", "b"]
 }
 
@@ -252,7 +252,7 @@ test "a copy that doesn't start with its path's last finished one matches only a
   expect datasets(["a=h;1;2;", "? {changed}", "? {renamed}", renamed]) == ["a b"]
 }
 
-test "one that does start with it, or whose path has none, matches an unfinished copy too" {
+test "a copy matches an unfinished one if it extends its path's finished copy, or there's none" {
   expect datasets([each("a=1", "? a=9"), "? a=12", "? b=12"]) == ["a b"]
 }
 
@@ -266,7 +266,7 @@ test "identical tables that are each renamed twice still go by their links" {
   expect datasets(["a=1 b=1", "? c=1 d=1", "e<<b f<<a"]) == ["a c f", "b d e"]
 }
 
-test "a name in between is another table if it overlaps, or has other contents" {
+test "a name that a rename skips is another table if it overlaps, or has other contents" {
   expect datasets(["a=1", "? b=1", "b<b c<<a"]) == ["a c", "b"]
   expect datasets(["a=1", "? b=1", "c<<a d<b"]) == ["a c", "b d"]
   expect datasets(["a=1", "? b=1", "? b=2", "c<<<a"]) == ["a c", "b"]
@@ -280,14 +280,14 @@ test "a table that has left its other names continues at its old one, whatever i
     == ["a b c d a", "z z z"]
 }
 
-test "but not if it's there under another name, or the path is another table's rename" {
+test "an old name doesn't follow a table's other names if one is still held, or it's a rename" {
   expect datasets(["a=1", "z=", "b=1", "a=2 c=1"]) == ["a a", "z", "b c"]
   expect datasets(["a=1", "z=", "b=1", "z=", "c=1", "a=2 c<c"]) == ["a a", "z z", "b c"]
   expect datasets(["a=1", "z=", "b=1", "z=", "a=1 b=2"]) == ["a a", "z z", "b b"]
   expect datasets(["a=1", "x=2", "b=1 x<x", "x<x", "a<x"]) == ["a b", "x a"]
 }
 
-test "once it's back at its old name, a file beside it at the other one is a new table" {
+test "once a table is back at its old name, a file beside it at its other name is a new table" {
   expect datasets(["a=1", "z=", "b=1", "z=", each("", "? ") + "a=1", "a<a b=2"])
     == ["a b a", "z z", "b"]
 }
@@ -314,10 +314,12 @@ test "each new path continues the one that a plain model chooses" (days: Days) {
   expect_as_modeled(samples.plain_days(days, may_rename: true))
 }
 
-test "so does each path that comes back" (churn: Churn) {
+test "each path that comes back continues the one that a plain model chooses" (churn: Churn) {
   expect_as_modeled(samples.churning_days(churn))
 }
 
-test "so does each old name that a table takes again" (sparse: Sparse) {
+test "each old name that a table takes again continues the one that a plain model chooses" (
+  sparse: Sparse,
+) {
   expect_as_modeled(samples.sparse_days(sparse))
 }

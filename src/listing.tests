@@ -112,7 +112,7 @@ test "a marker that's written during the walk doesn't vouch for the listing" {
   expect listed().collection == :finished and listed().paths().has("z.csv")
 }
 
-test "nor does a marker that's taken away during the walk" {
+test "a marker that's taken away during the walk doesn't vouch for the listing" {
   with Fs = Collector.starts_again { expect listed().collection == :unmarked }
 }
 

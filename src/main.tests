@@ -96,7 +96,7 @@ test "a table that comes back unchanged is accounted for, with no event" with sc
   })
 }
 
-test "a whole copy makes up for one that was cut short or unreadable" with scenarios {
+test "a good copy accounts for a table that was cut short or unreadable" with scenarios {
   with_archive([wards, each("? a.csv=ward,ho", "a.csv!"), each("", "? ") + wards], () => {
     expect unaccounted_for() == "  none\n"
   })
@@ -121,7 +121,8 @@ test "a retry on the same day accounts for what the first attempt lacked" with s
   })
 }
 
-test "an unfinished snapshot accounts for just the tables that it holds whole" with scenarios {
+test "an unfinished snapshot accounts for the tables that it holds, unless they're cut short"
+    with scenarios {
   with_archive(["{both_tables} c.csv=stop;12;", "? .log=", "? {wards} c.csv=sto"], () => {
     expected = """
       3 datasets in 3 snapshots, 2027-01-01 to 2027-01-03
@@ -162,7 +163,7 @@ test "a table that's unreadable is unaccounted for, though it's new or was remov
   })
 }
 
-test "--since doesn't hide a table that's still in doubt" with scenarios {
+test "--since doesn't hide a table that's still missing" with scenarios {
   with_archive([both_tables, "? .log=", "? {wards}"], () => {
     expected = `{"altered_history":[],"failed_collections":[],"not_accounted_for":[`
       + `{"snapshot":"2027-01-02","through":"2027-01-03","path":"b.csv","event":"missing"}]}`
@@ -225,7 +226,7 @@ test "a table that comes back with a draft's figure has reappeared, rewritten" w
   })
 }
 
-test "the draft that leaves as a table comes back can still be renamed" with scenarios {
+test "a draft that leaves as a removed table comes back can still be renamed" with scenarios {
   back = "{altered_pay} wards.csv={altered_pay_rows}"
   with_archive([pay, "draft.csv={altered_pay_rows}", back], () => {
     expected = """
@@ -261,7 +262,8 @@ test "a shorter table that leaves as another comes back is removed" with scenari
   })
 }
 
-test "or it's only missing, if that snapshot is incomplete" with scenarios {
+test "a shorter table that's lacking as another comes back in an incomplete snapshot is missing"
+    with scenarios {
   with_archive(["{longer_pay} {north_only}", north_only, "? {longer_pay}"], () => {
     expected = """
       2 datasets in 3 snapshots, 2027-01-01 to 2027-01-03
@@ -294,7 +296,8 @@ test "a table that's renamed and then renamed back has one history" with scenari
   })
 }
 
-test "so has one that reappears under another name, and then takes its old one" with scenarios {
+test "a table that reappears under another name, and then takes its old one, has one history"
+    with scenarios {
   days: List<Text> = [pay, "", "wards.csv={pay_rows}", pay]
   with_archive(days.map(day => "{day} roads.csv=road;A1;"), () => {
     expected = """
@@ -309,7 +312,7 @@ test "so has one that reappears under another name, and then takes its old one" 
   })
 }
 
-test "both reports come as JSON, with the evidence for each change" with scenarios {
+test "the timeline and the digest come as JSON, with the evidence for each change" with scenarios {
   with_archive(eventful, () => {
     told = json.parse(run_command("timeline archive a --json").stdout)
     events = told.at("datasets").item(0).at("events")
@@ -356,7 +359,8 @@ test "each change in the JSON names the versions on both sides, and the earlier 
   })
 }
 
-test "a recent rename is in the JSON, and a dataset with nothing recent isn't" with scenarios {
+test "with --since, the JSON has a recent rename, and no dataset that has nothing recent"
+    with scenarios {
   with_archive(["a=1; quiet=2;", "b<a quiet<quiet"], () => {
     expected = `{"datasets":[{"path":"b","events":[{"snapshot":"2027-01-02",`
       + `"through":"2027-01-02","path":"b","event":"renamed","previous_path":"a"}]}]}`
@@ -364,7 +368,7 @@ test "a recent rename is in the JSON, and a dataset with nothing recent isn't" w
   })
 }
 
-test "paths choose datasets" with scenarios {
+test "a PATH chooses the datasets at or below it, and is refused if there are none" with scenarios {
   with_archive(["roads/a=1; roadside=2;"], () => {
     expect run_command("timeline archive roads")
       == printed("roads/a\n  2027-01-01  first seen  v1: 1 line, 2 bytes")
@@ -461,7 +465,7 @@ test "a file's name can't forge a line" with scenarios {
   })
 }
 
-test "nor can a name pass for an event by starting with spaces" with scenarios {
+test "a file's name can't pass for an event by starting with spaces" with scenarios {
   with_archive([""], () => {
     write_file("archive/2027-01-01/  2027-01-01  removed", "")
     expect run_command("timeline archive").stdout.lines()[0] == `\x20 2027-01-01  removed`
@@ -697,7 +701,7 @@ test "lost rows come as JSON" with scenarios {
   })
 }
 
-test "JSON has every item, uncut, with odd bytes written as in names" with scenarios {
+test "the JSON of rows has every item, uncut, with odd bytes written as in names" with scenarios {
   with_archive(["", "a="], () => {
     long = "x".repeat(1001)
     write_file("archive/2027-01-01/a", concat(["row\n".repeat(10), long, "\r", [0xe9]]))
@@ -718,7 +722,7 @@ test "rows needs a finished snapshot" with scenarios {
   })
 }
 
-test "if none is finished, rows still names what it couldn't read" with scenarios {
+test "if no snapshot is finished, rows still names what it couldn't read" with scenarios {
   with_archive(["@2027-01-01.partial a!"], () => {
     stderr = "lifeof: 2027-01-01.partial/a: access is denied\n" + nothing_finished
     expect run_command("rows archive --assume-complete") == CommandResult { exit_code: 2, stderr }
@@ -1050,7 +1054,8 @@ test "a rewrite or a return is unconfirmed unless finished snapshots hold both v
   })
 }
 
-test "in JSON, only an unconfirmed change has that field, and has it last" with scenarios {
+test "in JSON, only an unconfirmed change has the field unconfirmed, and has it last"
+    with scenarios {
   with_archive(behind_an_outage, () => {
     exported = run_command("{each("timeline", "digest")} archive --json --since 2027-01-03").stdout
     expect exported.contains(`"2027-01-02/gifts.csv","first_changed_line":1,"unconfirmed":true}`)
@@ -1086,7 +1091,7 @@ test "a removal is unconfirmed if no finished snapshot holds its dataset" with s
   })
 }
 
-test "the JSON says so too, whatever --since leaves out" with scenarios {
+test "the JSON labels an unconfirmed removal, whatever --since leaves out" with scenarios {
   with_archive(with_a_broken_download, () => {
     start = `{"snapshot":"2027-01-03","through":"2027-01-03","path":`
     removals = start
