@@ -45,3 +45,37 @@ test "the digest has altered history and failed collections, but no plain additi
     expect run_command("digest archive") == printed(expected)
   })
 }
+
+test "the digest lists a lengthened last line, days with no snapshot and an empty one"
+    with scenarios {
+  with_archive(["count.csv=a,1", "@2027-01-04 count.csv=a,10;", "@2027-01-05"], () => {
+    expected = """
+      1 dataset in 3 snapshots, 2027-01-01 to 2027-01-05
+
+      Altered history
+        2027-01-04  added       count.csv  v2: +0 lines, +2 bytes, lengthening the last line of 2027-01-01/count.csv
+
+      Failed collections
+        2027-01-02 to 2027-01-03  there's no snapshot
+        2027-01-05  the snapshot is empty
+
+      Not yet accounted for
+        2027-01-05  missing     count.csv  the snapshot is incomplete
+      """
+    expect run_command("digest archive") == printed(expected)
+  })
+}
+
+test "a later finished copy confirms a return, but doesn't make an addition lengthen a line"
+    with scenarios {
+  with_archive(["? count.csv=a,1", "count.csv=a,10;", "? count.csv=a,1", "count.csv=a,1"], () => {
+    expected = """
+      count.csv
+        2027-01-01  first seen  v1: 1 line, 3 bytes
+        2027-01-02  added       v2: +0 lines, +2 bytes
+        2027-01-03  cut short   the snapshot is unfinished, and has just the start of v2
+        2027-01-04  returned    to v1 of 2027-01-01, in place of 2027-01-02/count.csv
+      """
+    expect run_command("timeline archive") == printed(expected)
+  })
+}

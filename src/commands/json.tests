@@ -2,7 +2,7 @@
 import json
 import server/scenarios { run_command, write_file }
 import ../main { printed, with_archive }
-import ./tables { eventful, gifts, longer_pay }
+import ./tables { eventful, gift_rows, gifts, longer_pay }
 
 test "the timeline and the digest come as JSON, with the evidence for each change" with scenarios {
   with_archive(eventful, () => {
@@ -81,5 +81,30 @@ test "the JSON of rows has every item, uncut, with odd bytes written as in names
     items = exported.at("lost_rows").item(0).at("rows")
     expect items.items().count() == 11
     expect items.item(10).at("was").at("text").text() == "{long}\r\u{10fee9}"
+  })
+}
+
+test "the timeline's JSON has just these fields for a rename, an addition and a broken download"
+    with scenarios {
+  with_archive([gifts, "register.csv={gift_rows}clerk,900;", "? register.csv=who,gi"], () => {
+    first = `{"number":1,"bytes":19,"lines":2,`
+      + `"sha256":"be9f8b824745814185ba3698d962d1abee30152b3b24c3fc34cace6f62101ae3"}`
+    second = `{"number":2,"bytes":29,"lines":3,`
+      + `"sha256":"455f0001322c829b981a93494445272d569db614bdc0bfaefc59039cc5401e38"}`
+    events: List<Text> = [
+      `{"snapshot":"2027-01-01","through":"2027-01-01","path":"gifts.csv","event":"first_seen",`
+        + "\"version\":{first}}",
+      `{"snapshot":"2027-01-02","through":"2027-01-02","path":"register.csv","event":"renamed",`
+        + `"previous_path":"gifts.csv"}`,
+      `{"snapshot":"2027-01-02","through":"2027-01-02","path":"register.csv","event":"added",`
+        + "\"version\":{second},\"previous_version\":{first},"
+        + `"previous_copy":"2027-01-01/gifts.csv","lengthens_last_line":false}`,
+      `{"snapshot":"2027-01-03","through":"2027-01-03","path":"register.csv","event":"cut_short",`
+        + "\"previous_version\":{second},"
+        + `"previous_copy":"2027-01-02/register.csv"}`,
+    ]
+
+    expect run_command("timeline archive --json")
+      == printed(`{"datasets":[{"path":"register.csv","events":[` + events.join(",") + "]}]}")
   })
 }

@@ -232,3 +232,69 @@ test "back at its old name, a table is compared with its latest version" with sc
       == rows_printed("2 datasets in 6 snapshots, 2027-01-01 to 2027-01-06", entries, "1")
   })
 }
+
+test "identical tables move by their files' names, and tables that swap contents are rewritten"
+    with scenarios {
+  days: List<Text> = [
+    "a.csv={gift_rows} old/b.csv={gift_rows} x.csv=n;1; y.csv=n;2;",
+    "c.csv={gift_rows} new/b.csv={gift_rows} x.csv=n;2; y.csv=n;1;",
+  ]
+
+  with_archive(days, () => {
+    expected = """
+      c.csv
+        2027-01-01  first seen  v1: 2 lines, 19 bytes
+        2027-01-02  renamed     from a.csv to c.csv
+
+      new/b.csv
+        2027-01-01  first seen  v1: 2 lines, 19 bytes
+        2027-01-02  renamed     from old/b.csv to new/b.csv
+
+      x.csv
+        2027-01-01  first seen  v1: 2 lines, 4 bytes
+        2027-01-02  rewritten   v2: 2 lines, 4 bytes; differs from 2027-01-01/x.csv at line 2
+
+      y.csv
+        2027-01-01  first seen  v1: 2 lines, 4 bytes
+        2027-01-02  rewritten   v2: 2 lines, 4 bytes; differs from 2027-01-01/y.csv at line 2
+      """
+    expect run_command("timeline archive") == printed(expected)
+  })
+}
+
+test "a table that's rewritten at its old name can return at its other one" with scenarios {
+  register = "register.csv={gift_rows}"
+  days: List<Text> = [gifts, "", register, "gifts.csv=who,gift;mayor,10;", register]
+  with_archive(days.map(day => "{day} {stops}"), () => {
+    expected = """
+      register.csv
+        2027-01-01  first seen  v1: 2 lines, 19 bytes
+        2027-01-02  removed     the last copy is 2027-01-01/gifts.csv
+        2027-01-03  reappeared  at register.csv
+        2027-01-03  renamed     from gifts.csv to register.csv
+        2027-01-04  renamed     from register.csv to gifts.csv
+        2027-01-04  rewritten   v2: 2 lines, 18 bytes; differs from 2027-01-03/register.csv at line 2
+        2027-01-05  renamed     from gifts.csv to register.csv
+        2027-01-05  returned    to v1 of 2027-01-01, in place of 2027-01-04/gifts.csv
+      """
+    expect run_command("timeline archive gifts.csv") == printed(expected)
+  })
+}
+
+test "an old name takes its table back from a copy that's still there" with scenarios {
+  register = "register.csv={gift_rows}"
+  days: List<Text> = [gifts, "", register, "gifts.csv=who,gift;mayor,10; {register}"]
+  with_archive(days.map(day => "{day} {stops}"), () => {
+    expected = """
+      gifts.csv
+        2027-01-01  first seen  v1: 2 lines, 19 bytes
+        2027-01-02  removed     the last copy is 2027-01-01/gifts.csv
+        2027-01-04  reappeared  at gifts.csv
+        2027-01-04  rewritten   v2: 2 lines, 18 bytes; differs from 2027-01-01/gifts.csv at line 2
+
+      register.csv
+        2027-01-03  first seen  v1: 2 lines, 19 bytes
+      """
+    expect run_command("timeline archive gifts.csv register.csv") == printed(expected)
+  })
+}
