@@ -1,4 +1,5 @@
 import system { FakeDisk }
+import ./sketches { by_marker }
 
 with Fs, Disk, FileInfo, FileControl = FakeDisk.new()
 
@@ -12,7 +13,7 @@ fn link(from: Str, to: Str) {
 
 fn scan_all() -> List<Scan> {
   var scans = List<Scan>()
-  open("archive").scan(Completion { marker: ".complete" }, scan => scans.push(scan))
+  open("archive").scan(by_marker, scan => scans.push(scan))
   scans
 }
 
@@ -31,7 +32,7 @@ test "a hard link isn't read again, even under another name or after a gap" {
   link("2027-01-01/a", "2027-01-04/b")
 
   var scans = List<Scan>()
-  open("archive").scan(Completion { marker: ".complete" }, scan => {
+  open("archive").scan(by_marker, scan => {
     scans.push(scan)
 
     // A read would now fail.
@@ -61,7 +62,7 @@ test "a file that can't be read is a problem in each snapshot that links to it" 
 test "a file that has changed since it was listed isn't believed" {
   write("2027-01-01/a", "1\n")
   archive = open("archive")
-  listed = listing.list(archive.folder, "2027-01-01", Completion { marker: ".complete" })
+  listed = listing.list(archive.folder, "2027-01-01", by_marker)
   io.append_lines("archive/2027-01-01/a", "2\n")
   expect archive.read_file("2027-01-01", listed.entries[0]) == :failed(:changed)
 }

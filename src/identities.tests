@@ -1,17 +1,14 @@
 // Draws archives in which it's known which table each file is, and checks the survey's datasets
 // against that. These tests know nothing of the rules for matching files.
 import system { FakeDisk }
-import ./archive
 import ./history { History }
 import ./sketches
-import ./survey
 
 with Fs, Disk, FileInfo, FileControl = FakeDisk.new()
 
 // An index is added, to keep every snapshot from being empty.
 fn histories(days: [Text]) -> List<History> {
-  sketches.build(days.map(day => "{day} index="))
-  surveyed = survey.run(archive.open("archive"), sketches.by_marker, [])
+  surveyed = sketches.survey_of(days.map(day => "{day} index="))
   surveyed.datasets.filter(dataset => dataset.path != "index")
 }
 

@@ -8,7 +8,7 @@ with Fs, Disk, FileInfo, FileControl = FakeDisk.new()
 // Returns the paths of each dataset's stints.
 fn datasets(days: [Text]) -> List<Text> {
   tracker = sketches.track(days)
-  chains = trace_datasets(tracker.stints, tracker.snapshots, archive.open("archive"))
+  chains = trace_datasets(tracker.stints, tracker.snapshots, sketches.open())
   chains.map(chain => chain.map(index => tracker.stints[index].path).join(" "))
 }
 
@@ -125,7 +125,7 @@ test "a new path's finished copy counts as much as the broken first copy that it
 test "a new path's finished copy is a last resort only if it doesn't start with the first" {
   for (whole, is_replaced) in [("12", false), ("123", false), ("1", true), ("134", true)] {
     tracker = sketches.track(["", "? a=12", "a={whole}"])
-    arrival = arrival_of(0, tracker.stints[0], tracker.snapshots, archive.open("archive"))
+    arrival = arrival_of(0, tracker.stints[0], tracker.snapshots, sketches.open())
     expect arrival.has_last_resort == is_replaced
   }
 }
@@ -305,7 +305,7 @@ test "old names that are taken between two complete snapshots are all one table'
 fn expect_as_modeled(plain: [PlainDay]) {
   tracker = sketches.track(plain.map(day => day.sketch))
   stints = tracker.stints
-  chains = trace_datasets(stints, tracker.snapshots, archive.open("archive"))
+  chains = trace_datasets(stints, tracker.snapshots, sketches.open())
   expect chains.map(chain => chain.map(index => "{stints[index].path}@{stints[index].start()}"))
     == model.datasets(plain).map(lives => lives.map(life => "{life.path}@{life.first}"))
 }

@@ -1,6 +1,5 @@
 import system { FakeDisk }
-
-const by_marker = Completion { marker: ".complete" }
+import ./sketches { by_marker }
 
 fn disk_with_snapshot() -> FakeDisk {
   var disk = FakeDisk.new()

@@ -7,11 +7,6 @@ with Fs, Disk, FileInfo, FileControl = FakeDisk.new()
 
 const excerpts = Request { since: none, ignored: [], extent: :excerpt }
 
-fn survey_of(days: [Text]) -> Survey {
-  sketches.build(days)
-  survey.run(archive.open("archive"), sketches.by_marker, [], finds_updates: true)
-}
-
 fn outline(found: Losses) -> List<Text> {
   found.entries.map(entry => match entry {
     :event(event) => "{event.at} {event.what.label()} {event.path}"
@@ -20,8 +15,11 @@ fn outline(found: Losses) -> List<Text> {
 }
 
 test "entries go by snapshot, and then by each dataset's latest name" {
-  surveyed = survey_of(["a=1; b=2; c=3; d=4;", "a=5; b=6; d=4;7;", "z<a b=8; c=9; d=7;4;"])
-  found = of(surveyed, archive.open("archive"), excerpts)
+  surveyed = sketches.survey_of(
+    ["a=1; b=2; c=3; d=4;", "a=5; b=6; d=4;7;", "z<a b=8; c=9; d=7;4;"],
+    finds_updates: true,
+  )
+  found = of(surveyed, sketches.open(), excerpts)
   expect found.changes_without_loss == 2
   expect outline(found) == [
     "1 b since 2027-01-01/b",
@@ -32,22 +30,22 @@ test "entries go by snapshot, and then by each dataset's latest name" {
     "2 c since 2027-01-01/c",
   ]
 
-  recent = of(surveyed, archive.open("archive"), Request { ..excerpts, since: Date.of(2027, 1, 3) })
+  recent = of(surveyed, sketches.open(), Request { ..excerpts, since: Date.of(2027, 1, 3) })
   expect outline(recent) == outline(found)[3..] and recent.changes_without_loss == 1
 }
 
 test "a copy that has changed or gone since the scan stops the comparison" {
-  surveyed = survey_of(["a=1;", "a=2;"])
+  surveyed = sketches.survey_of(["a=1;", "a=2;"], finds_updates: true)
   path: Path = "archive/{each("2027-01-01", "2027-01-02")}/a"
   io.save(path, each("3\n", "\0"))
-  expect of(surveyed, archive.open("archive"), excerpts) fails io.Error { reason: :changed, .. }
+  expect of(surveyed, sketches.open(), excerpts) fails io.Error { reason: :changed, .. }
   io.remove(path)
-  expect of(surveyed, archive.open("archive"), excerpts) fails io.Error { reason: :missing, .. }
+  expect of(surveyed, sketches.open(), excerpts) fails io.Error { reason: :missing, .. }
 }
 
 test "whichever call of the disk fails, the comparison stops" {
-  surveyed = survey_of(["a=1; b=2;", "a=3; b=2;4;"])
-  opened = archive.open("archive")
+  surveyed = sketches.survey_of(["a=1; b=2;", "a=3; b=2;4;"], finds_updates: true)
+  opened = sketches.open()
   var calls_before_failure = 0
   loop {
     Fs.failing_calls = [calls_before_failure]
@@ -63,7 +61,11 @@ test "whichever call of the disk fails, the comparison stops" {
 
 test "a NUL byte in either copy makes a change not text, even if rows were only added" {
   (earlier, later) = each(("a\0;", "a;"), ("a;", "a;\0"), ("\0;", "\0;b;"))
-  found = of(survey_of(["a={earlier}", "a={later}"]), archive.open("archive"), excerpts)
+  found = of(
+    sketches.survey_of(["a={earlier}", "a={later}"], finds_updates: true),
+    sketches.open(),
+    excerpts,
+  )
   expect found.entries is [:change(Change { finding: :not_text, .. })]
   expect found.changes_without_loss == 0
 }

@@ -6,9 +6,11 @@
 // from 2027-01-01 on, unless a word such as `@2027-02-03.partial` gives the name.
 import file_details
 import io
-import ./archive
+import ./absences { Patience }
+import ./archive { Archive }
 import ./listing { Completion }
 import ./stints { Tracker }
+import ./survey { Survey }
 
 pub const by_marker = Completion { marker: ".complete" }
 
@@ -46,9 +48,22 @@ fn add_file(top: io.Folder, days: [Text], position: Int, word: Str) {
   }
 }
 
+// Opens the archive that was built last.
+pub fn open() -> Archive { archive.open("archive") }
+
 pub fn track(days: [Text]) -> Tracker {
   build(days)
   var tracker = Tracker.new()
-  archive.open("archive").scan(by_marker, scan => tracker.add(scan))
+  open().scan(by_marker, scan => tracker.add(scan))
   tracker
+}
+
+pub fn survey_of(days: [Text], removed_after: Patience = 1, finds_updates: Bool = false) -> Survey {
+  build(days)
+  survey_again(removed_after, finds_updates)
+}
+
+// Surveys the archive that was built last.
+pub fn survey_again(removed_after: Patience = 1, finds_updates: Bool = false) -> Survey {
+  survey.run(open(), by_marker, [], removed_after, finds_updates)
 }

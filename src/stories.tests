@@ -1,9 +1,7 @@
 // Plays the part of a publisher, who knows which table each file really is, and expects the survey
 // to tell that story. Unlike model.tests, this knows nothing of the rules for matching files.
 import system { FakeDisk }
-import ./archive
 import ./sketches
-import ./survey
 
 with Fs, Disk, FileInfo, FileControl = FakeDisk.new()
 
@@ -146,11 +144,8 @@ test "each table keeps its whole history, however it's moved, missed or withdraw
     days.push(sketch)
   }
 
-  sketches.build(days)
-  surveyed = survey.run(archive.open("archive"), sketches.by_marker, [])
-  of_tables = surveyed.datasets.filter(
-    dataset => dataset.path != "index" and not dataset.path.ends_with(".stub")
-  )
+  of_tables = sketches.survey_of(days).datasets
+    .filter(dataset => dataset.path != "index" and not dataset.path.ends_with(".stub"))
   told = of_tables.map(dataset => {
     dataset.events
       .filter(event => event.what.label() is not "missing" | "cut short")

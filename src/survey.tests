@@ -9,8 +9,8 @@ import ./timeline
 
 with Fs, Disk, FileInfo, FileControl = FakeDisk.new()
 
-fn survey_archive(removed_after: Patience = 1) -> Survey {
-  run(archive.open("archive"), sketches.by_marker, [], removed_after)
+fn survey_of(days: [PlainDay], removed_after: Patience = 1) -> Survey {
+  sketches.survey_of(days.map(day => day.sketch), removed_after)
 }
 
 // What the spec says of one path, with what NOTES.md adds about returns and broken downloads.
@@ -51,8 +51,7 @@ fn plain_history(days: [PlainDay], name: Str) -> List<Text> {
 
 test "without renames, each history matches a plain model" (days: Days) {
   plain = plain_days(days, may_rename: false)
-  sketches.build(plain.map(day => day.sketch))
-  surveyed = survey_archive()
+  surveyed = survey_of(plain)
   for path in Name.all.map(name => name.path) {
     events =
       surveyed.datasets.filter(dataset => dataset.path == path).flat_map(dataset => dataset.events)
@@ -109,13 +108,12 @@ fn replay(dataset: History, days: [PlainDay]) -> List<Text> {
 
 test "with renames, the histories account for every file exactly once" (days: Days) {
   plain = plain_days(days, may_rename: true)
-  sketches.build(plain.map(day => day.sketch))
   var files = List<Text>()
   for at, day in plain {
     for path, _ in day.files { files.push("{at} {path}") }
   }
 
-  expect survey_archive().datasets.flat_map(dataset => replay(dataset, plain)).sorted()
+  expect survey_of(plain).datasets.flat_map(dataset => replay(dataset, plain)).sorted()
     == files.sorted()
 }
 
@@ -134,8 +132,7 @@ fn finished_texts(dataset: History, days: [PlainDay]) -> List<Text> {
 
 test "an event is labeled exactly when it rests on what no finished snapshot holds" (days: Days) {
   plain = plain_days(days, may_rename: true)
-  sketches.build(plain.map(day => day.sketch))
-  surveyed = survey_archive()
+  surveyed = survey_of(plain)
   for dataset in surveyed.datasets {
     published = finished_texts(dataset, plain)
     for event in dataset.events {
@@ -191,8 +188,7 @@ test "a dataset is unaccounted for exactly when it's neither removed nor whole i
   may_rename: Bool,
 ) {
   plain = plain_days(days, may_rename)
-  sketches.build(plain.map(day => day.sketch))
-  surveyed = survey_archive()
+  surveyed = survey_of(plain)
   doubts = surveyed.datasets.filter_map(dataset => plain_doubt(dataset, plain))
     + model.unidentified(plain).map(line => "{line.at}-{line.through} unreadable {line.path}")
   expected = doubts.sorted_by(doubt => doubt.cut_last(' ').1 else panic("it ends with its path"))
@@ -206,14 +202,12 @@ test "a dataset is unaccounted for exactly when it's neither removed nor whole i
 // This starts from the files, so it doesn't matter which datasets the survey has found.
 test "each file that can't be read in the newest snapshot is unaccounted for, once" (days: Days) {
   plain = plain_days(days, may_rename: true)
-  sketches.build(plain.map(day => day.sketch))
-  listed = digest.of(survey_archive(), none).unsettled.filter(event => event.what is :unreadable)
+  listed = digest.of(survey_of(plain), none).unsettled.filter(event => event.what is :unreadable)
   expect listed.map(event => event.path) == plain[plain.size - 1].unreadable
 }
 
 test "an absent table that's back but can't be read is unaccounted for, once" {
-  sketches.build(["a=1; b=", "b=", "a! b= c!"])
-  surveyed = survey_archive(removed_after: 2)
+  surveyed = sketches.survey_of(["a=1; b=", "b=", "a! b= c!"], removed_after: 2)
   expect surveyed.datasets[0].events.map(event => event.what.label())
     == ["first seen", "absent", "unreadable"]
   expect digest.of(surveyed, none).unsettled.map(event => event.path) == ["a", "c"]
@@ -221,8 +215,7 @@ test "an absent table that's back but can't be read is unaccounted for, once" {
 
 // This looks at the files, and asks nothing about versions.
 fn expect_no_bytes_to_vanish(plain: [PlainDay]) {
-  sketches.build(plain.map(day => day.sketch))
-  surveyed = survey_archive()
+  surveyed = survey_of(plain)
   for at in 1..plain.size {
     (before, after) = (plain[at - 1], plain[at])
     if not before.shows_absence() or not after.shows_absence() { continue }
@@ -258,8 +251,7 @@ test "published bytes never vanish between two complete snapshots without the di
 
 test "no dataset stays removed once its path is back" (churn: Churn) {
   plain = churning_days(churn)
-  sketches.build(plain.map(day => day.sketch))
-  for dataset in survey_archive().datasets {
+  for dataset in survey_of(plain).datasets {
     for index, event in dataset.events {
       if event.what is not :removed(_) { continue }
       days_away = plain[event.at..].find_where(day => day.files.has(event.path)) else continue
@@ -277,8 +269,7 @@ test "the day that a removed table's path is back, the digest says so, and shows
   plain = churning_days(churn)
   var last_texts = Map<Text, Text>()
   for at, day in plain {
-    sketches.build(plain[..at + 1].map(so_far => so_far.sketch))
-    surveyed = survey_archive()
+    surveyed = survey_of(plain[..at + 1])
     listed = digest.of(surveyed, none).alterations.filter(event => event.at == at)
     for path, last_text in last_texts {
       text = day.files.get(path) else continue
@@ -313,10 +304,8 @@ test "waiting hides no change or lost row, and gives no file to another dataset"
   wait: Wait,
 ) {
   plain = churning_days(churn)
-  sketches.build(plain.map(day => day.sketch))
-  opened = archive.open("archive")
-  at_once = run(opened, sketches.by_marker, [], finds_updates: true)
-  patient = run(opened, sketches.by_marker, [], removed_after: wait, finds_updates: true)
+  at_once = sketches.survey_of(plain.map(day => day.sketch), finds_updates: true)
+  patient = sketches.survey_again(removed_after: wait, finds_updates: true)
   expect patient.datasets.map(versions_and_names) == at_once.datasets.map(versions_and_names)
   expect patient.updates == at_once.updates
   expect patient.datasets.map(dataset => replay(dataset, plain))
@@ -329,8 +318,7 @@ test "a table that's gone is either removed on enough evidence or else unaccount
   wait: Wait,
 ) {
   plain = churning_days(churn)
-  sketches.build(plain.map(day => day.sketch))
-  surveyed = survey_archive(removed_after: wait)
+  surveyed = survey_of(plain, removed_after: wait)
   digested = digest.of(surveyed, Date.of(9999, 12, 31))
   for dataset in surveyed.datasets {
     for removal in dataset.events.filter(event => event.what is :removed(_)) {
@@ -355,7 +343,9 @@ test "whichever call of the disk fails, no removal or rewrite is made up" {
   var calls_before_failure = 0
   loop {
     Fs.failing_calls = [calls_before_failure]
-    datasets = survey_archive().datasets catch io.Error(_) { [] }  // It may give no report at all.
+
+    // It may give no report at all.
+    datasets = sketches.survey_again().datasets catch io.Error(_) { [] }
     for dataset in datasets {
       expect not dataset.events.any(
         event => event.what.label() is "removed" | "rewritten" | "returned"
@@ -371,7 +361,7 @@ test "whichever call of the disk fails, no removal or rewrite is made up" {
 
 test "whichever call of the disk fails, the digest is the same or else says that a read failed" {
   sketches.build(["a=h;1; b=h;2; c=3;", "? a=h;9; d=h;2;", "a=h;1; d=h;2;4;"])
-  expected = digest.of(survey_archive(), none)
+  expected = digest.of(sketches.survey_again(), none)
   expect expected.alterations.map(event => event.what.label())
     == ["rewritten", "returned", "removed"]
 
@@ -379,7 +369,7 @@ test "whichever call of the disk fails, the digest is the same or else says that
   loop {
     Fs.failing_calls = [calls_before_failure]
     calls_before_failure += 1
-    surveyed = survey_archive() catch io.Error(_) { continue }
+    surveyed = sketches.survey_again() catch io.Error(_) { continue }
     if not Fs.failing_calls.is_empty() { break }
     found = digest.of(surveyed, none)
     expect surveyed.snapshots.size == 3

@@ -1,14 +1,11 @@
 import system { FakeDisk }
-import ./archive
 import ./sketches
-import ./survey
 
 with Fs, Disk, FileInfo, FileControl = FakeDisk.new()
 
 // Names each copy by its path and its day, counting from 1.
 fn updates_in(days: [Text]) -> List<Text> {
-  sketches.build(days)
-  surveyed = survey.run(archive.open("archive"), sketches.by_marker, [], finds_updates: true)
+  surveyed = sketches.survey_of(days, finds_updates: true)
   surveyed.updates.flat_map(found => found).map((Update { earlier, later }) => {
     "{earlier.path}{earlier.at + 1} {later.path}{later.at + 1}"
   })
@@ -34,6 +31,5 @@ test "updates cross renames and removals" {
 }
 
 test "a survey keeps no updates unless it's asked to" {
-  sketches.build(["a=1;", "a=2;"])
-  expect survey.run(archive.open("archive"), sketches.by_marker, []).updates.is_empty()
+  expect sketches.survey_of(["a=1;", "a=2;"]).updates.is_empty()
 }
