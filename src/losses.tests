@@ -1,5 +1,6 @@
 import io
 import system { FakeDisk }
+import ./faults { fail_each_call }
 import ./model
 import ./sketches
 
@@ -46,17 +47,11 @@ test "a copy that has changed or gone since the scan stops the comparison" {
 test "whichever call of the disk fails, the comparison stops" {
   surveyed = sketches.survey_of(["a=1; b=2;", "a=3; b=2;4;"], finds_updates: true)
   opened = sketches.open()
-  var calls_before_failure = 0
-  loop {
-    Fs.failing_calls = [calls_before_failure]
-    calls_before_failure += 1
-    found = of(surveyed, opened, excerpts) catch io.Error(_) { continue }
-    expect not Fs.failing_calls.is_empty()  // It only gets this far if no call failed.
-    expect outline(found) == ["1 a since 2027-01-01/a"] and found.changes_without_loss == 1
-    break
-  }
+  answers = fail_each_call(() => of(surveyed, opened, excerpts))
+  expect answers.size >= 12 and answers.all(answer => answer is none)
 
-  expect calls_before_failure > 12
+  found = of(surveyed, opened, excerpts)
+  expect outline(found) == ["1 a since 2027-01-01/a"] and found.changes_without_loss == 1
 }
 
 test "a NUL byte in either copy makes a change not text, even if rows were only added" {

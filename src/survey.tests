@@ -1,7 +1,7 @@
 // Checks whole surveys of generated archives against the spec's rules, worked out on plain text.
-import io
 import system { FakeDisk }
 import ./digest
+import ./faults { fail_each_call }
 import ./model
 import ./samples { Churn, Days, Name, PlainDay, Sparse, Wait, churning_days, plain_days }
 import ./sketches
@@ -340,37 +340,27 @@ test "whichever call of the disk fails, no removal or rewrite is made up" {
     "a=h;1;4; sub/e=h;2;5; sub/d<sub/d",
   ])
 
-  var calls_before_failure = 0
-  loop {
-    Fs.failing_calls = [calls_before_failure]
-
-    // It may give no report at all.
-    datasets = sketches.survey_again().datasets catch io.Error(_) { [] }
-    for dataset in datasets {
+  // A survey may give no report at all.
+  surveys = fail_each_call(() => sketches.survey_again())
+  expect surveys.size > 50
+  for surveyed in surveys.filter_map(answer => answer) + [sketches.survey_again()] {
+    for dataset in surveyed.datasets {
       expect not dataset.events.any(
         event => event.what.label() is "removed" | "rewritten" | "returned"
       )
     }
-
-    if not Fs.failing_calls.is_empty() { break }  // The survey made fewer calls than that.
-    calls_before_failure += 1
   }
-
-  expect calls_before_failure > 50
 }
 
 test "whichever call of the disk fails, the digest is the same or else says that a read failed" {
-  sketches.build(["a=h;1; b=h;2; c=3;", "? a=h;9; d=h;2;", "a=h;1; d=h;2;4;"])
-  expected = digest.of(sketches.survey_again(), none)
+  days: List<Text> = ["a=h;1; b=h;2; c=3;", "? a=h;9; d=h;2;", "a=h;1; d=h;2;4;"]
+  expected = digest.of(sketches.survey_of(days), none)
   expect expected.alterations.map(event => event.what.label())
     == ["rewritten", "returned", "removed"]
 
-  var calls_before_failure = 0
-  loop {
-    Fs.failing_calls = [calls_before_failure]
-    calls_before_failure += 1
-    surveyed = sketches.survey_again() catch io.Error(_) { continue }
-    if not Fs.failing_calls.is_empty() { break }
+  surveys = fail_each_call(() => sketches.survey_again())
+  expect surveys.size > 50
+  for surveyed in surveys.filter_map(answer => answer) {
     found = digest.of(surveyed, none)
     expect surveyed.snapshots.size == 3
     if found.outages == expected.outages {
@@ -379,6 +369,4 @@ test "whichever call of the disk fails, the digest is the same or else says that
       expect found.outages.any(outage => outage.fault == :unreadable)
     }
   }
-
-  expect calls_before_failure > 50
 }
