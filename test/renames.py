@@ -3,10 +3,11 @@
 import datetime
 import json
 import os
-import resource
 import subprocess
 import tempfile
 from pathlib import Path
+
+from kernel import cpu_seconds
 
 # Trying each new path against each old one takes several times this much.
 MAX_SLOWDOWN = 5
@@ -28,11 +29,6 @@ def survey(days, tables, name_of, text_of, is_marked):
         at_start = cpu_seconds()
         output = subprocess.check_output([os.environ["PROGRAM"], "timeline", archive, "--json"])
         return cpu_seconds() - at_start, len(json.loads(output)["datasets"])
-
-
-def cpu_seconds():
-    usage = resource.getrusage(resource.RUSAGE_CHILDREN)
-    return usage.ru_utime + usage.ru_stime
 
 
 def dated(day, table):

@@ -3,9 +3,10 @@
 import json
 import os
 import random
-import resource
 import subprocess
 from pathlib import Path
+
+from kernel import bytes_read, cpu_seconds
 
 ROWS = 1_000_000
 LINKED_DAYS = 9
@@ -29,11 +30,6 @@ def build_archive(versions):
     return written.stat().st_size
 
 
-def bytes_read():
-    """The count includes the children that this process has waited for."""
-    return int(Path("/proc/self/io").read_text().split()[1])
-
-
 def report(*options):
     return subprocess.check_output([os.environ["PROGRAM"], "rows", "archive", *options], text=True)
 
@@ -45,14 +41,14 @@ size = build_archive([first, shuffled, [row.replace(",1\n", ",2\n") for row in f
 at_start = bytes_read()
 lines = report().splitlines()
 read = bytes_read() - at_start
-usage = resource.getrusage(resource.RUSAGE_CHILDREN)
+taken = cpu_seconds()
 
 assert lines[3] == (
     "  2027-01-21  lost rows   census.csv  1,000,000 changed, 0 gone, 0 new; "
     "compared with 2027-01-20/census.csv"
 ), lines[3]
 assert lines[24:27] == ["    and 999,990 more", "", "Changes that lost no row: 1"], lines[24:27]
-assert usage.ru_utime + usage.ru_stime < MAX_CPU_SECONDS, usage
+assert taken < MAX_CPU_SECONDS, f"took {taken:.1f} s"
 
 # The scan reads three versions, and each of the two changes reads a pair of them.
 assert 7 * size <= read < 7.1 * size, f"read {read / size:.2f} copies"

@@ -7,6 +7,8 @@ import os
 import subprocess
 from pathlib import Path
 
+from kernel import bytes_read
+
 DAYS = 365
 TABLES = 200
 CENSUS_BYTES = 256 << 20
@@ -32,11 +34,6 @@ def build_archive():
                 else:
                     os.link(yesterday / name, today / name)
         yesterday = today
-
-
-def bytes_read():
-    """The count includes the children that this process has waited for."""
-    return int(Path("/proc/self/io").read_text().split()[1])
 
 
 build_archive()
