@@ -20,11 +20,10 @@ pub spec fn is_true_of(change: Change, old_bytes: [u8], new_bytes: [u8]) -> Bool
   }
 }
 
-// `whole` has the contents that are known not to be a broken download.
 pub type Versions {
   pub readonly current: Version,
   by_content: Map<Content, Version>,
-  whole: Set<Content> = Set(),
+  finished_so_far: Set<Content> = Set(),  // The contents of the finished copies up to this point.
 }
   claim every content, version in @by_content { version.content == content }
 
@@ -36,9 +35,9 @@ pub fn Versions.new(content: Content, at: Position) -> Versions {
 }
 
 // Notes that a finished snapshot holds the current version.
-pub fn Versions.confirm_whole(edit self) { @whole.add(@current.content) }
+pub fn Versions.note_finished_copy(edit self) { @finished_so_far.add(@current.content) }
 
-// Takes in contents that differ from the current version's. `is_finished` is about their snapshot.
+// Takes in contents that differ from the current version's. `is_finished` is about their copy.
 pub fn Versions.record(
   edit self,
   content: Content,
@@ -68,7 +67,7 @@ pub fn Versions.record(
   overlap = comparison.overlap
 
   // This is what a broken download leaves. It isn't a version, so the next copy is compared with
-  // the last whole one.
+  // the one before it.
   if not is_finished and overlap.size == content.size { return :cut_short }
 
   if @by_content.get(content) is some(version) {
@@ -80,7 +79,8 @@ pub fn Versions.record(
   @by_content[content] = @current
   if overlap.size == earlier.size and content.size > earlier.size {
     // A broken download usually stops inside a line, and completing that line alters nothing.
-    :added(comparison.splits_line and @whole.has(earlier))
+    // A later finished copy of the shorter version doesn't show that it had been published by now.
+    :added(comparison.splits_line and @finished_so_far.has(earlier))
   } else {
     :rewritten(overlap.line_breaks + 1)
   }

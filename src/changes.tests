@@ -8,7 +8,7 @@ fn changes_in(texts: [Text]) -> List<Change> {
   for day, text in texts { Fs.write_file("{day}", text.trim_prefix("?")) }
   var versions = Versions.new(contents.of_file(io.open("0")), 0), found = List<Change>()
   for day in 1..texts.size {
-    if not texts[versions.current.first_seen].starts_with("?") { versions.confirm_whole() }
+    if not texts[versions.current.first_seen].starts_with("?") { versions.note_finished_copy() }
     (earlier, later) = (io.open("./{versions.current.first_seen}"), io.open("./{day}"))
     is_finished = not texts[day].starts_with("?")
     found.push(

@@ -47,12 +47,13 @@ pub fn Happening.label(self) -> Str {
   }
 }
 
-// `finished` has all the contents that finished snapshots hold for the dataset.
-fn Happening.is_unconfirmed(self, finished: Set<Content>) -> Bool {
+// `ever_finished` has the contents of all the dataset's finished copies, earlier or later.
+fn Happening.is_unconfirmed(self, ever_finished: Set<Content>) -> Bool {
   match self {
-    :changed(revision) if revision.change is :rewritten(_) | :returned =>
-      not finished.has(revision.earlier.content) or not finished.has(revision.later.content)
-    :removed(_) => finished.is_empty()
+    :changed(revision) if revision.change is :rewritten(_) | :returned => not ever_finished.has(
+      revision.earlier.content
+    ) or not ever_finished.has(revision.later.content)
+    :removed(_) => ever_finished.is_empty()
     else => false
   }
 }
@@ -90,7 +91,7 @@ pub fn tell(
   claim if succeeds { labels_are_right(result.events, stints, snapshots) }
 
   var teller =
-    Teller.new(stints[0].first_sighting(), finished_contents(stints, snapshots), removed_after)
+    Teller.new(stints[0].first_sighting(), ever_finished_contents(stints, snapshots), removed_after)
   for index, stint in stints {
     invariant teller.is_sound(snapshots) and teller.removed_after == removed_after
     invariant changes_are_true(teller.events, archive)
@@ -118,7 +119,8 @@ pub fn tell(
   History { path: stints[stints.size - 1].path, events: teller.events }
 }
 
-fn finished_contents(stints: [Stint], snapshots: [Snapshot]) -> Set<Content> {
+fn ever_finished_contents(stints: [Stint], snapshots: [Snapshot]) -> Set<Content> {
+  proved require every stint in stints { stint.is_faithful(snapshots) }
   claim every content: Content {
     result.has(content) == evidence.has_finished_copy(stints, content, snapshots)
   }
@@ -126,9 +128,7 @@ fn finished_contents(stints: [Stint], snapshots: [Snapshot]) -> Set<Content> {
   var found = Set<Content>()
   for stint in stints {
     for span in stint.spans {
-      if span.state is :held(held) and snapshots[span.from].is_finished() {
-        found.add(held.content)
-      }
+      if span.state is :held(held) and held.is_finished { found.add(held.content) }
     }
   }
 
@@ -138,7 +138,7 @@ fn finished_contents(stints: [Stint], snapshots: [Snapshot]) -> Set<Content> {
 // `latest` is the newest copy of the current version.
 type Teller {
   removed_after: Patience,
-  finished: Set<Content>,
+  ever_finished: Set<Content>,
   versions: Versions,
   latest: Sighting,
   events: List<Event> = [],
@@ -149,7 +149,9 @@ spec fn Teller.is_sound(self, snapshots: [Snapshot]) -> Bool {
     and shows_content(snapshots, @latest.at, @latest.path, @versions.current.content)
     and changes_are_shown(@events, snapshots)
     and removals_are_shown(@events, snapshots, @removed_after)
-    and every event in @events { event.is_unconfirmed == event.what.is_unconfirmed(@finished) }
+    and every event in @events {
+      event.is_unconfirmed == event.what.is_unconfirmed(@ever_finished)
+    }
 }
 
 // Whether a span comes after the latest copy, or else is the first span, which that copy is from.
@@ -160,10 +162,14 @@ spec fn Teller.is_before(self, span: Span) -> Bool {
       and held.content == @versions.current.content)
 }
 
-fn Teller.new(first: Sighting, take finished: Set<Content>, removed_after: Patience) -> Teller {
+fn Teller.new(
+  first: Sighting,
+  take ever_finished: Set<Content>,
+  removed_after: Patience,
+) -> Teller {
   var teller = Teller {
     removed_after,
-    finished,
+    ever_finished,
     versions: Versions.new(first.content, first.at),
     latest: first,
   }
@@ -173,7 +179,7 @@ fn Teller.new(first: Sighting, take finished: Set<Content>, removed_after: Patie
 }
 
 fn Teller.note(edit self, at: Position, path: Str, take what: Happening) {
-  is_unconfirmed = what.is_unconfirmed(@finished)
+  is_unconfirmed = what.is_unconfirmed(@ever_finished)
   @events.push(Event { at, through: at, path, what, is_unconfirmed })
 }
 
@@ -227,8 +233,7 @@ fn Teller.add_span(edit self, span: Span, path: Str, snapshots: [Snapshot], arch
   if first.content != earlier.content {
     (old_copy, new_copy) = (@latest.location(snapshots), first.location(snapshots))
     comparison = archive.compare(old_copy, new_copy)
-    change =
-      @versions.record(first.content, comparison, first.at, snapshots[first.at].is_finished())
+    change = @versions.record(first.content, comparison, first.at, first.is_finished)
     revision = Revision {
       change,
       earlier,
@@ -241,6 +246,6 @@ fn Teller.add_span(edit self, span: Span, path: Str, snapshots: [Snapshot], arch
     @note(first.at, path, :changed(revision))
   }
 
-  if snapshots[first.at].is_finished() { @versions.confirm_whole() }
+  if first.is_finished { @versions.note_finished_copy() }
   @latest = last
 }

@@ -31,7 +31,7 @@ test "a history has an event for each change, and none for a link or a fresh cop
     ]
 }
 
-test "a change is judged against the last whole copy, across failed collections" {
+test "a change is judged against the last copy that wasn't cut short, across failed collections" {
   expect first_history(sketches.track(["a=1;2;", "?", "? a=1", "? a<a", "a!", "a=1;3;"])) == [
     "0-0 first seen",
     "1-1 missing",

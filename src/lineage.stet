@@ -34,8 +34,8 @@ fn Rule.clue(self, sighting: Sighting) -> Clue? {
 // A clue, and whether the arrival's copy that gives it is in a finished snapshot.
 data Lead { clue: Clue, is_finished: Bool }
 
-fn Clue.in_copy(take self, sighting: Sighting, snapshots: [Snapshot]) -> Lead {
-  Lead { clue: self, is_finished: snapshots[sighting.at].is_finished() }
+fn Clue.in_copy(take self, sighting: Sighting) -> Lead {
+  Lead { clue: self, is_finished: sighting.is_finished }
 }
 
 fn file_name(path: Str) -> Str { path.cut_last('/').1 else path }
@@ -47,7 +47,7 @@ data End {
   at: Position,
   sightings: List<Sighting>,
 
-  // Whether the last sighting says less than the others do. That's an arrival's whole copy if it
+  // Whether the last sighting says less than the others do. That's an arrival's finished copy if it
   // replaced the others and didn't just complete them, or a departure's last copy if it's cut
   // short.
   has_last_resort: Bool = false,
@@ -55,10 +55,6 @@ data End {
   // Those of a departure's sightings that don't start with its path's last finished copy. They may
   // be an error page, which a portal serves for every table alike.
   suspect: List<Sighting> = [],
-}
-
-fn is_whole(span: Span, snapshots: [Snapshot]) -> Bool {
-  span.state is :held(_) and snapshots[span.from].is_finished()
 }
 
 fn arrival_of(index: Size, stint: Stint, snapshots: [Snapshot], archive: Archive) -> End {
@@ -69,11 +65,11 @@ fn arrival_of(index: Size, stint: Stint, snapshots: [Snapshot], archive: Archive
 
   for span in stint.spans[1..] {
     fullest = end.sightings[end.sightings.size - 1]
-    if snapshots[fullest.at].is_finished() { break }
+    if fullest.is_finished { break }
     later = span.first_sighting(stint.path) else continue
     if is_start_of(fullest, later, snapshots, archive) {
       end.sightings.push(later)
-    } else if is_whole(span, snapshots) {
+    } else if later.is_finished {
       end.sightings.push(later)
       end.has_last_resort = true
     }
@@ -82,20 +78,19 @@ fn arrival_of(index: Size, stint: Stint, snapshots: [Snapshot], archive: Archive
   end
 }
 
-fn is_start_of(part: Sighting, whole: Sighting, snapshots: [Snapshot], archive: Archive) -> Bool {
-  if part.content.size >= whole.content.size { return part.content == whole.content }
-  comparison = archive.compare(part.location(snapshots), whole.location(snapshots))
+fn is_start_of(part: Sighting, longer: Sighting, snapshots: [Snapshot], archive: Archive) -> Bool {
+  if part.content.size >= longer.content.size { return part.content == longer.content }
+  comparison = archive.compare(part.location(snapshots), longer.location(snapshots))
   comparison.overlap.size == part.content.size
 }
 
 // For each stint whose path was in a finished snapshot before it started, finds the last such copy.
-fn earlier_finished_copies(stints: [Stint], snapshots: [Snapshot]) -> Map<Size, Sighting> {
+fn earlier_finished_copies(stints: [Stint]) -> Map<Size, Sighting> {
   var by_path = Map<Text, Sighting>(), found = Map<Size, Sighting>()
   for index, stint in stints {
     if by_path.get(stint.path) is some(earlier) { found[index] = earlier }
     if stint.back_at is none { continue }
-    span = stint.spans.last_where(span => is_whole(span, snapshots)) else continue
-    by_path[stint.path] = span.last_sighting(stint.path) else panic("a whole span is held")
+    by_path[stint.path] = stint.last_finished_copy() else continue
   }
 
   found
@@ -113,8 +108,9 @@ fn departure_of(
     else panic("a stint's first span is held")
   if present.through == snapshots.size - 1 { return none }
 
-  whole = stint.spans.find_last_where(span => is_whole(span, snapshots))
-  copies = stint.spans[(whole else 0)..].filter_map(span => span.last_sighting(stint.path))
+  own_finished = stint.last_finished_copy()
+  start = stint.spans.partition_point(span => span.through < (own_finished?.at else 0))
+  copies = stint.spans[start..].filter_map(span => span.last_sighting(stint.path))
   var latest_version = copies[0]
   for later in copies[1..] {
     is_cut_short = later.content != latest_version.content
@@ -124,10 +120,10 @@ fn departure_of(
 
   last = copies[copies.size - 1]
   var sightings: List<Sighting> = [latest_version]
-  if whole is not none { sightings.push_unique(copies[0]) }
+  if own_finished is not none { sightings.push_unique(copies[0]) }
   sightings.push_unique(last)
 
-  last_finished: Sighting? = if whole is none { earlier_finished } else { copies[0] }
+  last_finished: Sighting? = if own_finished is none { earlier_finished } else { copies[0] }
   suspect = sightings.filter(sighting => {
     last_finished is some(finished) and not is_start_of(finished, sighting, snapshots, archive)
   })
@@ -148,7 +144,7 @@ pub fn trace_datasets(
   archive: Archive,
 ) -> List<List<Size>> {
   indexes = List.filled_by(stints.size, index => index)
-  finished = earlier_finished_copies(stints, snapshots)
+  finished = earlier_finished_copies(stints)
   var tracer = Tracer {
     arrivals: cores.map(indexes, index => arrival_of(index, stints[index], snapshots, archive)),
     departures: cores
@@ -255,10 +251,7 @@ fn Tracer.trace_period(
     }
   }
 
-  @join_skipped(
-    renames.arrivals.filter(end => end.at < through and not comebacks.has(end.stint)),
-    snapshots,
-  )
+  @join_skipped(renames.arrivals.filter(end => end.at < through and not comebacks.has(end.stint)))
 
   // This comes before the comebacks, so that a path can still return to a dataset that one takes.
   for index in @traced.departed..until.departed {
@@ -271,7 +264,7 @@ fn Tracer.trace_period(
   // Of the paths that are back on one day, the one that a dataset had last goes first.
   unjoined = comebacks.keys().filter(stint => not @links.continuations.has(stint))
   for stint in unjoined.sorted_by(stint => (@arrivals[stint].at, -comebacks[stint].at)) {
-    @join_comeback(comebacks[stint].stint, stint, reappeared, snapshots)
+    @join_comeback(comebacks[stint].stint, stint, reappeared)
   }
 
   @traced = until
@@ -296,7 +289,7 @@ fn Tracer.renames(
 
 // A link or a file's name can make a rename skip paths that had the same contents in between. This
 // puts them back, trying for each unjoined arrival the rename that left last.
-fn Tracer.join_skipped(edit self, arrivals: [End], snapshots: [Snapshot]) {
+fn Tracer.join_skipped(edit self, arrivals: [End]) {
   var waiting = Waiting {}, departed = @traced.departed
   for arrival in arrivals {
     if @links.continuations.has(arrival.stint) { continue }
@@ -305,25 +298,25 @@ fn Tracer.join_skipped(edit self, arrivals: [End], snapshots: [Snapshot]) {
       departed += 1
     }
 
-    found = waiting.find(arrival.leads_given(:renamed_copy, snapshots), earlier => {
+    found = waiting.find(arrival.leads_given(:renamed_copy), earlier => {
       @links.successors.get(earlier) is some(next) and @arrivals[next].at > arrival.at
     })
 
-    if found is some(earlier) { _ = @merge(earlier, arrival.stint, snapshots) }
+    if found is some(earlier) { _ = @merge(earlier, arrival.stint) }
   }
 }
 
 // Makes `newcomer` continue `earlier`, and puts what followed either of them in order of time.
 // Returns false and changes nothing if two of those stints overlap, or if any further link would be
 // between different contents.
-fn Tracer.merge(edit self, earlier: Size, newcomer: Size, snapshots: [Snapshot]) -> Bool {
+fn Tracer.merge(edit self, earlier: Size, newcomer: Size) -> Bool {
   var new_links = Map<Size, Size>(), from = earlier, to = newcomer
   loop {
     index = @departure_indexes.get(from) else return false
     departure = @departures[index]
     arrival = @arrivals[to]
     if departure.at >= arrival.at { return false }
-    if to != newcomer and not departure.has_contents_of(arrival, snapshots) { return false }
+    if to != newcomer and not departure.has_contents_of(arrival) { return false }
     new_links[from] = to
 
     displaced = @links.successors.get(from) else break
@@ -339,13 +332,7 @@ fn Tracer.merge(edit self, earlier: Size, newcomer: Size, snapshots: [Snapshot])
 
 // Continues a removed path's dataset from the last name that it has had since. If it's still there
 // under another name, the path takes it back, unless an earlier comeback has settled that move.
-fn Tracer.join_comeback(
-  edit self,
-  removed: Size,
-  comeback: Size,
-  reappeared: Map<Size, Size>,
-  snapshots: [Snapshot],
-) {
+fn Tracer.join_comeback(edit self, removed: Size, comeback: Size, reappeared: Map<Size, Size>) {
   var moves = Map<Size, Size>(), latest = removed
   while @next_stint(latest, reappeared) is some(next)
       and @arrivals[next].at < @arrivals[comeback].at {
@@ -353,7 +340,7 @@ fn Tracer.join_comeback(
     latest = next
   }
 
-  if @merge(latest, comeback, snapshots) {
+  if @merge(latest, comeback) {
     for earlier, later in moves { @links.add(earlier, later) }
   } else if not @links.successors.has(removed) {
     @links.add(removed, comeback)
@@ -495,7 +482,7 @@ fn InTransit.beginnings_of(
     var found = List<Lead>()
     for sighting in copies {
       starts = archive.beginnings_among(sighting.location(snapshots), @contents)
-      for start in reverse starts { found.push(Clue.content(start).in_copy(sighting, snapshots)) }
+      for start in reverse starts { found.push(Clue.content(start).in_copy(sighting)) }
     }
 
     found
@@ -544,7 +531,7 @@ fn Joiner.apply(
 
     beginnings = in_transit.beginnings_of(arrivals, snapshots, archive, is_last_resort)
     for index, arrival in arrivals {
-      leads = arrival.leads_given(rule, snapshots, is_last_resort) + beginnings[index]
+      leads = arrival.leads_given(rule, is_last_resort) + beginnings[index]
       found = waiting.find(leads, earlier => {
         not @successors.has(earlier) and now < (@deadlines.get(earlier) else snapshots.size)
       })
@@ -565,13 +552,8 @@ fn End.copies(self, is_last_resort: Bool) -> [Sighting] {
 }
 
 // This is for an arrival.
-fn End.leads_given(
-  self,
-  rule: Rule,
-  snapshots: [Snapshot],
-  is_last_resort: Bool = false,
-) -> List<Lead> {
-  @copies(is_last_resort).filter_map(sighting => rule.clue(sighting)?.in_copy(sighting, snapshots))
+fn End.leads_given(self, rule: Rule, is_last_resort: Bool = false) -> List<Lead> {
+  @copies(is_last_resort).filter_map(sighting => rule.clue(sighting)?.in_copy(sighting))
 }
 
 // This is for a departure. A suspect copy can match only one in a finished snapshot.
@@ -586,9 +568,9 @@ fn End.leads_accepted(self, rule: Rule, is_last_resort: Bool = false) -> List<Le
   leads
 }
 
-fn End.has_contents_of(self, arrival: End, snapshots: [Snapshot]) -> Bool {
+fn End.has_contents_of(self, arrival: End) -> Bool {
   accepted = @leads_accepted(:renamed_copy)
-  arrival.leads_given(:renamed_copy, snapshots).any(lead => accepted.has(lead))
+  arrival.leads_given(:renamed_copy).any(lead => accepted.has(lead))
 }
 
 fn End.contents(self) -> List<Clue> {

@@ -123,8 +123,8 @@ test "a new path's finished copy counts as much as the broken first copy that it
 }
 
 test "a new path's finished copy is a last resort only if it doesn't start with the first" {
-  for (whole, is_replaced) in [("12", false), ("123", false), ("1", true), ("134", true)] {
-    tracker = sketches.track(["", "? a=12", "a={whole}"])
+  for (finished, is_replaced) in [("12", false), ("123", false), ("1", true), ("134", true)] {
+    tracker = sketches.track(["", "? a=12", "a={finished}"])
     arrival = arrival_of(0, tracker.stints[0], tracker.snapshots, sketches.open())
     expect arrival.has_last_resort == is_replaced
   }

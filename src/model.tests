@@ -63,14 +63,14 @@ fn Life.first_files(self, days: [PlainDay], last_resort: Bool) -> List<File> {
 // `last_resort`, there's also the last of all.
 fn Life.last_files(self, days: [PlainDay], last_resort: Bool) -> List<File> {
   held = @days_where(days, day => day.files.has(@path))
-  whole = held.filter(at => days[at].is_finished)
+  finished = held.filter(at => days[at].is_finished)
   var current = @first
   for at in held {
     (version, text) = (days[current].files[@path], days[at].files[@path])
     if days[at].is_finished or text == version or not version.starts_with(text) { current = at }
   }
 
-  ([current] + whole.last_items(1) + held.last_items(Int(last_resort))).map(
+  ([current] + finished.last_items(1) + held.last_items(Int(last_resort))).map(
     at => @file_on(days[at])
   )
 }
@@ -274,21 +274,22 @@ fn Line.text(self, days: [PlainDay], shows_path: Bool) -> Text {
   "  {days[@at].name}  {@label.pad_end(10)}  {path}{@details}{extent}\n"
 }
 
-// `versions` has each text with the name of the day that first held it, and `whole` has the texts
-// that a finished snapshot has held. `published` also has those that a later one will.
+// `versions` has each text with the name of the day that first held it, and `finished_so_far` has
+// the texts that a finished snapshot has held, and `ever_finished` also has those that a later one
+// will.
 type Teller {
-  published: List<Text>,
+  ever_finished: List<Text>,
   lines: List<Line> = [],
   versions: List<(Text, Text)> = [],
-  whole: List<Text> = [],
+  finished_so_far: List<Text> = [],
   current: Text = "",
   last_copy: Text = "",
 }
 
 // Goes through a dataset's days one at a time.
 fn timeline(dataset: [Life], days: [PlainDay], removed_after: Int) -> List<Line> {
-  published = finished_copies(dataset, days).map(((at, path)) => days[at].files[path])
-  var teller = Teller { published }, life = dataset[0], is_removed = false
+  ever_finished = finished_copies(dataset, days).map(((at, path)) => days[at].files[path])
+  var teller = Teller { ever_finished }, life = dataset[0], is_removed = false
   for at in life.first..days.size {
     if dataset[1..].first_where(next => next.first == at) is some(next) {
       if is_removed { teller.say(at, next.path, "reappeared", "at {next.path}") }
@@ -305,7 +306,7 @@ fn timeline(dataset: [Life], days: [PlainDay], removed_after: Int) -> List<Line>
     } else if absences_ending(days[..at + 1], life.path) < removed_after {
       teller.doubt(days, at, life.path, "absent", "not yet a removal")
     } else {
-      mark = if published.is_empty() { " (unconfirmed)" } else { "" }
+      mark = if ever_finished.is_empty() { " (unconfirmed)" } else { "" }
       teller.say(at, life.path, "removed", "the last copy is {teller.last_copy}{mark}")
       is_removed = true
     }
@@ -357,7 +358,7 @@ fn Teller.look(edit self, days: [PlainDay], at: Int, path: Str) {
   }
 
   if @number_of(text) > @versions.size { @versions.push((text, day.name)) }
-  if day.is_finished { @whole.push(text) }
+  if day.is_finished { @finished_so_far.push(text) }
   (@current, @last_copy) = (text, "{day.name}/{path}")
 }
 
@@ -368,14 +369,19 @@ fn Teller.number_of(self, text: Str) -> Int {
 
 fn Teller.say_change(edit self, at: Int, path: Str, text: Str) {
   number = @number_of(text)
-  mark = if @published.has(@current) and @published.has(text) { "" } else { " (unconfirmed)" }
+  mark = if @ever_finished.has(@current) and @ever_finished.has(text) {
+    ""
+  } else {
+    " (unconfirmed)"
+  }
+
   if @versions.get(number - 1) is some((_, day)) {
     @say(at, path, "returned", "to v{number} of {day}, in place of {@last_copy}{mark}")
   } else if text.strip_prefix(@current) is some(rest) {
     new_lines = text.lines().size - @current.lines().size
     var details = "v{number}: +{counted(new_lines, "line")}, +{counted(rest.size, "byte")}"
     is_mid_line = @current != "" and not @current.ends_with("\n") and not rest.starts_with("\n")
-    lengthens_last_line = is_mid_line and @whole.has(@current)
+    lengthens_last_line = is_mid_line and @finished_so_far.has(@current)
     if lengthens_last_line { details.add(", lengthening the last line of {@last_copy}") }
     @lines.push(Line { at, through: at, path, label: "added", details, lengthens_last_line })
   } else {

@@ -26,7 +26,7 @@ pub data Snapshot {
   captures: ProofOnly<Map<Text, Capture>> = proof_only(Map()),  // Those that were read.
 }
 
-// Whether the files that are in this snapshot are known to be whole.
+// Whether the files that are in this snapshot are known to be just what was published.
 pub fn Snapshot.is_finished(self) -> Bool { @collection == :finished }
 
 // Whether a file that isn't in this snapshot is known to be gone. An empty snapshot never shows

@@ -4,8 +4,9 @@ import ./contents { Content }
 import ./listing { Stamp }
 import ./snapshots { Position, Snapshot, shows_absence, shows_content }
 
-// The stamps are those of the copies in a span's first and last snapshots.
-pub data Held { content: Content, first_stamp: Stamp, last_stamp: Stamp }
+// The stamps are those of the copies in a span's first and last snapshots. A copy is finished if a
+// finished snapshot holds it. Any other may be a broken download or an error page.
+pub data Held { content: Content, is_finished: Bool, first_stamp: Stamp, last_stamp: Stamp }
 
 pub type State =
   | held(Held)
@@ -38,7 +39,7 @@ pub spec fn Stint.ends_on_evidence(self, snapshots: [Snapshot]) -> Bool {
 }
 
 // Whether the spans are in order, and each snapshot of a held one has just those contents. Those
-// snapshots are all finished, or else all unfinished.
+// snapshots are all finished if it says so, and otherwise none is.
 pub spec fn Stint.is_faithful(self, snapshots: [Snapshot]) -> Bool {
   @spans.size > 0
     and (every index in 1..@spans.size { @spans[index].from == @spans[index - 1].through + 1 })
@@ -50,7 +51,7 @@ pub spec fn Span.is_faithful(self, path: Str, snapshots: [Snapshot]) -> Bool {
     and if @state is :held(held) {
       every at in @from..=@through {
         shows_content(snapshots, at, path, held.content)
-          and (snapshots[at].collection == :finished) == (snapshots[@from].collection == :finished)
+          and (snapshots[at].collection == :finished) == held.is_finished
       }
     } else {
       true
@@ -66,24 +67,29 @@ spec fn Stint.is_away(self, path: Str) -> Bool {
 }
 
 // A path's copy in one snapshot.
-pub data Sighting { at: Position, path: Text, content: Content, stamp: Stamp }
+pub data Sighting { at: Position, path: Text, content: Content, is_finished: Bool, stamp: Stamp }
 
 pub fn Sighting.location(self, snapshots: [Snapshot]) -> Location {
   Location { path: "{snapshots[@at].name}/{@path}", stamp: @stamp }
 }
 
 pub fn Span.first_sighting(self, path: Str) -> Sighting? {
-  :held(held) = @state else return none
-  Sighting { at: @from, path, content: held.content, stamp: held.first_stamp }
+  :held(Held { content, is_finished, first_stamp, .. }) = @state else return none
+  Sighting { at: @from, path, content, is_finished, stamp: first_stamp }
 }
 
 pub fn Span.last_sighting(self, path: Str) -> Sighting? {
-  :held(held) = @state else return none
-  Sighting { at: @through, path, content: held.content, stamp: held.last_stamp }
+  :held(Held { content, is_finished, last_stamp, .. }) = @state else return none
+  Sighting { at: @through, path, content, is_finished, stamp: last_stamp }
 }
 
 pub fn Stint.first_sighting(self) -> Sighting {
   @spans[0].first_sighting(@path) else panic("a stint's first span is held")
+}
+
+pub fn Stint.last_finished_copy(self) -> Sighting? {
+  span = try @spans.last_where(span => span.state is :held(held) and held.is_finished)
+  span.last_sighting(@path)
 }
 
 pub type Tracker {
@@ -203,24 +209,32 @@ fn state_in(scan: Scan, path: Str, unreadable: Set<Text>) -> State {
     return if unreadable.has(path) { :unreadable } else { :missing }
   }
 
-  :held(Held { content: capture.content, first_stamp: capture.stamp, last_stamp: capture.stamp })
+  :held(Held {
+    content: capture.content,
+    is_finished: scan.snapshot.is_finished(),
+    first_stamp: capture.stamp,
+    last_stamp: capture.stamp,
+  })
 }
 
 // Records a path's state in the newest of the snapshots.
 fn Stint.extend(edit self, state: State, snapshots: [Snapshot]) {
   proved require @is_faithful(snapshots) and @reaches(snapshots.size - 2)
   proved require state is not :held(_)
-    or (state is :held(held) and shows_content(snapshots, snapshots.size - 1, @path, held.content))
+    or (state is :held(held)
+      and shows_content(snapshots, snapshots.size - 1, @path, held.content)
+      and held.is_finished == (snapshots[snapshots.size - 1].collection == :finished))
   claim @is_faithful(snapshots) and @reaches(snapshots.size - 1) and @path == old @path
 
   now = snapshots.size - 1
   edit last = @spans[@spans.size - 1]
 
   // Finished and unfinished snapshots never share a held span. What may have been a broken download
-  // is then judged afresh once it's known to be whole, and the last whole copy keeps its stamp.
-  is_same_kind = snapshots[now].is_finished() == snapshots[last.from].is_finished()
+  // is then judged afresh once there's a finished copy, and the last of those keeps its stamp.
   if edit last.state is :held(held) {
-    if state is :held(today) and today.content == held.content and is_same_kind {
+    if state is :held(today)
+        and today.content == held.content
+        and today.is_finished == held.is_finished {
       held.last_stamp = today.last_stamp
       last.through = now
       return

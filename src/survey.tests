@@ -166,12 +166,12 @@ fn published_text(dataset: History, days: [PlainDay]) -> Text? {
   if is_removed { none } else { text }
 }
 
-// Says how the newest day fails to hold a dataset whole, and how long it has been just that way.
+// Says how the newest day fails to hold a dataset's text, and how long it has been just that way.
 fn plain_doubt(dataset: History, days: [PlainDay]) -> Text? {
-  whole = try published_text(dataset, days)
+  latest = try published_text(dataset, days)
   (path, newest) = (dataset.path, days.size - 1)
   (found, is_unreadable) = (days[newest].files.get(path), days[newest].unreadable.has(path))
-  if found == whole { return none }
+  if found == latest { return none }
 
   var from = newest
   while days[from - 1].files.get(path) == found
@@ -183,7 +183,7 @@ fn plain_doubt(dataset: History, days: [PlainDay]) -> Text? {
   "{from}-{newest} {kind} {path}"
 }
 
-test "a dataset is unaccounted for exactly when it's neither removed nor whole in the newest snapshot" (
+test "a dataset is unaccounted for exactly when it's neither removed nor intact in the newest snapshot" (
   days: Days,
   may_rename: Bool,
 ) {
@@ -327,8 +327,8 @@ test "a table that's gone is either removed on enough evidence or else unaccount
     }
 
     if published_text(dataset, plain) is some(text) {
-      is_whole = plain[plain.size - 1].files.get(dataset.path) == text
-      expect digested.unsettled.count(event => event.path == dataset.path) == Int(not is_whole)
+      is_intact = plain[plain.size - 1].files.get(dataset.path) == text
+      expect digested.unsettled.count(event => event.path == dataset.path) == Int(not is_intact)
     }
   }
 }

@@ -34,7 +34,7 @@ pub fn of(stints: [Stint], snapshots: [Snapshot]) -> List<Update> {
       invariant if previous is some(earlier) { is_finished_copy(earlier, snapshots) }
 
       later = span.first_sighting(stint.path) else continue
-      if not snapshots[later.at].is_finished() { continue }
+      if not later.is_finished { continue }
       if previous is some(earlier) and earlier.content != later.content {
         found.push(Update { earlier, later })
       }
