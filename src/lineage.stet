@@ -6,9 +6,10 @@
 import cores
 import ./archive { Archive }
 import ./contents { Candidates, Content }
+import ./lineage/links { Links }
 import ./listing { Stamp }
 import ./snapshots { Position, Snapshot }
-import ./stints { Sighting, Span, Stint }
+import ./stints { Sighting, Stint, StintId }
 
 // The ways in which a stint's files can show that it continues an earlier one, the best first.
 table Rule      | crosses_removal: Bool {
@@ -43,7 +44,7 @@ fn file_name(path: Str) -> Str { path.cut_last('/').1 else path }
 // Where a stint's path arrives or departs, and the copies to recognize it by. There can be several,
 // since the one that's nearest to that end may be a broken download.
 data End {
-  stint: Size,
+  stint: StintId,
   at: Position,
   sightings: List<Sighting>,
 
@@ -58,7 +59,7 @@ data End {
 }
 
 fn arrival_of(index: Size, stint: Stint, snapshots: [Snapshot], archive: Archive) -> End {
-  var end = End { stint: index, at: stint.start(), sightings: [stint.first_sighting()] }
+  var end = End { stint: StintId(index), at: stint.start(), sightings: [stint.first_sighting()] }
 
   // Nothing has departed before the first snapshot, so that one's files aren't read for this.
   if end.at == 0 { return end }
@@ -129,7 +130,7 @@ fn departure_of(
   })
 
   End {
-    stint: index,
+    stint: StintId(index),
     at: present.through,
     sightings,
     has_last_resort: last != latest_version,
@@ -137,12 +138,12 @@ fn departure_of(
   }
 }
 
-// Returns each dataset as the indexes of its stints, oldest first.
+// Returns each dataset as its stints, oldest first.
 pub fn trace_datasets(
   stints: [Stint],
   snapshots: [Snapshot],
   archive: Archive,
-) -> List<List<Size>> {
+) -> List<List<StintId>> {
   indexes = List.filled_by(stints.size, index => index)
   finished = earlier_finished_copies(stints)
   var tracer = Tracer {
@@ -156,7 +157,7 @@ pub fn trace_datasets(
   }
 
   // The last match in the list is the one that's taken, so this makes ties go to the first path.
-  tracer.departures.sort_by(end => stints[end.stint].path[..])
+  tracer.departures.sort_by(end => stints[Int(end.stint)].path[..])
   tracer.departures.reverse()
   tracer.departures.sort_by_int(end => end.at)
   for index, end in tracer.departures { tracer.departure_indexes[end.stint] = index }
@@ -172,25 +173,11 @@ pub fn trace_datasets(
   // Contents come last, since a removed dataset goes to its own path even if that's back later.
   var rest = Joiner { arrivals: take tracer.arrivals, departures: take tracer.departures }
   var links = take tracer.links
-  rest.arrivals.retain(end => not links.continuations.has(end.stint))
-  rest.departures.retain(end => not links.successors.has(end.stint))
+  rest.arrivals.retain(end => not links.has_predecessor(end.stint))
+  rest.departures.retain(end => not links.has_successor(end.stint))
   rest.join(snapshots, archive, across_removals: true)
-  for earlier, later in rest.successors { links.add(earlier, later) }
+  links.add_all(rest.links)
   rest.arrivals.map(end => links.chain_from(end.stint))
-}
-
-// `continuations` has the values of `successors`.
-type Links { successors: Map<Size, Size> = Map(), continuations: Set<Size> = Set() }
-
-fn Links.add(edit self, earlier: Size, later: Size) {
-  @successors[earlier] = later
-  @continuations.add(later)
-}
-
-fn Links.chain_from(self, first: Size) -> List<Size> {
-  var chain: List<Size> = [first]
-  while @successors.get(chain[chain.size - 1]) is some(next) { chain.push(next) }
-  chain
 }
 
 // How many of a Tracer's arrivals and departures have been dealt with.
@@ -203,9 +190,10 @@ data EndIndexes { arrivals: List<Size> = [], departures: List<Size> = [] }
 type Tracer {
   arrivals: List<End>,
   departures: List<End>,
-  departure_indexes: Map<Size, Size> = Map(),  // This finds each stint's departure, if it has one.
+  // This finds each stint's departure, if it has one.
+  departure_indexes: Map<StintId, Size> = Map(),
   traced: Progress = Progress {},
-  links: Links = Links {},
+  links: Links = Links.new(),
   removed: Map<Text, Size> = Map(),  // This finds the departure of each path that isn't back yet.
 
   // Only comebacks need this, so it's brought up to date when it's used.
@@ -226,9 +214,9 @@ fn Tracer.trace_period(
     departed: @departures.partition_point(end => end.at < through),
   }
 
-  var comebacks = Map<Size, End>()  // This has each one's stint, and where its path departed.
+  var comebacks = Map<StintId, End>()  // This has each one's stint, and where its path departed.
   for end in @arrivals[@traced.arrived..until.arrived] {
-    index = @removed.swap_remove(stints[end.stint].path) else continue
+    index = @removed.swap_remove(stints[Int(end.stint)].path) else continue
     comebacks[end.stint] = @departures[index]
   }
 
@@ -241,12 +229,12 @@ fn Tracer.trace_period(
     renames = @renames(until, still_removed, snapshots, archive)
   }
 
-  for earlier, later in renames.successors { @links.add(earlier, later) }
+  @links.add_all(renames.links)
 
   // A reappearance that freed a path for a rename has to stand. Its arrival is still unjoined,
   // since letting comebacks compete can only take renames away from the other arrivals.
   for comeback, departure in comebacks {
-    if @links.continuations.has(comeback) and reappeared.get(departure.stint) is some(later) {
+    if @links.has_predecessor(comeback) and reappeared.successor(departure.stint) is some(later) {
       @links.add(departure.stint, later)
     }
   }
@@ -256,14 +244,14 @@ fn Tracer.trace_period(
   // This comes before the comebacks, so that a path can still return to a dataset that one takes.
   for index in @traced.departed..until.departed {
     stint = @departures[index].stint
-    if stints[stint].gone_at is not none and not @links.successors.has(stint) {
-      @removed[stints[stint].path] = index
+    if stints[Int(stint)].gone_at is not none and not @links.has_successor(stint) {
+      @removed[stints[Int(stint)].path] = index
     }
   }
 
   // Of the paths that are back on one day, the one that a dataset had last goes first.
-  unjoined = comebacks.keys().filter(stint => not @links.continuations.has(stint))
-  for stint in unjoined.sorted_by(stint => (@arrivals[stint].at, -comebacks[stint].at)) {
+  unjoined = comebacks.keys().filter(stint => not @links.has_predecessor(stint))
+  for stint in unjoined.sorted_by(stint => (@arrivals[Int(stint)].at, -comebacks[stint].at)) {
     @join_comeback(comebacks[stint].stint, stint, reappeared)
   }
 
@@ -274,7 +262,7 @@ fn Tracer.trace_period(
 fn Tracer.renames(
   self,
   until: Progress,
-  left_out: Map<Size, End>,
+  left_out: Map<StintId, End>,
   snapshots: [Snapshot],
   archive: Archive,
 ) -> Joiner {
@@ -292,14 +280,14 @@ fn Tracer.renames(
 fn Tracer.join_skipped(edit self, arrivals: [End]) {
   var waiting = Waiting {}, departed = @traced.departed
   for arrival in arrivals {
-    if @links.continuations.has(arrival.stint) { continue }
+    if @links.has_predecessor(arrival.stint) { continue }
     while @departures.get(departed) is some(departure) and departure.at < arrival.at {
       waiting.add(departure, :renamed_copy)
       departed += 1
     }
 
     found = waiting.find(arrival.leads_given(:renamed_copy), earlier => {
-      @links.successors.get(earlier) is some(next) and @arrivals[next].at > arrival.at
+      @links.successor(earlier) is some(next) and @arrivals[Int(next)].at > arrival.at
     })
 
     if found is some(earlier) { _ = @merge(earlier, arrival.stint) }
@@ -309,74 +297,75 @@ fn Tracer.join_skipped(edit self, arrivals: [End]) {
 // Makes `newcomer` continue `earlier`, and puts what followed either of them in order of time.
 // Returns false and changes nothing if two of those stints overlap, or if any further link would be
 // between different contents.
-fn Tracer.merge(edit self, earlier: Size, newcomer: Size) -> Bool {
-  var new_links = Map<Size, Size>(), from = earlier, to = newcomer
+fn Tracer.merge(edit self, earlier: StintId, newcomer: StintId) -> Bool {
+  var new_links = Links.new(), from = earlier, to = newcomer
   loop {
     index = @departure_indexes.get(from) else return false
     departure = @departures[index]
-    arrival = @arrivals[to]
+    arrival = @arrivals[Int(to)]
     if departure.at >= arrival.at { return false }
     if to != newcomer and not departure.has_contents_of(arrival) { return false }
-    new_links[from] = to
+    new_links.add(from, to)
 
-    displaced = @links.successors.get(from) else break
+    displaced = @links.successor(from) else break
     (from, to) = (to, displaced)
-    while @links.successors.get(from) is some(next) and @arrivals[next].at <= @arrivals[to].at {
+    while @links.successor(from) is some(next)
+        and @arrivals[Int(next)].at <= @arrivals[Int(to)].at {
       from = next
     }
   }
 
-  for before, after in new_links { @links.add(before, after) }
+  @links.add_all(new_links)
   true
 }
 
 // Continues a removed path's dataset from the last name that it has had since. If it's still there
 // under another name, the path takes it back, unless an earlier comeback has settled that move.
-fn Tracer.join_comeback(edit self, removed: Size, comeback: Size, reappeared: Map<Size, Size>) {
-  var moves = Map<Size, Size>(), latest = removed
+fn Tracer.join_comeback(edit self, removed: StintId, comeback: StintId, reappeared: Links) {
+  var moves = Links.new(), latest = removed
   while @next_stint(latest, reappeared) is some(next)
-      and @arrivals[next].at < @arrivals[comeback].at {
-    moves[latest] = next
+      and @arrivals[Int(next)].at < @arrivals[Int(comeback)].at {
+    moves.add(latest, next)
     latest = next
   }
 
   if @merge(latest, comeback) {
-    for earlier, later in moves { @links.add(earlier, later) }
-  } else if not @links.successors.has(removed) {
+    @links.add_all(moves)
+  } else if not @links.has_successor(removed) {
     @links.add(removed, comeback)
   }
 }
 
 // Returns a stint's successor, or else where it has reappeared, unless that's been joined since.
-fn Tracer.next_stint(self, stint: Size, reappeared: Map<Size, Size>) -> Size? {
-  if @links.successors.get(stint) is some(next) { return next }
-  later = try reappeared.get(stint)
-  if @links.continuations.has(later) { none } else { later }
+fn Tracer.next_stint(self, stint: StintId, reappeared: Links) -> StintId? {
+  if @links.successor(stint) is some(next) { return next }
+  later = try reappeared.successor(stint)
+  if @links.has_predecessor(later) { none } else { later }
 }
 
 // Returns the reappearances of the comebacks' datasets so far, as successors that aren't linked
 // yet. `newcomers` are the period's arrivals that are neither comebacks nor renames.
 fn Tracer.reappearances_before(
   edit self,
-  comebacks: Map<Size, End>,
+  comebacks: Map<StintId, End>,
   newcomers: [End],
   until: Progress,
   snapshots: [Snapshot],
   archive: Archive,
-) -> Map<Size, Size> {
-  if comebacks.is_empty() { return Map() }
+) -> Links {
+  if comebacks.is_empty() { return Links.new() }
   @index_contents(until)
   var joiner = @loose_ends_like(comebacks.keys().flat_map(comeback => {
-    @contents_seen_again(comebacks[comeback].stint, before: @arrivals[comeback].at)
+    @contents_seen_again(comebacks[comeback].stint, before: @arrivals[Int(comeback)].at)
   }))
 
   joiner.arrivals.extend(newcomers)
   for comeback, departure in comebacks {
-    joiner.deadlines[departure.stint] = @arrivals[comeback].at
+    joiner.deadlines[departure.stint] = @arrivals[Int(comeback)].at
   }
 
   joiner.join(snapshots, archive, across_removals: true)
-  joiner.successors
+  joiner.links
 }
 
 // Returns the earlier periods' unjoined ends that have these contents, or that they lead to through
@@ -390,7 +379,7 @@ fn Tracer.loose_ends_like(edit self, take pending: List<Clue>) -> Joiner {
     for index in alike.arrivals {
       if not arrivals.add(index) { continue }
       pending.append(@arrivals[index].contents())
-      if @last_departure(index) is some(departure) { pending.append(departure.contents()) }
+      if @last_departure(StintId(index)) is some(departure) { pending.append(departure.contents()) }
     }
 
     for index in alike.departures {
@@ -409,9 +398,9 @@ fn Tracer.loose_ends_like(edit self, take pending: List<Clue>) -> Joiner {
 // Forgets the ends that these contents can no longer join, and returns the others.
 fn Tracer.loose_ends_with(edit self, content: Clue) -> EndIndexes {
   edit alike = @by_content.get(content) else return EndIndexes {}
-  alike.departures.retain(index => not @links.successors.has(@departures[index].stint))
+  alike.departures.retain(index => not @links.has_successor(@departures[index].stint))
   alike.arrivals.retain(index => {
-    not @links.continuations.has(index)
+    not @links.has_predecessor(StintId(index))
       and alike.departures.first() is some(first)
       and @departures[first].at < @arrivals[index].at
   })
@@ -420,14 +409,13 @@ fn Tracer.loose_ends_with(edit self, content: Clue) -> EndIndexes {
 }
 
 // Returns none if the last stint that's linked after this one is still there.
-fn Tracer.last_departure(self, stint: Size) -> read End? {
-  chain = @links.chain_from(stint)
-  @departures[try @departure_indexes.get(chain[chain.size - 1])]
+fn Tracer.last_departure(self, stint: StintId) -> read End? {
+  @departures[try @departure_indexes.get(@links.last_from(stint))]
 }
 
 // Returns those of the contents that a stint's dataset left with that some path has arrived with
 // since. A table that was simply away has none, which saves a search.
-fn Tracer.contents_seen_again(self, stint: Size, before: Position) -> List<Clue> {
+fn Tracer.contents_seen_again(self, stint: StintId, before: Position) -> List<Clue> {
   departure = @last_departure(stint) else return []
   departure.contents().filter(content => {
     alike = (@by_content.get(content) else return false).arrivals
@@ -438,14 +426,14 @@ fn Tracer.contents_seen_again(self, stint: Size, before: Position) -> List<Clue>
 
 fn Tracer.index_contents(edit self, until: Progress) {
   for index in @indexed.arrived..until.arrived {
-    if @links.continuations.has(index) { continue }
+    if @links.has_predecessor(StintId(index)) { continue }
     for content in @arrivals[index].contents() {
       @by_content.get_or_insert(content, EndIndexes {}).arrivals.push(index)
     }
   }
 
   for index in @indexed.departed..until.departed {
-    if @links.successors.has(@departures[index].stint) { continue }
+    if @links.has_successor(@departures[index].stint) { continue }
     for content in @departures[index].contents() {
       @by_content.get_or_insert(content, EndIndexes {}).departures.push(index)
     }
@@ -493,8 +481,8 @@ fn InTransit.beginnings_of(
 type Joiner {
   arrivals: List<End>,
   departures: List<End>,
-  deadlines: Map<Size, Position> = Map(),  // These stints' successors have to start before then.
-  successors: Map<Size, Size> = Map(),
+  deadlines: Map<StintId, Position> = Map(),  // These stints' successors have to start before then.
+  links: Links = Links.new(),
 }
 
 // Finds either reappearances, or the renames among one period's ends. Every rule is tried before
@@ -533,18 +521,18 @@ fn Joiner.apply(
     for index, arrival in arrivals {
       leads = arrival.leads_given(rule, is_last_resort) + beginnings[index]
       found = waiting.find(leads, earlier => {
-        not @successors.has(earlier) and now < (@deadlines.get(earlier) else snapshots.size)
+        not @links.has_successor(earlier) and now < (@deadlines.get(earlier) else snapshots.size)
       })
 
       if found is some(earlier) {
-        @successors[earlier] = arrival.stint
+        @links.add(earlier, arrival.stint)
       } else {
         @arrivals.push(arrival)
       }
     }
   }
 
-  @departures.retain(end => not @successors.has(end.stint))
+  @departures.retain(end => not @links.has_successor(end.stint))
 }
 
 fn End.copies(self, is_last_resort: Bool) -> [Sighting] {
@@ -578,7 +566,7 @@ fn End.contents(self) -> List<Clue> {
 }
 
 // The stints that have departed and accept each lead, oldest first.
-type Waiting { by_lead: Map<Lead, List<Size>> = Map() }
+type Waiting { by_lead: Map<Lead, List<StintId>> = Map() }
 
 fn Waiting.add(edit self, departure: End, rule: Rule, is_last_resort: Bool = false) {
   for lead in departure.leads_accepted(rule, is_last_resort) {
@@ -588,7 +576,7 @@ fn Waiting.add(edit self, departure: End, rule: Rule, is_last_resort: Bool = fal
 
 // A stint that isn't eligible now never will be, so it's dropped. That keeps the work linear, even
 // if thousands of files have the same contents.
-fn Waiting.find(edit self, leads: [Lead], is_eligible: fn(Size) -> Bool) -> Size? {
+fn Waiting.find(edit self, leads: [Lead], is_eligible: fn(StintId) -> Bool) -> StintId? {
   for lead in leads {
     edit candidates = @by_lead.get(lead) else continue
     while candidates.last() is some(stint) {

@@ -9,7 +9,7 @@ with Fs, Disk, FileInfo, FileControl = FakeDisk.new()
 fn datasets(days: [Text]) -> List<Text> {
   tracker = sketches.track(days)
   chains = trace_datasets(tracker.stints, tracker.snapshots, sketches.open())
-  chains.map(chain => chain.map(index => tracker.stints[index].path).join(" "))
+  chains.map(chain => chain.map(id => tracker.stints[id].path).join(" "))
 }
 
 test "a rename is followed by its hard link or by its contents" {
@@ -304,9 +304,9 @@ test "old names that are taken between two complete snapshots are all one table'
 
 fn expect_as_modeled(plain: [PlainDay]) {
   tracker = sketches.track(plain.map(day => day.sketch))
-  stints = tracker.stints
-  chains = trace_datasets(stints, tracker.snapshots, sketches.open())
-  expect chains.map(chain => chain.map(index => "{stints[index].path}@{stints[index].start()}"))
+  chains = trace_datasets(tracker.stints, tracker.snapshots, sketches.open())
+  traced = chains.map(chain => chain.map(id => tracker.stints[id]))
+  expect traced.map(stints => stints.map(stint => "{stint.path}@{stint.start()}"))
     == model.datasets(plain).map(lives => lives.map(life => "{life.path}@{life.first}"))
 }
 

@@ -92,6 +92,8 @@ pub fn Stint.last_finished_copy(self) -> Sighting? {
   span.last_sighting(@path)
 }
 
+pub type StintId = index of Tracker.stints
+
 pub type Tracker {
   pub readonly snapshots: List<Snapshot> = [],
   pub readonly stints: List<Stint> = [],  // These are in order of first snapshot, and then of path.

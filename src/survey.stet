@@ -8,7 +8,7 @@ import ./history { Event, History }
 import ./lineage
 import ./listing { Completion }
 import ./snapshots { Position, Snapshot }
-import ./stints { Tracker }
+import ./stints { StintId, Tracker }
 import ./updates { Update, are_between_finished_copies }
 
 // The datasets are in order of their latest names. `unidentified` has the newest snapshot's
@@ -67,7 +67,7 @@ pub fn run(
   var chains = lineage.trace_datasets(tracker.stints, tracker.snapshots, archive)
   if not paths.is_empty() {
     chains.retain(chain => {
-      chain.any(index => paths.any(path => is_within(tracker.stints[index].path, path)))
+      chain.any(id => paths.any(path => is_within(tracker.stints[id].path, path)))
     })
   }
 
@@ -96,14 +96,14 @@ fn unidentified_files(tracker: Tracker, datasets: [History], paths: [Text]) -> L
   events.filter(event => paths.is_empty() or paths.any(path => is_within(event.path, path)))
 }
 
-fn find_updates(chains: [List<Size>], tracker: Tracker) -> List<List<Update>> {
+fn find_updates(chains: [List<StintId>], tracker: Tracker) -> List<List<Update>> {
   claim every found in result { are_between_finished_copies(found, tracker.snapshots) }
 
-  chains.map(chain => updates.of(chain.map(index => tracker.stints[index]), tracker.snapshots))
+  chains.map(chain => updates.of(chain.map(id => tracker.stints[id]), tracker.snapshots))
 }
 
 fn tell_all(
-  chains: [List<Size>],
+  chains: [List<StintId>],
   tracker: Tracker,
   archive: Archive,
   removed_after: Patience,
@@ -123,12 +123,7 @@ fn tell_all(
   }
 
   cores.map(chains, chain => {
-    history.tell(
-      chain.map(index => tracker.stints[index]),
-      tracker.snapshots,
-      archive,
-      removed_after,
-    )
+    history.tell(chain.map(id => tracker.stints[id]), tracker.snapshots, archive, removed_after)
   })
 }
 
