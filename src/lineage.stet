@@ -6,10 +6,11 @@
 import cores
 import ./archive { Archive }
 import ./contents { Candidates, Content }
+import ./lineage/ends { Arrival, Departure, Ends, Period, Round }
 import ./lineage/links { Links }
 import ./listing { Stamp }
 import ./snapshots { Position, Snapshot }
-import ./stints { Sighting, Stint, StintId }
+import ./stints { Sighting, StintId, Tracker }
 
 // The ways in which a stint's files can show that it continues an earlier one, the best first.
 table Rule      | crosses_removal: Bool {
@@ -41,234 +42,107 @@ fn Clue.in_copy(take self, sighting: Sighting) -> Lead {
 
 fn file_name(path: Str) -> Str { path.cut_last('/').1 else path }
 
-// Where a stint's path arrives or departs, and the copies to recognize it by. There can be several,
-// since the one that's nearest to that end may be a broken download.
-data End {
-  stint: StintId,
-  at: Position,
-  sightings: List<Sighting>,
-
-  // Whether the last sighting says less than the others do. That's an arrival's finished copy if it
-  // replaced the others and didn't just complete them, or a departure's last copy if it's cut
-  // short.
-  has_last_resort: Bool = false,
-
-  // Those of a departure's sightings that don't start with its path's last finished copy. They may
-  // be an error page, which a portal serves for every table alike.
-  suspect: List<Sighting> = [],
-}
-
-fn arrival_of(index: Size, stint: Stint, snapshots: [Snapshot], archive: Archive) -> End {
-  var end = End { stint: StintId(index), at: stint.start(), sightings: [stint.first_sighting()] }
-
-  // Nothing has departed before the first snapshot, so that one's files aren't read for this.
-  if end.at == 0 { return end }
-
-  for span in stint.spans[1..] {
-    fullest = end.sightings[end.sightings.size - 1]
-    if fullest.is_finished { break }
-    later = span.first_sighting(stint.path) else continue
-    if is_start_of(fullest, later, snapshots, archive) {
-      end.sightings.push(later)
-    } else if later.is_finished {
-      end.sightings.push(later)
-      end.has_last_resort = true
-    }
-  }
-
-  end
-}
-
-fn is_start_of(part: Sighting, longer: Sighting, snapshots: [Snapshot], archive: Archive) -> Bool {
-  if part.content.size >= longer.content.size { return part.content == longer.content }
-  comparison = archive.compare(part.location(snapshots), longer.location(snapshots))
-  comparison.overlap.size == part.content.size
-}
-
-// For each stint whose path was in a finished snapshot before it started, finds the last such copy.
-fn earlier_finished_copies(stints: [Stint]) -> Map<Size, Sighting> {
-  var by_path = Map<Text, Sighting>(), found = Map<Size, Sighting>()
-  for index, stint in stints {
-    if by_path.get(stint.path) is some(earlier) { found[index] = earlier }
-    if stint.back_at is none { continue }
-    by_path[stint.path] = stint.last_finished_copy() else continue
-  }
-
-  found
-}
-
-// Returns none if the path is still there in the newest snapshot.
-fn departure_of(
-  index: Size,
-  stint: Stint,
-  earlier_finished: read Sighting?,
-  snapshots: [Snapshot],
-  archive: Archive,
-) -> End? {
-  present = stint.spans.last_where(span => span.state is not :missing)
-    else panic("a stint's first span is held")
-  if present.through == snapshots.size - 1 { return none }
-
-  own_finished = stint.last_finished_copy()
-  start = stint.spans.partition_point(span => span.through < (own_finished?.at else 0))
-  copies = stint.spans[start..].filter_map(span => span.last_sighting(stint.path))
-  var latest_version = copies[0]
-  for later in copies[1..] {
-    is_cut_short = later.content != latest_version.content
-      and is_start_of(later, latest_version, snapshots, archive)
-    if not is_cut_short { latest_version = later }
-  }
-
-  last = copies[copies.size - 1]
-  var sightings: List<Sighting> = [latest_version]
-  if own_finished is not none { sightings.push_unique(copies[0]) }
-  sightings.push_unique(last)
-
-  last_finished: Sighting? = if own_finished is none { earlier_finished } else { copies[0] }
-  suspect = sightings.filter(sighting => {
-    last_finished is some(finished) and not is_start_of(finished, sighting, snapshots, archive)
-  })
-
-  End {
-    stint: StintId(index),
-    at: present.through,
-    sightings,
-    has_last_resort: last != latest_version,
-    suspect,
-  }
-}
-
 // Returns each dataset as its stints, oldest first.
-pub fn trace_datasets(
-  stints: [Stint],
-  snapshots: [Snapshot],
-  archive: Archive,
-) -> List<List<StintId>> {
-  indexes = List.filled_by(stints.size, index => index)
-  finished = earlier_finished_copies(stints)
-  var tracer = Tracer {
-    arrivals: cores.map(indexes, index => arrival_of(index, stints[index], snapshots, archive)),
-    departures: cores
-      .map(
-        indexes,
-        index => departure_of(index, stints[index], finished.get(index), snapshots, archive),
-      )
-      .filter_map(end => end),
-  }
-
-  // The last match in the list is the one that's taken, so this makes ties go to the first path.
-  tracer.departures.sort_by(end => stints[Int(end.stint)].path[..])
-  tracer.departures.reverse()
-  tracer.departures.sort_by_int(end => end.at)
-  for index, end in tracer.departures { tracer.departure_indexes[end.stint] = index }
+pub fn trace_datasets(tracker: Tracker, archive: Archive) -> List<List<StintId>> {
+  snapshots = tracker.snapshots
+  var tracer = Tracer { ends: ends.of(tracker, archive) }, from = 0
 
   // A period runs through the next complete snapshot. No rename crosses into another period, but
   // what's removed in one decides which paths can be renames in the later ones.
   for at, snapshot in snapshots {
     if snapshot.is_complete() or at == snapshots.size - 1 {
-      tracer.trace_period(at, stints, snapshots, archive)
+      tracer.trace_period(Period { from, through: at }, tracker, archive)
+      from = at + 1
     }
   }
 
   // Contents come last, since a removed dataset goes to its own path even if that's back later.
-  var rest = Joiner { arrivals: take tracer.arrivals, departures: take tracer.departures }
+  all = Period { from: 0, through: snapshots.size - 1 }
   var links = take tracer.links
-  rest.arrivals.retain(end => not links.has_predecessor(end.stint))
-  rest.departures.retain(end => not links.has_successor(end.stint))
+  var rest = Joiner {
+    arrivals: tracer.ends.arrivals_in(all).filter(end => not links.has_predecessor(end.stint)),
+    departures: tracer.ends.departures_in(all).filter(end => not links.has_successor(end.stint)),
+  }
+
   rest.join(snapshots, archive, across_removals: true)
   links.add_all(rest.links)
   rest.arrivals.map(end => links.chain_from(end.stint))
 }
 
-// How many of a Tracer's arrivals and departures have been dealt with.
-data Progress { arrived: Size = 0, departed: Size = 0 }
+// The stints that arrive or depart with some contents, oldest first.
+data Alike { arriving: List<StintId> = [], departing: List<StintId> = [] }
 
-// Indexes into a Tracer's arrivals and departures.
-data EndIndexes { arrivals: List<Size> = [], departures: List<Size> = [] }
-
-// Both lists have all of the archive's ends, oldest first. An arrival's index is its stint's.
 type Tracer {
-  arrivals: List<End>,
-  departures: List<End>,
-  // This finds each stint's departure, if it has one.
-  departure_indexes: Map<StintId, Size> = Map(),
-  traced: Progress = Progress {},
+  ends: Ends,
   links: Links = Links.new(),
-  removed: Map<Text, Size> = Map(),  // This finds the departure of each path that isn't back yet.
+  // This finds the last stint of each path that isn't back yet.
+  removed: Map<Text, StintId> = Map(),
 
   // Only comebacks need this, so it's brought up to date when it's used.
-  by_content: Map<Clue, EndIndexes> = Map(),
-  indexed: Progress = Progress {},
+  by_content: Map<Content, Alike> = Map(),
+  indexed_until: Position = 0,
 }
 
 // Joins the next period's renames, and its comebacks, which are the arrivals at removed paths.
-fn Tracer.trace_period(
-  edit self,
-  through: Position,
-  stints: [Stint],
-  snapshots: [Snapshot],
-  archive: Archive,
-) {
-  until = Progress {
-    arrived: @arrivals.partition_point(end => end.at <= through),
-    departed: @departures.partition_point(end => end.at < through),
-  }
-
-  var comebacks = Map<StintId, End>()  // This has each one's stint, and where its path departed.
-  for end in @arrivals[@traced.arrived..until.arrived] {
-    index = @removed.swap_remove(stints[Int(end.stint)].path) else continue
-    comebacks[end.stint] = @departures[index]
+fn Tracer.trace_period(edit self, period: Period, tracker: Tracker, archive: Archive) {
+  snapshots = tracker.snapshots
+  var comebacks = Map<StintId, StintId>()  // This has each one's stint, and its path's last.
+  for end in @ends.arrivals_in(period) {
+    comebacks[end.stint] = @removed.swap_remove(tracker.stints[end.stint].path) else continue
   }
 
   // A comeback can be a rename only if its dataset had already reappeared under another name.
-  var renames = @renames(until, comebacks, snapshots, archive)
-  reappeared = @reappearances_before(comebacks, renames.arrivals, until, snapshots, archive)
+  var renames = @renames(period, comebacks, snapshots, archive)
+  reappeared = @reappearances_before(comebacks, renames.arrivals, period, snapshots, archive)
   var still_removed = copy comebacks
-  still_removed.retain((_, departure) => @next_stint(departure.stint, reappeared) is none)
+  still_removed.retain((_, removed) => @next_stint(removed, reappeared) is none)
   if still_removed.size < comebacks.size {
-    renames = @renames(until, still_removed, snapshots, archive)
+    renames = @renames(period, still_removed, snapshots, archive)
   }
 
   @links.add_all(renames.links)
 
   // A reappearance that freed a path for a rename has to stand. Its arrival is still unjoined,
   // since letting comebacks compete can only take renames away from the other arrivals.
-  for comeback, departure in comebacks {
-    if @links.has_predecessor(comeback) and reappeared.successor(departure.stint) is some(later) {
-      @links.add(departure.stint, later)
+  for comeback, removed in comebacks {
+    if @links.has_predecessor(comeback) and reappeared.successor(removed) is some(later) {
+      @links.add(removed, later)
     }
   }
 
-  @join_skipped(renames.arrivals.filter(end => end.at < through and not comebacks.has(end.stint)))
+  @join_skipped(
+    renames.arrivals.filter(end => end.at < period.through and not comebacks.has(end.stint)),
+    period,
+  )
 
   // This comes before the comebacks, so that a path can still return to a dataset that one takes.
-  for index in @traced.departed..until.departed {
-    stint = @departures[index].stint
-    if stints[Int(stint)].gone_at is not none and not @links.has_successor(stint) {
-      @removed[stints[Int(stint)].path] = index
+  for departure in @ends.departures_in(period) {
+    stint = tracker.stints[departure.stint]
+    if stint.gone_at is not none and not @links.has_successor(departure.stint) {
+      @removed[stint.path] = departure.stint
     }
   }
 
   // Of the paths that are back on one day, the one that a dataset had last goes first.
   unjoined = comebacks.keys().filter(stint => not @links.has_predecessor(stint))
-  for stint in unjoined.sorted_by(stint => (@arrivals[Int(stint)].at, -comebacks[stint].at)) {
-    @join_comeback(comebacks[stint].stint, stint, reappeared)
+  for stint in unjoined.sorted_by(
+    stint => (@ends.arrival(stint).at, -@ends.left_at(comebacks[stint]))
+  ) {
+    @join_comeback(comebacks[stint], stint, reappeared)
   }
-
-  @traced = until
 }
 
 // Works out the next period's renames, leaving out some of its comebacks.
 fn Tracer.renames(
   self,
-  until: Progress,
-  left_out: Map<StintId, End>,
+  period: Period,
+  left_out: Map<StintId, StintId>,
   snapshots: [Snapshot],
   archive: Archive,
 ) -> Joiner {
   var joiner = Joiner {
-    arrivals: @arrivals[@traced.arrived..until.arrived].filter(end => not left_out.has(end.stint)),
-    departures: @departures[@traced.departed..until.departed],
+    arrivals: @ends.arrivals_in(period).filter(end => not left_out.has(end.stint)),
+    departures: @ends.departures_in(period),
   }
 
   joiner.join(snapshots, archive, across_removals: false)
@@ -277,17 +151,18 @@ fn Tracer.renames(
 
 // A link or a file's name can make a rename skip paths that had the same contents in between. This
 // puts them back, trying for each unjoined arrival the rename that left last.
-fn Tracer.join_skipped(edit self, arrivals: [End]) {
-  var waiting = Waiting {}, departed = @traced.departed
+fn Tracer.join_skipped(edit self, arrivals: [Arrival], period: Period) {
+  var waiting = Waiting {}, departed = 0
   for arrival in arrivals {
     if @links.has_predecessor(arrival.stint) { continue }
-    while @departures.get(departed) is some(departure) and departure.at < arrival.at {
+    while @ends.departures_in(period).get(departed) is some(departure)
+        and departure.is_before(arrival) {
       waiting.add(departure, :renamed_copy)
       departed += 1
     }
 
-    found = waiting.find(arrival.leads_given(:renamed_copy), earlier => {
-      @links.successor(earlier) is some(next) and @arrivals[Int(next)].at > arrival.at
+    found = waiting.find(leads_given(arrival, :renamed_copy), earlier => {
+      @links.successor(earlier) is some(next) and @ends.arrival(next).at > arrival.at
     })
 
     if found is some(earlier) { _ = @merge(earlier, arrival.stint) }
@@ -300,17 +175,15 @@ fn Tracer.join_skipped(edit self, arrivals: [End]) {
 fn Tracer.merge(edit self, earlier: StintId, newcomer: StintId) -> Bool {
   var new_links = Links.new(), from = earlier, to = newcomer
   loop {
-    index = @departure_indexes.get(from) else return false
-    departure = @departures[index]
-    arrival = @arrivals[Int(to)]
-    if departure.at >= arrival.at { return false }
-    if to != newcomer and not departure.has_contents_of(arrival) { return false }
+    departure = @ends.departure(from) else return false
+    arrival = @ends.arrival(to)
+    if not departure.is_before(arrival) { return false }
+    if to != newcomer and not have_same_contents(departure, arrival) { return false }
     new_links.add(from, to)
 
     displaced = @links.successor(from) else break
     (from, to) = (to, displaced)
-    while @links.successor(from) is some(next)
-        and @arrivals[Int(next)].at <= @arrivals[Int(to)].at {
+    while @links.successor(from) is some(next) and @ends.arrival(next).at <= @ends.arrival(to).at {
       from = next
     }
   }
@@ -324,7 +197,7 @@ fn Tracer.merge(edit self, earlier: StintId, newcomer: StintId) -> Bool {
 fn Tracer.join_comeback(edit self, removed: StintId, comeback: StintId, reappeared: Links) {
   var moves = Links.new(), latest = removed
   while @next_stint(latest, reappeared) is some(next)
-      and @arrivals[Int(next)].at < @arrivals[Int(comeback)].at {
+      and @ends.arrival(next).at < @ends.arrival(comeback).at {
     moves.add(latest, next)
     latest = next
   }
@@ -347,22 +220,23 @@ fn Tracer.next_stint(self, stint: StintId, reappeared: Links) -> StintId? {
 // yet. `newcomers` are the period's arrivals that are neither comebacks nor renames.
 fn Tracer.reappearances_before(
   edit self,
-  comebacks: Map<StintId, End>,
-  newcomers: [End],
-  until: Progress,
+  comebacks: Map<StintId, StintId>,
+  newcomers: [Arrival],
+  period: Period,
   snapshots: [Snapshot],
   archive: Archive,
 ) -> Links {
   if comebacks.is_empty() { return Links.new() }
-  @index_contents(until)
-  var joiner = @loose_ends_like(comebacks.keys().flat_map(comeback => {
-    @contents_seen_again(comebacks[comeback].stint, before: @arrivals[Int(comeback)].at)
-  }))
+  @index_contents(period.through)
+  var joiner = @loose_ends_like(
+    comebacks.keys().flat_map(comeback => {
+      @contents_seen_again(comebacks[comeback], before: @ends.arrival(comeback).at)
+    }),
+    period,
+  )
 
   joiner.arrivals.extend(newcomers)
-  for comeback, departure in comebacks {
-    joiner.deadlines[departure.stint] = @arrivals[Int(comeback)].at
-  }
+  for comeback, removed in comebacks { joiner.deadlines[removed] = @ends.arrival(comeback).at }
 
   joiner.join(snapshots, archive, across_removals: true)
   joiner.links
@@ -371,75 +245,75 @@ fn Tracer.reappearances_before(
 // Returns the earlier periods' unjoined ends that have these contents, or that they lead to through
 // other contents of the same datasets. The rest can't affect how those are joined, and would take
 // quadratic time to try.
-fn Tracer.loose_ends_like(edit self, take pending: List<Clue>) -> Joiner {
-  var arrivals = Set<Size>(), departures = Set<Size>(), searched = Set<Clue>()
+fn Tracer.loose_ends_like(edit self, take pending: List<Content>, period: Period) -> Joiner {
+  var arriving = Set<StintId>(), departing = Set<StintId>(), searched = Set<Content>()
   while pending.pop() is some(content) {
     if not searched.add(content) { continue }
     alike = @loose_ends_with(content)
-    for index in alike.arrivals {
-      if not arrivals.add(index) { continue }
-      pending.append(@arrivals[index].contents())
-      if @last_departure(StintId(index)) is some(departure) { pending.append(departure.contents()) }
+    for stint in alike.arriving {
+      if not arriving.add(stint) { continue }
+      pending.append(@ends.arrival(stint).contents())
+      if @last_departure(stint) is some(departure) { pending.append(departure.contents()) }
     }
 
-    for index in alike.departures {
-      if departures.add(index) { pending.append(@departures[index].contents()) }
+    for stint in alike.departing {
+      if departing.add(stint) and @ends.departure(stint) is some(departure) {
+        pending.append(departure.contents())
+      }
     }
   }
 
-  arrivals.retain(index => index < @traced.arrived)
-  departures.retain(index => index < @traced.departed)
-  Joiner {
-    arrivals: arrivals.keys().sorted().map(index => @arrivals[index]),
-    departures: departures.keys().sorted().map(index => @departures[index]),
-  }
+  arriving.retain(stint => @ends.arrival(stint).at < period.from)
+  departing.retain(stint => @ends.left_at(stint) < period.from)
+  Joiner { arrivals: @ends.arrivals_of(arriving), departures: @ends.departures_of(departing) }
 }
 
 // Forgets the ends that these contents can no longer join, and returns the others.
-fn Tracer.loose_ends_with(edit self, content: Clue) -> EndIndexes {
-  edit alike = @by_content.get(content) else return EndIndexes {}
-  alike.departures.retain(index => not @links.has_successor(@departures[index].stint))
-  alike.arrivals.retain(index => {
-    not @links.has_predecessor(StintId(index))
-      and alike.departures.first() is some(first)
-      and @departures[first].at < @arrivals[index].at
+fn Tracer.loose_ends_with(edit self, content: Content) -> Alike {
+  edit alike = @by_content.get(content) else return Alike {}
+  alike.departing.retain(stint => not @links.has_successor(stint))
+  alike.arriving.retain(stint => {
+    not @links.has_predecessor(stint)
+      and alike.departing.first() is some(first)
+      and @ends.left_at(first) <= @ends.arrival(stint).at
   })
 
   alike
 }
 
 // Returns none if the last stint that's linked after this one is still there.
-fn Tracer.last_departure(self, stint: StintId) -> read End? {
-  @departures[try @departure_indexes.get(@links.last_from(stint))]
+fn Tracer.last_departure(self, stint: StintId) -> read Departure? {
+  @ends.departure(@links.last_from(stint))
 }
 
 // Returns those of the contents that a stint's dataset left with that some path has arrived with
 // since. A table that was simply away has none, which saves a search.
-fn Tracer.contents_seen_again(self, stint: StintId, before: Position) -> List<Clue> {
+fn Tracer.contents_seen_again(self, stint: StintId, before: Position) -> List<Content> {
   departure = @last_departure(stint) else return []
   departure.contents().filter(content => {
-    alike = (@by_content.get(content) else return false).arrivals
-    next = alike.get(alike.partition_point(index => @arrivals[index].at <= departure.at))
-    next is some(index) and @arrivals[index].at < before
+    alike = (@by_content.get(content) else return false).arriving
+    next = alike.get(alike.partition_point(other => not departure.is_before(@ends.arrival(other))))
+    next is some(other) and @ends.arrival(other).at < before
   })
 }
 
-fn Tracer.index_contents(edit self, until: Progress) {
-  for index in @indexed.arrived..until.arrived {
-    if @links.has_predecessor(StintId(index)) { continue }
-    for content in @arrivals[index].contents() {
-      @by_content.get_or_insert(content, EndIndexes {}).arrivals.push(index)
+fn Tracer.index_contents(edit self, through: Position) {
+  period = Period { from: @indexed_until, through }
+  for arrival in @ends.arrivals_in(period) {
+    if @links.has_predecessor(arrival.stint) { continue }
+    for content in arrival.contents() {
+      @by_content.get_or_insert(content, Alike {}).arriving.push(arrival.stint)
     }
   }
 
-  for index in @indexed.departed..until.departed {
-    if @links.has_successor(@departures[index].stint) { continue }
-    for content in @departures[index].contents() {
-      @by_content.get_or_insert(content, EndIndexes {}).departures.push(index)
+  for departure in @ends.departures_in(period) {
+    if @links.has_successor(departure.stint) { continue }
+    for content in departure.contents() {
+      @by_content.get_or_insert(content, Alike {}).departing.push(departure.stint)
     }
   }
 
-  @indexed = until
+  @indexed_until = through + 1
 }
 
 // A heading alone is shared by unrelated tables, so it takes a row too to recognize one.
@@ -448,27 +322,27 @@ const min_lines_to_recognize = 2
 // What the paths last held that have left and aren't yet removed.
 type InTransit { contents: Candidates = Candidates.new() }
 
-fn InTransit.add(edit self, departure: End) {
-  for sighting in departure.sightings {
-    if sighting.content.lines >= min_lines_to_recognize { @contents.add(sighting.content) }
+fn InTransit.add(edit self, departure: Departure) {
+  for content in departure.contents() {
+    if content.lines >= min_lines_to_recognize { @contents.add(content) }
   }
 }
 
 // Returns the contents in transit that each of one snapshot's arrivals starts with.
 fn InTransit.beginnings_of(
   self,
-  arrivals: [End],
+  arrivals: [Arrival],
   snapshots: [Snapshot],
   archive: Archive,
-  is_last_resort: Bool,
+  round: Round,
 ) -> List<List<Lead>> {
   if @contents.is_empty() { return List.filled(arrivals.size, []) }
 
   // The longest comes first. An arrival's fullest copy starts with all that its earlier ones do.
   cores.map(arrivals, end => {
-    copies = end.copies(is_last_resort).last_items(1 + Int(end.has_last_resort and is_last_resort))
+    copies = end.copies_in(round)
     var found = List<Lead>()
-    for sighting in copies {
+    for sighting in copies[end.copies.size - 1..] {
       starts = archive.beginnings_among(sighting.location(snapshots), @contents)
       for start in reverse starts { found.push(Clue.content(start).in_copy(sighting)) }
     }
@@ -479,8 +353,8 @@ fn InTransit.beginnings_of(
 
 // Both lists of ends are oldest first, and have only those that aren't joined yet.
 type Joiner {
-  arrivals: List<End>,
-  departures: List<End>,
+  arrivals: List<Arrival>,
+  departures: List<Departure>,
   deadlines: Map<StintId, Position> = Map(),  // These stints' successors have to start before then.
   links: Links = Links.new(),
 }
@@ -489,37 +363,32 @@ type Joiner {
 // any of their last resorts.
 fn Joiner.join(edit self, snapshots: [Snapshot], archive: Archive, across_removals: Bool) {
   rules = Rule.all.filter(rule => rule.crosses_removal == across_removals)
-  for rule in rules { @apply(rule, snapshots, archive, is_last_resort: false) }
+  for rule in rules { @apply(rule, snapshots, archive, :first) }
 
   if not @has_last_resorts() { return }  // This saves reading files again.
-  for rule in rules { @apply(rule, snapshots, archive, is_last_resort: true) }
+  for rule in rules { @apply(rule, snapshots, archive, :last_resort) }
 }
 
 fn Joiner.has_last_resorts(self) -> Bool {
-  @arrivals.any(end => end.has_last_resort) or @departures.any(end => end.has_last_resort)
+  @arrivals.any(end => end.replacement is not none)
+    or @departures.any(end => end.cut_short is not none)
 }
 
 // Joins each arrival to the latest departure before it that accepts one of its leads.
-fn Joiner.apply(
-  edit self,
-  rule: Rule,
-  snapshots: [Snapshot],
-  archive: Archive,
-  is_last_resort: Bool,
-) {
+fn Joiner.apply(edit self, rule: Rule, snapshots: [Snapshot], archive: Archive, round: Round) {
   var waiting = Waiting {}, in_transit = InTransit {}, departed = 0
   unjoined = replace(edit @arrivals, [])
   for arrivals in unjoined.chunks_by(end => end.at) {
     now = arrivals[0].at
-    while @departures.get(departed) is some(departure) and departure.at < now {
-      waiting.add(departure, rule, is_last_resort)
+    while @departures.get(departed) is some(departure) and departure.at <= now {
+      waiting.add(departure, rule, round)
       if rule == :grown_copy { in_transit.add(departure) }
       departed += 1
     }
 
-    beginnings = in_transit.beginnings_of(arrivals, snapshots, archive, is_last_resort)
+    beginnings = in_transit.beginnings_of(arrivals, snapshots, archive, round)
     for index, arrival in arrivals {
-      leads = arrival.leads_given(rule, is_last_resort) + beginnings[index]
+      leads = leads_given(arrival, rule, round) + beginnings[index]
       found = waiting.find(leads, earlier => {
         not @links.has_successor(earlier) and now < (@deadlines.get(earlier) else snapshots.size)
       })
@@ -535,41 +404,32 @@ fn Joiner.apply(
   @departures.retain(end => not @links.has_successor(end.stint))
 }
 
-fn End.copies(self, is_last_resort: Bool) -> [Sighting] {
-  @sightings[..@sightings.size - Int(@has_last_resort and not is_last_resort)]
+fn leads_given(arrival: Arrival, rule: Rule, round: Round = :first) -> List<Lead> {
+  arrival.copies_in(round).filter_map(sighting => rule.clue(sighting)?.in_copy(sighting))
 }
 
-// This is for an arrival.
-fn End.leads_given(self, rule: Rule, is_last_resort: Bool = false) -> List<Lead> {
-  @copies(is_last_resort).filter_map(sighting => rule.clue(sighting)?.in_copy(sighting))
-}
-
-// This is for a departure. A suspect copy can match only one in a finished snapshot.
-fn End.leads_accepted(self, rule: Rule, is_last_resort: Bool = false) -> List<Lead> {
+// A suspect copy can match only a finished one.
+fn leads_accepted(departure: Departure, rule: Rule, round: Round = :first) -> List<Lead> {
   var leads = List<Lead>()
-  for sighting in @copies(is_last_resort) {
-    clue = rule.clue(sighting) else continue
-    if not @suspect.has(sighting) { leads.push(Lead { clue, is_finished: false }) }
+  for parting in departure.copies_in(round) {
+    clue = rule.clue(parting.sighting) else continue
+    if not parting.is_suspect { leads.push(Lead { clue, is_finished: false }) }
     leads.push(Lead { clue, is_finished: true })
   }
 
   leads
 }
 
-fn End.has_contents_of(self, arrival: End) -> Bool {
-  accepted = @leads_accepted(:renamed_copy)
-  arrival.leads_given(:renamed_copy).any(lead => accepted.has(lead))
-}
-
-fn End.contents(self) -> List<Clue> {
-  @sightings.filter_map(sighting => Rule.restored_copy.clue(sighting))
+fn have_same_contents(departure: Departure, arrival: Arrival) -> Bool {
+  accepted = leads_accepted(departure, :renamed_copy)
+  leads_given(arrival, :renamed_copy).any(lead => accepted.has(lead))
 }
 
 // The stints that have departed and accept each lead, oldest first.
 type Waiting { by_lead: Map<Lead, List<StintId>> = Map() }
 
-fn Waiting.add(edit self, departure: End, rule: Rule, is_last_resort: Bool = false) {
-  for lead in departure.leads_accepted(rule, is_last_resort) {
+fn Waiting.add(edit self, departure: Departure, rule: Rule, round: Round = :first) {
+  for lead in leads_accepted(departure, rule, round) {
     @by_lead.get_or_insert(lead, []).push(departure.stint)
   }
 }

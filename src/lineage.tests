@@ -8,7 +8,7 @@ with Fs, Disk, FileInfo, FileControl = FakeDisk.new()
 // Returns the paths of each dataset's stints.
 fn datasets(days: [Text]) -> List<Text> {
   tracker = sketches.track(days)
-  chains = trace_datasets(tracker.stints, tracker.snapshots, sketches.open())
+  chains = trace_datasets(tracker, sketches.open())
   chains.map(chain => chain.map(id => tracker.stints[id].path).join(" "))
 }
 
@@ -125,8 +125,8 @@ test "a new path's finished copy counts as much as the broken first copy that it
 test "a new path's finished copy is a last resort only if it doesn't start with the first" {
   for (finished, is_replaced) in [("12", false), ("123", false), ("1", true), ("134", true)] {
     tracker = sketches.track(["", "? a=12", "a={finished}"])
-    arrival = arrival_of(0, tracker.stints[0], tracker.snapshots, sketches.open())
-    expect arrival.has_last_resort == is_replaced
+    arrival = ends.of(tracker, sketches.open()).arrival(StintId(0))
+    expect (arrival.replacement is not none) == is_replaced
   }
 }
 
@@ -304,7 +304,7 @@ test "old names that are taken between two complete snapshots are all one table'
 
 fn expect_as_modeled(plain: [PlainDay]) {
   tracker = sketches.track(plain.map(day => day.sketch))
-  chains = trace_datasets(tracker.stints, tracker.snapshots, sketches.open())
+  chains = trace_datasets(tracker, sketches.open())
   traced = chains.map(chain => chain.map(id => tracker.stints[id]))
   expect traced.map(stints => stints.map(stint => "{stint.path}@{stint.start()}"))
     == model.datasets(plain).map(lives => lives.map(life => "{life.path}@{life.first}"))

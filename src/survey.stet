@@ -64,7 +64,7 @@ pub fn run(
     }
   }
 
-  var chains = lineage.trace_datasets(tracker.stints, tracker.snapshots, archive)
+  var chains = lineage.trace_datasets(tracker, archive)
   if not paths.is_empty() {
     chains.retain(chain => {
       chain.any(id => paths.any(path => is_within(tracker.stints[id].path, path)))
