@@ -4,9 +4,9 @@
 // publisher therefore can't hide a rewrite by keeping the old contents under another name. A
 // removed path takes up its dataset when it comes back, so withdrawing it first doesn't help.
 import ./archive { Archive }
-import ./contents { Content }
-import ./lineage/ends { Arrival, Departure, Ends, Period }
+import ./lineage/ends { Arrival, Ends, Period }
 import ./lineage/links { Links }
+import ./lineage/loose_ends { LooseEnds }
 import ./lineage/matching
 import ./lineage/splicing
 import ./snapshots { Position, Snapshot }
@@ -41,18 +41,12 @@ pub fn trace_datasets(tracker: Tracker, archive: Archive) -> List<List<StintId>>
   })
 }
 
-// The stints that arrive or depart with some contents, oldest first.
-data Alike { arriving: List<StintId> = [], departing: List<StintId> = [] }
-
 type Tracer {
   ends: Ends,
   links: Links = Links.new(),
   // This finds the last stint of each path that isn't back yet.
   removed: Map<Text, StintId> = Map(),
-
-  // Only comebacks need this, so it's brought up to date when it's used.
-  by_content: Map<Content, Alike> = Map(),
-  indexed_until: Position = 0,
+  loose_ends: LooseEnds = LooseEnds.new(),
 }
 
 // Joins the next period's renames, and its comebacks, which are the arrivals at removed paths.
@@ -153,94 +147,15 @@ fn Tracer.reappearances_before(
   period: Period,
 ) -> Links {
   if comebacks.is_empty() { return Links.new() }
-  @index_contents(period.through)
-  var (arrivals, departures) = @loose_ends_like(
-    comebacks.keys().flat_map(comeback => {
-      @contents_seen_again(comebacks[comeback], before: @ends.arrival(comeback).at)
-    }),
-    period,
-  )
+  @loose_ends.catch_up(period.through, @links, @ends)
+  seen_again = comebacks.keys().flat_map(comeback => {
+    departure = @ends.departure(@links.last_from(comebacks[comeback])) else return []
+    @loose_ends.contents_seen_again(departure, @ends.arrival(comeback).at, @ends)
+  })
 
+  var (arrivals, departures) = @loose_ends.related_to(seen_again, period.from, @links, @ends)
   arrivals.extend(newcomers)
   var deadlines = Map<StintId, Position>()
   for comeback, removed in comebacks { deadlines[removed] = @ends.arrival(comeback).at }
   matching.reappearances(arrivals, departures, deadlines)
-}
-
-// Returns the earlier periods' unjoined ends that have these contents, or that they lead to through
-// other contents of the same datasets. The rest can't affect how those are joined, and would take
-// quadratic time to try.
-fn Tracer.loose_ends_like(
-  edit self,
-  take pending: List<Content>,
-  period: Period,
-) -> (List<Arrival>, List<Departure>) {
-  var arriving = Set<StintId>(), departing = Set<StintId>(), searched = Set<Content>()
-  while pending.pop() is some(content) {
-    if not searched.add(content) { continue }
-    alike = @loose_ends_with(content)
-    for stint in alike.arriving {
-      if not arriving.add(stint) { continue }
-      pending.append(@ends.arrival(stint).contents())
-      if @last_departure(stint) is some(departure) { pending.append(departure.contents()) }
-    }
-
-    for stint in alike.departing {
-      if departing.add(stint) and @ends.departure(stint) is some(departure) {
-        pending.append(departure.contents())
-      }
-    }
-  }
-
-  arriving.retain(stint => @ends.arrival(stint).at < period.from)
-  departing.retain(stint => @ends.left_at(stint) < period.from)
-  (@ends.arrivals_of(arriving), @ends.departures_of(departing))
-}
-
-// Forgets the ends that these contents can no longer join, and returns the others.
-fn Tracer.loose_ends_with(edit self, content: Content) -> Alike {
-  edit alike = @by_content.get(content) else return Alike {}
-  alike.departing.retain(stint => not @links.has_successor(stint))
-  alike.arriving.retain(stint => {
-    not @links.has_predecessor(stint)
-      and alike.departing.first() is some(first)
-      and @ends.left_at(first) <= @ends.arrival(stint).at
-  })
-
-  alike
-}
-
-// Returns none if the last stint that's linked after this one is still there.
-fn Tracer.last_departure(self, stint: StintId) -> read Departure? {
-  @ends.departure(@links.last_from(stint))
-}
-
-// Returns those of the contents that a stint's dataset left with that some path has arrived with
-// since. A table that was simply away has none, which saves a search.
-fn Tracer.contents_seen_again(self, stint: StintId, before: Position) -> List<Content> {
-  departure = @last_departure(stint) else return []
-  departure.contents().filter(content => {
-    alike = (@by_content.get(content) else return false).arriving
-    next = alike.get(alike.partition_point(other => not departure.is_before(@ends.arrival(other))))
-    next is some(other) and @ends.arrival(other).at < before
-  })
-}
-
-fn Tracer.index_contents(edit self, through: Position) {
-  period = Period { from: @indexed_until, through }
-  for arrival in @ends.arrivals_in(period) {
-    if @links.has_predecessor(arrival.stint) { continue }
-    for content in arrival.contents() {
-      @by_content.get_or_insert(content, Alike {}).arriving.push(arrival.stint)
-    }
-  }
-
-  for departure in @ends.departures_in(period) {
-    if @links.has_successor(departure.stint) { continue }
-    for content in departure.contents() {
-      @by_content.get_or_insert(content, Alike {}).departing.push(departure.stint)
-    }
-  }
-
-  @indexed_until = through + 1
 }
