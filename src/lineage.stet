@@ -3,159 +3,110 @@
 // A path that's there from one snapshot to the next is one stint, and so always one dataset. A
 // publisher therefore can't hide a rewrite by keeping the old contents under another name. A
 // removed path takes up its dataset when it comes back, so withdrawing it first doesn't help.
+//
+// This file has the plan, and lineage/ has the steps:
+// 1. Find where each stint arrives and departs, and the copies to recognize it by.
+// 2. Go through the archive a period at a time, linking renames and the paths that come back.
+// 3. Link what's left by its contents. This is last, since a removed dataset goes to its own path
+//    even if that's back later.
 import ./archive { Archive }
+import ./lineage/comebacks { Comebacks, RemovedPaths }
 import ./lineage/ends { Arrival, Ends, Period }
 import ./lineage/links { Links }
 import ./lineage/loose_ends { LooseEnds }
 import ./lineage/matching
 import ./lineage/splicing
-import ./snapshots { Position, Snapshot }
+import ./snapshots { Snapshot }
 import ./stints { StintId, Tracker }
 
 // Returns each dataset as its stints, oldest first.
 pub fn trace_datasets(tracker: Tracker, archive: Archive) -> List<List<StintId>> {
-  snapshots = tracker.snapshots
-  var tracer = Tracer { ends: ends.of(tracker, archive) }, from = 0
+  var tracer = Tracer { ends: ends.of(tracker, archive) }
+  for period in periods_of(tracker.snapshots) { tracer.trace_period(period, tracker, archive) }
 
-  // A period runs through the next complete snapshot. No rename crosses into another period, but
-  // what's removed in one decides which paths can be renames in the later ones.
+  all = Period { from: 0, through: tracker.snapshots.size - 1 }
+  tracer.join_reappearances(all)
+  tracer.chains_starting_in(all)
+}
+
+// A period runs through the next complete snapshot, or else the newest. No rename crosses into
+// another period, but what's removed in one decides which paths can be renames in the later ones.
+fn periods_of(snapshots: [Snapshot]) -> List<Period> {
+  var periods = List<Period>(), from = 0
   for at, snapshot in snapshots {
     if snapshot.is_complete() or at == snapshots.size - 1 {
-      tracer.trace_period(Period { from, through: at }, tracker, archive)
+      periods.push(Period { from, through: at })
       from = at + 1
     }
   }
 
-  // Contents come last, since a removed dataset goes to its own path even if that's back later.
-  all = Period { from: 0, through: snapshots.size - 1 }
-  var links = take tracer.links
-  links.add_all(
-    matching.reappearances(
-      tracer.ends.arrivals_in(all).filter(end => not links.has_predecessor(end.stint)),
-      tracer.ends.departures_in(all).filter(end => not links.has_successor(end.stint)),
-    )
-  )
-
-  tracer.ends.arrivals_in(all).filter_map(end => {
-    if links.has_predecessor(end.stint) { none } else { links.chain_from(end.stint) }
-  })
+  periods
 }
 
 type Tracer {
   ends: Ends,
   links: Links = Links.new(),
-  // This finds the last stint of each path that isn't back yet.
-  removed: Map<Text, StintId> = Map(),
+  removed: RemovedPaths = RemovedPaths.new(),
   loose_ends: LooseEnds = LooseEnds.new(),
 }
 
-// Joins the next period's renames, and its comebacks, which are the arrivals at removed paths.
+// Each step takes only what the ones before it have left unjoined, so their order is their rank.
 fn Tracer.trace_period(edit self, period: Period, tracker: Tracker, archive: Archive) {
-  snapshots = tracker.snapshots
-  var comebacks = Map<StintId, StintId>()  // This has each one's stint, and its path's last.
-  for end in @ends.arrivals_in(period) {
-    comebacks[end.stint] = @removed.swap_remove(tracker.stints[end.stint].path) else continue
-  }
+  // 1. Set aside the comebacks, which are the arrivals at removed paths.
+  var comebacks = @removed.take_comebacks(@ends.arrivals_in(period), tracker)
+  others = @ends.arrivals_in(period).filter(arrival => not comebacks.has(arrival.stint))
 
-  // A comeback can be a rename only if its dataset had already reappeared under another name.
-  var renames = @renames(period, comebacks, snapshots, archive)
-  newcomers = @ends.arrivals_in(period)
-    .filter(end => not comebacks.has(end.stint) and not renames.has_predecessor(end.stint))
-  reappeared = @reappearances_before(comebacks, newcomers, period)
-  var still_removed = copy comebacks
-  still_removed.retain((_, removed) => @next_stint(removed, reappeared) is none)
-  if still_removed.size < comebacks.size {
-    renames = @renames(period, still_removed, snapshots, archive)
-  }
-
+  // 2. Link the renames, and whatever freed a path for one.
+  renames = @find_renames(period, others, edit comebacks, tracker.snapshots, archive)
   @links.add_all(renames)
+  comebacks.keep_freeing_reappearances(edit @links)
 
-  // A reappearance that freed a path for a rename has to stand. Its arrival is still unjoined,
-  // since letting comebacks compete can only take renames away from the other arrivals.
-  for comeback, removed in comebacks {
-    if @links.has_predecessor(comeback) and reappeared.successor(removed) is some(later) {
-      @links.add(removed, later)
-    }
-  }
+  // 3. Put back the names that those renames skipped.
+  splicing.join_skipped(edit @links, others, period, @ends)
 
-  splicing.join_skipped(
-    edit @links,
-    @ends.arrivals_in(period).filter(end => not comebacks.has(end.stint)),
-    period,
-    @ends,
-  )
+  // 4. Note the removed paths now, so that one can still return to a dataset that step 5 takes.
+  @removed.add(period, @links, @ends, tracker)
 
-  // This comes before the comebacks, so that a path can still return to a dataset that one takes.
-  for departure in @ends.departures_in(period) {
-    stint = tracker.stints[departure.stint]
-    if stint.gone_at is not none and not @links.has_successor(departure.stint) {
-      @removed[stint.path] = departure.stint
-    }
-  }
-
-  // Of the paths that are back on one day, the one that a dataset had last goes first.
-  unjoined = comebacks.keys().filter(stint => not @links.has_predecessor(stint))
-  for stint in unjoined.sorted_by(
-    stint => (@ends.arrival(stint).at, -@ends.left_at(comebacks[stint]))
-  ) {
-    @join_comeback(comebacks[stint], stint, reappeared)
-  }
+  // 5. Give the other comebacks their paths' datasets.
+  comebacks.join_to_datasets(edit @links, @ends)
 }
 
-// Works out the next period's renames, leaving out some of its comebacks.
-fn Tracer.renames(
-  self,
+// A comeback can be a rename only if its dataset has reappeared, and an arrival can be that
+// reappearance only if it isn't a rename. So the other arrivals are matched alone at first. Only if
+// what's left of them frees a path are they matched again, with that comeback competing.
+fn Tracer.find_renames(
+  edit self,
   period: Period,
-  left_out: Map<StintId, StintId>,
+  others: [Arrival],
+  edit comebacks: Comebacks,
   snapshots: [Snapshot],
   archive: Archive,
 ) -> Links {
-  arrivals = @ends.arrivals_in(period).filter(end => not left_out.has(end.stint))
-  matching.renames(arrivals, @ends.departures_in(period), snapshots, archive)
+  departures = @ends.departures_in(period)
+  renames = matching.renames(others, departures, snapshots, archive)
+  if comebacks.is_empty() { return renames }
+
+  newcomers = others.filter(arrival => not renames.has_predecessor(arrival.stint))
+  comebacks.find_reappearances(newcomers, period, edit @loose_ends, @links, @ends)
+  freed = comebacks.at_free_paths(@links)
+  if freed.is_empty() { return renames }
+
+  competing = @ends.arrivals_in(period)
+    .filter(arrival => not comebacks.has(arrival.stint) or freed.has(arrival.stint))
+  matching.renames(competing, departures, snapshots, archive)
 }
 
-// Continues a removed path's dataset from the last name that it has had since. If it's still there
-// under another name, the path takes it back, unless an earlier comeback has settled that move.
-fn Tracer.join_comeback(edit self, removed: StintId, comeback: StintId, reappeared: Links) {
-  var moves = Links.new(), latest = removed
-  while @next_stint(latest, reappeared) is some(next)
-      and @ends.arrival(next).at < @ends.arrival(comeback).at {
-    moves.add(latest, next)
-    latest = next
-  }
+fn Tracer.join_reappearances(edit self, period: Period) {
+  reappearances = matching.reappearances(
+    @ends.arrivals_in(period).filter(arrival => not @links.has_predecessor(arrival.stint)),
+    @ends.departures_in(period).filter(departure => not @links.has_successor(departure.stint)),
+  )
 
-  if splicing.merge(edit @links, latest, comeback, @ends) {
-    @links.add_all(moves)
-  } else if not @links.has_successor(removed) {
-    @links.add(removed, comeback)
-  }
+  @links.add_all(reappearances)
 }
 
-// Returns a stint's successor, or else where it has reappeared, unless that's been joined since.
-fn Tracer.next_stint(self, stint: StintId, reappeared: Links) -> StintId? {
-  if @links.successor(stint) is some(next) { return next }
-  later = try reappeared.successor(stint)
-  if @links.has_predecessor(later) { none } else { later }
-}
-
-// Returns the reappearances of the comebacks' datasets so far, as successors that aren't linked
-// yet. `newcomers` are the period's arrivals that are neither comebacks nor renames.
-fn Tracer.reappearances_before(
-  edit self,
-  comebacks: Map<StintId, StintId>,
-  newcomers: [Arrival],
-  period: Period,
-) -> Links {
-  if comebacks.is_empty() { return Links.new() }
-  @loose_ends.catch_up(period.through, @links, @ends)
-  seen_again = comebacks.keys().flat_map(comeback => {
-    departure = @ends.departure(@links.last_from(comebacks[comeback])) else return []
-    @loose_ends.contents_seen_again(departure, @ends.arrival(comeback).at, @ends)
+fn Tracer.chains_starting_in(self, period: Period) -> List<List<StintId>> {
+  @ends.arrivals_in(period).filter_map(arrival => {
+    if @links.has_predecessor(arrival.stint) { none } else { @links.chain_from(arrival.stint) }
   })
-
-  var (arrivals, departures) = @loose_ends.related_to(seen_again, period.from, @links, @ends)
-  arrivals.extend(newcomers)
-  var deadlines = Map<StintId, Position>()
-  for comeback, removed in comebacks { deadlines[removed] = @ends.arrival(comeback).at }
-  matching.reappearances(arrivals, departures, deadlines)
 }
