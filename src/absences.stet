@@ -53,7 +53,7 @@ pub fn follow(
 }
 
 fn Absence.add_doubt(edit self, at: Position, path: Str, take what: Happening) {
-  if edit @doubts.last() is some(last) and last.what.label() == what.label() {
+  if edit @doubts.last() is some(last) and last.what.kind() == what.kind() {
     last.through = at
   } else {
     @doubts.push(Event { at, through: at, path, what })

@@ -6,7 +6,7 @@ with Fs, Disk, FileInfo, FileControl = FakeDisk.new()
 // Follows the path a, which none of these days has a readable copy of.
 fn outline(days: [Text], removed_after: Patience) -> Text {
   absence = follow("a", 0, days.size, sketches.track(days).snapshots, removed_after)
-  var parts = absence.doubts.map(event => "{event.what.label()} {event.at}-{event.through}")
+  var parts = absence.doubts.map(event => "{event.what.kind()} {event.at}-{event.through}")
   if absence.removed_at is some(at) { parts.push("removed {at}") }
   parts.join(", ")
 }

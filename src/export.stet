@@ -1,10 +1,11 @@
-// Writes the reports as JSON. These records are the format, so a field's name mustn't change.
+// Writes the reports as JSON. These records and tables are the format, so no field or string in
+// them may change.
 import codec
 import json { Json }
 import ./changes { Version }
-import ./digest { Digest, Outage }
-import ./history { Event, History }
-import ./losses { Entry, Item, Losses, Quote }
+import ./digest { Digest, Fault, Outage }
+import ./history { Event, History, Kind }
+import ./losses { Entry, Finding, Item, Losses, Quote }
 import ./snapshots { Snapshot }
 
 data VersionRecord { number: Int, bytes: Int, lines: Int, sha256: Text }
@@ -53,6 +54,33 @@ data RowsRecord is Json {
   not_accounted_for: List<EventRecord>,
 }
 
+table event_name(kind: Kind) -> Str {
+  :first_seen => "first_seen"
+  :added      => "added"
+  :rewritten  => "rewritten"
+  :returned   => "returned"
+  :cut_short  => "cut_short"
+  :renamed    => "renamed"
+  :removed    => "removed"
+  :reappeared => "reappeared"
+  :absent     => "absent"
+  :missing    => "missing"
+  :unreadable => "unreadable"
+}
+
+table finding_name(finding: Finding) -> Str {
+  :not_text     => "not_text"
+  :lost_rows(_) => "lost_rows"
+}
+
+table fault_name(fault: Fault) -> Str {
+  :no_snapshot => "no_snapshot"
+  :unfinished  => "unfinished"
+  :unreadable  => "unreadable"
+  :unmarked    => "unmarked"
+  :empty       => "empty"
+}
+
 pub fn timeline_json(datasets: [History], snapshots: [Snapshot]) -> Text {
   records = datasets.map(dataset => {
     DatasetRecord { path: dataset.path, events: event_records(dataset.events, snapshots) }
@@ -83,7 +111,7 @@ pub fn rows_json(lost: Losses, digested: Digest, snapshots: [Snapshot]) -> Text 
 }
 
 fn outage_record(outage: Outage) -> OutageRecord {
-  OutageRecord { from: outage.from, through: outage.through, fault: outage.fault.name }
+  OutageRecord { from: outage.from, through: outage.through, fault: fault_name(outage.fault) }
 }
 
 fn loss_record(entry: Entry, snapshots: [Snapshot]) -> LossRecord {
@@ -97,7 +125,7 @@ fn loss_record(entry: Entry, snapshots: [Snapshot]) -> LossRecord {
       snapshot: snapshots[change.at].name,
       through: snapshots[change.at].name,
       path: change.path,
-      event: change.finding.label().replace(" ", "_"),
+      event: finding_name(change.finding),
       previous_copy: change.earlier_copy,
       rows: if change.finding is :lost_rows(loss) { loss.items.map(item_record) } else { none },
     }
@@ -119,7 +147,7 @@ fn event_record(event: Event, snapshots: [Snapshot]) -> EventRecord {
     snapshot: snapshots[event.at].name,
     through: snapshots[event.through].name,
     path: event.path,
-    event: event.what.label().replace(" ", "_"),
+    event: event_name(event.what.kind()),
     unconfirmed: if event.is_unconfirmed { true } else { none },
   }
 

@@ -29,21 +29,36 @@ pub type Happening =
   | missing
   | unreadable
 
-pub fn Happening.label(self) -> Str {
+// What happened, without the particulars. The text and the JSON each have their own words for
+// these.
+pub type Kind =
+  | first_seen
+  | added
+  | rewritten
+  | returned
+  | cut_short
+  | renamed
+  | removed
+  | reappeared
+  | absent
+  | missing
+  | unreadable
+
+pub fn Happening.kind(self) -> Kind {
   match self {
-    :first_seen(_) => "first seen"
+    :first_seen(_) => :first_seen
     :changed(revision) => match revision.change {
-      :added(_) => "added"
-      :rewritten(_) => "rewritten"
-      :returned => "returned"
-      :cut_short => "cut short"
+      :added(_) => :added
+      :rewritten(_) => :rewritten
+      :returned => :returned
+      :cut_short => :cut_short
     }
-    :renamed(_) => "renamed"
-    :removed(_) => "removed"
-    :reappeared => "reappeared"
-    :absent => "absent"
-    :missing => "missing"
-    :unreadable => "unreadable"
+    :renamed(_) => :renamed
+    :removed(_) => :removed
+    :reappeared => :reappeared
+    :absent => :absent
+    :missing => :missing
+    :unreadable => :unreadable
   }
 }
 

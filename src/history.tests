@@ -9,7 +9,7 @@ fn Event.outline(self) -> Text {
     :first_seen(_) => "first seen"
     :changed(revision) => "{revision.change} v{revision.later.number} after {revision.earlier_copy}"
     :removed(last_copy) => "removed after {last_copy}"
-    else => @what.label()
+    else => "{@what.kind()}"
   }
 
   "{@at}-{@through} {what}"

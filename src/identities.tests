@@ -150,7 +150,7 @@ test "a table that goes between its names has each change classed against its la
   told = histories(days).map(dataset => {
     dataset.events
       .filter(event => event.what is :changed(_))
-      .map(event => "{event.at} {event.what.label()}")
+      .map(event => "{event.at} {event.what.kind()}")
   })
 
   expect told == [expected]

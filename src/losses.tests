@@ -10,7 +10,7 @@ const excerpts = Request { since: none, ignored: [], extent: :excerpt }
 
 fn outline(found: Losses) -> List<Text> {
   found.entries.map(entry => match entry {
-    :event(event) => "{event.at} {event.what.label()} {event.path}"
+    :event(event) => "{event.at} {event.what.kind()} {event.path}"
     :change(change) => "{change.at} {change.path} since {change.earlier_copy}"
   })
 }

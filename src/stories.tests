@@ -1,6 +1,7 @@
 // Plays the part of a publisher, who knows which table each file really is, and expects the survey
 // to tell that story. Unlike model.tests, this knows nothing of the rules for matching files.
 import system { FakeDisk }
+import ./history { Kind }
 import ./sketches
 
 with Fs, Disk, FileInfo, FileControl = FakeDisk.new()
@@ -48,10 +49,10 @@ type Table {
 }
 
 fn Table.new(name: Str) -> Table {
-  Table { heading: "{name};", path: name, events: ["0 first seen {name}"] }
+  Table { heading: "{name};", path: name, events: ["0 first_seen {name}"] }
 }
 
-fn Table.tell(edit self, day: Int, label: Str) { @events.push("{day} {label} {@path}") }
+fn Table.tell(edit self, day: Int, kind: Kind) { @events.push("{day} {kind} {@path}") }
 
 fn Table.fresh_copy(self) -> Text { "{@path}={@heading}{@rows}" }
 
@@ -71,7 +72,7 @@ fn Table.publish(edit self, change: Edit, day: Int, is_complete: Bool) -> Text {
   }
 
   if change == :withdraw or (change == :leave and @is_withdrawn) {
-    if is_complete and not @is_known_gone { @tell(day, "removed") }
+    if is_complete and not @is_known_gone { @tell(day, :removed) }
     (@is_withdrawn, @is_known_gone) = (true, @is_known_gone or is_complete)
     return ""
   }
@@ -79,8 +80,8 @@ fn Table.publish(edit self, change: Edit, day: Int, is_complete: Bool) -> Text {
   (old_path, was_gone, link) = (@path, @is_known_gone, "<".repeat(day - @last_collected))
   (@is_withdrawn, @is_known_gone, @last_collected) = (false, false, day)
   if change is :move(destination, _) { @move_to(destination, day) }
-  if was_gone { @tell(day, "reappeared") }
-  if @path != old_path { @tell(day, "renamed") }
+  if was_gone { @tell(day, :reappeared) }
+  if @path != old_path { @tell(day, :renamed) }
   match change {
     :leave | :move(_, :by_link) => return "{@path}{link}{old_path}"
     :move(_, :beside_a_stub) => @stubs.push("0/{@path}.stub={@heading}")
@@ -89,17 +90,17 @@ fn Table.publish(edit self, change: Edit, day: Int, is_complete: Bool) -> Text {
     :move(_, :with_a_new_row) if was_gone => {}
     :append | :move(_, :with_a_new_row) => {
       @rows.add("{day};")
-      @tell(day, "added")
+      @tell(day, :added)
     }
     :rewrite => {
       @rows = "{day};"
-      @tell(day, "rewritten")
+      @tell(day, :rewritten)
     }
 
     // In a failed collection, this could look just like a broken download.
     :restore_first_version if is_complete and @rows != "0;" => {
       @rows = "0;"
-      @tell(day, "returned")
+      @tell(day, :returned)
     }
     else => {}
   }
@@ -112,7 +113,7 @@ fn Table.cut_short(edit self, change: Edit, day: Int) -> Text {
   if @is_withdrawn { return "" }
   if change is :move(destination, _) and not @awaits_whole_copy and not @awaits_finished_copy {
     @move_to(destination, day)
-    @tell(day, "renamed")
+    @tell(day, :renamed)
     @awaits_whole_copy = true
   }
 
@@ -148,8 +149,8 @@ test "each table keeps its whole history, however it's moved, missed or withdraw
     .filter(dataset => dataset.path != "index" and not dataset.path.ends_with(".stub"))
   told = of_tables.map(dataset => {
     dataset.events
-      .filter(event => event.what.label() is not "missing" | "cut short")
-      .map(event => "{event.at} {event.what.label()} {event.path}")
+      .filter(event => event.what.kind() is not :missing | :cut_short)
+      .map(event => "{event.at} {event.what.kind()} {event.path}")
   })
 
   expect told.sorted() == tables.map(one => one.events).sorted()

@@ -40,7 +40,7 @@ fn plain_history(days: [PlainDay], name: Str) -> List<Text> {
 
       events.push("{at} {kind}")
     } else {
-      events.push("{at} first seen")
+      events.push("{at} first_seen")
     }
 
     seen.push(text)
@@ -55,8 +55,8 @@ test "without renames, each history matches a plain model" (days: Days) {
   for path in Name.all.map(name => name.path) {
     events =
       surveyed.datasets.filter(dataset => dataset.path == path).flat_map(dataset => dataset.events)
-    told = events.filter(event => event.what.label() is not "missing" | "unreadable" | "cut short")
-    expect told.map(event => "{event.at} {event.what.label()}") == plain_history(plain, path)
+    told = events.filter(event => event.what.kind() is not :missing | :unreadable | :cut_short)
+    expect told.map(event => "{event.at} {event.what.kind()}") == plain_history(plain, path)
   }
 }
 
@@ -154,11 +154,10 @@ test "an event is labeled exactly when it rests on what no finished snapshot hol
 fn published_text(dataset: History, days: [PlainDay]) -> Text? {
   var text: Text? = none, is_removed = false
   for event in dataset.events {
-    match event.what.label() {
-      "first seen" | "added" | "rewritten" | "returned" =>
-        text = days[event.at].files.get(event.path)
-      "removed" => is_removed = true
-      "reappeared" => is_removed = false
+    match event.what.kind() {
+      :first_seen | :added | :rewritten | :returned => text = days[event.at].files.get(event.path)
+      :removed => is_removed = true
+      :reappeared => is_removed = false
       else => {}
     }
   }
@@ -179,7 +178,7 @@ fn plain_doubt(dataset: History, days: [PlainDay]) -> Text? {
     from -= 1
   }
 
-  kind = if is_unreadable { "unreadable" } else if found is none { "missing" } else { "cut short" }
+  kind = if is_unreadable { "unreadable" } else if found is none { "missing" } else { "cut_short" }
   "{from}-{newest} {kind} {path}"
 }
 
@@ -194,7 +193,7 @@ test "a dataset is unaccounted for exactly when it's neither removed nor intact 
   expected = doubts.sorted_by(doubt => doubt.cut_last(' ').1 else panic("it ends with its path"))
   for since in [none, samples.date_of(2), Date.of(9999, 12, 31)] {
     listed = digest.of(surveyed, since).unsettled
-    expect listed.map(event => "{event.at}-{event.through} {event.what.label()} {event.path}")
+    expect listed.map(event => "{event.at}-{event.through} {event.what.kind()} {event.path}")
       == expected
   }
 }
@@ -208,8 +207,8 @@ test "each file that can't be read in the newest snapshot is unaccounted for, on
 
 test "an absent table that's back but can't be read is unaccounted for, once" {
   surveyed = sketches.survey_of(["a=1; b=", "b=", "a! b= c!"], removed_after: 2)
-  expect surveyed.datasets[0].events.map(event => event.what.label())
-    == ["first seen", "absent", "unreadable"]
+  expect surveyed.datasets[0].events.map(event => event.what.kind())
+    == [:first_seen, :absent, :unreadable]
   expect digest.of(surveyed, none).unsettled.map(event => event.path) == ["a", "c"]
 }
 
@@ -273,11 +272,11 @@ test "the day that a removed table's path is back, the digest says so, and shows
     listed = digest.of(surveyed, none).alterations.filter(event => event.at == at)
     for path, last_text in last_texts {
       text = day.files.get(path) else continue
-      labels = listed.filter(event => event.path == path).map(event => "{event.what.label()}")
-      expect labels.has("reappeared")
+      kinds = listed.filter(event => event.path == path).map(event => event.what.kind())
+      expect kinds.has(:reappeared)
       may_be_broken = last_text.starts_with(text) and not day.is_finished
       if not text.starts_with(last_text) and not may_be_broken {
-        expect labels.has("rewritten") or labels.has("returned")
+        expect kinds.has(:rewritten) or kinds.has(:returned)
       }
     }
 
@@ -296,7 +295,7 @@ test "the day that a removed table's path is back, the digest says so, and shows
 fn versions_and_names(dataset: History) -> List<Text> {
   dataset.events
     .filter(event => event.what is :first_seen(_) | :changed(_) | :renamed(_))
-    .map(event => "{event.at} {event.what.label()} {event.path}")
+    .map(event => "{event.at} {event.what.kind()} {event.path}")
 }
 
 test "waiting hides no change or lost row, and gives no file to another dataset" (
@@ -345,9 +344,7 @@ test "whichever call of the disk fails, no removal or rewrite is made up" {
   expect surveys.size > 50
   for surveyed in surveys.filter_map(answer => answer) + [sketches.survey_again()] {
     for dataset in surveyed.datasets {
-      expect not dataset.events.any(
-        event => event.what.label() is "removed" | "rewritten" | "returned"
-      )
+      expect not dataset.events.any(event => event.what.kind() is :removed | :rewritten | :returned)
     }
   }
 }
@@ -355,8 +352,7 @@ test "whichever call of the disk fails, no removal or rewrite is made up" {
 test "whichever call of the disk fails, the digest is the same or else says that a read failed" {
   days: List<Text> = ["a=h;1; b=h;2; c=3;", "? a=h;9; d=h;2;", "a=h;1; d=h;2;4;"]
   expected = digest.of(sketches.survey_of(days), none)
-  expect expected.alterations.map(event => event.what.label())
-    == ["rewritten", "returned", "removed"]
+  expect expected.alterations.map(event => event.what.kind()) == [:rewritten, :returned, :removed]
 
   surveys = fail_each_call(() => sketches.survey_again())
   expect surveys.size > 50

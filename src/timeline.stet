@@ -1,8 +1,22 @@
 // Writes datasets' events for people to read.
 import system
 import ./contents { Content }
-import ./history { Event, History, Revision }
+import ./history { Event, History, Kind, Revision }
 import ./snapshots { Snapshot }
+
+table label_of(kind: Kind) -> Str {
+  :first_seen => "first seen"
+  :added      => "added"
+  :rewritten  => "rewritten"
+  :returned   => "returned"
+  :cut_short  => "cut short"
+  :renamed    => "renamed"
+  :removed    => "removed"
+  :reappeared => "reappeared"
+  :absent     => "absent"
+  :missing    => "missing"
+  :unreadable => "unreadable"
+}
 
 const label_width = "first seen".size
 
@@ -31,7 +45,7 @@ fn title(path: Str) -> Text {
 }
 
 pub fn heading(event: Event, snapshots: [Snapshot]) -> Text {
-  heading_of(snapshots[event.at], event.what.label())
+  heading_of(snapshots[event.at], label_of(event.what.kind()))
 }
 
 pub fn heading_of(snapshot: Snapshot, label: Str) -> Text {
