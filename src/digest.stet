@@ -4,15 +4,8 @@ import time { Date }
 import ./history { Event, Happening, History }
 import ./snapshots { Position, Snapshot }
 import ./survey { Survey }
-import ./timeline { count, printable }
 
-pub table Fault | message: Str {
-  no_snapshot   | "there's no snapshot"
-  unfinished    | "the snapshot is named as unfinished"
-  unreadable    | "the snapshot can't all be read"
-  unmarked      | "the snapshot has no marker"
-  empty         | "the snapshot is empty"
-}
+pub type Fault = no_snapshot | unfinished | unreadable | unmarked | empty
 
 // Consecutive collections that failed in one way. The ends are snapshots' names, or else dates.
 pub data Outage { from: Text, through: Text, fault: Fault }
@@ -146,37 +139,4 @@ fn gap_between(earlier: Date, later: Date, since: Date?) -> Outage? {
   last = try later.plus_days(-1)
   if first > last { return none }
   Outage { from: "{first}", through: "{last}", fault: :no_snapshot }
-}
-
-pub fn Digest.text(self, surveyed: Survey) -> Text {
-  lines = @alterations.map(event => line_of(event, surveyed.snapshots))
-  @text_around(surveyed, out => add_section(edit out, "Altered history", lines))
-}
-
-// Writes all but altered history, and has `add_findings` write what goes in its place.
-pub fn Digest.text_around(self, surveyed: Survey, add_findings: fn(edit Text)) -> Text {
-  snapshots = surveyed.snapshots
-  var out = "{count(surveyed.datasets.size, "dataset")} in {count(snapshots.size, "snapshot")}, "
-  out.add(printable(period(snapshots[0].name, snapshots[snapshots.size - 1].name)) + "\n")
-  add_findings(edit out)
-  add_section(edit out, "Failed collections", @outages.map(outage => {
-    "{period(outage.from, outage.through)}  {outage.fault.message}"
-  }))
-
-  add_section(edit out, "Not yet accounted for", @unsettled.map(event => line_of(event, snapshots)))
-  out
-}
-
-pub fn line_of(event: Event, snapshots: [Snapshot]) -> Text {
-  "{timeline.heading(event, snapshots)}  {event.path}  {timeline.details(event, snapshots)}"
-}
-
-fn period(from: Str, through: Str) -> Text {
-  if from == through { from } else { "{from} to {through}" }
-}
-
-pub fn add_section(edit out: Text, title: Str, lines: [Text]) {
-  out.add("\n{title}\n")
-  if lines.is_empty() { out.add("  none\n") }
-  for line in lines { out.add("  {printable(line)}\n") }
 }

@@ -3,12 +3,10 @@ import cores
 import system
 import time { Date }
 import ./archive { Archive }
-import ./digest { Digest }
 import ./history { Event }
 import ./rows { Row }
 import ./snapshots { Position, Snapshot }
 import ./survey { Survey }
-import ./timeline
 import ./updates { Update }
 
 const max_items_in_excerpt = 10
@@ -30,13 +28,6 @@ pub data Item { was: Quote?, now: Quote? }
 pub data Loss { changed: Size, gone: Size, new: Size, items: List<Item> }
 
 pub type Finding = not_text | lost_rows(Loss)
-
-pub fn Finding.label(self) -> Str {
-  match self {
-    :not_text => "not text"
-    :lost_rows(_) => "lost rows"
-  }
-}
 
 // The position and the path are the later copy's.
 pub data Change { at: Position, path: Text, earlier_copy: Text, finding: Finding }
@@ -153,49 +144,3 @@ fn first_characters(bytes: [u8], count: Size) -> [u8] {
 
   bytes[..size]
 }
-
-// Returns the digest, with these in place of its altered history.
-pub fn Losses.text(self, digested: Digest, surveyed: Survey) -> Text {
-  lines = @entries.flat_map(entry => entry.lines(surveyed.snapshots))
-  digested.text_around(surveyed, out => {
-    digest.add_section(edit out, "Lost rows", lines)
-    out.add("\nChanges that lost no row: {@changes_without_loss.with_commas()}\n")
-  })
-}
-
-fn Entry.lines(self, snapshots: [Snapshot]) -> List<Text> {
-  change = match self {
-    :event(event) => return [digest.line_of(event, snapshots)]
-    :change(change) => change
-  }
-
-  heading = "{timeline.heading_of(snapshots[change.at], change.finding.label())}  {change.path}"
-  match change.finding {
-    :not_text => ["{heading}  differs from {change.earlier_copy}"]
-    :lost_rows(loss) =>
-      ["{heading}  {loss.counts()}; compared with {change.earlier_copy}"] + loss.item_lines()
-  }
-}
-
-fn Loss.counts(self) -> Text {
-  "{@changed.with_commas()} changed, {@gone.with_commas()} gone, {@new.with_commas()} new"
-}
-
-fn Loss.item_lines(self) -> List<Text> {
-  var lines = List<Text>()
-  for Item { was, now } in @items {
-    if was is some(row) {
-      lines.push(row.labeled(if now is none { "gone" } else { "was" }))
-    }
-
-    if now is some(row) {
-      lines.push(row.labeled(if was is none { "new" } else { "now" }))
-    }
-  }
-
-  left_out = @changed + @gone + @new - @items.size
-  if left_out > 0 { lines.push("  and {left_out.with_commas()} more") }
-  lines
-}
-
-fn Quote.labeled(self, label: Str) -> Text { "  {label} {@line}: {@text}" }

@@ -2,6 +2,7 @@ import io
 import system { FakeDisk }
 import ./faults { fail_each_call }
 import ./model
+import ./reports
 import ./sketches
 
 with Fs, Disk, FileInfo, FileControl = FakeDisk.new()
@@ -133,7 +134,7 @@ test "any two files lose the rows that a plain model says" (
   }
 
   some(:lost_rows(loss)) = found else panic("rows were lost")
-  expect loss.item_lines() == expected.flat_map(item => item.lines).map(line => "  {line}")
+  expect reports.item_lines(loss) == expected.flat_map(item => item.lines).map(line => "  {line}")
   expect [loss.changed, loss.gone, loss.new].map(count => Int(count))
     == ["changed", "gone", "new"].map(kind => expected.count(item => item.kind == kind))
 }

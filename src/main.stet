@@ -9,8 +9,9 @@ import ./digest
 import ./export
 import ./listing { Completion }
 import ./losses { Extent, Request }
+import ./reports
 import ./survey { Survey }
-import ./timeline
+import ./wording
 
 // Tells the history of each dataset in a folder of daily snapshots.
 type Command =
@@ -89,12 +90,13 @@ fn run(command: Command) -> u8 {
 fn timeline_report(surveyed: Survey, options: Options) -> Text {
   datasets = surveyed.datasets_since(options.since)
   if options.json { return export.timeline_json(datasets, surveyed.snapshots) }
-  timeline.text(datasets, surveyed.snapshots)
+  reports.timeline_text(datasets, surveyed.snapshots)
 }
 
 fn digest_report(surveyed: Survey, options: Options) -> Text {
   found = digest.of(surveyed, options.since)
-  if options.json { export.digest_json(found, surveyed.snapshots) } else { found.text(surveyed) }
+  if options.json { return export.digest_json(found, surveyed.snapshots) }
+  reports.digest_text(found, surveyed)
 }
 
 fn rows_report(
@@ -108,7 +110,7 @@ fn rows_report(
   request = Request { since: options.since, ignored, extent }
   (lost, digested) = (losses.of(surveyed, opened, request), digest.of(surveyed, options.since))
   if options.json { return export.rows_json(lost, digested, surveyed.snapshots) }
-  lost.text(digested, surveyed)
+  reports.rows_text(lost, digested, surveyed)
 }
 
 // Says what limits the report, and returns the exit code.
@@ -137,7 +139,7 @@ fn name_problems(surveyed: Survey) {
   }
 }
 
-fn complain(message: Str) { io.print_error("lifeof: {timeline.printable(message)}") }
+fn complain(message: Str) { io.print_error("lifeof: {wording.printable(message)}") }
 
 fn main() -> u8 {
   claim never uses files except [files.read]

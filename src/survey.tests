@@ -3,9 +3,10 @@ import system { FakeDisk }
 import ./digest
 import ./faults { fail_each_call }
 import ./model
+import ./reports
 import ./samples { Churn, Days, Name, PlainDay, Sparse, Wait, churning_days, plain_days }
 import ./sketches
-import ./timeline
+import ./wording
 
 with Fs, Disk, FileInfo, FileControl = FakeDisk.new()
 
@@ -144,7 +145,7 @@ test "an event is labeled exactly when it rests on what no finished snapshot hol
         is_in_doubt = not sides.all(text => published.has(text))
       }
 
-      expect timeline.details(event, surveyed.snapshots).ends_with(" (unconfirmed)") == is_in_doubt
+      expect wording.details(event, surveyed.snapshots).ends_with(" (unconfirmed)") == is_in_doubt
     }
   }
 }
@@ -360,7 +361,7 @@ test "whichever call of the disk fails, the digest is the same or else says that
     found = digest.of(surveyed, none)
     expect surveyed.snapshots.size == 3
     if found.outages == expected.outages {
-      expect found.text(surveyed) == expected.text(surveyed)
+      expect reports.digest_text(found, surveyed) == reports.digest_text(expected, surveyed)
     } else {
       expect found.outages.any(outage => outage.fault == :unreadable)
     }

@@ -1,7 +1,7 @@
-// Writes datasets' events for people to read.
+// The wording that all three reports share: how an event, a count and a name are written.
 import system
 import ./contents { Content }
-import ./history { Event, History, Kind, Revision }
+import ./history { Event, Kind, Revision }
 import ./snapshots { Snapshot }
 
 table label_of(kind: Kind) -> Str {
@@ -20,28 +20,12 @@ table label_of(kind: Kind) -> Str {
 
 const label_width = "first seen".size
 
-// Returns a paragraph for each dataset.
-pub fn text(datasets: [History], snapshots: [Snapshot]) -> Text {
-  var out = ""
-  for dataset in datasets {
-    if not out.is_empty() { out.add("\n") }
-    out.add("{title(dataset.path)}\n")
-    for event in dataset.events {
-      line = "{heading(event, snapshots)}  {details(event, snapshots)}"
-      out.add("  {printable(line)}\n")
-    }
-  }
-
-  out
-}
-
 // Publishers choose the files' names, so a name mustn't be able to forge a line of the report.
 pub fn printable(line: Str) -> Text { "{system.unquoted_line(line)}" }
 
-// A name that was indented would pass for an event.
-fn title(path: Str) -> Text {
-  name = printable(path)
-  if name[0].is_space() { "\\x{name[0].hex(2)}{name[1..]}" } else { name }
+// An event's line in a list of several datasets' events.
+pub fn line_of(event: Event, snapshots: [Snapshot]) -> Text {
+  "{heading(event, snapshots)}  {event.path}  {details(event, snapshots)}"
 }
 
 pub fn heading(event: Event, snapshots: [Snapshot]) -> Text {
