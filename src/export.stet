@@ -5,7 +5,7 @@ import json { Json }
 import ./changes { Version }
 import ./digest { Digest, Fault, Outage }
 import ./history { Event, History, Kind }
-import ./losses { Entry, Finding, Item, Losses, Quote }
+import ./losses { Finding, Item, Losses, Notice, Quote }
 import ./snapshots { Snapshot }
 
 data VersionRecord { number: Int, bytes: Int, lines: Int, sha256: Text }
@@ -101,7 +101,7 @@ pub fn digest_json(found: Digest, snapshots: [Snapshot]) -> Text {
 
 pub fn rows_json(lost: Losses, digested: Digest, snapshots: [Snapshot]) -> Text {
   record = RowsRecord {
-    lost_rows: lost.entries.map(entry => loss_record(entry, snapshots)),
+    lost_rows: lost.notices.map(notice => loss_record(notice, snapshots)),
     changes_without_loss: lost.changes_without_loss,
     failed_collections: digested.outages.map(outage_record),
     not_accounted_for: event_records(digested.unsettled, snapshots),
@@ -114,20 +114,20 @@ fn outage_record(outage: Outage) -> OutageRecord {
   OutageRecord { from: outage.from, through: outage.through, fault: fault_name(outage.fault) }
 }
 
-fn loss_record(entry: Entry, snapshots: [Snapshot]) -> LossRecord {
-  match entry {
+fn loss_record(notice: Notice, snapshots: [Snapshot]) -> LossRecord {
+  match notice {
     :event(happened) => {
       EventRecord { snapshot, through, path, event, previous_copy, unconfirmed, .. } =
         event_record(happened, snapshots)
       LossRecord { snapshot, through, path, event, previous_copy, unconfirmed }
     }
-    :change(change) => LossRecord {
-      snapshot: snapshots[change.at].name,
-      through: snapshots[change.at].name,
-      path: change.path,
-      event: finding_name(change.finding),
-      previous_copy: change.earlier_copy,
-      rows: if change.finding is :lost_rows(loss) { loss.items.map(item_record) } else { none },
+    :update(flagged) => LossRecord {
+      snapshot: snapshots[flagged.at].name,
+      through: snapshots[flagged.at].name,
+      path: flagged.path,
+      event: finding_name(flagged.finding),
+      previous_copy: flagged.earlier_copy,
+      rows: if flagged.finding is :lost_rows(loss) { loss.items.map(item_record) } else { none },
     }
   }
 }

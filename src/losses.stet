@@ -29,14 +29,15 @@ pub data Loss { changed: Size, gone: Size, new: Size, items: List<Item> }
 
 pub type Finding = not_text | lost_rows(Loss)
 
-// The position and the path are the later copy's.
-pub data Change { at: Position, path: Text, earlier_copy: Text, finding: Finding }
+// An update that lost rows, or whose rows can't be compared. The position and the path are the
+// later copy's.
+pub data FlaggedUpdate { at: Position, path: Text, earlier_copy: Text, finding: Finding }
 
-// An event is a removal or a reappearance.
-pub type Entry = event(Event) | change(Change)
+// What `rows` lists. An event is a removal or a reappearance.
+pub type Notice = event(Event) | update(FlaggedUpdate)
 
-// The entries are in the digest's order.
-pub data Losses { entries: List<Entry> = [], changes_without_loss: Size = 0 }
+// The notices are in the digest's order.
+pub data Losses { notices: List<Notice> = [], changes_without_loss: Size = 0 }
 
 // The survey has to have found updates. Fails if a copy can't be read as the scan found it.
 pub fn of(surveyed: Survey, archive: Archive, request: Request) -> Losses {
@@ -48,17 +49,17 @@ pub fn of(surveyed: Survey, archive: Archive, request: Request) -> Losses {
   var all = Losses {}
   for found in take by_dataset {
     all.changes_without_loss += found.changes_without_loss
-    all.entries.append(take found.entries)
+    all.notices.append(take found.notices)
   }
 
-  all.entries.sort_by_int(entry => entry.position())
+  all.notices.sort_by_int(notice => notice.position())
   all
 }
 
-fn Entry.position(self) -> Position {
+fn Notice.position(self) -> Position {
   match self {
     :event(event) => event.at
-    :change(change) => change.at
+    :update(flagged) => flagged.at
   }
 }
 
@@ -67,14 +68,14 @@ fn of_dataset(index: Size, surveyed: Survey, archive: Archive, request: Request)
   var found = Losses {}
   for event in surveyed.datasets[index].events {
     if event.what is :removed(_) | :reappeared and surveyed.is_since(event.at, request.since) {
-      found.entries.push(:event(event))
+      found.notices.push(:event(event))
     }
   }
 
   for update in surveyed.updates[index] {
     if not surveyed.is_since(update.later.at, request.since) { continue }
-    if examine(update, surveyed.snapshots, archive, request) is some(change) {
-      found.entries.push(:change(change))
+    if examine(update, surveyed.snapshots, archive, request) is some(flagged) {
+      found.notices.push(:update(flagged))
     } else {
       found.changes_without_loss += 1
     }
@@ -84,10 +85,20 @@ fn of_dataset(index: Size, surveyed: Survey, archive: Archive, request: Request)
 }
 
 // Returns none if the update lost no row.
-fn examine(update: Update, snapshots: [Snapshot], archive: Archive, request: Request) -> Change? {
+fn examine(
+  update: Update,
+  snapshots: [Snapshot],
+  archive: Archive,
+  request: Request,
+) -> FlaggedUpdate? {
   (earlier, later) = (update.earlier.location(snapshots), update.later.location(snapshots))
   finding = try finding_of(archive.text_at(earlier), archive.text_at(later), request)
-  Change { at: update.later.at, path: update.later.path, earlier_copy: earlier.path, finding }
+  FlaggedUpdate {
+    at: update.later.at,
+    path: update.later.path,
+    earlier_copy: earlier.path,
+    finding,
+  }
 }
 
 fn finding_of(earlier: [u8]?, later: [u8]?, request: Request) -> Finding? {

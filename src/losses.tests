@@ -10,13 +10,13 @@ with Fs, Disk, FileInfo, FileControl = FakeDisk.new()
 const excerpts = Request { since: none, ignored: [], extent: :excerpt }
 
 fn outline(found: Losses) -> List<Text> {
-  found.entries.map(entry => match entry {
+  found.notices.map(notice => match notice {
     :event(event) => "{event.at} {event.what.kind()} {event.path}"
-    :change(change) => "{change.at} {change.path} since {change.earlier_copy}"
+    :update(flagged) => "{flagged.at} {flagged.path} since {flagged.earlier_copy}"
   })
 }
 
-test "entries go by snapshot, and then by each dataset's latest name" {
+test "notices go by snapshot, and then by each dataset's latest name" {
   surveyed = sketches.survey_of(
     ["a=1; b=2; c=3; d=4;", "a=5; b=6; d=4;7;", "z<a b=8; c=9; d=7;4;"],
     finds_updates: true,
@@ -62,7 +62,7 @@ test "a NUL byte in either copy makes a change not text, even if rows were only 
     sketches.open(),
     excerpts,
   )
-  expect found.entries is [:change(Change { finding: :not_text, .. })]
+  expect found.notices is [:update(FlaggedUpdate { finding: :not_text, .. })]
   expect found.changes_without_loss == 0
 }
 

@@ -1,7 +1,7 @@
 // Lays out the three reports for people to read. export.stet writes them as JSON.
 import ./digest { Digest, Fault }
 import ./history { History }
-import ./losses { Entry, Item, Loss, Losses, Quote }
+import ./losses { Item, Loss, Losses, Notice, Quote }
 import ./snapshots { Snapshot }
 import ./survey { Survey }
 import ./wording { count, details, heading, heading_of, line_of, printable }
@@ -34,7 +34,7 @@ pub fn digest_text(digested: Digest, surveyed: Survey) -> Text {
 
 // This is the digest, with lost rows in place of its altered history.
 pub fn rows_text(lost: Losses, digested: Digest, surveyed: Survey) -> Text {
-  lines = lost.entries.flat_map(entry => entry_lines(entry, surveyed.snapshots))
+  lines = lost.notices.flat_map(notice => notice_lines(notice, surveyed.snapshots))
   summary(surveyed)
     + section("Lost rows", lines)
     + "\nChanges that lost no row: {lost.changes_without_loss.with_commas()}\n"
@@ -76,14 +76,14 @@ fn section(name: Str, lines: [Text]) -> Text {
   out
 }
 
-fn entry_lines(entry: Entry, snapshots: [Snapshot]) -> List<Text> {
-  change = match entry {
+fn notice_lines(notice: Notice, snapshots: [Snapshot]) -> List<Text> {
+  flagged = match notice {
     :event(event) => return [line_of(event, snapshots)]
-    :change(change) => change
+    :update(flagged) => flagged
   }
 
-  (snapshot, path, earlier) = (snapshots[change.at], change.path, change.earlier_copy)
-  match change.finding {
+  (snapshot, path, earlier) = (snapshots[flagged.at], flagged.path, flagged.earlier_copy)
+  match flagged.finding {
     :not_text => ["{heading_of(snapshot, "not text")}  {path}  differs from {earlier}"]
     :lost_rows(loss) => {
       start = "{heading_of(snapshot, "lost rows")}  {path}"
