@@ -1,9 +1,9 @@
 // Picks out of a survey what a volunteer should look at: altered history, and the failed
 // collections that may hide more of it.
 import time { Date }
-import ./history { Event, Happening, History }
+import ./history { Event, Happening }
 import ./snapshots { Position, Snapshot }
-import ./survey { Survey }
+import ./survey { Dataset, Survey }
 
 pub type Fault = no_snapshot | unfinished | unreadable | unmarked | empty
 
@@ -57,7 +57,7 @@ spec fn is_too_old(event: Event, snapshots: [Snapshot], since: Date?) -> Bool {
   since is some(date) and snapshots.get(event.at) is some(snapshot) and snapshot.date < date
 }
 
-spec fn altered_history(datasets: [History], snapshots: [Snapshot], since: Date?) -> [Event] {
+spec fn altered_history(datasets: [Dataset], snapshots: [Snapshot], since: Date?) -> [Event] {
   datasets.flat_map(dataset => {
     dataset.events.filter(
       event => must_be_listed(event.what) and not is_too_old(event, snapshots, since)
@@ -89,7 +89,7 @@ fn alterations(surveyed: Survey, since: Date?) -> List<Event> {
   found.sorted_by(event => event.at)
 }
 
-fn unsettled_event(dataset: History, newest: Position) -> Event? {
+fn unsettled_event(dataset: Dataset, newest: Position) -> Event? {
   last = try dataset.events.last()
 
   // Coming back unchanged isn't an event, so even the last one may be over.

@@ -4,9 +4,10 @@ import codec
 import json { Json }
 import ./changes { Version }
 import ./digest { Digest, Fault, Outage }
-import ./history { Event, History, Kind }
+import ./history { Event, Kind }
 import ./losses { Finding, Item, Losses, Notice, Quote }
 import ./snapshots { Snapshot }
+import ./survey { Dataset }
 
 data VersionRecord { number: Int, bytes: Int, lines: Int, sha256: Text }
 
@@ -81,7 +82,7 @@ table fault_name(fault: Fault) -> Str {
   :empty       => "empty"
 }
 
-pub fn timeline_json(datasets: [History], snapshots: [Snapshot]) -> Text {
+pub fn timeline_json(datasets: [Dataset], snapshots: [Snapshot]) -> Text {
   records = datasets.map(dataset => {
     DatasetRecord { path: dataset.path, events: event_records(dataset.events, snapshots) }
   })

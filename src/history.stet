@@ -84,26 +84,23 @@ pub data Event {
   is_unconfirmed: Bool = false,
 }
 
-// `path` is the dataset's latest name.
-pub data History { path: Text, events: List<Event> }
-
 // Reads the copies on each side of every change again, and fails if that's no longer possible.
 pub fn tell(
   stints: [Stint],
   snapshots: [Snapshot],
   archive: Archive,
   removed_after: Patience,
-) -> History {
+) -> List<Event> {
   require not stints.is_empty()
   require every index in 1..stints.size { stints[index - 1].start() < stints[index].start() }
   proved require every stint in stints {
     stint.ends_on_evidence(snapshots) and stint.is_faithful(snapshots)
   }
 
-  claim if succeeds { removals_are_shown(result.events, snapshots, removed_after) }
-  claim if succeeds { changes_are_shown(result.events, snapshots) }
-  claim if succeeds { changes_are_true(result.events, archive) }
-  claim if succeeds { labels_are_right(result.events, stints, snapshots) }
+  claim if succeeds { removals_are_shown(result, snapshots, removed_after) }
+  claim if succeeds { changes_are_shown(result, snapshots) }
+  claim if succeeds { changes_are_true(result, archive) }
+  claim if succeeds { labels_are_right(result, stints, snapshots) }
 
   var teller =
     Teller.new(stints[0].first_sighting(), ever_finished_contents(stints, snapshots), removed_after)
@@ -131,7 +128,7 @@ pub fn tell(
     if next.path != stint.path { teller.note(end, next.path, :renamed(stint.path)) }
   }
 
-  History { path: stints[stints.size - 1].path, events: teller.events }
+  teller.events
 }
 
 fn ever_finished_contents(stints: [Stint], snapshots: [Snapshot]) -> Set<Content> {

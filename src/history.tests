@@ -16,7 +16,7 @@ fn Event.outline(self) -> Text {
 }
 
 fn first_history(tracker: stints.Tracker, removed_after: Patience = 1) -> List<Text> {
-  tell(tracker.stints[..1], tracker.snapshots, sketches.open(), removed_after).events
+  tell(tracker.stints[..1], tracker.snapshots, sketches.open(), removed_after)
     .map(event => event.outline())
 }
 

@@ -1,13 +1,13 @@
 // Draws archives in which it's known which table each file is, and checks the survey's datasets
 // against that. These tests know nothing of the rules for matching files.
 import system { FakeDisk }
-import ./history { History }
 import ./sketches
+import ./survey { Dataset }
 
 with Fs, Disk, FileInfo, FileControl = FakeDisk.new()
 
 // An index is added, to keep every snapshot from being empty.
-fn histories(days: [Text]) -> List<History> {
+fn histories(days: [Text]) -> List<Dataset> {
   surveyed = sketches.survey_of(days.map(day => "{day} index="))
   surveyed.datasets.filter(dataset => dataset.path != "index")
 }

@@ -6,7 +6,7 @@ import ./archive { Archive }
 import ./history { Event }
 import ./rows { Row }
 import ./snapshots { Position, Snapshot }
-import ./survey { Survey }
+import ./survey { Dataset, Survey }
 import ./updates { Update }
 
 const max_items_in_excerpt = 10
@@ -39,12 +39,12 @@ pub type Notice = event(Event) | update(FlaggedUpdate)
 // The notices are in the digest's order.
 pub data Losses { notices: List<Notice> = [], changes_without_loss: Size = 0 }
 
-// The survey has to have found updates. Fails if a copy can't be read as the scan found it.
+// Fails if a copy can't be read as the scan found it.
 pub fn of(surveyed: Survey, archive: Archive, request: Request) -> Losses {
   // A dataset's updates are taken in turn, so that a large table isn't in memory once for each
   // core.
-  indexes = List.filled_by(surveyed.datasets.size, index => index)
-  by_dataset = cores.map(indexes, index => of_dataset(index, surveyed, archive, request))
+  by_dataset =
+    cores.map(surveyed.datasets, dataset => of_dataset(dataset, surveyed, archive, request))
 
   var all = Losses {}
   for found in take by_dataset {
@@ -64,15 +64,15 @@ fn Notice.position(self) -> Position {
 }
 
 // Events come first, so that a reappearance is listed before the change that it brings.
-fn of_dataset(index: Size, surveyed: Survey, archive: Archive, request: Request) -> Losses {
+fn of_dataset(dataset: Dataset, surveyed: Survey, archive: Archive, request: Request) -> Losses {
   var found = Losses {}
-  for event in surveyed.datasets[index].events {
+  for event in dataset.events {
     if event.what is :removed(_) | :reappeared and surveyed.is_since(event.at, request.since) {
       found.notices.push(:event(event))
     }
   }
 
-  for update in surveyed.updates[index] {
+  for update in surveyed.updates_of(dataset) {
     if not surveyed.is_since(update.later.at, request.since) { continue }
     if examine(update, surveyed.snapshots, archive, request) is some(flagged) {
       found.notices.push(:update(flagged))

@@ -11,6 +11,7 @@ import ./listing { Completion }
 import ./losses { Extent, Request }
 import ./reports
 import ./survey { Survey }
+import ./updates
 import ./wording
 
 // Tells the history of each dataset in a folder of daily snapshots.
@@ -60,16 +61,18 @@ fn is_count(text: Str) -> Bool {
 fn patience_of(count: Count) -> Patience { count.to_int() else Int.max_value() }
 
 fn run(command: Command) -> u8 {
+  // The timeline and the digest don't pay for finding updates.
+  claim if command is not :rows(_, _) { updates.of never called }
+
   options = match command {
     :timeline(given) | :digest(given) | :rows(given, _) => given
   }
 
   completion = Completion { marker: options.marker, is_assumed: options.assume_complete }
-  is_rows = command is :rows(_, _)
   opened = archive.open(options.archive.path())
   removed_after = patience_of(options.removed_after)
-  surveyed = survey.run(opened, completion, options.paths, removed_after, finds_updates: is_rows)
-  if is_rows and not surveyed.has_finished_snapshot() {
+  surveyed = survey.run(opened, completion, options.paths, removed_after)
+  if command is :rows(_, _) and not surveyed.has_finished_snapshot() {
     name_problems(surveyed)  // One of them may have hidden a marker.
     complain(
       "no snapshot is finished, so no rows can be compared. See --marker and --assume-complete"

@@ -1,13 +1,12 @@
 // Lays out the three reports for people to read. export.stet writes them as JSON.
 import ./digest { Digest, Fault }
-import ./history { History }
 import ./losses { Item, Loss, Losses, Notice, Quote }
 import ./snapshots { Snapshot }
-import ./survey { Survey }
+import ./survey { Dataset, Survey }
 import ./wording { count, details, heading, heading_of, line_of, printable }
 
 // Returns a paragraph for each dataset.
-pub fn timeline_text(datasets: [History], snapshots: [Snapshot]) -> Text {
+pub fn timeline_text(datasets: [Dataset], snapshots: [Snapshot]) -> Text {
   var out = ""
   for dataset in datasets {
     if not out.is_empty() { out.add("\n") }

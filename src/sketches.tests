@@ -58,12 +58,12 @@ pub fn track(days: [Text]) -> Tracker {
   tracker
 }
 
-pub fn survey_of(days: [Text], removed_after: Patience = 1, finds_updates: Bool = false) -> Survey {
+pub fn survey_of(days: [Text], removed_after: Patience = 1) -> Survey {
   build(days)
-  survey_again(removed_after, finds_updates)
+  survey_again(removed_after)
 }
 
 // Surveys the archive that was built last.
-pub fn survey_again(removed_after: Patience = 1, finds_updates: Bool = false) -> Survey {
-  survey.run(open(), by_marker, [], removed_after, finds_updates)
+pub fn survey_again(removed_after: Patience = 1) -> Survey {
+  survey.run(open(), by_marker, [], removed_after)
 }

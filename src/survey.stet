@@ -4,21 +4,25 @@ import time { Date }
 import ./absences { Patience }
 import ./archive { Archive }
 import ./evidence { changes_are_shown, changes_are_true, removals_are_shown }
-import ./history { Event, History }
+import ./history { Event }
 import ./lineage
 import ./listing { Completion }
 import ./snapshots { Position, Snapshot }
-import ./stints { StintId, Tracker }
+import ./stints { Stint, StintId, Tracker }
 import ./updates { Update, are_between_finished_copies }
+
+// `path` is the dataset's latest name, and `chain` has its stints, oldest first.
+pub data Dataset { path: Text, events: List<Event>, chain: List<StintId> }
 
 // The datasets are in order of their latest names. `unidentified` has the newest snapshot's
 // unreadable files that are in no history, because it takes a file's contents to tell whose it is.
-pub data Survey {
-  snapshots: List<Snapshot>,
-  datasets: List<History>,
-  unidentified: List<Event>,
-  updates: List<List<Update>>,  // This has a list for each dataset, if they were asked for.
+pub type Survey {
+  pub readonly snapshots: List<Snapshot>,
+  pub readonly datasets: List<Dataset>,
+  pub readonly unidentified: List<Event>,
+  stints: List<Stint>,
 }
+  claim every stint in @stints { stint.is_faithful(@snapshots) }
 
 pub type Refusal = no_snapshots | no_such_dataset(path: Text)
 
@@ -28,7 +32,6 @@ pub fn run(
   completion: Completion,
   paths: [Text],
   removed_after: Patience = 1,
-  finds_updates: Bool = false,
 ) -> Survey {
   claim never uses files except [files.read]
 
@@ -48,11 +51,6 @@ pub fn run(
   // It's an addition only if the bytes of that copy are an exact prefix of that file's.
   claim if succeeds {
     every dataset in result.datasets { changes_are_true(dataset.events, archive) }
-  }
-
-  // Nothing in an unfinished snapshot is ever picked to have its rows compared.
-  claim if succeeds {
-    every found in result.updates { are_between_finished_copies(found, result.snapshots) }
   }
 
   var tracker = Tracker.new()
@@ -76,12 +74,12 @@ pub fn run(
   Survey {
     unidentified: unidentified_files(tracker, datasets, paths),
     datasets,
-    updates: if finds_updates { find_updates(chains, tracker) } else { [] },
+    stints: tracker.stints,
     snapshots: tracker.snapshots,
   }
 }
 
-fn unidentified_files(tracker: Tracker, datasets: [History], paths: [Text]) -> List<Event> {
+fn unidentified_files(tracker: Tracker, datasets: [Dataset], paths: [Text]) -> List<Event> {
   newest = tracker.snapshots.size - 1
   var unread = copy tracker.unread_since
 
@@ -96,18 +94,12 @@ fn unidentified_files(tracker: Tracker, datasets: [History], paths: [Text]) -> L
   events.filter(event => paths.is_empty() or paths.any(path => is_within(event.path, path)))
 }
 
-fn find_updates(chains: [List<StintId>], tracker: Tracker) -> List<List<Update>> {
-  claim every found in result { are_between_finished_copies(found, tracker.snapshots) }
-
-  chains.map(chain => updates.of(chain.map(id => tracker.stints[id]), tracker.snapshots))
-}
-
 fn tell_all(
   chains: [List<StintId>],
   tracker: Tracker,
   archive: Archive,
   removed_after: Patience,
-) -> List<History> {
+) -> List<Dataset> {
   claim if succeeds {
     every dataset in result {
       removals_are_shown(dataset.events, tracker.snapshots, removed_after)
@@ -123,8 +115,18 @@ fn tell_all(
   }
 
   cores.map(chains, chain => {
-    history.tell(chain.map(id => tracker.stints[id]), tracker.snapshots, archive, removed_after)
+    stints = chain.map(id => tracker.stints[id])
+    events = history.tell(stints, tracker.snapshots, archive, removed_after)
+    Dataset { path: stints[stints.size - 1].path, events, chain }
   })
+}
+
+// Takes one of this survey's datasets. Only `rows` needs updates, so they're found when asked for.
+pub fn Survey.updates_of(self, dataset: Dataset) -> List<Update> {
+  // Nothing in an unfinished snapshot is ever picked to have its rows compared.
+  claim are_between_finished_copies(result, @snapshots)
+
+  updates.of(dataset.chain.map(id => @stints[Int(id)]), @snapshots)
 }
 
 pub fn Survey.has_finished_snapshot(self) -> Bool {
@@ -138,10 +140,14 @@ pub fn Survey.is_since(self, at: Position, since: Date?) -> Bool {
 }
 
 // Leaves out the events that ended before `since`, and the datasets that have no others.
-pub fn Survey.datasets_since(self, since: Date?) -> List<History> {
+pub fn Survey.datasets_since(self, since: Date?) -> List<Dataset> {
   @datasets.filter_map(dataset => {
     events = dataset.events.filter(event => @is_since(event.through, since))
-    if events.is_empty() { none } else { History { path: dataset.path, events } }
+    if events.is_empty() {
+      none
+    } else {
+      Dataset { path: dataset.path, events, chain: dataset.chain }
+    }
   })
 }
 

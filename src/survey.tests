@@ -62,7 +62,7 @@ test "without renames, each history matches a plain model" (days: Days) {
 }
 
 // Replays a history against the archive, and returns the files that it accounts for.
-fn replay(dataset: History, days: [PlainDay]) -> List<Text> {
+fn replay(dataset: Dataset, days: [PlainDay]) -> List<Text> {
   var path = "", current = "", is_published = false, accounted = List<Text>()
   for at, day in days {
     var is_in_doubt = false
@@ -119,7 +119,7 @@ test "with renames, the histories account for every file exactly once" (days: Da
 }
 
 // What finished snapshots hold of a dataset, under any of its names.
-fn finished_texts(dataset: History, days: [PlainDay]) -> List<Text> {
+fn finished_texts(dataset: Dataset, days: [PlainDay]) -> List<Text> {
   own_files = replay(dataset, days)
   var texts = List<Text>()
   for at, day in days {
@@ -152,7 +152,7 @@ test "an event is labeled exactly when it rests on what no finished snapshot hol
 
 // The text of a dataset's latest version, or none if it has been removed since. This takes nothing
 // from the events of failed collections, and `replay` checks the others.
-fn published_text(dataset: History, days: [PlainDay]) -> Text? {
+fn published_text(dataset: Dataset, days: [PlainDay]) -> Text? {
   var text: Text? = none, is_removed = false
   for event in dataset.events {
     match event.what.kind() {
@@ -167,7 +167,7 @@ fn published_text(dataset: History, days: [PlainDay]) -> Text? {
 }
 
 // Says how the newest day fails to hold a dataset's text, and how long it has been just that way.
-fn plain_doubt(dataset: History, days: [PlainDay]) -> Text? {
+fn plain_doubt(dataset: Dataset, days: [PlainDay]) -> Text? {
   latest = try published_text(dataset, days)
   (path, newest) = (dataset.path, days.size - 1)
   (found, is_unreadable) = (days[newest].files.get(path), days[newest].unreadable.has(path))
@@ -286,14 +286,14 @@ test "the day that a removed table's path is back, the digest says so, and shows
     if not day.shows_absence() { continue }
     for dataset in surveyed.datasets {
       if dataset.events[dataset.events.size - 1].what is not :removed(_) { continue }
-      before = History { ..dataset, events: dataset.events[..dataset.events.size - 1] }
+      before = Dataset { ..dataset, events: dataset.events[..dataset.events.size - 1] }
       last_texts[dataset.path] = published_text(before, plain) else panic("it was published")
     }
   }
 }
 
 // Leaves out what only says whether the dataset was there.
-fn versions_and_names(dataset: History) -> List<Text> {
+fn versions_and_names(dataset: Dataset) -> List<Text> {
   dataset.events
     .filter(event => event.what is :first_seen(_) | :changed(_) | :renamed(_))
     .map(event => "{event.at} {event.what.kind()} {event.path}")
@@ -304,10 +304,11 @@ test "waiting hides no change or lost row, and gives no file to another dataset"
   wait: Wait,
 ) {
   plain = churning_days(churn)
-  at_once = sketches.survey_of(plain.map(day => day.sketch), finds_updates: true)
-  patient = sketches.survey_again(removed_after: wait, finds_updates: true)
+  at_once = survey_of(plain)
+  patient = sketches.survey_again(removed_after: wait)
   expect patient.datasets.map(versions_and_names) == at_once.datasets.map(versions_and_names)
-  expect patient.updates == at_once.updates
+  expect patient.datasets.map(dataset => patient.updates_of(dataset))
+    == at_once.datasets.map(dataset => at_once.updates_of(dataset))
   expect patient.datasets.map(dataset => replay(dataset, plain))
     == at_once.datasets.map(dataset => replay(dataset, plain))
 }

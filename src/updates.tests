@@ -5,10 +5,12 @@ with Fs, Disk, FileInfo, FileControl = FakeDisk.new()
 
 // Names each copy by its path and its day, counting from 1.
 fn updates_in(days: [Text]) -> List<Text> {
-  surveyed = sketches.survey_of(days, finds_updates: true)
-  surveyed.updates.flat_map(found => found).map((Update { earlier, later }) => {
-    "{earlier.path}{earlier.at + 1} {later.path}{later.at + 1}"
-  })
+  surveyed = sketches.survey_of(days)
+  surveyed.datasets
+    .flat_map(dataset => surveyed.updates_of(dataset))
+    .map((Update { earlier, later }) => {
+      "{earlier.path}{earlier.at + 1} {later.path}{later.at + 1}"
+    })
 }
 
 test "an update is from the last copy of the old contents to the first of the new" {
@@ -28,8 +30,4 @@ test "a copy counts if its snapshot is finished, though another file there can't
 
 test "updates cross renames and removals" {
   expect updates_in(["a=h;1; z=", "? b<a", "b=h;2; z=", "z=", "b=h;3; z="]) == ["a1 b3", "b3 b5"]
-}
-
-test "a survey keeps no updates unless it's asked to" {
-  expect sketches.survey_of(["a=1;", "a=2;"]).updates.is_empty()
 }
