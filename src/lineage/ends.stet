@@ -6,7 +6,8 @@ import ../contents { Content }
 import ../snapshots { Position, Snapshot }
 import ../stints { Sighting, Stint, StintId, Tracker }
 
-// Matching goes in two rounds, and the second adds the copies that say less than the others do.
+// Matching goes in two rounds, and the second adds the copies that say less than the others do. Few
+// ends have such a copy, so it's kept in a Box.
 pub type Round = first | last_resort
 
 // `at` is the stint's first snapshot.
@@ -19,7 +20,7 @@ pub data Arrival {
 
   // The first finished copy, if it replaced those and didn't just complete them. It's a last
   // resort.
-  replacement: Sighting? = none,
+  replacement: Box<Sighting>? = none,
 }
 
 // `at` is the snapshot after the last one that had the path.
@@ -31,7 +32,7 @@ pub data Departure {
   copies: List<PartingCopy>,
 
   // The last copy of all, if it's only the start of the latest version. It's a last resort.
-  cut_short: PartingCopy? = none,
+  cut_short: Box<PartingCopy>? = none,
 }
 
 // A copy is suspect if it doesn't start with its path's last finished copy. It may be an error
@@ -139,7 +140,7 @@ fn arrival_of(id: StintId, stint: Stint, snapshots: [Snapshot], archive: Archive
     if is_start_of(fullest, later, snapshots, archive) {
       arrival.copies.push(later)
     } else if later.is_finished {
-      arrival.replacement = later
+      arrival.replacement = Box.of(later)
       break
     }
   }
@@ -189,7 +190,7 @@ fn departure_of(
   }
 
   if last != latest {
-    departure.cut_short = parting_copy(last, finished, snapshots, archive)
+    departure.cut_short = Box.of(parting_copy(last, finished, snapshots, archive))
   }
 
   departure
