@@ -6,7 +6,7 @@ import ./archive { Archive }
 import ./history { Event }
 import ./rows { Row }
 import ./snapshots { Position, Snapshot }
-import ./survey { Dataset, Survey }
+import ./survey { Dataset, SurveyWithStints }
 import ./updates { Update }
 
 const max_items_in_excerpt = 10
@@ -40,11 +40,11 @@ pub type Notice = event(Event) | update(FlaggedUpdate)
 pub data Losses { notices: List<Notice> = [], changes_without_loss: Size = 0 }
 
 // Fails if a copy can't be read as the scan found it.
-pub fn of(surveyed: Survey, archive: Archive, request: Request) -> Losses {
+pub fn of(traced: SurveyWithStints, archive: Archive, request: Request) -> Losses {
   // A dataset's updates are taken in turn, so that a large table isn't in memory once for each
   // core.
   by_dataset =
-    cores.map(surveyed.datasets, dataset => of_dataset(dataset, surveyed, archive, request))
+    cores.map(traced.survey.datasets, dataset => of_dataset(dataset, traced, archive, request))
 
   var all = Losses {}
   for found in take by_dataset {
@@ -64,7 +64,13 @@ fn Notice.position(self) -> Position {
 }
 
 // Events come first, so that a reappearance is listed before the change that it brings.
-fn of_dataset(dataset: Dataset, surveyed: Survey, archive: Archive, request: Request) -> Losses {
+fn of_dataset(
+  dataset: Dataset,
+  traced: SurveyWithStints,
+  archive: Archive,
+  request: Request,
+) -> Losses {
+  surveyed = traced.survey
   var found = Losses {}
   for event in dataset.events {
     if event.what is :removed(_) | :reappeared and surveyed.is_since(event.at, request.since) {
@@ -72,7 +78,7 @@ fn of_dataset(dataset: Dataset, surveyed: Survey, archive: Archive, request: Req
     }
   }
 
-  for update in surveyed.updates_of(dataset) {
+  for update in traced.updates_of(dataset) {
     if not surveyed.is_since(update.later.at, request.since) { continue }
     if examine(update, surveyed.snapshots, archive, request) is some(flagged) {
       found.notices.push(:update(flagged))

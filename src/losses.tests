@@ -17,8 +17,9 @@ fn outline(found: Losses) -> List<Text> {
 }
 
 test "notices go by snapshot, and then by each dataset's latest name" {
-  surveyed = sketches.survey_of(["a=1; b=2; c=3; d=4;", "a=5; b=6; d=4;7;", "z<a b=8; c=9; d=7;4;"])
-  found = of(surveyed, sketches.open(), excerpts)
+  traced =
+    sketches.survey_with_stints(["a=1; b=2; c=3; d=4;", "a=5; b=6; d=4;7;", "z<a b=8; c=9; d=7;4;"])
+  found = of(traced, sketches.open(), excerpts)
   expect found.changes_without_loss == 2
   expect outline(found) == [
     "1 b since 2027-01-01/b",
@@ -29,32 +30,32 @@ test "notices go by snapshot, and then by each dataset's latest name" {
     "2 c since 2027-01-01/c",
   ]
 
-  recent = of(surveyed, sketches.open(), Request { ..excerpts, since: Date.of(2027, 1, 3) })
+  recent = of(traced, sketches.open(), Request { ..excerpts, since: Date.of(2027, 1, 3) })
   expect outline(recent) == outline(found)[3..] and recent.changes_without_loss == 1
 }
 
 test "a copy that has changed or gone since the scan stops the comparison" {
-  surveyed = sketches.survey_of(["a=1;", "a=2;"])
+  traced = sketches.survey_with_stints(["a=1;", "a=2;"])
   path: Path = "archive/{each("2027-01-01", "2027-01-02")}/a"
   io.save(path, each("3\n", "\0"))
-  expect of(surveyed, sketches.open(), excerpts) fails io.Error { reason: :changed, .. }
+  expect of(traced, sketches.open(), excerpts) fails io.Error { reason: :changed, .. }
   io.remove(path)
-  expect of(surveyed, sketches.open(), excerpts) fails io.Error { reason: :missing, .. }
+  expect of(traced, sketches.open(), excerpts) fails io.Error { reason: :missing, .. }
 }
 
 test "whichever call of the disk fails, the comparison stops" {
-  surveyed = sketches.survey_of(["a=1; b=2;", "a=3; b=2;4;"])
+  traced = sketches.survey_with_stints(["a=1; b=2;", "a=3; b=2;4;"])
   opened = sketches.open()
-  answers = fail_each_call(() => of(surveyed, opened, excerpts))
+  answers = fail_each_call(() => of(traced, opened, excerpts))
   expect answers.size >= 12 and answers.all(answer => answer is none)
 
-  found = of(surveyed, opened, excerpts)
+  found = of(traced, opened, excerpts)
   expect outline(found) == ["1 a since 2027-01-01/a"] and found.changes_without_loss == 1
 }
 
 test "a NUL byte in either copy makes a change not text, even if rows were only added" {
   (earlier, later) = each(("a\0;", "a;"), ("a;", "a;\0"), ("\0;", "\0;b;"))
-  found = of(sketches.survey_of(["a={earlier}", "a={later}"]), sketches.open(), excerpts)
+  found = of(sketches.survey_with_stints(["a={earlier}", "a={later}"]), sketches.open(), excerpts)
   expect found.notices is [:update(FlaggedUpdate { finding: :not_text, .. })]
   expect found.changes_without_loss == 0
 }

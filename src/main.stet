@@ -10,7 +10,7 @@ import ./export
 import ./listing { Completion }
 import ./losses { Extent, Request }
 import ./reports
-import ./survey { Survey }
+import ./survey { Survey, SurveyWithStints }
 import ./updates
 import ./wording
 
@@ -71,23 +71,20 @@ fn run(command: Command) -> u8 {
   completion = Completion { marker: options.marker, is_assumed: options.assume_complete }
   opened = archive.open(options.archive.path())
   removed_after = patience_of(options.removed_after)
-  surveyed = survey.run(opened, completion, options.paths, removed_after)
-  if command is :rows(_, _) and not surveyed.has_finished_snapshot() {
-    name_problems(surveyed)  // One of them may have hidden a marker.
-    complain(
-      "no snapshot is finished, so no rows can be compared. See --marker and --assume-complete"
-    )
-    return exit_no_report
+  traced = survey.run(opened, completion, options.paths, removed_after)
+  match command {
+    :timeline(_) => {
+      surveyed = traced.into_survey()
+      print(timeline_report(surveyed, options), surveyed, completion)
+    }
+    :digest(_) => {
+      surveyed = traced.into_survey()
+      print(digest_report(surveyed, options), surveyed, completion)
+    }
+    :rows(_, _) if not traced.survey.has_finished_snapshot() => refuse_rows(traced.survey)
+    :rows(_, row_options) =>
+      print(rows_report(traced, opened, options, row_options), traced.survey, completion)
   }
-
-  report = match command {
-    :timeline(_) => timeline_report(surveyed, options)
-    :digest(_) => digest_report(surveyed, options)
-    :rows(_, row_options) => rows_report(surveyed, opened, options, row_options)
-  }
-
-  io.with_stdout(add => add(report))
-  warn(surveyed, completion)
 }
 
 fn timeline_report(surveyed: Survey, options: Options) -> Text {
@@ -103,21 +100,31 @@ fn digest_report(surveyed: Survey, options: Options) -> Text {
 }
 
 fn rows_report(
-  surveyed: Survey,
+  traced: SurveyWithStints,
   opened: Archive,
   options: Options,
   row_options: RowOptions,
 ) -> Text {
+  surveyed = traced.survey
   ignored = row_options.ignore.map(start => system.raw_name_bytes(start.text()))
   extent: Extent = if options.json { :whole } else { :excerpt }
   request = Request { since: options.since, ignored, extent }
-  (lost, digested) = (losses.of(surveyed, opened, request), digest.of(surveyed, options.since))
+  (lost, digested) = (losses.of(traced, opened, request), digest.of(surveyed, options.since))
   if options.json { return export.rows_json(lost, digested, surveyed.snapshots) }
   reports.rows_text(lost, digested, surveyed)
 }
 
-// Says what limits the report, and returns the exit code.
-fn warn(surveyed: Survey, completion: Completion) -> u8 {
+fn refuse_rows(surveyed: Survey) -> u8 {
+  name_problems(surveyed)  // One of them may have hidden a marker.
+  complain(
+    "no snapshot is finished, so no rows can be compared. See --marker and --assume-complete"
+  )
+  exit_no_report
+}
+
+// Prints the report and whatever limits it, and returns the exit code.
+fn print(report: Str, surveyed: Survey, completion: Completion) -> u8 {
+  io.with_stdout(add => add(report))
   if not completion.is_assumed and not surveyed.has_finished_snapshot() {
     complain(
       "no snapshot is marked by a {completion.marker} file, so altered history leaves out "

@@ -10,7 +10,7 @@ import ./absences { Patience }
 import ./archive { Archive }
 import ./listing { Completion }
 import ./stints { Tracker }
-import ./survey { Survey }
+import ./survey { Survey, SurveyWithStints }
 
 pub const by_marker = Completion { marker: ".complete" }
 
@@ -59,11 +59,15 @@ pub fn track(days: [Text]) -> Tracker {
 }
 
 pub fn survey_of(days: [Text], removed_after: Patience = 1) -> Survey {
+  survey_with_stints(days, removed_after).into_survey()
+}
+
+pub fn survey_with_stints(days: [Text], removed_after: Patience = 1) -> SurveyWithStints {
   build(days)
   survey_again(removed_after)
 }
 
 // Surveys the archive that was built last.
-pub fn survey_again(removed_after: Patience = 1) -> Survey {
+pub fn survey_again(removed_after: Patience = 1) -> SurveyWithStints {
   survey.run(open(), by_marker, [], removed_after)
 }

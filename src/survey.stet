@@ -16,13 +16,11 @@ pub data Dataset { path: Text, events: List<Event>, chain: List<StintId> }
 
 // The datasets are in order of their latest names. `unidentified` has the newest snapshot's
 // unreadable files that are in no history, because it takes a file's contents to tell whose it is.
-pub type Survey {
-  pub readonly snapshots: List<Snapshot>,
-  pub readonly datasets: List<Dataset>,
-  pub readonly unidentified: List<Event>,
-  stints: List<Stint>,
-}
-  claim every stint in @stints { stint.is_faithful(@snapshots) }
+pub data Survey { snapshots: List<Snapshot>, datasets: List<Dataset>, unidentified: List<Event> }
+
+// A survey, and the stints that its datasets' chains refer to. Only `rows` needs those.
+pub type SurveyWithStints { pub readonly survey: Survey, stints: List<Stint> }
+  claim every stint in @stints { stint.is_faithful(@survey.snapshots) }
 
 pub type Refusal = no_snapshots | no_such_dataset(path: Text)
 
@@ -32,25 +30,27 @@ pub fn run(
   completion: Completion,
   paths: [Text],
   removed_after: Patience = 1,
-) -> Survey {
+) -> SurveyWithStints {
   claim never uses files except [files.read]
 
   // Absence from an incomplete or unreadable snapshot is never called a removal, and nor is a file
   // that the snapshot has. Enough complete snapshots have lacked it since its last copy.
   claim if succeeds {
-    every dataset in result.datasets {
-      removals_are_shown(dataset.events, result.snapshots, removed_after)
+    every dataset in result.survey.datasets {
+      removals_are_shown(dataset.events, result.survey.snapshots, removed_after)
     }
   }
 
   // A change is judged by the event's own file and an earlier copy of the version before it.
   claim if succeeds {
-    every dataset in result.datasets { changes_are_shown(dataset.events, result.snapshots) }
+    every dataset in result.survey.datasets {
+      changes_are_shown(dataset.events, result.survey.snapshots)
+    }
   }
 
   // It's an addition only if the bytes of that copy are an exact prefix of that file's.
   claim if succeeds {
-    every dataset in result.datasets { changes_are_true(dataset.events, archive) }
+    every dataset in result.survey.datasets { changes_are_true(dataset.events, archive) }
   }
 
   var tracker = Tracker.new()
@@ -71,11 +71,10 @@ pub fn run(
 
   chains.sort_by(chain => tracker.stints[chain[chain.size - 1]].path[..])
   datasets = tell_all(chains, tracker, archive, removed_after)
-  Survey {
-    unidentified: unidentified_files(tracker, datasets, paths),
-    datasets,
+  unidentified = unidentified_files(tracker, datasets, paths)
+  SurveyWithStints {
+    survey: Survey { snapshots: tracker.snapshots, datasets, unidentified },
     stints: tracker.stints,
-    snapshots: tracker.snapshots,
   }
 }
 
@@ -121,12 +120,15 @@ fn tell_all(
   })
 }
 
-// Takes one of this survey's datasets. Only `rows` needs updates, so they're found when asked for.
-pub fn Survey.updates_of(self, dataset: Dataset) -> List<Update> {
-  // Nothing in an unfinished snapshot is ever picked to have its rows compared.
-  claim are_between_finished_copies(result, @snapshots)
+// This frees the stints, so that a report that doesn't need them has that memory.
+pub fn SurveyWithStints.into_survey(take self) -> Survey { @survey }
 
-  updates.of(dataset.chain.map(id => @stints[Int(id)]), @snapshots)
+// Takes one of this survey's datasets.
+pub fn SurveyWithStints.updates_of(self, dataset: Dataset) -> List<Update> {
+  // Nothing in an unfinished snapshot is ever picked to have its rows compared.
+  claim are_between_finished_copies(result, @survey.snapshots)
+
+  updates.of(dataset.chain.map(id => @stints[Int(id)]), @survey.snapshots)
 }
 
 pub fn Survey.has_finished_snapshot(self) -> Bool {

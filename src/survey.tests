@@ -304,13 +304,14 @@ test "waiting hides no change or lost row, and gives no file to another dataset"
   wait: Wait,
 ) {
   plain = churning_days(churn)
-  at_once = survey_of(plain)
+  at_once = sketches.survey_with_stints(plain.map(day => day.sketch))
   patient = sketches.survey_again(removed_after: wait)
-  expect patient.datasets.map(versions_and_names) == at_once.datasets.map(versions_and_names)
-  expect patient.datasets.map(dataset => patient.updates_of(dataset))
-    == at_once.datasets.map(dataset => at_once.updates_of(dataset))
-  expect patient.datasets.map(dataset => replay(dataset, plain))
-    == at_once.datasets.map(dataset => replay(dataset, plain))
+  expect patient.survey.datasets.map(versions_and_names)
+    == at_once.survey.datasets.map(versions_and_names)
+  expect patient.survey.datasets.map(dataset => patient.updates_of(dataset))
+    == at_once.survey.datasets.map(dataset => at_once.updates_of(dataset))
+  expect patient.survey.datasets.map(dataset => replay(dataset, plain))
+    == at_once.survey.datasets.map(dataset => replay(dataset, plain))
 }
 
 // Nobody is told of a removal too soon, and no table drops out of sight while the survey waits.
@@ -342,9 +343,9 @@ test "whichever call of the disk fails, no removal or rewrite is made up" {
   ])
 
   // A survey may give no report at all.
-  surveys = fail_each_call(() => sketches.survey_again())
+  surveys = fail_each_call(() => sketches.survey_again().into_survey())
   expect surveys.size > 50
-  for surveyed in surveys.filter_map(answer => answer) + [sketches.survey_again()] {
+  for surveyed in surveys.filter_map(answer => answer) + [sketches.survey_again().into_survey()] {
     for dataset in surveyed.datasets {
       expect not dataset.events.any(event => event.what.kind() is :removed | :rewritten | :returned)
     }
@@ -356,7 +357,7 @@ test "whichever call of the disk fails, the digest is the same or else says that
   expected = digest.of(sketches.survey_of(days), none)
   expect expected.alterations.map(event => event.what.kind()) == [:rewritten, :returned, :removed]
 
-  surveys = fail_each_call(() => sketches.survey_again())
+  surveys = fail_each_call(() => sketches.survey_again().into_survey())
   expect surveys.size > 50
   for surveyed in surveys.filter_map(answer => answer) {
     found = digest.of(surveyed, none)

@@ -5,9 +5,9 @@ with Fs, Disk, FileInfo, FileControl = FakeDisk.new()
 
 // Names each copy by its path and its day, counting from 1.
 fn updates_in(days: [Text]) -> List<Text> {
-  surveyed = sketches.survey_of(days)
-  surveyed.datasets
-    .flat_map(dataset => surveyed.updates_of(dataset))
+  traced = sketches.survey_with_stints(days)
+  traced.survey.datasets
+    .flat_map(dataset => traced.updates_of(dataset))
     .map((Update { earlier, later }) => {
       "{earlier.path}{earlier.at + 1} {later.path}{later.at + 1}"
     })
