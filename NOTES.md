@@ -32,12 +32,11 @@ README.md defines *finished* and *complete*. A *finished copy* is one that a fin
 
 ### Snapshots and files
 - Anything in the archive whose name doesn't start with a date is ignored, and so is a dated file.
-- A snapshot whose name ends in `.partial`, `.incomplete`, `.failed` or `.tmp` is never finished, even
-  with a marker or `--assume-complete`. The last three are ordered as `.partial` is.
 - Days with no snapshot, between the first and the last, are failed collections.
 - Every regular file in a snapshot is a dataset, except the marker and whatever is hidden by a
   leading dot, so that's where a collector should keep its logs and temporary files.
 - Symbolic links below the archive aren't followed. Like pipes and devices, they count as unreadable.
+- "Not yet accounted for" shows a dataset's latest event. A removal accounts for a dataset.
 - A regular file that can't be read in the newest snapshot is "not yet accounted for", even if its
   path is new or was removed. It's in no timeline, and isn't counted, until a copy has been read.
 
@@ -48,8 +47,11 @@ README.md defines *finished* and *complete*. A *finished copy* is one that a fin
 - A copy that's cut short becomes a rewrite or a return once a finished snapshot holds it.
 - An addition is said to lengthen the last line only if a finished snapshot had held the shorter
   version by then. One that holds it later doesn't count, though it would lift the label in rule 4.
+- `--since` doesn't affect that label. In JSON it's a last field, `"unconfirmed":true`, which other
+  events lack.
 
 ### Absences
+- Absences aren't altered history, lost rows or failed collections. `--since` goes by the removal's date.
 - A dataset that's only absent becomes unreadable, in its timeline, if its path is back but can't be read.
 - A missing or unreadable day splits a run of absences into two events. A day with no snapshot doesn't.
 - The N of `--removed-after` is written in digits alone, and may be of any size.
@@ -76,26 +78,30 @@ it's reported as only absent.
   resort too.
 - In rule 5, a path's last finished copy may be from before a removal, and the finished copy that's
   matched has to be the new path's first.
-- A removed dataset that doesn't come back by its path reappears by its last contents.
-- To free its old path for another table's rename, a dataset has to have reappeared under another name
-  in a snapshot before the path is back, even an incomplete one. If the path is then a rename, that
-  reappearance stands.
-- When an old path continues a dataset that has had other names since, a name that's only missing counts
-  as left, unless the table is then found there or renamed from there.
+- A removed dataset's last path comes before its last contents, even if the path is back later. A name
+  that it left by a plain rename, with no absence between, is free for any table.
+- A path that's back can be a rename only if its dataset had reappeared under another name in an
+  earlier snapshot, even an incomplete one. If it is a rename, that reappearance stands. If it isn't,
+  and the dataset has left its other names by then, the path continues it from the last of them, and any
+  change is classed against its latest version. A name that's only missing counts as left, unless the
+  table is then found there or renamed from there.
 - If the dataset is still there under another name, the path takes it back, and the other name was a
   copy. But the moves that led a dataset back to an old name stand, so then the path is a new dataset.
   Of a dataset's paths that are back on one day, the one that it had last continues it.
 
 ### Rows
+- `rows` compares copies across renames, absences and removals, and dates a change to the later one.
 - `rows` compares the copies in a finished snapshot even if other files there can't be read. The last
   copy that it names for a removal may be in an unfinished snapshot.
 - If the later copy has a row fewer times, its last occurrences in the earlier copy are the lost ones.
   If more times, its last occurrences in the later copy are the new ones.
-- A carriage return is part of its row unless a line feed follows it. Line numbers count empty and
-  ignored lines, and a NUL byte makes a copy not text even in an ignored line.
+- A row doesn't include its LF or CRLF, or the file's byte-order mark. Any other carriage return is part
+  of it. A row with no comma, semicolon or tab is its own key.
+- Line numbers count empty and ignored lines, and a NUL byte makes a copy not text even in an ignored line.
 - `--ignore` takes the next argument even if it starts with a dash, and matches it byte for byte,
   after any byte-order mark.
-- Changed and gone rows come in the earlier copy's order, and then the other new rows in the later's.
+- Changed and gone rows come in the earlier copy's order, and then the other new rows in the later's. A
+  changed row is one item.
 - An archive with no snapshots, or a PATH that no snapshot has, is refused before `rows` asks for a
   finished snapshot.
 
