@@ -65,9 +65,8 @@ pub fn Happening.kind(self) -> Kind {
 // `ever_finished` has the contents of all the dataset's finished copies, earlier or later.
 fn Happening.is_unconfirmed(self, ever_finished: Set<Content>) -> Bool {
   match self {
-    :changed(revision) if revision.change is :rewritten(_) | :returned => not ever_finished.has(
-      revision.earlier.content
-    ) or not ever_finished.has(revision.later.content)
+    :changed(Revision { change: :rewritten(_) | :returned, earlier, later, .. }) =>
+      not ever_finished.has(earlier.content) or not ever_finished.has(later.content)
     :removed(_) => ever_finished.is_empty()
     else => false
   }

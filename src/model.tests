@@ -274,9 +274,8 @@ fn Line.text(self, days: [PlainDay], shows_path: Bool) -> Text {
   "  {days[@at].name}  {@label.pad_end(10)}  {path}{@details}{extent}\n"
 }
 
-// `versions` has each text with the name of the day that first held it, and `finished_so_far` has
-// the texts that a finished snapshot has held, and `ever_finished` also has those that a later one
-// will.
+// `versions` has each text with the name of the day that first held it. `finished_so_far` has the
+// texts that a finished snapshot has held, and `ever_finished` adds those that a later one will.
 type Teller {
   ever_finished: List<Text>,
   lines: List<Line> = [],
